@@ -1,0 +1,78 @@
+// Laws about any series of calls. This file is only here for its proofs, and can't be imported.
+
+import ./core/exchange { Arrival }
+import ./core/pairing { Pairing }
+import ./core/units { Time }
+import ./packet { ClockId, Packet, Requester, Round }
+
+// A packet that a recorder sent or received, with its counter's reading at that moment.
+pub data Event { packet: Packet, at: Time, was_sent: Bool }
+
+// Whatever packets pass, the four timestamps of a finished exchange come from the sync, follow-up,
+// request and reply of one round, and the reply answers that very request.
+pub fn pair_timestamps(id: ClockId, boot: u32, events: [Event]) {
+  var pairing = Pairing(id, boot)
+  for event in events {
+    invariant pairing.requester.id == id and pairing.requester.boot == boot
+    invariant if pairing.sync is some(sync) {
+      any e in events { is_sync(e, pairing.round, sync) }
+    }
+
+    invariant if pairing.sync_left is some(time) {
+      any e in events { is_follow_up(e, pairing.round, time) }
+    }
+
+    invariant if pairing.request_left is some(time) {
+      any e in events { is_request(e, pairing.round, pairing.requester, time) }
+    }
+
+    invariant if pairing.request is some(request) {
+      any e in events { is_reply(e, pairing.round, pairing.requester, request) }
+    }
+
+    progress = if event.was_sent {
+      pairing.sent(event.packet, event.at)
+    } else {
+      pairing.receive(event.packet, event.at)
+    }
+
+    if progress is :finished(exchange) {
+      spec round = some(event.packet.round)
+      spec requester = pairing.requester
+      holds(proof_only(requester.id == id and requester.boot == boot))
+      holds(proof_only(any e in events { is_sync(e, round, exchange.sync) }))
+      holds(proof_only(any e in events { is_follow_up(e, round, exchange.sync_left) }))
+      holds(proof_only(any e in events { is_request(e, round, requester, exchange.request_left) }))
+      holds(proof_only(any e in events { is_reply(e, round, requester, exchange.request) }))
+    }
+  }
+}
+
+fn holds(fact: ProofOnly<Bool>) {
+  proved require fact
+}
+
+spec fn is_sync(e: Event, round: Round?, arrival: Arrival) -> Bool {
+  not e.was_sent
+    and round == e.packet.round
+    and e.at == arrival.at
+    and e.packet.message == :sync(arrival.correction)
+}
+
+spec fn is_follow_up(e: Event, round: Round?, sync_left: Time) -> Bool {
+  not e.was_sent and round == e.packet.round and e.packet.message == :follow_up(sync_left)
+}
+
+spec fn is_request(e: Event, round: Round?, requester: Requester, left: Time) -> Bool {
+  e.was_sent
+    and round == e.packet.round
+    and e.at == left
+    and e.packet.message is :request(sender, _)
+    and sender == requester
+}
+
+spec fn is_reply(e: Event, round: Round?, requester: Requester, arrival: Arrival) -> Bool {
+  not e.was_sent
+    and round == e.packet.round
+    and e.packet.message == :reply(requester, arrival.at, arrival.correction)
+}
