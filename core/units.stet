@@ -11,3 +11,21 @@ pub type Time = Int where 0 <= it <= max_time
 
 // A length of time.
 pub type Ticks = Int where 0 <= it <= max_time
+
+// The control loop works in fixed point, with 40 bits after the point. That's fine enough for a
+// rate to be off by less than a nanosecond in 15 minutes.
+pub const fraction_bits = 40
+pub const one = 1 << fraction_bits
+
+// A time in fixed point. It has room for times that are out of range, which an estimate can reach.
+pub type FineTime = i128 where -(1 << 110) <= it <= 1 << 110
+
+// 500 ppm. A pair of ordinary crystals is within 200.
+pub const max_drift = one / 2000
+
+// How much faster the master's clock runs than the counter, in fixed point.
+pub type Drift = Int where -max_drift <= it <= max_drift
+
+pub fn fine(ticks: Int) -> FineTime { i128(ticks) * one }
+
+pub fn round_to_tick(time: FineTime) -> i128 { (time + one / 2) >> fraction_bits }

@@ -1,0 +1,62 @@
+// The clock that samples are stamped by. The estimate of the master's time moves with every
+// exchange, in either direction, and this follows it by running a little fast or slow.
+
+must not panic
+
+import ./units { Drift, FineTime, Time, fine, one, round_to_tick }
+
+// 500 ppm: how much faster or slower than the estimate the clock may run while it catches up.
+const max_slew = one / 2000
+
+// An estimate of the master's time at every reading of the counter. It's `offset` ahead of the
+// counter at `at`, in fixed point.
+pub data Line { at: Time = 0, offset: FineOffset = 0, drift: Drift = 0 }
+
+pub type FineOffset = i128 where -(1 << 105) <= it <= 1 << 105
+
+pub fn Line.time_at(self, counter: Time) -> FineTime {
+  fine(counter) + @offset + i128(counter - @at) * @drift
+}
+
+// Only the last reading ties the clock down, and not the arrival of a packet. So samples that
+// waited in a buffer can be stamped after later packets have been handled.
+pub type Clock { pub readonly last: Mark? = none }
+
+// The fraction is kept, or a clock that's read on every tick could never gain or lose one.
+pub data Mark { counter: Time, time: FineTime }
+
+pub type Refusal = counter_went_back | out_of_range
+
+pub fn Clock.new() -> Clock { Clock {} }
+
+pub fn Clock.read(edit self, target: Line, counter: Time) -> Time fails Refusal {
+  claim if fails { self == old self }
+  claim if succeeds {
+    @last is some(mark) and mark.counter == counter and result == mark.tick()
+  }
+
+  // It keeps within 0.1% of the counter's pace, so it neither runs backward nor jumps.
+  claim if succeeds and old @last is some(mark) {
+    counter >= mark.counter
+      and result >= mark.tick()
+      and 999 * (counter - mark.counter) - 1000 <= 1000 * (result - mark.tick())
+      and 1000 * (result - mark.tick()) <= 1001 * (counter - mark.counter) + 1000
+  }
+
+  claim if succeeds and old @last is none { result == round_to_tick(target.time_at(counter)) }
+
+  var time: i128 = target.time_at(counter)
+  if @last is some(mark) {
+    if counter < mark.counter { fail :counter_went_back }
+    elapsed = i128(counter - mark.counter)
+    steady = mark.time + elapsed * (one + target.drift)
+    time = time.clamp(steady - elapsed * max_slew, steady + elapsed * max_slew)
+  }
+
+  reached = FineTime.of(time) else fail :out_of_range
+  tick = Time.of(round_to_tick(reached)) else fail :out_of_range
+  @last = Mark { counter, time: reached }
+  tick
+}
+
+pub spec fn Mark.tick(self) -> i128 { round_to_tick(@time) }

@@ -1,0 +1,39 @@
+import ./units { max_drift, max_time }
+
+fn ahead_by(ticks: Int) -> Line { Line { offset: fine(ticks) } }
+
+test "the first reading is the estimate, drift and all" {
+  var clock = Clock()
+  line = Line { at: 1_000, offset: fine(-400), drift: one / 10_000 }
+  expect clock.read(line, 1_001_000) == 1_000_700
+  expect clock.read(line, 2_001_000) == 2_000_800
+}
+
+test "a change in the estimate is made up at 500 ppm, however often the clock is read" {
+  change = each(-10, 10)
+  step = each(1, 7, 10_000)
+  var clock = Clock(), previous: Int = clock.read(ahead_by(50), 0)
+  for counter in 0..10_000 by step {
+    time = clock.read(ahead_by(50 + change), counter)
+    expect time >= previous
+    previous = time
+  }
+
+  expect clock.read(ahead_by(50 + change), 10_000) == 10_050 + change / 2
+  expect clock.read(ahead_by(50 + change), 30_000) == 30_050 + change
+}
+
+test "it runs forward under an estimate that's far behind, and as slow as can be" {
+  var clock = Clock()
+  expect clock.read(ahead_by(1 << 60), 0) == 1 << 60
+  expect clock.read(Line { drift: -max_drift }, 1_000_000) == (1 << 60) + 999_000
+}
+
+test "a reading that's refused leaves the clock alone" {
+  var clock = Clock()
+  expect clock.read(ahead_by(-5), 4) fails :out_of_range
+  expect clock.read(ahead_by(5), 100) == 105
+  expect clock.read(ahead_by(5), 99) fails :counter_went_back
+  expect clock.read(ahead_by(5), max_time) fails :out_of_range
+  expect clock.read(ahead_by(5), 100) == 105
+}
