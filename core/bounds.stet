@@ -1,0 +1,149 @@
+// Works out the earliest and the latest that the master's time can be.
+//
+// No packet arrives before it left, so each exchange brackets the offset, however unequal its two
+// paths were. Two brackets that are far apart limit the drift, and that carries a bracket forward
+// to any reading of the counter. None of this depends on the fitted line, so the uncertainty is
+// honest even when the fit is poor.
+
+must not panic
+
+import ./exchange { Exchange }
+import ./units { Drift, FineTime, Time, fine, max_drift, one }
+
+// The most by which the timestamps on one packet's journey can be wrong, all together.
+pub type StampError = Int where 0 <= it <= 1 << 40
+
+// The most by which the drift can change while it's being relied on, in fixed point.
+pub type Wander = Int where 0 <= it <= max_drift
+
+// The offset was at least `low` when the counter read `low_at`, and at most `high` at `high_at`.
+pub data Bracket { low_at: Time, low: Int, high_at: Time, high: Int }
+
+pub data Bounds { anchor: Bracket, least_drift: Drift, greatest_drift: Drift }
+
+pub fn Bracket.of(exchange: Exchange, stamp_error: StampError) -> Bracket {
+  Bracket {
+    low_at: exchange.sync.at,
+    low: exchange.least_offset() - stamp_error - correction_error(exchange.sync.correction),
+    high_at: exchange.request_left,
+    high: exchange.greatest_offset() + stamp_error + correction_error(exchange.request.correction),
+  }
+}
+
+// A switch measures its holding time by its own oscillator, which may be 500 ppm fast.
+fn correction_error(correction: Time) -> Time { (correction + 1999) / 2000 }
+
+fn Bracket.width(self) -> i128 { i128(@high) - @low }
+
+// Returns none if no clock could have given these brackets. They're ordered newest first.
+pub fn Bounds.of(brackets: [Bracket], wander: Wander) -> Bounds? {
+  require brackets.size >= 1
+
+  claim every truth: Steady {
+    if every bracket in brackets { bracket.holds(truth) } {
+      result is some(bounds) and bounds.holds(truth)
+    }
+  }
+
+  third = (brackets.size + 2) / 3
+  newer = narrowest(brackets[..third])
+  older = narrowest(brackets[brackets.size - third..])
+  least = max(least_slope(older, newer) - wander, -max_drift)
+  greatest = min(greatest_slope(older, newer) + wander, max_drift)
+  if least > greatest { return none }
+
+  // A narrow bracket stays the best anchor until doubt about the drift has used up its lead.
+  doubt = Int(greatest - least)
+  now = brackets[0].low_at
+  var anchor = brackets[0], best = anchor.width() * one
+  for bracket in brackets[1..] {
+    invariant brackets.has(anchor)
+
+    width = bracket.width() * one + i128(now - bracket.low_at) * doubt
+    if width < best { (anchor, best) = (bracket, width) }
+  }
+
+  Bounds { anchor, least_drift: Drift(least), greatest_drift: Drift(greatest) }
+}
+
+pub fn Bounds.earliest(self, counter: Time) -> FineTime {
+  claim every truth: Steady {
+    if @holds(truth) { result <= counter * one + truth.offset_at(counter) }
+  }
+
+  elapsed = counter - @anchor.low_at
+  drift = if elapsed >= 0 { @least_drift } else { @greatest_drift }
+  fine(counter) + fine(@anchor.low) + i128(elapsed) * drift
+}
+
+pub fn Bounds.latest(self, counter: Time) -> FineTime {
+  claim every truth: Steady {
+    if @holds(truth) { result >= counter * one + truth.offset_at(counter) }
+  }
+
+  elapsed = counter - @anchor.high_at
+  drift = if elapsed >= 0 { @greatest_drift } else { @least_drift }
+  fine(counter) + fine(@anchor.high) + i128(elapsed) * drift
+}
+
+// Whether one clock could lie within both these bounds and the bracket.
+pub fn Bounds.allows(self, bracket: Bracket) -> Bool {
+  fine(bracket.low_at) + fine(bracket.low) <= @latest(bracket.low_at)
+    and fine(bracket.high_at) + fine(bracket.high) >= @earliest(bracket.high_at)
+}
+
+fn narrowest(brackets: [Bracket]) -> Bracket {
+  require brackets.size >= 1
+
+  claim brackets.has(result)
+
+  var best = brackets[0]
+  for bracket in brackets {
+    if bracket.width() < best.width() { best = bracket }
+  }
+
+  best
+}
+
+fn least_slope(older: Bracket, newer: Bracket) -> i128 {
+  claim every truth: Steady {
+    if older.holds(truth) and newer.holds(truth) { result <= truth.drift }
+  }
+
+  run = newer.low_at - older.high_at
+  if run <= 0 { return -max_drift }
+  (fine(newer.low) - fine(older.high)).floor_div(run)
+}
+
+fn greatest_slope(older: Bracket, newer: Bracket) -> i128 {
+  claim every truth: Steady {
+    if older.holds(truth) and newer.holds(truth) { result >= truth.drift }
+  }
+
+  run = newer.high_at - older.low_at
+  if run <= 0 { return max_drift }
+  -(fine(older.low) - fine(newer.high)).floor_div(run)
+}
+
+// The true offset of a master whose drift is steady: `start + drift * counter`, in fixed point.
+pub data Steady { start: FineTime, drift: Drift }
+
+pub spec fn Steady.offset_at(self, counter: Time) -> i128 { @start + @drift * counter }
+
+pub spec fn Bracket.holds(self, truth: Steady) -> Bool {
+  @low * one <= truth.offset_at(@low_at) and truth.offset_at(@high_at) <= @high * one
+}
+
+pub spec fn Bounds.holds(self, truth: Steady) -> Bool {
+  @anchor.holds(truth) and @least_drift <= truth.drift <= @greatest_drift
+}
+
+// If the drift is steady and every bracket is true, there are bounds, and the master's time is
+// within them at every reading of the counter, past or future.
+pub proof fn bounds_hold(brackets: [Bracket], wander: Wander, truth: Steady, counter: Time) {
+  require brackets.size >= 1, every bracket in brackets { bracket.holds(truth) }
+
+  claim Bounds.of(brackets, wander) is some(bounds)
+    and bounds.earliest(counter) <= counter * one + truth.offset_at(counter)
+    and counter * one + truth.offset_at(counter) <= bounds.latest(counter)
+}
