@@ -8,14 +8,14 @@ import ./units { Drift, FineTime, Time, fine, one, round_to_tick }
 // 500 ppm: how much faster or slower than the estimate the clock may run while it catches up.
 const max_slew = one / 2000
 
-// An estimate of the master's time at every reading of the counter. It's `offset` ahead of the
-// counter at `at`, in fixed point.
-pub data Line { at: Time = 0, offset: FineOffset = 0, drift: Drift = 0 }
+// An estimate of the master's time at every reading of the counter. The offset is for a reading
+// of 0, and is in fixed point.
+pub data Line { offset: FineOffset = 0, drift: Drift = 0 }
 
 pub type FineOffset = i128 where -(1 << 105) <= it <= 1 << 105
 
 pub fn Line.time_at(self, counter: Time) -> FineTime {
-  fine(counter) + @offset + i128(counter - @at) * @drift
+  fine(counter) + @offset + i128(counter) * @drift
 }
 
 // Only the last reading ties the clock down, and not the arrival of a packet. So samples that

@@ -4,9 +4,9 @@ fn ahead_by(ticks: Int) -> Line { Line { offset: fine(ticks) } }
 
 test "the first reading is the estimate, drift and all" {
   var clock = Clock()
-  line = Line { at: 1_000, offset: fine(-400), drift: one / 10_000 }
-  expect clock.read(line, 1_001_000) == 1_000_700
-  expect clock.read(line, 2_001_000) == 2_000_800
+  line = Line { offset: fine(-400), drift: one / 10_000 }
+  expect clock.read(line, 1_000_000) == 999_700
+  expect clock.read(line, 2_000_000) == 1_999_800
 }
 
 test "a change in the estimate is made up at 500 ppm, however often the clock is read" {

@@ -1,0 +1,139 @@
+// The control loop. It keeps the last few exchanges, and from them a line for the clock to follow
+// and bounds on how wrong that can be.
+
+must not panic
+
+import ../packet { Term }
+import ./bounds { Bounds, Bracket, StampError, Wander }
+import ./clock { Line }
+import ./exchange { Exchange }
+import ./fit { Near, Point, fit, max_points }
+import ./units { Drift, Time, fine, fraction_bits }
+
+// Fewer exchanges than this don't move the line. That gives the ones after a stray timestamp the
+// chance to contradict it.
+pub const exchanges_to_lock = 4
+
+// A whole history of gaps this long still fits in a Near.
+pub type Span = Int where 1 <= it <= 1 << 40
+
+// The latest word on a master. `at` is when the newest exchange's sync arrived.
+pub data Measurement { term: Term, at: Time, bounds: Bounds }
+
+type Sample { midpoint: Time = 0, offset: Int = 0, turnaround: Brief = 0, round_trip: Brief = 0 }
+type Brief = Int where -(1 << 44) <= it <= 1 << 44
+
+pub type Servo {
+  timeout: Span,
+  stamp_error: StampError,
+  wander: Wander,
+
+  // The history, newest first.
+  samples: [Sample; max_points] = [Sample {}; max_points],
+  brackets: [Bracket; max_points] =
+    [Bracket { low_at: 0, low: 0, high_at: 0, high: 0 }; max_points],
+  count: Size = 0,
+
+  pub readonly latest: Measurement? = none,
+
+  // These outlive the history, so that the clock has something to run on until the next lock.
+  pub readonly line: Line? = none,
+  pub readonly round_trip: Int = 0,
+} where count <= max_points
+
+pub fn Servo.new(timeout: Span, stamp_error: StampError, wander: Wander) -> Servo {
+  Servo { timeout, stamp_error, wander }
+}
+
+// Whether the line was fitted to the same master's time as the bounds.
+pub fn Servo.is_settled(self) -> Bool { @count >= exchanges_to_lock }
+
+pub fn Servo.forget_master(edit self) {
+  @count = 0
+  @latest = none
+}
+
+// Returns false, and changes nothing, if the exchange is impossible or too stale to use.
+pub fn Servo.add(edit self, term: Term, exchange: Exchange) -> Bool {
+  claim if result {
+    @latest is some(latest) and latest.term == term and latest.at == exchange.sync.at
+  } else {
+    self == old self
+  }
+
+  sample = @sample_of(exchange) else return false
+  bracket = Bracket.of(exchange, @stamp_error)
+  alone = Bounds.of([bracket], @wander) else return false
+  if not alone.allows(bracket) { return false }
+
+  if @latest is some(latest) {
+    if exchange.sync.at < latest.at { return false }
+
+    // If the bounds rule this exchange out, the master's time has jumped or its pace has changed.
+    if latest.term != term
+        or exchange.sync.at - latest.at > @timeout
+        or not latest.bounds.allows(bracket) {
+      @count = 0
+    }
+  }
+
+  kept = min(@count, max_points - 1)
+  @samples.copy_items(0, 1, kept)
+  @brackets.copy_items(0, 1, kept)
+  @samples[0] = sample
+  @brackets[0] = bracket
+
+  var points = [Point {}; max_points]
+  @count = to_points(@samples[..kept + 1], @line?.drift else 0, edit points)
+  bounds = Bounds.of(@brackets[..@count], @wander) else {
+    @count = 1
+    alone
+  }
+
+  @latest = Measurement { term, at: exchange.sync.at, bounds }
+  if @is_settled() {
+    found = fit(points[..@count], @stamp_error)
+    center = sample.midpoint + found.time
+    offset = fine(sample.offset) + found.offset - i128(center) * found.drift
+    @line = Line { offset, drift: found.drift }
+    @round_trip = found.shortest_round_trip
+  }
+
+  true
+}
+
+fn Servo.sample_of(self, exchange: Exchange) -> Sample? {
+  turnaround = exchange.request_left - exchange.sync.at
+  round_trip = exchange.round_trip()
+  if turnaround < 0 or turnaround > @timeout or round_trip > @timeout { return none }
+  Sample {
+    midpoint: exchange.midpoint(),
+    offset: exchange.offset(),
+    turnaround,
+    round_trip: try Brief.of(round_trip),
+  }
+}
+
+// Fills in a point for each sample, and returns how many there are. The history ends at a sample
+// that's out of reach, which takes timestamps that are hours apart from one exchange to the next.
+fn to_points(samples: [Sample], drift: Drift, edit points: [Point; max_points]) -> Size {
+  require 1 <= samples.size <= max_points
+
+  claim 1 <= result <= samples.size
+
+  for i, sample in samples {
+    points[i] = sample.relative_to(samples[0], drift) else return i
+  }
+
+  samples.size
+}
+
+fn Sample.relative_to(self, newest: Sample, drift: Drift) -> Point? {
+  // The offset moves while the recorder turns a sync around, which would pass for a delay.
+  gained = (i128(@turnaround) * drift) >> fraction_bits
+  Point {
+    time: try Near.of(@midpoint - newest.midpoint),
+    offset: try Near.of(i128(@offset) - newest.offset),
+    round_trip: Near(@round_trip - gained),
+  }
+}

@@ -1,0 +1,89 @@
+import ./exchange { Arrival, exchange_at }
+import ./units { max_time, one, round_to_tick }
+
+const second = 1_000_000_000
+const term = Term { master: 1, boot: 0, number: 1 }
+
+// Has had an exchange in each of the first `count` seconds, with a master that's 7,000 ahead.
+fn servo_after(count: Size) -> Servo {
+  var servo = Servo(10 * second, 0, 0)
+  for i in 1..=count { expect servo.add(term, exchange_at(i * second, 7_000)) }
+  servo
+}
+
+fn Servo.offset_at(self, counter: Time) -> Int? {
+  Int(round_to_tick((try @line).time_at(counter)) - counter)
+}
+
+test "it takes four exchanges to set the line" {
+  expect servo_after(3).line is none and not servo_after(3).is_settled()
+  servo = servo_after(each(4, 32, 100))
+  expect servo.line == Line { offset: fine(7_000), drift: 0 } and servo.round_trip == 1_000
+}
+
+test "it finds the drift, however long each turnaround took, and at any time" {
+  start = each(second, max_time - 100 * second)
+  var servo = Servo(10 * second, 2, 0)
+  for i in 0..40 {
+    // The master gains 100 ppm.
+    turnaround = i % 5 * 10_000_000
+    exchange = exchange_at(start + i * second, i * 100_000)
+    arrived = exchange.request.at + turnaround + turnaround / 10_000
+    expect servo.add(term, Exchange {
+      ..exchange,
+      request_left: exchange.request_left + turnaround,
+      request: Arrival { at: arrived, correction: 0 },
+    })
+  }
+
+  expect servo.offset_at(start + 50 * second) == 5_000_000
+  expect servo.line is some(line) and (line.drift - one / 10_000).abs() <= 1
+  expect (servo.round_trip - 1_000).abs() <= 1
+}
+
+test "only the last 32 exchanges count" {
+  var servo = Servo(10 * second, 0, 0)
+  for i in 1..=33 {
+    expect servo.add(term, exchange_at(i * second, if i == 1 { 7_400 } else { 7_000 }))
+    if i >= 4 { expect (servo.offset_at(i * second) == 7_000) == (i == 33) }
+  }
+}
+
+test "a new term, a long gap or a jump starts the history again, and the old line runs on" {
+  (new_term, start, offset) =
+    each((Term { ..term, number: 2 }, 9, 7_100), (term, 19, 7_100), (term, 9, 9_000_000))
+
+  var servo = servo_after(8)
+  for i in 0..4 {
+    expect servo.offset_at(0) == 7_000
+    expect servo.add(new_term, exchange_at((start + i) * second, offset))
+    expect servo.is_settled() == (i == 3)
+  }
+
+  expect servo.offset_at(0) == offset
+}
+
+test "a wild timestamp empties the history, and leaves the line where it was" {
+  var servo = servo_after(8)
+  for i in 9..20 {
+    expect servo.add(term, exchange_at(i * second, if i == 9 { 5 * second } else { 7_000 }))
+    expect servo.offset_at(i * second) == 7_000
+  }
+
+  expect servo.is_settled()
+}
+
+test "an exchange that's impossible or stale is left out" {
+  good = exchange_at(20 * second, 7_000)
+  exchange = each(
+    Exchange { ..good, request: Arrival { ..good.request, correction: 2_000 } },
+    Exchange { ..good, request_left: good.sync.at - 1 },
+    Exchange { ..good, sync: Arrival { at: max_time, correction: max_time } },
+    exchange_at(20 * second, 7_000, out: 11 * second),
+    exchange_at(14 * second, 7_000),
+  )
+
+  var servo = servo_after(15)
+  expect not servo.add(term, exchange)
+  expect servo == servo_after(15)
+}
