@@ -1,0 +1,91 @@
+import ./packet { Message, Requester }
+
+const quick = Settings { interval: 10_000, timeout: 80_000, stamp_error: 1 }
+
+// A master and a follower on one cable. The follower's counter is the time, and the master's is
+// `ahead` of it.
+type Pair { master: Recorder, follower: Recorder, ahead: Int, now: Time }
+
+fn Pair.new(ahead: Int, settings: Settings = quick) -> Pair {
+  now = 1_000_000
+  master = Recorder(Rank { id: 1 }, 0, now + ahead, settings)
+  Pair { master, follower: Recorder(Rank { id: 2 }, 0, now, settings), ahead, now }
+}
+
+// Runs an exchange in each interval. A switch holds the sync for `held`, and says so.
+fn Pair.exchange(edit self, times: Size = 1, cable: Ticks = 50, held: Ticks = 0) {
+  for _ in 0..times {
+    @now += 10_000
+    sync = @master.poll(@now + @ahead) else panic("no sync")
+    follow_up = @master.sent(sync, @now + @ahead) else panic("no follow-up")
+    arrival = @now + cable + held
+    corrected = Packet { ..sync, message: :sync(held) }
+    request = @follower.receive(corrected, arrival) else panic("no request")
+    expect @follower.receive(follow_up, arrival + 1) is none
+    expect @follower.sent(request, arrival + 9) is none
+    reply = @master.receive(request, arrival + 9 + cable + @ahead) else panic("no reply")
+    expect @master.sent(reply, arrival + 10 + cable + @ahead) is none
+    expect @follower.receive(reply, arrival + 10 + 2 * cable) is none
+  }
+}
+
+test "with equal paths and no drift, the offset is exact" (ahead: u32, cable: u8, holds: [u8; 6]) {
+  var pair = Pair(Int(ahead) - 1_000_000)
+  for i, held in holds {
+    expect (pair.follower.estimate(pair.now) is none) == (i < 4)
+    pair.exchange(cable: cable, held: Int(held) * 30)
+  }
+
+  expect pair.follower.estimate(pair.now)
+    == Estimate { offset: pair.ahead, drift_ppb: 0, round_trip: 2 * Int(cable) }
+}
+
+test "a master sends one sync in each interval, and no burst after a stall" {
+  var master = Recorder(Rank { id: 1 }, 0, 0, quick)
+  polls = [50_000, 59_999, 63_000, 69_999, 70_000, 500_000, 500_001, 509_999, 510_000]
+  var syncs = List<Int>()
+  for now in polls {
+    if master.poll(now) is not none { syncs.push(now) }
+  }
+
+  expect syncs == [50_000, 63_000, 70_000, 500_000, 510_000]
+}
+
+test "only the latest sync gets a follow-up, and only one" {
+  var master = Recorder(Rank { id: 1 }, 0, 0, quick)
+  first = master.poll(10_000) else panic("no sync")
+  second = master.poll(20_000) else panic("no sync")
+  expect master.sent(first, 20_001) is none
+  expect master.sent(second, 20_002) == Packet { ..second, message: :follow_up(20_002) }
+  expect master.sent(second, 20_003) is none
+}
+
+test "a master doesn't answer a request from another term" {
+  var master = Recorder(Rank { id: 1 }, 7, 0, quick)
+  sync = master.poll(0) else panic("no sync")
+  requester = Requester { id: 2, boot: 0, attempt: 1 }
+  request = Packet { ..sync, message: :request(requester, 30) }
+  expect master.receive(request, 500) == Packet { ..sync, message: :reply(requester, 500, 30) }
+
+  term = sync.round.term
+  stale = each(Term { ..term, boot: 6 }, Term { ..term, number: 0 }, Term { ..term, master: 3 })
+  expect master.receive(Packet { ..request, round: Round { term: stale, sequence: 1 } }, 600)
+    is none
+}
+
+test "a follower is silent, and takes no notice of a worse clock or of its own echo" {
+  var pair = Pair(0), worse = Recorder(Rank { id: 3 }, 0, 0, quick)
+  echo = pair.follower.poll(pair.now) else panic("no sync")
+  expect pair.follower.receive(echo, pair.now) is none and pair.follower.elected() == 2
+  pair.exchange()
+  expect pair.follower.receive(worse.poll(0) else panic("no sync"), pair.now + 900) is none
+  expect pair.follower.poll(pair.now + 20_000) is none and pair.follower.elected() == 1
+}
+
+test "a follower that takes over carries on its master's time" {
+  var pair = Pair(5_000_000)
+  pair.exchange(4)
+  now = pair.now + 90_000
+  sync = pair.follower.poll(now) else panic("no sync")
+  expect pair.follower.sent(sync, now)?.message == Message.follow_up(now + 5_000_000)
+}
