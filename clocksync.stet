@@ -9,11 +9,11 @@ pub module
 // This covers every module that the recorder uses, so no packet can crash it.
 must not panic
 
-import ./core/clock { Line }
+import ./core/clock { Clock, Line }
 import ./core/election { Election }
 import ./core/pairing { Pairing, Progress }
 import ./core/servo { Servo }
-import ./core/units { fine, fraction_bits, one, round_to_tick }
+import ./core/units { FineTime, fine, fraction_bits, max_time, one, round_to_tick }
 import ./packet { Round }
 
 pub type Time = packet.Time
@@ -45,9 +45,48 @@ pub data Settings {
   // The most by which the drift from the master can change, over 32 exchanges and any holdover.
   wander: Ppb = 1_000,
 
+  // A reading isn't called locked if its uncertainty is more than this.
+  tolerance: Ticks = 100_000,
+
   // Whether this recorder may become the master.
   may_lead: Bool = true,
 } where interval < timeout
+
+pub type Status =
+  | locked       // It follows a master that still answers, to within the tolerance.
+  | settling     // It needs more exchanges, or its uncertainty is more than the tolerance.
+  | holdover     // It has lost its master, and runs on its last estimate.
+  | leading      // It's the master.
+  | standing_in  // It's the master because it lost its own. It may just have been cut off.
+
+pub data Reading {
+  time: Time,
+
+  // The time of `term`'s master was within this many ticks of `time`. So two readings of one moment
+  // and the same term differ by at most the sum of their uncertainties.
+  uncertainty: Ticks,
+
+  // Is none if a recorder has stopped leading, and has yet to measure the clock that beat it. The
+  // uncertainty is then the greatest that there is.
+  term: Term?,
+  status: Status,
+
+  // The last master that was lost. It's kept until that one is back, even once another has taken
+  // over, so a host that seldom looks still finds out.
+  lost_master: ClockId?,
+}
+
+pub type NoReading = not_set | counter_went_back | out_of_range
+
+NoReading is Shown {
+  fn text(self) -> Text {
+    match self {
+      :not_set => "the clock has neither measured a master nor been elected"
+      :counter_went_back => "the counter is lower than at the last reading"
+      :out_of_range => "the master's time is out of range"
+    }
+  }
+}
 
 // The control loop's view of the master, before it's smoothed into the clock.
 pub data Estimate {
@@ -60,12 +99,15 @@ pub type Recorder {
   settings: Settings,
   boot: u32,
   election: Election,
+  clock: Clock = Clock(),
 
   // As a follower.
   pairing: Pairing,
   servo: Servo,
+  lost: ClockId? = none,
 
   // As a master.
+  has_led: Bool = false,
   sequence: u64 = 0,
   next_sync: Int = 0,
   owes_follow_up: Bool = false,
@@ -147,6 +189,54 @@ pub fn Recorder.sent(edit self, outgoing: Packet, at: Time) -> Packet? {
   @act_on(@pairing.sent(outgoing, at), outgoing.round.term)
 }
 
+// Returns the master's time at a reading of the counter, such as the one that a sample was taken
+// at. The readings have to be in order, but may lag behind those given to the other methods.
+pub fn Recorder.read(edit self, counter: Time) -> Reading fails NoReading {
+  claim never allocates
+
+  if @servo.line is none and not @has_led { fail :not_set }
+  line = @servo.line else Line {}
+  time = @clock.read(line, counter) catch refusal {
+    match refusal {
+      :counter_went_back => fail :counter_went_back
+      :out_of_range => fail :out_of_range
+    }
+  }
+
+  lost_master = @lost_master(counter)
+  if @election.role is :leader {
+    // Its followers get the line, which its clock may still be catching up with.
+    uncertainty = Ticks(min((round_to_tick(line.time_at(counter)) - time).abs(), max_time))
+    status: Status = if uncertainty > @settings.tolerance {
+      :settling
+    } else if lost_master is none {
+      :leading
+    } else {
+      :standing_in
+    }
+
+    return Reading { time, uncertainty, term: @own_term(), status, lost_master }
+  }
+
+  latest = @servo.latest
+    else return Reading { time, uncertainty: max_time, term: none, status: :settling, lost_master }
+
+  uncertainty = furthest(time, latest.bounds.earliest(counter), latest.bounds.latest(counter))
+  status: Status = if counter - latest.at > @settings.timeout {
+    :holdover
+  } else if @servo.is_settled() and uncertainty <= @settings.tolerance {
+    :locked
+  } else {
+    :settling
+  }
+
+  Reading { time, uncertainty, term: latest.term, status, lost_master }
+}
+
+// Lets the next reading jump straight to the master's time, forward or backward. Call it between
+// recordings, if a new master's time is too far off to catch up with at 500 ppm.
+pub fn Recorder.allow_jump(edit self) { @clock = Clock() }
+
 // The best clock that this recorder knows of, which may be its own.
 pub fn Recorder.elected(self) -> ClockId? { @election.favorite()?.id }
 
@@ -164,8 +254,30 @@ pub fn Recorder.estimate(self, counter: Time) -> Estimate? {
 }
 
 fn Recorder.advance(edit self, now: Time) {
+  @lost = @lost_master(now)
   @election.advance(now)
-  if @election.role is :leader { @servo.forget_master() }
+  if @election.role is :leader {
+    @has_led = true
+    @servo.forget_master()
+  }
+}
+
+// This goes by exchanges and not by syncs, since a link can fail in just one direction.
+fn Recorder.lost_master(self, now: Time) -> ClockId? {
+  if @servo.latest is some(latest) and now - latest.at > @settings.timeout {
+    latest.term.master
+  } else {
+    @lost
+  }
+}
+
+// The distance to the further of two times, rounded up. No real time is more than `max_time` away.
+fn furthest(time: Time, earliest: FineTime, latest: FineTime) -> Ticks {
+  claim result == max_time
+    or (result * one >= time * one - earliest and result * one >= latest - time * one)
+
+  distance = max((fine(time) - earliest).abs(), (latest - fine(time)).abs())
+  Ticks(min((distance + one - 1) >> fraction_bits, max_time))
 }
 
 fn Recorder.act_on(edit self, progress: Progress, term: Term) -> Packet? {
@@ -173,7 +285,7 @@ fn Recorder.act_on(edit self, progress: Progress, term: Term) -> Packet? {
     :waiting => none
     :send_request(request) => request
     :finished(exchange) => {
-      _ = @servo.add(term, exchange)
+      if @servo.add(term, exchange) and @lost == term.master { @lost = none }
       none
     }
   }

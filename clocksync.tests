@@ -89,3 +89,118 @@ test "a follower that takes over carries on its master's time" {
   sync = pair.follower.poll(now) else panic("no sync")
   expect pair.follower.sent(sync, now)?.message == Message.follow_up(now + 5_000_000)
 }
+
+const first_term = Term { master: 1, boot: 0, number: 1 }
+
+test "a follower locks on the fourth exchange, and reads its master's time" {
+  var pair = Pair(5_000_000)
+  pair.exchange(3)
+  expect pair.follower.read(pair.now) fails :not_set
+  pair.exchange()
+
+  // The cable's 50 ticks could all be in one direction, and the drift isn't known well yet.
+  expect pair.follower.read(pair.now + 200) == Reading {
+    time: pair.now + 5_000_200,
+    uncertainty: 52,
+    term: first_term,
+    status: :locked,
+    lost_master: none,
+  }
+
+  expect pair.follower.read(pair.now + 199) fails :counter_went_back
+  expect pair.follower.read(max_time) fails :out_of_range
+}
+
+test "a master can be read once it has gone unbeaten for a timeout" {
+  var master = Recorder(Rank { id: 1 }, 0, 0, quick)
+  _ = master.poll(80_000)
+  expect master.read(80_000) fails :not_set
+  _ = master.poll(80_001)
+  expect master.read(80_001) == Reading {
+    time: 80_001,
+    uncertainty: 0,
+    term: first_term,
+    status: :leading,
+    lost_master: none,
+  }
+}
+
+test "a reading isn't locked beyond the tolerance" {
+  tolerance = each(51, 52)
+  var pair = Pair(0, Settings { ..quick, tolerance })
+  pair.exchange(4)
+  expect pair.follower.read(pair.now + 200).status
+    == if tolerance == 52 { :locked } else { :settling }
+}
+
+test "a lost master is reported even if the host has stopped polling, until it's back" {
+  var pair = Pair(0)
+  pair.exchange(4)
+  last_locked = pair.follower.read(pair.now + 80_050)
+  expect last_locked.status == :locked and last_locked.lost_master is none
+  expect pair.follower.read(pair.now + 80_051)
+    is Reading { status: :holdover, lost_master: some(1), .. }
+  expect pair.follower.read(pair.now + 900_000).uncertainty > last_locked.uncertainty
+
+  pair.now += 900_000
+  pair.exchange()
+  expect pair.follower.read(pair.now) is Reading { status: :settling, lost_master: none, .. }
+  pair.exchange(3)
+  expect pair.follower.read(pair.now) is Reading { status: :locked, lost_master: none, .. }
+}
+
+test "a master whose syncs arrive but whose replies don't is lost too" {
+  var pair = Pair(0)
+  pair.exchange(4)
+  for _ in 0..9 {
+    pair.now += 10_000
+    expect pair.follower.receive(pair.master.poll(pair.now) else panic("no sync"), pair.now)
+      is not none
+  }
+
+  expect pair.follower.elected() == 1
+  expect pair.follower.read(pair.now) is Reading { status: :holdover, lost_master: some(1), .. }
+}
+
+test "a follower that takes over says that it's standing in" {
+  may_lead = each(true, false)
+  var pair = Pair(5_000_000)
+  pair.follower = Recorder(Rank { id: 2 }, 0, pair.now, Settings { ..quick, may_lead })
+  pair.exchange(4)
+  for waited in 0..=200_000 by 10_000 { _ = pair.follower.poll(pair.now + waited) }
+  reading = pair.follower.read(pair.now + 200_000)
+  expect reading.time == pair.now + 5_200_000 and reading.lost_master == 1
+  expect reading.status == if may_lead { :standing_in } else { :holdover }
+}
+
+test "a leader that's beaten stops vouching for its time at once" {
+  var pair = Pair(0)
+  pair.now += 90_000
+  _ = pair.follower.poll(pair.now)
+  expect pair.follower.read(pair.now).status == :leading
+  _ = pair.follower.receive(pair.master.poll(pair.now) else panic("no sync"), pair.now)
+  expect pair.follower.read(pair.now + 1) == Reading {
+    time: pair.now + 1,
+    uncertainty: max_time,
+    term: none,
+    status: :settling,
+    lost_master: none,
+  }
+}
+
+test "when the master restarts with another time, the clock jumps only if it's allowed to" {
+  var pair = Pair(5_000_000)
+  pair.exchange(4)
+  before = pair.follower.read(pair.now)
+  pair.ahead = each(0, 10_000_000)
+  pair.master = Recorder(Rank { id: 1 }, 1, pair.now + pair.ahead, quick)
+  pair.exchange(4)
+
+  after = pair.follower.read(pair.now)
+  expect after.time - before.time == if pair.ahead == 0 { 39_980 } else { 40_020 }
+  expect after.status == :settling and after.uncertainty >= 4_999_980
+
+  pair.follower.allow_jump()
+  jumped = pair.follower.read(pair.now)
+  expect jumped.time == pair.now + pair.ahead and jumped.status == :locked
+}
