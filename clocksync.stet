@@ -193,6 +193,24 @@ pub fn Recorder.sent(edit self, outgoing: Packet, at: Time) -> Packet? {
 // at. The readings have to be in order, but may lag behind those given to the other methods.
 pub fn Recorder.read(edit self, counter: Time) -> Reading fails NoReading {
   claim never allocates
+  claim if succeeds {
+    @last_time() == i128(result.time)
+  } else {
+    @last_time() == (old self).last_time()
+  }
+
+  claim if succeeds and (old self).last_time() is some(before) { result.time >= before }
+  claim if succeeds and result.status is :locked { result.uncertainty <= @settings.tolerance }
+
+  // The uncertainty reaches both of the servo's bounds.
+  claim if succeeds
+      and @servo.latest is some(latest)
+      and result.term == latest.term
+      and @election.role is not :leader
+      and result.uncertainty < max_time {
+    (result.time - result.uncertainty) * one <= latest.bounds.earliest(counter)
+      and latest.bounds.latest(counter) <= (result.time + result.uncertainty) * one
+  }
 
   if @servo.line is none and not @has_led { fail :not_set }
   line = @servo.line else Line {}
@@ -258,6 +276,7 @@ fn Recorder.advance(edit self, now: Time) {
   @election.advance(now)
   if @election.role is :leader {
     @has_led = true
+    if @servo.latest is some(latest) { @lost = latest.term.master }
     @servo.forget_master()
   }
 }
@@ -305,4 +324,25 @@ fn Recorder.own_round(self) -> Round { Round { term: @own_term(), sequence: @seq
 // no jump. Otherwise its time is its counter.
 fn Recorder.master_time(self, counter: Time) -> Time? {
   Time.of(round_to_tick((@servo.line else Line {}).time_at(counter)))
+}
+
+// These are for the laws in proved.stet.
+
+internal spec fn Recorder.last_time(self) -> i128? {
+  if @clock.last is some(mark) { mark.tick() } else { none }
+}
+
+// Whether the recorder's last exchange was with this master, and began over a timeout before `now`.
+internal spec fn Recorder.is_overdue(self, master: ClockId, now: Time) -> Bool {
+  @servo.latest is some(latest)
+    and latest.term.master == master
+    and now - latest.at > @settings.timeout
+}
+
+internal spec fn Recorder.is_measuring(self, master: ClockId) -> Bool {
+  @servo.latest is some(latest) and latest.term.master == master
+}
+
+internal spec fn Recorder.has_given_up(self, master: ClockId) -> Bool {
+  @servo.latest is none and @lost == master
 }
