@@ -1,0 +1,98 @@
+const second = 1_000_000_000
+const millisecond = 1_000_000
+
+// Recorder 1 is the best clock and is on the root. Recorder 2 is at the far end of the switches.
+fn chain(switches: [Switch], seed: Int, drift_ppb: Drift = 0, cable: Cable = Cable {}) -> Network {
+  var network = Network(switches[0], seed), last = network.root()
+  for switch in switches[1..] { last = network.add_switch(last, switch) }
+  network.add_recorder(network.root(), Instrument { rank: Rank { id: 1 }, counter: 1 << 60 })
+  network.add_recorder(last, Instrument { rank: Rank { id: 2 }, counter: 77, drift_ppb }, cable)
+  network
+}
+
+type Errors { mean: Int, worst: Int, uncertainty: Int }
+
+// Lets the history fill, and then compares the two recorders for ten seconds.
+fn errors_of(take network: Network) -> Errors {
+  network.run(5 * second)
+  var total = 0, worst = 0, uncertainty = 0
+  for _ in 0..200 {
+    network.run(50 * millisecond + 1)
+    reading = network.read(2)
+    error = (reading.time - network.read(1).time).abs()
+    expect reading.status == :locked and error <= reading.uncertainty
+    total += error
+    worst = max(worst, error)
+    uncertainty = max(uncertainty, reading.uncertainty)
+  }
+
+  Errors { mean: total / 200, worst, uncertainty }
+}
+
+type Loads = List<Load> where 1 <= it.size <= 4
+
+test "with equal paths, no drift and correcting switches, there's no error" (
+  loads: Loads,
+  cable: u16,
+  seed: u8,
+) {
+  switches = loads.map(load => Switch { load })
+  expect errors_of(chain(switches, seed, cable: Cable { up: cable, down: cable })).worst == 0
+}
+
+test "drift is found, and costs only a few ticks through busy switches that correct" {
+  drift_ppb = each(-249_000, -3_000, 40_000, 249_000)
+  switches = [Switch { load: 80, drift_ppb: 20_000 }, Switch { load: 80, drift_ppb: -35_000 }]
+  var network = chain(switches, 1, drift_ppb)
+  network.run(5 * second)
+  estimate = network.estimate(2) else panic("no estimate")
+  expect (estimate.drift_ppb - (billion * billion / (billion + drift_ppb) - billion)).abs() <= 2
+  errors = errors_of(network)
+  expect errors.worst <= 3 and errors.uncertainty < 2_000
+}
+
+test "a switch that doesn't correct costs little, since the least delayed exchanges are favored" {
+  // Its queues average 4,000 ticks each way, and a plain average is wrong by about 1,500.
+  switches = [Switch { load: 80 }, Switch { load: 40, corrects: false }]
+  expect errors_of(chain(switches, each(1..=5), 40_000)).mean < 50
+}
+
+test "the uncertainty covers the error even if no exchange escapes the queues" {
+  errors = errors_of(chain([Switch { load: 70, corrects: false }; 3], each(1..=3), 40_000))
+  expect errors.mean > 1_000
+}
+
+test "the uncertainty covers unequal paths, which no exchange can reveal" {
+  errors = errors_of(chain([Switch {}], 1, cable: Cable { up: each(0, 20_000), down: 10_000 }))
+  expect errors.mean == 5_000
+}
+
+test "every recorder on a tree elects the best clock" (grades: [(u8, u8); 6], seed: u8) {
+  var network = Network(Switch { load: 50 }, seed), switches: List<SwitchId> = [network.root()]
+  for i in 0..3 {
+    switches.push(network.add_switch(switches[i / 2], Switch { load: 50 }))
+  }
+
+  var ranks = List<Rank>()
+  for i, (priority, quality) in grades {
+    ranks.push(Rank { priority, quality, id: u64(i) })
+    network.add_recorder(switches[i % 4], Instrument { rank: ranks[i], counter: i * second })
+  }
+
+  network.run(2 * second)
+  best = ranks.min_by(rank => (rank.priority, rank.quality, rank.id)) else panic("no ranks")
+  for rank in ranks {
+    reading = network.read(rank.id)
+    expect network.elected(rank.id) == best.id and reading.time == network.read(best.id).time
+    expect reading.status == if rank == best { :leading } else { :locked }
+  }
+}
+
+test "an id has to be unique, and known" {
+  var network = chain([Switch {}], 0)
+  expect network.add_recorder(network.root(), Instrument {
+    rank: Rank { id: 2 },
+  }) fails Mistake.id_in_use(2)
+
+  expect network.read(3) fails Mistake.no_such_recorder(3)
+}
