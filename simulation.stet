@@ -19,6 +19,7 @@ pub type Load = Int where 0 <= it <= 99
 // Half of a Time's range, so that a counter which starts here has room to run for as long again.
 pub type Epoch = Int where 0 <= it <= (1 << 61) - (1 << 51)
 
+pub type Percent = Int where 0 <= it <= 100
 pub type Delay = Int where 0 <= it <= 1 << 40
 
 // Times are in ticks, and the defaults are for gigabit Ethernet and a tick of a nanosecond.
@@ -35,6 +36,13 @@ pub data Switch {
   // How long the largest frame of other traffic takes to send.
   longest_frame: Delay = 12_000,
   drift_ppb: Drift = 0,
+
+  // How often a port drops a packet.
+  loss: Percent = 0,
+
+  // How often a port sends an extra copy, up to `longest_straggle` later and so out of order.
+  repeats: Percent = 0,
+  longest_straggle: Delay = 500_000_000,
 }
 
 // Up is toward the root switch.
@@ -93,7 +101,14 @@ type SwitchState {
   routes: Map<ClockId, Size> = Map(),
 }
 
-type Host { setup: Instrument, recorder: Recorder, oscillator: Oscillator, port: Port }
+type Host {
+  setup: Instrument,
+  recorder: Recorder,
+  oscillator: Oscillator,
+  port: Port,
+  boot: u32 = 0,
+  is_plugged_in: Bool = true,
+}
 
 type Action = poll(Size) | send(Size, Packet) | arrive(to: Device, from: Device, Frame)
 
@@ -197,6 +212,29 @@ pub fn Network.elected(self, id: ClockId) -> ClockId? fails Mistake {
   @hosts[@index_of(id)].recorder.elected()
 }
 
+pub fn Network.allow_jump(edit self, id: ClockId) fails Mistake {
+  @hosts[@index_of(id)].recorder.allow_jump()
+}
+
+// A recorder that's unplugged keeps running, and can still be read.
+pub fn Network.set_plugged_in(edit self, id: ClockId, is_plugged_in: Bool) fails Mistake {
+  @hosts[@index_of(id)].is_plugged_in = is_plugged_in
+}
+
+// Changes the pace of a recorder's oscillator, as a change in temperature would.
+pub fn Network.set_drift(edit self, id: ClockId, drift_ppb: Drift) fails Mistake {
+  edit host = @hosts[@index_of(id)]
+  host.oscillator = Oscillator { since: @now, reading: host.oscillator.exact(@now), drift_ppb }
+}
+
+// Cycles a recorder's power, so that its counter starts again. Packets on their way still arrive.
+pub fn Network.restart(edit self, id: ClockId) fails Mistake {
+  edit host = @hosts[@index_of(id)]
+  host.boot +%= 1
+  host.oscillator = Oscillator(@now, host.setup.counter, host.oscillator.drift_ppb)
+  host.recorder = Recorder(host.setup.rank, host.boot, host.setup.counter, host.setup.settings)
+}
+
 fn Network.index_of(self, id: ClockId) -> Size fails Mistake {
   @host_indexes.get(id) else fail :no_such_recorder(id)
 }
@@ -219,6 +257,7 @@ fn Network.poll(edit self, index: Size) {
 
 fn Network.deliver(edit self, index: Size, frame: Frame) {
   edit host = @hosts[index]
+  if not host.is_plugged_in { return }
   @send_soon(index, host.recorder.receive(parse(frame), host.oscillator.counter(@now)))
 }
 
@@ -229,7 +268,11 @@ fn Network.send_soon(edit self, index: Size, answer: Packet?) {
 
 fn Network.send(edit self, index: Size, outgoing: Packet) {
   edit host = @hosts[index]
-  @agenda.plan(@now + host.port.delay, :arrive(host.port.to, :host(index), packet.encode(outgoing)))
+  if host.is_plugged_in {
+    frame = packet.encode(outgoing)
+    @agenda.plan(@now + host.port.delay, :arrive(host.port.to, :host(index), frame))
+  }
+
   @send_soon(index, host.recorder.sent(outgoing, host.oscillator.counter(@now)))
 }
 
@@ -245,22 +288,33 @@ fn Network.forward(edit self, index: Size, from: Device, frame: Frame) {
   }
 }
 
-fn Network.enqueue(edit self, index: Size, port_index: Size, take frame: Frame) {
+fn Network.enqueue(edit self, index: Size, port_index: Size, frame: Frame) {
   setup = @switches[index].setup
-  edit port = @switches[index].ports[port_index]
+  if @rng.below(100) < setup.loss { return }
 
   // As in a queue with random arrivals, the number of frames ahead is geometric.
   var leaves = @now + setup.latency
   while @rng.below(100) < setup.load { leaves += @rng.below(setup.longest_frame + 1) }
-  port.free_at = max(leaves, port.free_at)
+  edit port = @switches[index].ports[port_index]
+  leaves = max(leaves, port.free_at)
+  port.free_at = leaves
 
+  @transmit(index, port_index, frame, leaves)
+  if @rng.below(100) < setup.repeats {
+    @transmit(index, port_index, frame, leaves + @rng.below(setup.longest_straggle + 1))
+  }
+}
+
+fn Network.transmit(edit self, index: Size, port_index: Size, take frame: Frame, leaves: Ticks) {
+  setup = @switches[index].setup
   if setup.corrects {
     oscillator = Oscillator(0, 0, setup.drift_ppb)
-    held = oscillator.counter(port.free_at) - oscillator.counter(@now)
+    held = oscillator.counter(leaves) - oscillator.counter(@now)
     packet.add_holding_time(edit frame, held) catch e { panic("a switch refused a frame: {e}") }
   }
 
-  @agenda.plan(port.free_at + port.delay, :arrive(port.to, :switch(index), frame))
+  port = @switches[index].ports[port_index]
+  @agenda.plan(leaves + port.delay, :arrive(port.to, :switch(index), frame))
 }
 
 // The simulated cables never damage a frame.

@@ -96,3 +96,127 @@ test "an id has to be unique, and known" {
 
   expect network.read(3) fails Mistake.no_such_recorder(3)
 }
+
+test "lost, repeated and reordered packets never put an error into the offset" (seed: u8) {
+  switch = Switch { load: 60, loss: 3, repeats: 40 }
+  expect errors_of(chain([switch, switch], seed)).worst == 0
+}
+
+// Three recorders whose counters are far apart, and whose oscillators differ.
+fn three_recorders(switch: Switch, seed: Int) -> Network {
+  var network = Network(switch, seed)
+  far = network.add_switch(network.root(), Switch { ..switch, corrects: true })
+  for id in 1..=3 {
+    setup = Instrument { rank: Rank { id: u64(id) }, counter: id << 40, drift_ppb: id * 30_000 }
+    network.add_recorder(if id == 1 { network.root() } else { far }, setup)
+  }
+
+  network
+}
+
+test "when the master is unplugged, all say so, the next best takes over, and they stay together" {
+  var network = three_recorders(Switch { load: 60 }, each(1..=5))
+  network.run(6 * second)
+  network.set_plugged_in(1, false)
+  network.run(second + 1)
+  for id in [u64(2), 3] { expect network.read(id).lost_master == 1 }
+  expect network.read(2).status == :holdover
+
+  network.run(3 * second)
+  (two, three) = (network.read(2), network.read(3))
+  expect two.status == :standing_in and three.status == :locked and three.lost_master == 1
+  expect two.term == three.term and (two.time - three.time).abs() <= 3
+  expect (two.time - network.read(1).time).abs() <= 10
+
+  network.set_plugged_in(1, true)
+  network.run(second)
+  for id in [u64(2), 3] {
+    reading = network.read(id)
+    expect reading.status == :locked and reading.lost_master is none
+    expect (reading.time - network.read(1).time).abs() <= 10
+  }
+}
+
+test "a recorder locks again after its oscillator changes pace by far more than it allows for" {
+  var network = chain([Switch { load: 50 }], 1)
+  network.run(6 * second)
+  _ = network.read(2)
+  network.set_drift(2, each(-100_000, 3_000, 100_000))
+  expect errors_of(network).worst <= 3
+}
+
+type Member = Int where 1 <= it <= 3
+
+type Mishap =
+  | wait(u8)
+  | unplug(Member)
+  | plug_in(Member)
+  | restart(Member)
+  | warm(Member, u8)
+  | allow_jump(Member)
+
+type Mishaps = List<Mishap> where it.size <= 16
+
+test "whatever goes wrong, time runs forward and the uncertainty is honest" (
+  mishaps: Mishaps,
+  corrects: Bool,
+  seed: u8,
+) {
+  var network = three_recorders(Switch { load: 50, corrects, loss: 2, repeats: 20 }, seed)
+  var times = [0; 4]
+  watch(edit network, edit times, 100)
+  for mishap in mishaps {
+    match mishap {
+      :wait(steps) => watch(edit network, edit times, steps)
+      :unplug(id) => network.set_plugged_in(u64(id), false)
+      :plug_in(id) => network.set_plugged_in(u64(id), true)
+
+      // No two oscillators move apart by more than the 1,000 ppb that the settings allow.
+      :warm(id, ppb) => network.set_drift(u64(id), id * 30_000 + ppb)
+      :restart(id) => {
+        network.restart(u64(id))
+        times[id] = 0
+      }
+      :allow_jump(id) => {
+        network.allow_jump(u64(id))
+        times[id] = 0
+      }
+    }
+
+    watch(edit network, edit times, 20)
+  }
+
+  // Once the trouble is over, they all come back to the best clock.
+  for id in 1..=3 { network.set_plugged_in(u64(id), true) }
+  watch(edit network, edit times, 300)
+  for id in 1..=3 { network.allow_jump(u64(id)) }
+  expect network.read(1).status is :leading | :standing_in
+  for id in [u64(2), 3] {
+    reading = network.read(id)
+    expect reading.status == :locked and reading.term == network.read(1).term
+  }
+}
+
+// Reads every recorder at each step of 20 ms, and checks the readings against each other.
+fn watch(edit network: Network, edit times: [Int; 4], steps: Size) {
+  for _ in 0..steps {
+    network.run(20 * millisecond)
+    var readings = List<Reading>()
+    for id in 1..=3 {
+      reading = network.read(u64(id)) catch clocksync.NoReading(reason) {
+        expect reason == :not_set and times[id] == 0
+        continue
+      }
+
+      expect reading.time >= times[id]
+      times[id] = reading.time
+      for other in readings {
+        if other.term == reading.term {
+          expect (other.time - reading.time).abs() <= other.uncertainty + reading.uncertainty
+        }
+      }
+
+      readings.push(reading)
+    }
+  }
+}
