@@ -128,7 +128,7 @@ pub fn Recorder.new(
     settings,
     boot,
     election: Election(rank, settings.may_lead, settings.timeout, now),
-    pairing: Pairing(rank.id, boot),
+    pairing: Pairing(rank.id, boot, settings.timeout),
     servo: Servo(settings.timeout, settings.stamp_error, wander),
   }
 }

@@ -3,7 +3,7 @@
 import ./clocksync { Recorder }
 import ./core/exchange { Arrival }
 import ./core/pairing { Pairing }
-import ./core/units { Time }
+import ./core/units { Ticks, Time }
 import ./packet { ClockId, Packet, Requester, Round }
 
 // Everything that a host can do to a recorder, apart from `allow_jump`.
@@ -84,8 +84,8 @@ pub data Event { packet: Packet, at: Time, was_sent: Bool }
 
 // Whatever packets pass, the four timestamps of a finished exchange come from the sync, follow-up,
 // request and reply of one round, and the reply answers that very request.
-pub fn pair_timestamps(id: ClockId, boot: u32, events: [Event]) {
-  var pairing = Pairing(id, boot)
+pub fn pair_timestamps(id: ClockId, boot: u32, timeout: Ticks, events: [Event]) {
+  var pairing = Pairing(id, boot, timeout)
   for event in events {
     invariant pairing.requester.id == id and pairing.requester.boot == boot
     invariant if pairing.sync is some(sync) {

@@ -5,10 +5,12 @@ must not panic
 
 import ../packet { ClockId, Packet, Requester, Round }
 import ./exchange { Arrival, Exchange }
-import ./units { Time }
+import ./units { Ticks, Time }
 
 // Each timestamp is written once, so a repeated packet changes nothing.
 pub type Pairing {
+  timeout: Ticks,
+  opened_at: Time = 0,
   pub readonly round: Round? = none,
   pub readonly requester: Requester,
   pub readonly sync_left: Time? = none,
@@ -19,15 +21,15 @@ pub type Pairing {
 
 pub type Progress = waiting | send_request(Packet) | finished(Exchange)
 
-pub fn Pairing.new(id: ClockId, boot: u32) -> Pairing {
-  Pairing { requester: Requester { id, boot, attempt: 0 } }
+pub fn Pairing.new(id: ClockId, boot: u32, timeout: Ticks) -> Pairing {
+  Pairing { timeout, requester: Requester { id, boot, attempt: 0 } }
 }
 
 pub fn Pairing.receive(edit self, packet: Packet, at: Time) -> Progress {
   // A follow-up can overtake its sync, so either of them opens a round.
-  if packet.message is :sync(_) | :follow_up(_) and @is_new(packet.round) {
+  if packet.message is :sync(_) | :follow_up(_) and @is_new(packet.round, at) {
     requester = Requester { ..@requester, attempt: @requester.attempt +% 1 }
-    self = Pairing { round: packet.round, requester }
+    self = Pairing { timeout: @timeout, opened_at: at, round: packet.round, requester }
   }
 
   if @round != packet.round { return :waiting }
@@ -59,9 +61,10 @@ pub fn Pairing.sent(edit self, packet: Packet, at: Time) -> Progress {
   @progress()
 }
 
-fn Pairing.is_new(self, round: Round) -> Bool {
+// A round expires, or one wrong sequence number would shut out the rest of its master's term.
+fn Pairing.is_new(self, round: Round, now: Time) -> Bool {
   open = @round else return true
-  round.term != open.term or round.sequence > open.sequence
+  round.term != open.term or round.sequence > open.sequence or now - @opened_at > @timeout
 }
 
 fn Pairing.progress(self) -> Progress {

@@ -24,7 +24,7 @@ const whole = Exchange {
 }
 
 test "an exchange finishes once, in whatever order its timestamps come" {
-  var pairing = Pairing(2, 0)
+  var pairing = Pairing(2, 0, 1_000)
   request = pairing.open(packet_of(7, :sync(3)), 200)
   order = each([0, 1, 2], [0, 2, 1], [1, 0, 2], [1, 2, 0], [2, 0, 1], [2, 1, 0])
   for pass in 0..2 {
@@ -41,7 +41,7 @@ test "an exchange finishes once, in whatever order its timestamps come" {
 }
 
 test "a follow-up can overtake its sync, and a repeated sync is ignored" {
-  var pairing = Pairing(2, 0)
+  var pairing = Pairing(2, 0, 1_000)
   expect pairing.receive(packet_of(7, :follow_up(100)), 190) == :waiting
   request = pairing.open(packet_of(7, :sync(3)), 200)
   expect pairing.receive(packet_of(7, :sync(9)), 210) == :waiting
@@ -50,7 +50,7 @@ test "a follow-up can overtake its sync, and a repeated sync is ignored" {
 }
 
 test "stragglers from an earlier round don't fill the gaps in this one" {
-  var pairing = Pairing(2, 0)
+  var pairing = Pairing(2, 0, 1_000)
   earlier = pairing.open(packet_of(6, :sync(0)), 50)
   request = pairing.open(packet_of(7, :sync(3)), 200)
   expect pairing.receive(packet_of(6, :sync(0)), 201) == :waiting
@@ -63,7 +63,7 @@ test "stragglers from an earlier round don't fill the gaps in this one" {
 }
 
 test "a reply to another recorder, or to this one before it restarted, isn't ours" {
-  var other = each(Pairing(3, 1), Pairing(2, 0)), pairing = Pairing(2, 1)
+  var other = each(Pairing(3, 1, 1_000), Pairing(2, 0, 1_000)), pairing = Pairing(2, 1, 1_000)
   theirs = other.open(packet_of(7, :sync(3)), 1)
   request = pairing.open(packet_of(7, :sync(3)), 200)
   _ = pairing.receive(packet_of(7, :follow_up(100)), 250)
@@ -73,7 +73,7 @@ test "a reply to another recorder, or to this one before it restarted, isn't our
 }
 
 test "a round that's opened twice doesn't take the reply to its first request" {
-  var pairing = Pairing(2, 0)
+  var pairing = Pairing(2, 0, 1_000)
   first = pairing.open(packet_of(7, :sync(0), boot: 1), 10)
   _ = pairing.open(packet_of(7, :sync(0), boot: 0), 20)  // From before the master restarted.
   second = pairing.open(packet_of(7, :sync(3), boot: 1), 200)
@@ -81,4 +81,11 @@ test "a round that's opened twice doesn't take the reply to its first request" {
   _ = pairing.sent(second, 300)
   expect pairing.receive(reply_to(first, 2), 450) == :waiting
   expect pairing.receive(reply_to(second, 400), 500) == :finished(whole)
+}
+
+test "a sequence number from the far future holds things up only for a timeout" {
+  var pairing = Pairing(2, 0, 1_000)
+  _ = pairing.open(packet_of(1 << 60, :sync(0)), 10)
+  expect pairing.receive(packet_of(7, :sync(0)), 1_010) == :waiting
+  expect pairing.receive(packet_of(8, :sync(0)), 1_011) is :send_request(_)
 }
