@@ -1,0 +1,40 @@
+import clocksync { Rank }
+
+// One end of a cable that takes no time.
+type FakeHardware { now: Time, inbox: List<(Frame, Time)> = [], outbox: List<Frame> = [] }
+
+FakeHardware is Hardware {
+  fn counter(self) -> Time { @now }
+
+  fn receive(edit self) -> (Frame, Time)? { @inbox.pop() }
+
+  fn send(edit self, frame: Frame, _to: clocksync.ClockId?) -> Time {
+    @outbox.push(frame)
+    @now
+  }
+}
+
+fn step_on(edit own: FakeHardware, edit other: FakeHardware, edit recorder: Recorder) -> Reading? {
+  var reading: Reading? = none
+  with Hardware = edit own {
+    reading = some(step(edit recorder)) catch :not_set { none }
+  }
+
+  for frame in own.outbox { other.inbox.push((frame, other.now)) }
+  own.outbox.clear()
+  reading
+}
+
+test "two hosts that run the loop agree on the time" {
+  var a = FakeHardware { now: 9_000_000 }, b = FakeHardware { now: 0 }
+  var master = Recorder(Rank { id: 1 }, 0, a.now), follower = Recorder(Rank { id: 2 }, 0, b.now)
+  for millisecond in 0..2_000 {
+    a.now += 1_000_000
+    b.now += 1_000_000
+    leading = step_on(edit a, edit b, edit master)
+    following = step_on(edit b, edit a, edit follower)
+    if millisecond > 1_000 {
+      expect following?.status == :locked and following?.time == leading?.time
+    }
+  }
+}
