@@ -24,14 +24,11 @@ pub data Bounds { anchor: Bracket, least_drift: Drift, greatest_drift: Drift }
 pub fn Bracket.of(exchange: Exchange, stamp_error: StampError) -> Bracket {
   Bracket {
     low_at: exchange.sync.at,
-    low: exchange.least_offset() - stamp_error - correction_error(exchange.sync.correction),
+    low: exchange.least_offset() - stamp_error - exchange.sync.correction_error(),
     high_at: exchange.request_left,
-    high: exchange.greatest_offset() + stamp_error + correction_error(exchange.request.correction),
+    high: exchange.greatest_offset() + stamp_error + exchange.request.correction_error(),
   }
 }
-
-// A switch measures its holding time by its own oscillator, which may be 500 ppm fast.
-fn correction_error(correction: Time) -> Time { (correction + 1999) / 2000 }
 
 fn Bracket.width(self) -> i128 { i128(@high) - @low }
 

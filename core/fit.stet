@@ -21,7 +21,7 @@ pub type Near = Int where -(1 << 45) <= it <= 1 << 45
 pub data Point { time: Near = 0, offset: Near = 0, round_trip: Near = 0 }
 
 // A line through the points' weighted center. The offset is in fixed point.
-pub data Fit { time: Near, offset: FineNear, drift: Drift, shortest_round_trip: Near }
+pub data Fit { time: Near, offset: FineNear, drift: Drift }
 
 type FineNear = i128 where -(1 << 85) <= it <= 1 << 85
 type Weight = Int where 0 <= it <= full_trust * full_trust
@@ -56,7 +56,7 @@ pub fn fit(points: [Point], noise: Near) -> Fit {
   time = Near(time_sum / total)
   offset = FineNear(offset_sum * one / total)
   drift = slope(points, weights, time, Near(offset / one))
-  Fit { time, offset, drift, shortest_round_trip: shortest }
+  Fit { time, offset, drift }
 }
 
 // Returns the shortest and the fourth shortest, or the longest if there are fewer than four.

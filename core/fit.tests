@@ -10,8 +10,7 @@ fn on_a_line(count: Size, interval: Int, gain: Int) -> List<Point> {
 fn Fit.newest_offset(self) -> F64 { (F64(@offset) - F64(@drift) * F64(@time)) / F64(one) }
 
 test "one exchange gives an offset, and no drift" {
-  expect fit([Point { round_trip: 9 }], 0)
-    == Fit { time: 0, offset: 0, drift: 0, shortest_round_trip: 9 }
+  expect fit([Point { round_trip: 9 }], 0) == Fit { time: 0, offset: 0, drift: 0 }
 }
 
 test "points on a line give that line, over a short history or a very long one" {
@@ -32,7 +31,7 @@ test "four exchanges that met no queue outweigh all the rest" {
   }
 
   found = fit(points, 16)
-  expect found.newest_offset().abs() < 1.0 and found.shortest_round_trip == 1_000
+  expect found.newest_offset().abs() < 1.0
 }
 
 test "a slope that no oscillator has is held to the limit" {

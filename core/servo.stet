@@ -20,8 +20,18 @@ pub type Span = Int where 1 <= it <= 1 << 40
 // The latest word on a master. `at` is when the newest exchange's sync arrived.
 pub data Measurement { term: Term, at: Time, bounds: Bounds }
 
-type Sample { midpoint: Time = 0, offset: Int = 0, turnaround: Brief = 0, round_trip: Brief = 0 }
-type Brief = Int where -(1 << 44) <= it <= 1 << 44
+type Sample {
+  midpoint: Time = 0,
+  offset: Int = 0,
+  turnaround: Brief = 0,
+  round_trip: Brief = 0,
+
+  // How wrong the corrections may be. It counts as delay, or a long wait in a switch with a fast
+  // oscillator would make a round trip look short, and so win the most trust for the worst offset.
+  correction_error: Brief = 0,
+}
+
+type Brief = Int where -(1 << 43) <= it <= 1 << 43
 
 pub type Servo {
   timeout: Span,
@@ -96,7 +106,8 @@ pub fn Servo.add(edit self, term: Term, exchange: Exchange) -> Bool {
     center = sample.midpoint + found.time
     offset = fine(sample.offset) + found.offset - i128(center) * found.drift
     @line = Line { offset, drift: found.drift }
-    @round_trip = found.shortest_round_trip
+    best = points[..@count].find_min_by(point => point.round_trip) else never
+    @round_trip = points[best].round_trip - @samples[best].correction_error
   }
 
   true
@@ -111,6 +122,9 @@ fn Servo.sample_of(self, exchange: Exchange) -> Sample? {
     offset: exchange.offset(),
     turnaround,
     round_trip: try Brief.of(round_trip),
+    correction_error: try Brief.of(
+      exchange.sync.correction_error() + exchange.request.correction_error()
+    ),
   }
 }
 
@@ -134,6 +148,6 @@ fn Sample.relative_to(self, newest: Sample, drift: Drift) -> Point? {
   Point {
     time: try Near.of(@midpoint - newest.midpoint),
     offset: try Near.of(i128(@offset) - newest.offset),
-    round_trip: Near(@round_trip - gained),
+    round_trip: Near(@round_trip - gained + @correction_error),
   }
 }

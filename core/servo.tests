@@ -87,3 +87,21 @@ test "an exchange that's impossible or stale is left out" {
   expect not servo.add(term, exchange)
   expect servo == servo_after(15)
 }
+
+test "a long wait in a switch with a fast oscillator doesn't pass for a short round trip" {
+  var servo = servo_after(20)
+
+  // The switch is 100 ppm fast, so it reports a tenth of a second as 10,000 ticks too long.
+  good = exchange_at(21 * second, 7_000)
+  sync = Arrival { ..good.sync, correction: 100_010_000 }
+  expect servo.add(term, Exchange { ..good, sync_left: good.sync_left - 100_000_000, sync })
+  expect servo.offset_at(21 * second) == 7_000 and servo.round_trip == 1_000
+}
+
+test "a master that's more than 500 ppm fast is never settled on" {
+  var servo = Servo(10 * second, 0, 0)
+  for i in 1..40 {
+    expect servo.add(term, exchange_at(i * second, i * 510_000))
+    expect servo.line is none
+  }
+}
