@@ -220,3 +220,19 @@ fn watch(edit network: Network, edit times: [Int; 4], steps: Size) {
     }
   }
 }
+
+test "it works at the longest settings, with counters that are as far apart as can be" {
+  settings = Settings { interval: 1 << 39, timeout: 1 << 40, wander: 0 }
+  (master_counter, counter) = each((0, (1 << 61) - (1 << 51)), ((1 << 61) - (1 << 51), 0))
+  var network = Network(Switch { load: 99 })
+  master = Instrument { rank: Rank { id: 1 }, settings, counter: master_counter }
+  network.add_recorder(network.root(), master)
+  follower = Instrument { rank: Rank { id: 2 }, settings, counter, drift_ppb: 249_000 }
+  network.add_recorder(network.root(), follower)
+
+  // The drift's last bit is worth 8 ticks at this distance from the middle of the history.
+  network.run(100 << 39)
+  reading = network.read(2)
+  expect reading.status == :locked
+  expect (reading.time - network.read(1).time).abs() <= min(10, reading.uncertainty)
+}
