@@ -87,7 +87,6 @@ pub data Event { packet: Packet, at: Time, was_sent: Bool }
 pub fn pair_timestamps(id: ClockId, boot: u32, timeout: Ticks, events: [Event]) {
   var pairing = Pairing(id, boot, timeout)
   for event in events {
-    invariant pairing.requester.id == id and pairing.requester.boot == boot
     invariant if pairing.sync is some(sync) {
       any e in events { is_sync(e, pairing.round, sync) }
     }

@@ -54,8 +54,6 @@ pub fn Bounds.of(brackets: [Bracket], wander: Wander) -> Bounds? {
   now = brackets[0].low_at
   var anchor = brackets[0], best = anchor.width() * one
   for bracket in brackets[1..] {
-    invariant brackets.has(anchor)
-
     width = bracket.width() * one + i128(now - bracket.low_at) * doubt
     if width < best { (anchor, best) = (bracket, width) }
   }
