@@ -3,7 +3,7 @@
 
 must not panic
 
-import ./units { Drift, FineTime, Time, fine, one, round_to_tick }
+import ./units { Drift, FineTime, Time, fine, max_time, one, round_to_tick }
 
 // 500 ppm: how much faster or slower than the estimate the clock may run while it catches up.
 const max_slew = one / 2000
@@ -33,6 +33,13 @@ pub fn Clock.read(edit self, target: Line, counter: Time) -> Time fails Refusal 
   claim if fails { self == old self }
   claim if succeeds {
     @last is some(mark) and mark.counter == counter and result == mark.tick()
+  }
+
+  // Once it has started, it refuses only a counter that went back, or a time near the end of time.
+  claim if old @last is some(mark)
+      and counter >= mark.counter
+      and 0 <= mark.tick() < max_time - 2 * (counter - mark.counter) {
+    succeeds
   }
 
   // It keeps within 0.1% of the counter's pace, so it neither runs backward nor jumps.

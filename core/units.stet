@@ -28,4 +28,8 @@ pub type Drift = Int where -max_drift <= it <= max_drift
 
 pub fn fine(ticks: Int) -> FineTime { i128(ticks) * one }
 
-pub fn round_to_tick(time: FineTime) -> i128 { (time + one / 2) >> fraction_bits }
+pub fn round_to_tick(time: FineTime) -> i128 {
+  claim -one < 2 * (result * one - time) <= one
+
+  (time + one / 2) >> fraction_bits
+}
