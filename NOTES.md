@@ -17,3 +17,21 @@
 5. The master's time is never further from a reading than the uncertainty that comes with it.
 6. Recorders that can hear each other end up following the best clock among them.
 7. No packet can crash a recorder or a switch.
+
+## Other rules that a user would notice
+- A recorder locks after four exchanges, which is half a second by default. A clock that would be
+  master can't be read until it has gone unbeaten for a timeout.
+- A master's time is its counter, unless it has followed another. Then it carries on that one's
+  time and pace, so a failover causes no jump.
+- A master counts as lost when exchanges stop finishing, even if its syncs still arrive. Another is
+  elected only when the syncs stop too.
+- A master that restarts within the timeout isn't reported as lost. Its followers go back to
+  `settling`, under a new term.
+- An exchange that contradicts the history empties it, and the recorder is `settling` until it has
+  four again. One that's impossible, or whose round trip is longer than the timeout, is ignored.
+- Only the latest sync's exchange is open, so a round trip longer than the interval never finishes.
+- Samples have to be read in the order they were taken. An earlier counter is refused.
+- Times run from 0 to 2^62 - 1 ticks, and an interval or a timeout is at most 2^40. These keep the
+  control loop's sums within 128 bits.
+- In the simulator, a switch's other traffic is drawn afresh for each packet, and doesn't come in
+  bursts that last from one exchange to the next.

@@ -1,2 +1,102 @@
 # clocksync
-Aligns the clocks of instruments across busy switches. SPEC.md says what it's to do.
+Lines up the clocks of instruments across busy switches, so that samples from separate recorders
+can be compared. The recorders elect the best clock and exchange timestamped packets with it. A
+switch adds the time that it held each packet to a correction field, and where one can't, the
+least delayed exchanges count for most. An integer control loop finds the offset and drift from the
+last 32 exchanges, and every reading comes with an uncertainty.
+
+The exchange is modeled on IEEE 1588 (PTP), but doesn't use its packets.
+
+## Start here
+Add the package to your project with `stet add DIR lab/clocksync`, where DIR is this folder. This
+program syncs two recorders through a simulated switch that's 80% busy:
+
+```stet
+import lab/clocksync { Rank }
+import lab/clocksync/simulation { Instrument, Network, Switch }
+
+fn main() {
+  var network = Network(Switch { load: 80 })
+  network.add_recorder(network.root(), Instrument { rank: Rank { id: 1 }, counter: 7_000_000_000 })
+  network.add_recorder(network.root(), Instrument { rank: Rank { id: 2 }, drift_ppb: 40_000 })
+  network.run(5_000_000_000)  // Five seconds, in nanoseconds.
+
+  for id in [u64(1), 2] {
+    reading = network.read(id)
+    Console.print("{id} is {reading.status.name} at {reading.time}, within {reading.uncertainty}")
+  }
+}
+```
+```
+1 is leading at 12000000000, within 0
+2 is locked at 12000000000, within 286
+```
+
+The demo shows a wind tunnel whose master is unplugged and comes back. Build and run it with
+`stet build demo/main.stet -o tmp/demo && tmp/demo`.
+
+## In a recorder
+A `Recorder` does no input or output. You give it readings of a free-running counter, and send the
+packets that it returns. [demo/host.stet](demo/host.stet) is the whole loop, ready to copy.
+
+| Call | What it does |
+|-|-|
+| `Recorder(rank, boot, now, settings)` | Starts one. The lowest `Rank` wins the election. `boot` must differ on each start. |
+| `poll(now)` | Returns a sync to send, if one is due. Call it a few times in each interval. |
+| `receive(packet, at)` | Takes a packet that arrived, and returns any answer. |
+| `sent(packet, at)` | Takes the time that a packet left, and returns any packet that must follow it. |
+| `read(counter)` | Returns the `Reading` for a sample. It fails with `:not_set` until there's a time to give. |
+| `estimate(counter)`, `elected()` | Report the offset, drift and round trip, and who won the election. |
+| `allow_jump()` | Lets the next reading jump to the master's time, even backward. Use it between recordings. |
+
+`clocksync/packet` has `encode` and `decode` for the 64-byte frames, and `add_holding_time` for a
+switch. Times are in ticks of any length, and the default `Settings` suit nanoseconds.
+
+| A reading's status | Means |
+|-|-|
+| `locked` | It follows a master that still answers, and its uncertainty is within the tolerance. |
+| `settling` | It needs more exchanges, or its uncertainty is over the tolerance. |
+| `holdover` | It has lost its master, and runs on its last estimate, with a growing uncertainty. |
+| `leading` | It's the master. |
+| `standing_in` | It's the master because it lost its own. It may just have been cut off. |
+
+Two readings can be compared if they have the same `term`, which names one spell of one master.
+`lost_master` names a master that was lost, even after another has taken over.
+
+The uncertainty is a worst case, and is usually far more than the real error, since no exchange
+can tell how its round trip was split between the two directions. It assumes that all oscillators
+are within 500 ppm of the master's time, and that `stamp_error` and `wander` in the settings are
+true of your hardware. Frames have no checksum or signature, so the network has to be trusted.
+
+## How well it does
+In test/long_run.stet, 64 recorders run for ten minutes on switches that are 50 to 70% busy. The
+worst error is about 20 ns through switches that correct, and 7 µs behind one that doesn't.
+
+On one x86-64 core, a reading takes about 30 ns, a whole exchange 1.5 µs, and a switch's update
+2 ns. To time them, run `stet build bench/main.stet -o tmp/bench && tmp/bench`.
+
+## What's proved
+- **With equal path delays, no drift and correcting switches, an exchange gives the exact offset.**
+  A difference between the paths costs half of itself, to within a tick. A switch adds exactly its
+  holding time, and a packet decodes to what was encoded. That the control loop carries the exact
+  offset through to a reading is only tested.
+- **Timestamps from different exchanges are never paired,** whatever packets the pairing code is
+  given. That the recorder hands it packets unchanged, and that a master puts the right times in
+  its packets, is only tested.
+- **A reading is never earlier than the one before,** whatever happens between them, unless the
+  host calls `allow_jump`. The clock that gives them keeps within 0.1% of the counter's pace, give
+  or take a tick.
+- **A recorder that loses its master says so.** After a timeout of silence, any reading names the
+  lost master and is neither `locked` nor `leading`. Other clocks' packets can't keep it locked to
+  that master.
+- **If the drift is steady, and the limits taken from each exchange are true, the bounds on the
+  master's time are true,** and a follower's uncertainty reaches both. Taking those limits, choosing
+  the exchanges to keep, drift that wanders, and how tight the bounds are, are only tested.
+- On hearing a sync, the election favors a clock that's at least as good as its sender, and doesn't
+  change to a worse one. That a whole network settles on the best is only tested.
+- No packet, frame or counter reading can make a recorder or the packet code panic. The compiler
+  also checks that sending, receiving and reading never allocate.
+
+The fit is tested against least squares in floating point. Accuracy, failover and recovery are
+tested on simulated networks that lose, repeat and reorder packets, with pulled cables, restarts
+and changing drift. Nothing is proved of the simulator, and nothing has run on real hardware.
