@@ -22,7 +22,8 @@
 - A recorder locks after four exchanges, which is half a second by default. A clock that would be
   master can't be read until it has gone unbeaten for a timeout.
 - A master's time is its counter, unless it has followed another. Then it carries on that one's
-  time and pace, so a failover causes no jump.
+  time and pace, so a failover causes no jump. That pace is held to 499 ppm from its own
+  oscillator's, so a follower allows for a master that's up to 1,000 ppm from its own.
 - A master counts as lost when exchanges stop finishing, even if its syncs still arrive. Another is
   elected only when the syncs stop too.
 - A master that restarts within the timeout isn't reported as lost. Its followers go back to

@@ -65,7 +65,7 @@ Two readings can be compared if they have the same `term`, which names one spell
 
 The uncertainty is a worst case, and is usually far more than the real error, since no exchange
 can tell how its round trip was split between the two directions. It assumes that all oscillators
-are within 500 ppm of the master's time, and that `stamp_error` and `wander` in the settings are
+are within 500 ppm of each other, and that `stamp_error` and `wander` in the settings are
 true of your hardware. Frames have no checksum or signature, so the network has to be trusted.
 
 ## How well it does

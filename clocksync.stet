@@ -123,7 +123,7 @@ pub fn Recorder.new(
 ) -> Recorder {
   claim never allocates
 
-  wander = min((settings.wander * one).ceil_div(billion), units.max_drift)
+  wander = (settings.wander * one).ceil_div(billion)
   Recorder {
     settings,
     boot,
@@ -277,7 +277,7 @@ fn Recorder.advance(edit self, now: Time) {
   if @election.role is :leader {
     @has_led = true
     if @servo.latest is some(latest) { @lost = latest.term.master }
-    @servo.forget_master()
+    @servo.take_over()
   }
 }
 
@@ -323,7 +323,7 @@ fn Recorder.own_round(self) -> Round { Round { term: @own_term(), sequence: @seq
 // A master that used to follow another carries on that one's time, so that its own followers see
 // no jump. Otherwise its time is its counter.
 fn Recorder.master_time(self, counter: Time) -> Time? {
-  Time.of(round_to_tick((@servo.line else Line {}).time_at(counter)))
+  Time.of(round_to_tick(@servo.own_line.time_at(counter)))
 }
 
 // These are for the laws in proved.stet.

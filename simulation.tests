@@ -236,3 +236,27 @@ test "it works at the longest settings, with counters that are as far apart as c
   expect reading.status == :locked
   expect (reading.time - network.read(1).time).abs() <= min(10, reading.uncertainty)
 }
+
+// Recorder 1 is the best clock, and the other two oscillators lie on either side of its own.
+fn three_on(switch: Switch, seed: Int, drift_ppb: Drift) -> Network {
+  var network = Network(switch, seed)
+  for i, drift in [0, drift_ppb, -drift_ppb] {
+    setup = Instrument { rank: Rank { id: u64(i + 1) }, drift_ppb: drift }
+    network.add_recorder(network.root(), setup)
+  }
+
+  network
+}
+
+test "the uncertainty is honest under a stand-in that had barely measured its master's pace" {
+  var network = three_on(Switch { load: 98, corrects: false }, 42, each(40_000, 249_000))
+  network.run(620 * millisecond)
+  network.set_plugged_in(1, false)
+  network.run(60 * second)
+  for _ in 0..100 {
+    network.run(50 * millisecond)
+    (two, three) = (network.read(2), network.read(3))
+    expect two.status == :standing_in and two.term == three.term
+    expect (two.time - three.time).abs() <= two.uncertainty + three.uncertainty
+  }
+}

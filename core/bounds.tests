@@ -22,14 +22,14 @@ test "a bracket allows for wrong timestamps, and for a switch whose oscillator i
   }
 
   expect Bracket.of(exchange, 3)
-    == Bracket { low_at: 9_100, low: 4_895, high_at: 9_200, high: 5_103 }
+    == Bracket { low_at: 9_100, low: 4_893, high_at: 9_200, high: 5_103 }
 }
 
 test "one exchange says nothing about the drift" {
   bounds = Bounds.of([around(second, 70, 10)], 0) else panic("no bounds")
   expect bounds.offsets(second) == (60, 80)
-  expect bounds.offsets(second + 2_000_000) == (-940, 1_080)
-  expect bounds.offsets(second - 2_000_000) == (-940, 1_080)
+  expect bounds.offsets(second + 1_000_000) == (-940, 1_080)
+  expect bounds.offsets(second - 1_000_000) == (-940, 1_080)
 }
 
 test "two exchanges limit the drift, and wander loosens the limit" {
@@ -49,7 +49,7 @@ test "an exchange that met no queue is the anchor, although it isn't the newest"
 }
 
 test "exchanges that need an impossible drift are refused" {
-  expect Bounds.of([around(2 * second, 600_000, 10), around(second, 0, 10)], 0) is none
+  expect Bounds.of([around(2 * second, 1_000_100, 10), around(second, 0, 10)], 0) is none
   bounds = Bounds.of([around(second, 0, 10)], 0) else panic("no bounds")
   expect bounds.allows(around(second, each(-20, 20), 10))
   expect not bounds.allows(around(second, each(-21, 21), 10))

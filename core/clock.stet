@@ -3,10 +3,13 @@
 
 must not panic
 
-import ./units { Drift, FineTime, Time, fine, max_time, one, round_to_tick }
+import ./units { Drift, FineTime, Time, fine, max_drift, max_pace, max_time, one, round_to_tick }
 
 // 500 ppm: how much faster or slower than the estimate the clock may run while it catches up.
 const max_slew = one / 2000
+
+// 0.1%: how far from the counter's pace the clock may run, with drift and catching up together.
+const max_stray = one / 1000
 
 // An estimate of the master's time at every reading of the counter. The offset is for a reading
 // of 0, and is in fixed point.
@@ -14,8 +17,20 @@ pub data Line { offset: FineOffset = 0, drift: Drift = 0 }
 
 pub type FineOffset = i128 where -(1 << 105) <= it <= 1 << 105
 
+// A line that a master may give out as its time. No follower could keep up with a steeper one.
+pub type MasterLine = Line where -max_pace <= it.drift <= max_pace
+
 pub fn Line.time_at(self, counter: Time) -> FineTime {
   fine(counter) + @offset + i128(counter) * @drift
+}
+
+// If a master's counter and a follower's are within 500 ppm, the master's time runs within the
+// drift that the follower allows for, whatever pace the master took over.
+pub proof fn master_can_be_followed(line: MasterLine, from: Time, to: Time, follower_ticks: Time) {
+  require 2000 * (to - from - follower_ticks).abs() <= follower_ticks
+
+  claim (line.time_at(to) - line.time_at(from) - follower_ticks * one).abs()
+    <= follower_ticks * max_drift
 }
 
 // Only the last reading ties the clock down, and not the arrival of a packet. So samples that
@@ -56,8 +71,9 @@ pub fn Clock.read(edit self, target: Line, counter: Time) -> Time fails Refusal 
   if @last is some(mark) {
     if counter < mark.counter { fail :counter_went_back }
     elapsed = i128(counter - mark.counter)
-    steady = mark.time + elapsed * (one + target.drift)
-    time = time.clamp(steady - elapsed * max_slew, steady + elapsed * max_slew)
+    slowest = one + max(target.drift - max_slew, -max_stray)
+    fastest = one + min(target.drift + max_slew, max_stray)
+    time = time.clamp(mark.time + elapsed * slowest, mark.time + elapsed * fastest)
   }
 
   reached = FineTime.of(time) else fail :out_of_range

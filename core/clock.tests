@@ -1,4 +1,4 @@
-import ./units { max_drift, max_time }
+import ./units { max_time }
 
 fn ahead_by(ticks: Int) -> Line { Line { offset: fine(ticks) } }
 
@@ -27,6 +27,14 @@ test "it runs forward under an estimate that's far behind, and as slow as can be
   var clock = Clock()
   expect clock.read(ahead_by(1 << 60), 0) == 1 << 60
   expect clock.read(Line { drift: -max_drift }, 1_000_000) == (1 << 60) + 999_000
+}
+
+test "drift and catching up together stay within 0.1% of the counter's pace" {
+  sign = each(1, -1)
+  var clock = Clock()
+  expect clock.read(ahead_by(1 << 40), 0) == 1 << 40
+  steep = Line { offset: fine((1 << 40) + sign * 5_000), drift: sign * one * 8 / 10_000 }
+  expect clock.read(steep, 1_000_000) == (1 << 40) + 1_000_000 + sign * 1_000
 }
 
 test "a reading that's refused leaves the clock alone" {

@@ -7,8 +7,8 @@ import ./units { Ticks, Time }
 // When a packet arrived, and how long the correcting switches on its way had held it.
 pub data Arrival { at: Time, correction: Ticks }
 
-// A switch measures its holding time by its own oscillator, which may be 500 ppm out.
-pub fn Arrival.correction_error(self) -> Ticks { @correction.ceil_div(2000) }
+// A switch measures its holding time by its own oscillator, which may be `max_drift` out.
+pub fn Arrival.correction_error(self) -> Ticks { @correction.ceil_div(1000) }
 
 // The sync left and the request arrived by the master's clock. The other two times are by the
 // recorder's counter.

@@ -35,7 +35,7 @@ test "four exchanges that met no queue outweigh all the rest" {
 }
 
 test "a slope that no oscillator has is held to the limit" {
-  expect fit(on_a_line(4, 1_000, 1), 0).drift == max_drift
+  expect fit(on_a_line(4, 1_000, 2), 0).drift == max_drift
   expect fit(on_a_line(4, 1_000, -1_000_000), 0).drift == -max_drift
 }
 

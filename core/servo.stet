@@ -5,10 +5,10 @@ must not panic
 
 import ../packet { Term }
 import ./bounds { Bounds, Bracket, StampError, Wander }
-import ./clock { Line }
+import ./clock { Line, MasterLine }
 import ./exchange { Exchange }
 import ./fit { Near, Point, fit, max_points }
-import ./units { Drift, Time, fine, fraction_bits }
+import ./units { Drift, Time, fine, fraction_bits, max_pace }
 
 // Fewer exchanges than this don't move the line. That gives the ones after a stray timestamp the
 // chance to contradict it.
@@ -49,6 +49,9 @@ pub type Servo {
   // These outlive the history, so that the clock has something to run on until the next lock.
   pub readonly line: Line? = none,
   pub readonly round_trip: Int = 0,
+
+  // The time that this recorder gives out whenever it's the master.
+  pub readonly own_line: MasterLine = Line {},
 } where count <= max_points
 
 pub fn Servo.new(timeout: Span, stamp_error: StampError, wander: Wander) -> Servo {
@@ -58,9 +61,10 @@ pub fn Servo.new(timeout: Span, stamp_error: StampError, wander: Wander) -> Serv
 // Whether the line was fitted to the same master's time as the bounds.
 pub fn Servo.is_settled(self) -> Bool { @count >= exchanges_to_lock }
 
-pub fn Servo.forget_master(edit self) {
+pub fn Servo.take_over(edit self) {
   @count = 0
   @latest = none
+  if @line is not none { @line = @own_line }
 }
 
 // Returns false, and changes nothing, if the exchange is impossible or too stale to use.
@@ -104,8 +108,10 @@ pub fn Servo.add(edit self, term: Term, exchange: Exchange) -> Bool {
   if @is_settled() {
     found = fit(points[..@count], @stamp_error)
     center = sample.midpoint + found.time
-    offset = fine(sample.offset) + found.offset - i128(center) * found.drift
-    @line = Line { offset, drift: found.drift }
+    offset = fine(sample.offset) + found.offset
+    pace = found.drift.clamp(-max_pace, max_pace)
+    @line = Line { offset: offset - i128(center) * found.drift, drift: found.drift }
+    @own_line = Line { offset: offset - i128(center) * pace, drift: pace }
     best = points[..@count].find_min_by(point => point.round_trip) else never
     @round_trip = points[best].round_trip - @samples[best].correction_error
   }

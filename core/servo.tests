@@ -98,10 +98,26 @@ test "a long wait in a switch with a fast oscillator doesn't pass for a short ro
   expect servo.offset_at(21 * second) == 7_000 and servo.round_trip == 1_000
 }
 
-test "a master that's more than 500 ppm fast is never settled on" {
+test "a master that's more than 1,000 ppm fast is never settled on" {
   var servo = Servo(10 * second, 0, 0)
   for i in 1..40 {
-    expect servo.add(term, exchange_at(i * second, i * 510_000))
+    expect servo.add(term, exchange_at(i * second, i * 1_010_000))
     expect servo.line is none
   }
+}
+
+test "a master that's 990 ppm out is followed, but only 499 ppm of its pace is carried on" {
+  sign = each(1, -1)
+  var servo = Servo(10 * second, 0, 0)
+  for i in 1..=5 {
+    expect servo.add(term, exchange_at(i * second, sign * i * 990_000))
+  }
+
+  expect servo.offset_at(6 * second) == sign * 5_940_000
+
+  // The two lines meet in the middle of the history.
+  servo.take_over()
+  expect servo.line == servo.own_line
+  expect servo.offset_at(3 * second) == sign * 2_970_000
+  expect servo.offset_at(4 * second) == sign * (2_970_000 + 499_000)
 }

@@ -20,8 +20,12 @@ pub const one = 1 << fraction_bits
 // A time in fixed point. It has room for times that are out of range, which an estimate can reach.
 pub type FineTime = i128 where -(1 << 110) <= it <= 1 << 110
 
-// 500 ppm. A pair of ordinary crystals is within 200.
-pub const max_drift = one / 2000
+// 1,000 ppm. Any two oscillators are taken to be within 500, but a master's time may run up to
+// `max_pace` from its own oscillator, and the two add up.
+pub const max_drift = one / 1000
+
+// 499 ppm. It's short of 500 because the two rates compound.
+pub const max_pace = one * 499 / 1_000_000
 
 // How much faster the master's clock runs than the counter, in fixed point.
 pub type Drift = Int where -max_drift <= it <= max_drift
