@@ -35,4 +35,4 @@
 - Times run from 0 to 2^62 - 1 ticks, and an interval or a timeout is at most 2^40. These keep the
   control loop's sums within 128 bits.
 - In the simulator, a switch's other traffic is drawn afresh for each packet, and doesn't come in
-  bursts that last from one exchange to the next.
+  bursts that last from one exchange to the next. A queue that stands is set by `set_backlog`.

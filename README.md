@@ -72,6 +72,11 @@ true of your hardware. Frames have no checksum or signature, so the network has 
 In test/long_run.stet, 64 recorders run for ten minutes on switches that are 50 to 70% busy. The
 worst error is about 20 ns through switches that correct, and 7 µs behind one that doesn't.
 
+A queue that stands in one direction at a switch that doesn't correct, as an upload's does, can't
+be told from an offset. The uncertainty grows to cover it, so a recorder behind a long one is soon
+`settling`. Once it has outlasted the history, which is four seconds by default, the clock is
+pulled off by about half of the queue's wait, and afterward comes back at 500 ppm.
+
 On one x86-64 core, a reading takes about 30 ns, a whole exchange 1.5 µs, and a switch's update
 2 ns. To time them, run `stet build bench/main.stet -o tmp/bench && tmp/bench`.
 

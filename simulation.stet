@@ -90,7 +90,7 @@ fn Oscillator.counter(self, now: Ticks) -> Time { Time(@exact(now) / billion) }
 type Device = switch(Size) | host(Size)
 
 // One direction of a cable. Packets leave in order, and the last one is due to at `free_at`.
-type Port { to: Device, delay: Delay, free_at: Ticks = 0 }
+type Port { to: Device, delay: Delay, backlog: Delay = 0, free_at: Ticks = 0 }
 
 // The first port of each switch but the root leads up. `routes` has the port for each recorder
 // that's below it.
@@ -100,6 +100,9 @@ type SwitchState {
   ports: List<Port>,
   routes: Map<ClockId, Size> = Map(),
 }
+
+// The recorder has to exist, so if it isn't below this switch, it's above it.
+fn SwitchState.port_toward(self, id: ClockId) -> Size { @routes.get(id) else 0 }
 
 type Host {
   setup: Instrument,
@@ -227,6 +230,15 @@ pub fn Network.set_drift(edit self, id: ClockId, drift_ppb: Drift) fails Mistake
   host.oscillator = Oscillator { since: @now, reading: host.oscillator.exact(@now), drift_ppb }
 }
 
+// Makes a queue stand at the switch's port that leads toward a recorder, as an upload would. Each
+// packet waits this long there, on top of the switch's load, until it's set again.
+pub fn Network.set_backlog(edit self, switch: SwitchId, toward: ClockId, backlog: Delay)
+    fails Mistake {
+  _ = @index_of(toward)
+  edit state = @switches[switch.index]
+  state.ports[state.port_toward(toward)].backlog = backlog
+}
+
 // Cycles a recorder's power, so that its counter starts again. Packets on their way still arrive.
 pub fn Network.restart(edit self, id: ClockId) fails Mistake {
   edit host = @hosts[@index_of(id)]
@@ -278,8 +290,7 @@ fn Network.send(edit self, index: Size, outgoing: Packet) {
 
 fn Network.forward(edit self, index: Size, from: Device, frame: Frame) {
   if parse(frame).destination() is some(id) {
-    // Only recorders that exist are written to, so one that isn't below this switch is above it.
-    @enqueue(index, @switches[index].routes.get(id) else 0, frame)
+    @enqueue(index, @switches[index].port_toward(id), frame)
     return
   }
 
@@ -293,9 +304,9 @@ fn Network.enqueue(edit self, index: Size, port_index: Size, frame: Frame) {
   if @rng.below(100) < setup.loss { return }
 
   // As in a queue with random arrivals, the number of frames ahead is geometric.
-  var leaves = @now + setup.latency
-  while @rng.below(100) < setup.load { leaves += @rng.below(setup.longest_frame + 1) }
   edit port = @switches[index].ports[port_index]
+  var leaves = @now + setup.latency + port.backlog
+  while @rng.below(100) < setup.load { leaves += @rng.below(setup.longest_frame + 1) }
   leaves = max(leaves, port.free_at)
   port.free_at = leaves
 

@@ -95,6 +95,7 @@ test "an id has to be unique, and known" {
   }) fails Mistake.id_in_use(2)
 
   expect network.read(3) fails Mistake.no_such_recorder(3)
+  expect network.set_backlog(network.root(), 3, 0) fails Mistake.no_such_recorder(3)
 }
 
 test "lost, repeated and reordered packets never put an error into the offset" (seed: u8) {
@@ -154,6 +155,7 @@ type Mishap =
   | restart(Member)
   | warm(Member, u8)
   | allow_jump(Member)
+  | backlog(Member, u8)
 
 type Mishaps = List<Mishap> where it.size <= 16
 
@@ -170,6 +172,8 @@ test "whatever goes wrong, time runs forward and the uncertainty is honest" (
       :wait(steps) => watch(edit network, edit times, steps)
       :unplug(id) => network.set_plugged_in(u64(id), false)
       :plug_in(id) => network.set_plugged_in(u64(id), true)
+      :backlog(id, size) =>
+        network.set_backlog(network.root(), u64(id), Int(size) * Int(size) * 3_000)
 
       // No two oscillators move apart by more than the 1,000 ppb that the settings allow.
       :warm(id, ppb) => network.set_drift(u64(id), id * 30_000 + ppb)
@@ -187,7 +191,11 @@ test "whatever goes wrong, time runs forward and the uncertainty is honest" (
   }
 
   // Once the trouble is over, they all come back to the best clock.
-  for id in 1..=3 { network.set_plugged_in(u64(id), true) }
+  for id in 1..=3 {
+    network.set_plugged_in(u64(id), true)
+    network.set_backlog(network.root(), u64(id), 0)
+  }
+
   watch(edit network, edit times, 300)
   for id in 1..=3 { network.allow_jump(u64(id)) }
   expect network.read(1).status is :leading | :standing_in
@@ -258,5 +266,76 @@ test "the uncertainty is honest under a stand-in that had barely measured its ma
     (two, three) = (network.read(2), network.read(3))
     expect two.status == :standing_in and two.term == three.term
     expect (two.time - three.time).abs() <= two.uncertainty + three.uncertainty
+  }
+}
+
+// Compares recorder 2 with its master every 50 ms, and returns the worst error.
+fn Network.worst_error(edit self, ticks: Ticks) -> Int {
+  var worst = 0
+  for _ in 0..ticks / (50 * millisecond) {
+    @run(50 * millisecond)
+    (master, follower) = (@read(1), @read(2))
+    error = (follower.time - master.time).abs()
+    expect follower.term == master.term and error <= follower.uncertainty
+    expect follower.status != :locked or error <= Settings {}.tolerance
+    worst = max(worst, error)
+  }
+
+  worst
+}
+
+// Lets the history fill, and then starts a queue on the way to one of the two recorders.
+fn uploading(switch: Switch, toward: ClockId, backlog: Delay) -> Network {
+  var network = chain([switch], 1, 40_000)
+  network.run(5 * second)
+  network.set_backlog(network.root(), toward, backlog)
+  network
+}
+
+test "a standing queue costs nothing at a switch that corrects" {
+  var network = uploading(Switch { load: 40 }, each(1, 2), 5 * millisecond)
+  expect network.worst_error(10 * second) <= 3
+}
+
+test "a queue that stands for less than the history doesn't move the clock" {
+  toward = each(u64(1), 2)
+  var network = uploading(Switch { corrects: false }, toward, each(100_000, 100 * millisecond))
+  expect network.worst_error(3 * second) <= 4
+  network.set_backlog(network.root(), toward, 0)
+  expect network.worst_error(5 * second) <= 4 and network.read(2).status == :locked
+}
+
+test "a queue that outlasts the history costs half of its wait, and the recorder says so" {
+  (toward, sign) = each((u64(1), 1), (u64(2), -1))
+  var network = uploading(Switch { corrects: false }, toward, 5 * millisecond)
+  expect network.worst_error(12 * second) <= 2_500_002
+  reading = network.read(2)
+  expect (reading.time - network.read(1).time - sign * 2_500_000).abs() <= 2
+  expect reading.status == :settling
+
+  // At 500 ppm, it takes five seconds to come back.
+  network.set_backlog(network.root(), toward, 0)
+  expect network.worst_error(6 * second) <= 2_500_002
+  expect network.worst_error(second) <= 3 and network.read(2).status == :locked
+}
+
+test "a queue that's longer than the interval loses the master until it clears" {
+  toward = each(u64(1), 2)
+  var network = uploading(Switch { corrects: false }, toward, 200 * millisecond)
+  _ = network.worst_error(5 * second)
+  expect network.read(2) is Reading { status: :holdover, lost_master: some(1), .. }
+  network.set_backlog(network.root(), toward, 0)
+  _ = network.worst_error(2 * second)
+  expect network.read(2) is Reading { status: :locked, lost_master: none, .. }
+}
+
+test "the uncertainty covers a queue that grows so steadily that it passes for drift" (seed: u8) {
+  toward = each(u64(1), 2)
+  growth = each(500, 20_000, 150_000)
+  var network = chain([Switch { load: 40, corrects: false }], seed, each(-249_000, 249_000))
+  network.run(5 * second)
+  for step in 0..200 {
+    network.set_backlog(network.root(), toward, min(step, 200 - step) * growth)
+    _ = network.worst_error(50 * millisecond)
   }
 }
