@@ -22,8 +22,10 @@
 - A recorder locks after four exchanges, which is half a second by default. A clock that would be
   master can't be read until it has gone unbeaten for a timeout.
 - A master's time is its counter, unless it has followed another. Then it carries on that one's
-  time and pace, so a failover causes no jump. That pace is held to 499 ppm from its own
-  oscillator's, so a follower allows for a master that's up to 1,000 ppm from its own.
+  time and pace, so a failover causes no jump. But queues can pass for drift, so that pace goes at
+  most 200 ppm further from its oscillator's than the exchanges prove, and 499 ppm in all.
+- A follower allows for a master that's up to 1,000 ppm from its oscillator. Its clock never runs
+  further from it than that, so past 500 ppm it has less than the usual room to close a gap.
 - A master counts as lost when exchanges stop finishing, even if its syncs still arrive. Another is
   elected only when the syncs stop too.
 - A master that restarts within the timeout isn't reported as lost. Its followers go back to

@@ -339,3 +339,13 @@ test "the uncertainty covers a queue that grows so steadily that it passes for d
     _ = network.worst_error(50 * millisecond)
   }
 }
+
+test "a stand-in carries on a pace that it has measured well, however far that is from its own" {
+  var network = chain([Switch { load: 60 }], 1, each(-249_000, 249_000))
+  network.set_drift(1, each(-249_000, 0, 249_000))
+  network.run(6 * second)
+  network.set_plugged_in(1, false)
+  network.run(4 * second)
+  reading = network.read(2)
+  expect reading.status == :standing_in and (reading.time - network.read(1).time).abs() <= 10
+}

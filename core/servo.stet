@@ -8,11 +8,14 @@ import ./bounds { Bounds, Bracket, StampError, Wander }
 import ./clock { Line, MasterLine }
 import ./exchange { Exchange }
 import ./fit { Near, Point, fit, max_points }
-import ./units { Drift, Time, fine, fraction_bits, max_pace }
+import ./units { Drift, Time, fine, fraction_bits, max_pace, one }
 
 // Fewer exchanges than this don't move the line. That gives the ones after a stray timestamp the
 // chance to contradict it.
 pub const exchanges_to_lock = 4
+
+// 200 ppm, which is as far apart as a pair of ordinary crystals can be.
+const likely_drift = one / 5000
 
 // A whole history of gaps this long still fits in a Near.
 pub type Span = Int where 1 <= it <= 1 << 40
@@ -109,7 +112,7 @@ pub fn Servo.add(edit self, term: Term, exchange: Exchange) -> Bool {
     found = fit(points[..@count], @stamp_error)
     center = sample.midpoint + found.time
     offset = fine(sample.offset) + found.offset
-    pace = found.drift.clamp(-max_pace, max_pace)
+    pace = pace_to_carry(found.drift, bounds)
     @line = Line { offset: offset - i128(center) * found.drift, drift: found.drift }
     @own_line = Line { offset: offset - i128(center) * pace, drift: pace }
     best = points[..@count].find_min_by(point => point.round_trip) else never
@@ -117,6 +120,17 @@ pub fn Servo.add(edit self, term: Term, exchange: Exchange) -> Bool {
   }
 
   true
+}
+
+// A fit through queues can have any slope. A follower corrects that with its next exchanges, but a
+// master would keep it for good, and leave its followers no room to catch up. So it goes no more
+// than `likely_drift` further from its counter's pace than the bounds show that it should.
+fn pace_to_carry(fitted: Drift, bounds: Bounds) -> Drift {
+  claim -max_pace <= result <= max_pace
+
+  slowest = max(min(bounds.greatest_drift, 0) - likely_drift, -max_pace)
+  fastest = min(max(bounds.least_drift, 0) + likely_drift, max_pace)
+  fitted.clamp(slowest, fastest)
 }
 
 fn Servo.sample_of(self, exchange: Exchange) -> Sample? {

@@ -121,3 +121,18 @@ test "a master that's 990 ppm out is followed, but only 499 ppm of its pace is c
   expect servo.offset_at(3 * second) == sign * 2_970_000
   expect servo.offset_at(4 * second) == sign * (2_970_000 + 499_000)
 }
+
+test "of a pace that may be all queue, only 200 ppm is carried on" {
+  sign = each(1, -1)
+  var servo = Servo(10 * second, 0, 0)
+
+  // There's no drift. One path gets longer as the other gets shorter.
+  for i in -2..=2 {
+    (out, back) = (2_000_000 - sign * i * 900_000, 2_000_000 + sign * i * 900_000)
+    expect servo.add(term, exchange_at((i + 3) * second, 7_000, out, back))
+  }
+
+  expect servo.offset_at(4 * second) == 7_000 + sign * 900_000
+  servo.take_over()
+  expect servo.offset_at(4 * second) == 7_000 + sign * 200_000
+}
