@@ -346,3 +346,5 @@ internal spec fn Recorder.is_measuring(self, master: ClockId) -> Bool {
 internal spec fn Recorder.has_given_up(self, master: ClockId) -> Bool {
   @servo.latest is none and @lost == master
 }
+
+internal spec fn Recorder.open_round(self) -> Pairing { @pairing }
