@@ -86,7 +86,8 @@ On one x86-64 core, a reading takes about 30 ns, a whole exchange 1.5 µs, and a
   holding time, and a packet decodes to what was encoded. That the control loop carries the exact
   offset through to a reading is only tested.
 - **Timestamps from different exchanges are never paired,** whatever packets a recorder is given.
-  That a master puts the right times in its packets is only tested.
+  A master uses each round once, and its follow-ups and replies hold its time for the very packet
+  that they answer.
 - **A reading is never earlier than the one before,** whatever happens between them, unless the
   host calls `allow_jump`. The clock that gives them keeps within 0.1% of the counter's pace, give
   or take a tick.

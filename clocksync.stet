@@ -9,7 +9,7 @@ pub module
 // This covers every module that the recorder uses, so no packet can crash it.
 must not panic
 
-import ./core/clock { Clock, Line }
+import ./core/clock { Clock, Line, MasterLine }
 import ./core/election { Election }
 import ./core/pairing { Pairing, Progress }
 import ./core/servo { Servo }
@@ -348,3 +348,25 @@ internal spec fn Recorder.has_given_up(self, master: ClockId) -> Bool {
 }
 
 internal spec fn Recorder.open_round(self) -> Pairing { @pairing }
+
+internal spec fn Recorder.terms(self) -> Int { @election.terms }
+
+internal spec fn Recorder.syncs(self) -> Int { @sequence }
+
+// The time that it gives out, if it's now the master of this term.
+internal spec fn Recorder.time_in(self, term: Term) -> MasterLine? {
+  if @election.is_sending() and term == @own_term() { @servo.own_line } else { none }
+}
+
+internal spec fn Recorder.owes(self, round: Round) -> Bool {
+  @owes_follow_up and round == @own_round()
+}
+
+// It never follows itself, and while it leads, its clock runs on the time that it gives out.
+internal spec fn Recorder.is_in_order(self, id: ClockId) -> Bool {
+  @election.own.id == id
+    and not @is_measuring(id)
+    and (if @election.role is :follower(master, _) { master.id != id })
+    and (if @servo.line is none { @servo.own_line == Line {} })
+    and (if @election.role is :leader { (@servo.line else Line {}) == @servo.own_line })
+}

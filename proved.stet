@@ -1,8 +1,8 @@
 // Laws about any series of calls. This file is only here for its proofs, and can't be imported.
 
-part laws/pairing
+part laws/master, laws/pairing
 
-import ./clocksync { ClockId, Packet, Rank, Recorder, Settings, Term, Time }
+import ./clocksync { ClockId, Packet, Rank, Reading, Recorder, Settings, Term, Time }
 
 // How a recorder was started.
 pub data Start { rank: Rank, boot: u32, now: Time, settings: Settings }
@@ -12,14 +12,25 @@ fn Start.recorder(self) -> Recorder { Recorder(@rank, @boot, @now, @settings) }
 // Everything that a host can do to a recorder.
 pub type Call = poll(Time) | receive(Packet, Time) | sent(Packet, Time) | read(Time) | allow_jump
 
-fn make(edit recorder: Recorder, call: Call) {
-  match call {
-    :poll(now) => _ = recorder.poll(now)
-    :receive(packet, at) => _ = recorder.receive(packet, at)
-    :sent(packet, at) => _ = recorder.sent(packet, at)
-    :read(counter) => _ = recorder.read(counter) catch _ { return }
-    :allow_jump => recorder.allow_jump()
+type Outcome = nothing | packet(Packet) | reading(Reading)
+
+fn make(edit recorder: Recorder, call: Call) -> Outcome {
+  answer = match call {
+    :poll(now) => recorder.poll(now)
+    :receive(packet, at) => recorder.receive(packet, at)
+    :sent(packet, at) => recorder.sent(packet, at)
+    :read(counter) => return :reading(recorder.read(counter) catch _ { return :nothing })
+    :allow_jump => {
+      recorder.allow_jump()
+      none
+    }
   }
+
+  if answer is some(packet) { :packet(packet) } else { :nothing }
+}
+
+fn holds(fact: ProofOnly<Bool>) {
+  proved require fact
 }
 
 // Whatever happens between two readings, short of `allow_jump`, the second isn't earlier.
@@ -30,7 +41,7 @@ pub fn read_twice(edit recorder: Recorder, first: Time, calls: [Call], second: T
   for call in calls {
     invariant recorder.last_time() is some(time) and time >= before
 
-    if call is not :allow_jump { make(edit recorder, call) }
+    if call is not :allow_jump { _ = make(edit recorder, call) }
   }
 
   recorder.read(second).time >= before
@@ -76,7 +87,7 @@ pub fn read_among_others(
       continue
     }
 
-    make(edit recorder, call)
+    _ = make(edit recorder, call)
   }
 
   reading = recorder.read(now)

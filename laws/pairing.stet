@@ -17,7 +17,7 @@ pub fn pair_timestamps(start: Start, calls: [Call]) {
   for call in calls {
     invariant is_gathered(recorder.open_round(), start, calls)
 
-    make(edit recorder, call)
+    _ = make(edit recorder, call)
   }
 }
 
