@@ -94,9 +94,9 @@ On one x86-64 core, a reading takes about 30 ns, a whole exchange 1.5 µs, and a
 - **A recorder that loses its master says so.** After a timeout of silence, any reading names the
   lost master and is neither `locked` nor `leading`. Other clocks' packets can't keep it locked to
   that master.
-- **If the drift is steady, and the limits taken from each exchange are true, the bounds on the
-  master's time are true,** and a follower's uncertainty reaches both. Taking those limits, choosing
-  the exchanges to keep, drift that wanders, and how tight the bounds are, are only tested.
+- **If the drift keeps within `wander`, and the limits taken from each exchange are true, the bounds
+  on the master's time are true,** and a follower's uncertainty reaches both. Taking those limits,
+  choosing the exchanges to keep, and how tight the bounds are, are only tested.
 - On hearing a sync, the election favors a clock that's at least as good as its sender, and doesn't
   change to a worse one. That a whole network settles on the best is only tested.
 - No packet, frame or counter reading can make a recorder or the packet code panic. The compiler

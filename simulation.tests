@@ -349,3 +349,17 @@ test "a stand-in carries on a pace that it has measured well, however far that i
   reading = network.read(2)
   expect reading.status == :standing_in and (reading.time - network.read(1).time).abs() <= 10
 }
+
+test "the uncertainty is honest while an oscillator warms as fast as the settings allow, for long" {
+  sign = each(1, -1)
+  var network = chain([Switch {}], 1)
+  network.run(5 * second)
+
+  // That's 960 ppb over each history, and 14 times the wander in all.
+  for step in 1..=1_200 {
+    network.set_drift(2, sign * step * 12)
+    _ = network.worst_error(50 * millisecond)
+  }
+
+  expect network.read(2).status == :locked
+}

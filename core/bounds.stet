@@ -36,8 +36,10 @@ fn Bracket.width(self) -> i128 { i128(@high) - @low }
 pub fn Bounds.of(brackets: [Bracket], wander: Wander) -> Bounds? {
   require brackets.size >= 1
 
-  claim every truth: Steady {
-    if every bracket in brackets { bracket.holds(truth) } {
+  claim every truth: Truth {
+    if truth.is_possible()
+        and truth.fastest - truth.slowest <= wander
+        and every bracket in brackets { bracket.holds(truth) } {
       result is some(bounds) and bounds.holds(truth)
     }
   }
@@ -62,8 +64,8 @@ pub fn Bounds.of(brackets: [Bracket], wander: Wander) -> Bounds? {
 }
 
 pub fn Bounds.earliest(self, counter: Time) -> FineTime {
-  claim every truth: Steady {
-    if @holds(truth) { result <= counter * one + truth.offset_at(counter) }
+  claim every truth: Truth {
+    if truth.is_possible() and @holds(truth) { result <= truth.time_at(counter) }
   }
 
   elapsed = counter - @anchor.low_at
@@ -72,8 +74,8 @@ pub fn Bounds.earliest(self, counter: Time) -> FineTime {
 }
 
 pub fn Bounds.latest(self, counter: Time) -> FineTime {
-  claim every truth: Steady {
-    if @holds(truth) { result >= counter * one + truth.offset_at(counter) }
+  claim every truth: Truth {
+    if truth.is_possible() and @holds(truth) { result >= truth.time_at(counter) }
   }
 
   elapsed = counter - @anchor.high_at
@@ -101,8 +103,8 @@ fn narrowest(brackets: [Bracket]) -> Bracket {
 }
 
 fn least_slope(older: Bracket, newer: Bracket) -> i128 {
-  claim every truth: Steady {
-    if older.holds(truth) and newer.holds(truth) { result <= truth.drift }
+  claim every truth: Truth {
+    if truth.is_possible() and older.holds(truth) and newer.holds(truth) { result <= truth.fastest }
   }
 
   run = newer.low_at - older.high_at
@@ -111,8 +113,8 @@ fn least_slope(older: Bracket, newer: Bracket) -> i128 {
 }
 
 fn greatest_slope(older: Bracket, newer: Bracket) -> i128 {
-  claim every truth: Steady {
-    if older.holds(truth) and newer.holds(truth) { result >= truth.drift }
+  claim every truth: Truth {
+    if truth.is_possible() and older.holds(truth) and newer.holds(truth) { result >= truth.slowest }
   }
 
   run = newer.high_at - older.low_at
@@ -120,25 +122,39 @@ fn greatest_slope(older: Bracket, newer: Bracket) -> i128 {
   -(fine(older.low) - fine(newer.high)).floor_div(run)
 }
 
-// The true offset of a master whose drift is steady: `start + drift * counter`, in fixed point.
-pub data Steady { start: FineTime, drift: Drift }
+// The master's true offset at every reading of the counter, in fixed point. Its drift may move
+// about in any way between `slowest` and `fastest`.
+pub spec data Truth { offsets: SpecMap<Time, Int>, slowest: Int, fastest: Int }
 
-pub spec fn Steady.offset_at(self, counter: Time) -> i128 { @start + @drift * counter }
+pub spec fn Truth.offset_at(self, counter: Time) -> Int { @offsets.get(counter) else 0 }
 
-pub spec fn Bracket.holds(self, truth: Steady) -> Bool {
+pub spec fn Truth.time_at(self, counter: Time) -> Int { counter * one + @offset_at(counter) }
+
+pub spec fn Truth.keeps_pace(self, from: Time, to: Time) -> Bool {
+  if from <= to {
+    @slowest * (to - from) <= @offset_at(to) - @offset_at(from) <= @fastest * (to - from)
+  }
+}
+
+pub spec fn Truth.is_possible(self) -> Bool {
+  -max_drift <= @slowest <= @fastest <= max_drift
+    and every from: Time, to: Time { @keeps_pace(from, to) }
+}
+
+pub spec fn Bracket.holds(self, truth: Truth) -> Bool {
   @low * one <= truth.offset_at(@low_at) and truth.offset_at(@high_at) <= @high * one
 }
 
-pub spec fn Bounds.holds(self, truth: Steady) -> Bool {
-  @anchor.holds(truth) and @least_drift <= truth.drift <= @greatest_drift
+pub spec fn Bounds.holds(self, truth: Truth) -> Bool {
+  @anchor.holds(truth) and @least_drift <= truth.slowest and truth.fastest <= @greatest_drift
 }
 
-// If the drift is steady and every bracket is true, there are bounds, and the master's time is
-// within them at every reading of the counter, past or future.
-pub proof fn bounds_hold(brackets: [Bracket], wander: Wander, truth: Steady, counter: Time) {
+// If the drift keeps within the wander and every bracket is true, there are bounds, and the
+// master's time is within them at every reading of the counter, past or future.
+pub proof fn bounds_hold(brackets: [Bracket], wander: Wander, truth: Truth, counter: Time) {
+  require truth.is_possible(), truth.fastest - truth.slowest <= wander
   require brackets.size >= 1, every bracket in brackets { bracket.holds(truth) }
 
   claim Bounds.of(brackets, wander) is some(bounds)
-    and bounds.earliest(counter) <= counter * one + truth.offset_at(counter)
-    and counter * one + truth.offset_at(counter) <= bounds.latest(counter)
+    and bounds.earliest(counter) <= truth.time_at(counter) <= bounds.latest(counter)
 }
