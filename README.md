@@ -94,9 +94,14 @@ On one x86-64 core, a reading takes about 30 ns, a whole exchange 1.5 µs, and a
 - **A recorder that loses its master says so.** After a timeout of silence, any reading names the
   lost master and is neither `locked` nor `leading`. Other clocks' packets can't keep it locked to
   that master.
-- **If the drift keeps within `wander`, and the limits taken from each exchange are true, the bounds
-  on the master's time are true,** and a follower's uncertainty reaches both. Taking those limits,
-  choosing the exchanges to keep, and how tight the bounds are, are only tested.
+- **The master's time is within the uncertainty of a follower's reading,** however long packets
+  wait, and whichever are lost, repeated or reordered. That takes it as given that no packet arrives
+  before it could have, to within `stamp_error` and 0.1% of its correction, and that the drift from
+  the master is within 1,000 ppm and keeps within `wander` for the whole term. Drift that goes
+  further by slow degrees, and how tight the uncertainty is, are only tested.
+- **A master keeps one time through its term,** and its own readings are within their uncertainty
+  of it. Even after a failover, that time runs within 1,000 ppm of any counter that's within 500 ppm
+  of the master's. Joining this and the last proof across a network is only tested.
 - On hearing a sync, the election favors a clock that's at least as good as its sender, and doesn't
   change to a worse one. That a whole network settles on the best is only tested.
 - No packet, frame or counter reading can make a recorder or the packet code panic. The compiler

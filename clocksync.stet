@@ -349,6 +349,8 @@ internal spec fn Recorder.has_given_up(self, master: ClockId) -> Bool {
 
 internal spec fn Recorder.open_round(self) -> Pairing { @pairing }
 
+internal spec fn Recorder.control_loop(self) -> Servo { @servo }
+
 internal spec fn Recorder.terms(self) -> Int { @election.terms }
 
 internal spec fn Recorder.syncs(self) -> Int { @sequence }

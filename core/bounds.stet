@@ -22,6 +22,10 @@ pub data Bracket { low_at: Time, low: Int, high_at: Time, high: Int }
 pub data Bounds { anchor: Bracket, least_drift: Drift, greatest_drift: Drift }
 
 pub fn Bracket.of(exchange: Exchange, stamp_error: StampError) -> Bracket {
+  claim every truth: Truth {
+    if is_causal(exchange, truth, stamp_error) { result.holds(truth) }
+  }
+
   Bracket {
     low_at: exchange.sync.at,
     low: exchange.least_offset() - stamp_error - exchange.sync.correction_error(),
@@ -139,6 +143,18 @@ pub spec fn Truth.keeps_pace(self, from: Time, to: Time) -> Bool {
 pub spec fn Truth.is_possible(self) -> Bool {
   -max_drift <= @slowest <= @fastest <= max_drift
     and every from: Time, to: Time { @keeps_pace(from, to) }
+}
+
+// By the master's clock, a packet takes at least as long as the switches say that they held it,
+// less the 0.1% by which they can be fast, and the error in its timestamps.
+pub spec fn could_travel(left: Int, arrived: Int, correction: Int, stamp_error: Int) -> Bool {
+  1000 * (arrived - left + stamp_error * one) >= 999 * correction * one
+}
+
+pub spec fn is_causal(exchange: Exchange, truth: Truth, stamp_error: Int) -> Bool {
+  Exchange { sync_left, sync, request_left, request } = exchange
+  could_travel(sync_left * one, truth.time_at(sync.at), sync.correction, stamp_error)
+    and could_travel(truth.time_at(request_left), request.at * one, request.correction, stamp_error)
 }
 
 pub spec fn Bracket.holds(self, truth: Truth) -> Bool {

@@ -4,7 +4,7 @@
 must not panic
 
 import ../packet { Term }
-import ./bounds { Bounds, Bracket, StampError, Wander }
+import ./bounds { Bounds, Bracket, StampError, Truth, Wander, is_causal }
 import ./clock { Line, MasterLine }
 import ./exchange { Exchange }
 import ./fit { Near, Point, fit, max_points }
@@ -56,6 +56,7 @@ pub type Servo {
   // The time that this recorder gives out whenever it's the master.
   pub readonly own_line: MasterLine = Line {},
 } where count <= max_points
+  claim if @latest is none { @count == 0 }
 
 pub fn Servo.new(timeout: Span, stamp_error: StampError, wander: Wander) -> Servo {
   Servo { timeout, stamp_error, wander }
@@ -76,6 +77,15 @@ pub fn Servo.add(edit self, term: Term, exchange: Exchange) -> Bool {
     @latest is some(latest) and latest.term == term and latest.at == exchange.sync.at
   } else {
     self == old self
+  }
+
+  // What it knows of a term stays true, whatever another term's exchanges say.
+  claim every known: Term, truth: Truth {
+    if (old self).is_true(known, truth)
+        and @allows_for(truth, @stamp_error)
+        and (term != known or is_causal(exchange, truth, @stamp_error)) {
+      @is_true(known, truth)
+    }
   }
 
   sample = @sample_of(exchange) else return false
@@ -169,5 +179,15 @@ fn Sample.relative_to(self, newest: Sample, drift: Drift) -> Point? {
     time: try Near.of(@midpoint - newest.midpoint),
     offset: try Near.of(i128(@offset) - newest.offset),
     round_trip: Near(@round_trip - gained + @correction_error),
+  }
+}
+
+pub spec fn Servo.allows_for(self, truth: Truth, stamp_error: Int) -> Bool {
+  truth.is_possible() and truth.fastest - truth.slowest <= @wander and stamp_error <= @stamp_error
+}
+
+pub spec fn Servo.is_true(self, term: Term, truth: Truth) -> Bool {
+  if @latest is some(latest) and latest.term == term {
+    latest.bounds.holds(truth) and every i in 0..@count { @brackets[i].holds(truth) }
   }
 }

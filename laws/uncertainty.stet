@@ -1,0 +1,54 @@
+// Rule 5: the master's time is never further from a reading than its uncertainty.
+
+part of proved
+
+import ../core/bounds { Truth, could_travel }
+import ../core/units { max_time, one }
+
+// `truth` is the time of the master of `term`. Nothing is assumed of how long a packet takes, of
+// which are lost or repeated, or of any other term's packets.
+pub fn read_honestly(start: Start, term: Term, truth: ProofOnly<Truth>, calls: [Call]) {
+  proved require term.master != start.rank.id
+  proved require truth.is_possible()
+  proved require (truth.fastest - truth.slowest) * 1_000_000_000 <= start.settings.wander * one
+  proved require are_causal(calls, term, truth, start.settings.stamp_error)
+
+  var recorder = start.recorder()
+  for call in calls {
+    invariant recorder.is_in_order(start.rank.id)
+    invariant is_gathered(recorder.open_round(), start, calls)
+    invariant recorder.control_loop().is_true(term, truth)
+    invariant recorder.control_loop().allows_for(truth, start.settings.stamp_error)
+
+    if make(edit recorder, call) is :reading(reading) and reading.term == term {
+      holds(proof_only(call is :read(counter) and is_honest(reading, truth.time_at(counter))))
+    }
+  }
+}
+
+spec fn is_honest(reading: Reading, master_time: Int) -> Bool {
+  if 0 <= master_time <= max_time * one {
+    (reading.time * one - master_time).abs() <= reading.uncertainty * one
+  }
+}
+
+// None of the term's syncs or requests arrived before it could have.
+spec fn are_causal(calls: [Call], term: Term, truth: Truth, stamp_error: Int) -> Bool {
+  every trip in calls, report in calls {
+    if report is :receive(packet, _) and packet.round.term == term {
+      match (trip, packet.message) {
+        (:receive(sync, at), :follow_up(left)) => if sync.round == packet.round
+            and sync.message is :sync(correction) {
+          could_travel(left * one, truth.time_at(at), correction, stamp_error)
+        }
+        (:sent(request, at), :reply(requester, arrived, correction)) => if request.round
+              == packet.round
+            and request.message is :request(sender, _)
+            and sender == requester {
+          could_travel(truth.time_at(at), arrived * one, correction, stamp_error)
+        }
+        else => true
+      }
+    }
+  }
+}
