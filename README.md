@@ -81,10 +81,13 @@ On one x86-64 core, a reading takes about 30 ns, a whole exchange 1.5 µs, and a
 2 ns. To time them, run `stet build bench/main.stet -o tmp/bench && tmp/bench`.
 
 ## What's proved
-- **With equal path delays, no drift and correcting switches, an exchange gives the exact offset.**
-  A difference between the paths costs half of itself, to within a tick. A switch adds exactly its
-  holding time, and a packet decodes to what was encoded. That the control loop carries the exact
-  offset through to a reading is only tested.
+- **With equal path delays, no drift and correcting switches, the estimate's offset is exact, and
+  so are the readings,** from when the recorder locks, and through a holdover. A clock that was
+  already running on another time first loses its error, by a tick in every 2,001. This is for
+  delays and an offset that are whole ticks, and timestamps that have no error. That a recorder does
+  lock is only tested.
+- In one exchange, a difference between the paths costs half of itself, to within a tick. A switch
+  adds exactly its holding time, and a packet decodes to what was encoded.
 - **Timestamps from different exchanges are never paired,** whatever packets a recorder is given.
   A master uses each round once, and its follow-ups and replies hold its time for the very packet
   that they answer.

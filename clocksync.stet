@@ -351,6 +351,16 @@ internal spec fn Recorder.open_round(self) -> Pairing { @pairing }
 
 internal spec fn Recorder.control_loop(self) -> Servo { @servo }
 
+internal spec fn Recorder.is_settled_on(self, term: Term) -> Bool {
+  @servo.is_measuring(term) and @servo.is_settled()
+}
+
+// `reading` is a counter, and the time that it was given.
+internal spec fn Recorder.was_last_read(self, reading: (Time, Time)?) -> Bool {
+  (counter, time) = reading else return @clock.last is none
+  @clock.last is some(mark) and mark.counter == counter and mark.tick() == time
+}
+
 internal spec fn Recorder.terms(self) -> Int { @election.terms }
 
 internal spec fn Recorder.syncs(self) -> Int { @sequence }

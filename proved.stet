@@ -1,8 +1,8 @@
 // Laws about any series of calls. This file is only here for its proofs, and can't be imported.
 
-part laws/master, laws/pairing, laws/uncertainty
+part laws/exactness, laws/master, laws/pairing, laws/uncertainty
 
-import ./clocksync { ClockId, Packet, Rank, Reading, Recorder, Settings, Term, Time }
+import ./clocksync { ClockId, Packet, Rank, Reading, Recorder, Settings, Term, Ticks, Time }
 
 // How a recorder was started.
 pub data Start { rank: Rank, boot: u32, now: Time, settings: Settings }
@@ -31,6 +31,26 @@ fn make(edit recorder: Recorder, call: Call) -> Outcome {
 
 fn holds(fact: ProofOnly<Bool>) {
   proved require fact
+}
+
+// A sync's journey out, or a request's journey back. `at` is by the recorder's counter, and the
+// other time is by the master's clock.
+type Trip =
+  | out(left: Time, at: Time, correction: Ticks)
+  | back(at: Time, arrived: Time, correction: Ticks)
+  | unrelated
+
+// The journey that two calls show, if `report` brings the master's word on the packet in `call`.
+spec fn trip_of(call: Call, report: Call, term: Term) -> Trip {
+  :receive(word, _) = report else return :unrelated
+  (:receive(packet, at) | :sent(packet, at)) = call else return :unrelated
+  if word.round != packet.round or word.round.term != term { return :unrelated }
+  match (call, packet.message, word.message) {
+    (:receive(_, _), :sync(correction), :follow_up(left)) => :out(left, at, correction)
+    (:sent(_, _), :request(sender, _), :reply(requester, arrived, correction))
+      if sender == requester => :back(at, arrived, correction)
+    else => :unrelated
+  }
 }
 
 // Whatever happens between two readings, short of `allow_jump`, the second isn't earlier.

@@ -67,6 +67,14 @@ pub fn Clock.read(edit self, target: Line, counter: Time) -> Time fails Refusal 
 
   claim if succeeds and old @last is none { result == round_to_tick(target.time_at(counter)) }
 
+  // With no drift, any error falls by a tick in every 2,001, down to 0.
+  claim every ahead: Int {
+    if succeeds and old @last is some(mark) and target.offset == ahead * one and target.drift == 0 {
+      (result - counter - ahead).abs()
+        <= max((mark.tick() - mark.counter - ahead).abs() - (counter - mark.counter) / 2001, 0)
+    }
+  }
+
   var time: i128 = target.time_at(counter)
   if @last is some(mark) {
     if counter < mark.counter { fail :counter_went_back }

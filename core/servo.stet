@@ -88,6 +88,15 @@ pub fn Servo.add(edit self, term: Term, exchange: Exchange) -> Bool {
     }
   }
 
+  // Exchanges that agree on the offset give exactly that line.
+  claim every known: Term, ahead: Int {
+    if (old self).is_exact(known, ahead) and (term != known or exchange.offset() == ahead) {
+      @is_exact(known, ahead)
+    }
+  }
+
+  claim if not @is_settled() { @line == old @line and @own_line == old @own_line }
+
   sample = @sample_of(exchange) else return false
   bracket = Bracket.of(exchange, @stamp_error)
   alone = Bounds.of([bracket], @wander) else return false
@@ -164,6 +173,7 @@ fn to_points(samples: [Sample], drift: Drift, edit points: [Point; max_points]) 
   require 1 <= samples.size <= max_points
 
   claim 1 <= result <= samples.size
+  claim every i in 0..result { points[i].offset == samples[i].offset - samples[0].offset }
 
   for i, sample in samples {
     points[i] = sample.relative_to(samples[0], drift) else return i
@@ -189,5 +199,23 @@ pub spec fn Servo.allows_for(self, truth: Truth, stamp_error: Int) -> Bool {
 pub spec fn Servo.is_true(self, term: Term, truth: Truth) -> Bool {
   if @latest is some(latest) and latest.term == term {
     latest.bounds.holds(truth) and every i in 0..@count { @brackets[i].holds(truth) }
+  }
+}
+
+pub spec fn Servo.is_measuring(self, term: Term) -> Bool {
+  @latest is some(latest) and latest.term == term
+}
+
+pub spec fn Servo.runs_on(self, term: Term, offset: Int) -> Bool {
+  @is_measuring(term)
+    and @line == @own_line
+    and @own_line.offset == offset * one
+    and @own_line.drift == 0
+}
+
+pub spec fn Servo.is_exact(self, term: Term, offset: Int) -> Bool {
+  if @is_measuring(term) {
+    (every i in 0..@count { @samples[i].offset == offset })
+      and if @is_settled() { @runs_on(term, offset) }
   }
 }

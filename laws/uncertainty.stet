@@ -34,21 +34,11 @@ spec fn is_honest(reading: Reading, master_time: Int) -> Bool {
 
 // None of the term's syncs or requests arrived before it could have.
 spec fn are_causal(calls: [Call], term: Term, truth: Truth, stamp_error: Int) -> Bool {
-  every trip in calls, report in calls {
-    if report is :receive(packet, _) and packet.round.term == term {
-      match (trip, packet.message) {
-        (:receive(sync, at), :follow_up(left)) => if sync.round == packet.round
-            and sync.message is :sync(correction) {
-          could_travel(left * one, truth.time_at(at), correction, stamp_error)
-        }
-        (:sent(request, at), :reply(requester, arrived, correction)) => if request.round
-              == packet.round
-            and request.message is :request(sender, _)
-            and sender == requester {
-          could_travel(truth.time_at(at), arrived * one, correction, stamp_error)
-        }
-        else => true
-      }
+  every call in calls, report in calls {
+    match trip_of(call, report, term) {
+      :out(left, at, held) => could_travel(left * one, truth.time_at(at), held, stamp_error)
+      :back(at, arrived, held) => could_travel(truth.time_at(at), arrived * one, held, stamp_error)
+      :unrelated => true
     }
   }
 }

@@ -1,0 +1,75 @@
+// Rule 1: with equal path delays, no drift and correcting switches, the offset is exact.
+
+part of proved
+
+import ../clocksync { Estimate }
+
+// The master's time is always `offset` ahead of the counter, and each path takes `delay`, on top of
+// the holding times that the switches report.
+pub data IdealLink { offset: Int, delay: Int }
+
+// Every estimate of such a master is exact. Nothing is assumed of any other term's packets.
+pub fn estimate_exactly(start: Start, term: Term, link: IdealLink, calls: [Call], counter: Time) {
+  proved require are_ideal(calls, term, link)
+
+  var recorder = start.recorder()
+  for call in calls {
+    invariant is_gathered(recorder.open_round(), start, calls)
+    invariant recorder.control_loop().is_exact(term, link.offset)
+
+    _ = make(edit recorder, call)
+  }
+
+  if recorder.estimate(counter) is some(estimate) {
+    holds(proof_only(if recorder.control_loop().is_measuring(term) { is_exact(estimate, link) }))
+  } else {
+    holds(proof_only(not recorder.is_settled_on(term)))
+  }
+}
+
+spec fn is_exact(estimate: Estimate, link: IdealLink) -> Bool {
+  estimate.offset == link.offset and estimate.drift_ppb == 0
+}
+
+// So are the readings, from when the recorder locks until it leaves that term, holdover included.
+// A clock that was already running on another time can't jump, so it has to catch up first.
+pub fn read_exactly(start: Start, term: Term, link: IdealLink, calls: [Call]) {
+  proved require are_ideal(calls, term, link)
+
+  var recorder = start.recorder(), previous: (Time, Time)? = none
+  spec var has_settled = false
+  for call in calls {
+    invariant is_gathered(recorder.open_round(), start, calls)
+    invariant recorder.control_loop().is_exact(term, link.offset)
+    invariant if recorder.is_settled_on(term) { has_settled }
+    invariant if has_settled { recorder.control_loop().runs_on(term, link.offset) }
+    invariant recorder.was_last_read(previous)
+
+    outcome = make(edit recorder, call)
+    spec has_settled =
+      recorder.is_settled_on(term) or (has_settled and recorder.control_loop().is_measuring(term))
+    if call is :allow_jump { previous = none }
+    if call is :read(counter) and outcome is :reading(reading) {
+      spec error = (reading.time - counter - link.offset).abs()
+      holds(proof_only(if reading.status is :locked and reading.term == term { has_settled }))
+      holds(proof_only(if has_settled { error <= error_left(previous, counter, link) }))
+      previous = (counter, reading.time)
+    }
+  }
+}
+
+// A first reading has no error. After that, any error falls by a tick in every 2,001, down to 0.
+spec fn error_left(previous: (Time, Time)?, counter: Time, link: IdealLink) -> Int {
+  (last_counter, last_time) = previous else return 0
+  max((last_time - last_counter - link.offset).abs() - (counter - last_counter) / 2001, 0)
+}
+
+spec fn are_ideal(calls: [Call], term: Term, link: IdealLink) -> Bool {
+  every call in calls, report in calls {
+    match trip_of(call, report, term) {
+      :out(left, at, correction) => at + link.offset == left + link.delay + correction
+      :back(at, arrived, correction) => arrived == at + link.offset + link.delay + correction
+      :unrelated => true
+    }
+  }
+}
