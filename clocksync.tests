@@ -204,3 +204,73 @@ test "when the master restarts with another time, the clock jumps only if it's a
   jumped = pair.follower.read(pair.now)
   expect jumped.time == pair.now + pair.ahead and jumped.status == :locked
 }
+
+test "there's no estimate of a new term until it has settled" {
+  var pair = Pair(5_000_000)
+  pair.exchange(4)
+  pair.ahead = 0
+  pair.master = Recorder(Rank { id: 1 }, 1, pair.now, quick)
+  pair.exchange(3)
+  expect pair.follower.estimate(pair.now) is none
+  pair.exchange()
+  expect pair.follower.estimate(pair.now)?.offset == 0
+}
+
+test "a clock that's beaten while its sync is leaving sends no follow-up" {
+  var pair = Pair(0)
+  sync = pair.follower.poll(pair.now) else panic("no sync")
+  pair.exchange()
+  expect pair.follower.sent(sync, pair.now + 200) is none
+}
+
+test "a sequence number from the far future costs a follower only one timeout" {
+  var pair = Pair(0)
+  sync = pair.master.poll(pair.now) else panic("no sync")
+  wild = Packet { ..sync, round: Round { ..sync.round, sequence: 1 << 60 } }
+  _ = pair.follower.receive(wild, pair.now)
+  for round in 1..=9 {
+    pair.now += 10_000
+    next = pair.master.poll(pair.now) else panic("no sync")
+    expect (pair.follower.receive(next, pair.now) is none) == (round < 9)
+  }
+}
+
+test "a recorder that's never polled still leaves a lost master for the next, and names it" {
+  var pair = Pair(0)
+  pair.follower = Recorder(Rank { id: 2 }, 0, pair.now, Settings { ..quick, may_lead: false })
+  pair.exchange(4)
+  pair.now += 80_000
+  pair.master = Recorder(Rank { id: 3 }, 0, pair.now, quick)
+  pair.exchange(4)
+  reading = pair.follower.read(pair.now)
+  expect reading.status == :locked and reading.term?.master == 3 and reading.lost_master == 1
+}
+
+test "a lost master isn't back until one of its exchanges can be used" {
+  var pair = Pair(0)
+  pair.exchange(4)
+  for waited in 0..=200_000 by 10_000 { _ = pair.follower.poll(pair.now + waited) }
+  pair.now += 200_000
+
+  // This round trip is longer than the timeout.
+  pair.exchange(cable: 40_001)
+  pair.now += 90_000
+  expect pair.follower.read(pair.now).lost_master == 1
+  pair.exchange()
+  expect pair.follower.read(pair.now).lost_master is none
+}
+
+test "a stand-in whose clock is still catching up with the time that it gives out says so" {
+  var pair = Pair(0)
+  pair.exchange(4)
+  _ = pair.follower.read(pair.now)
+  pair.ahead = 5_000_000
+  pair.master = Recorder(Rank { id: 1 }, 1, pair.now + pair.ahead, quick)
+  pair.exchange(4)
+  for waited in 0..=200_000 by 10_000 { _ = pair.follower.poll(pair.now + waited) }
+
+  // It has had 240,000 ticks to gain at 500 ppm.
+  reading = pair.follower.read(pair.now + 200_000)
+  expect reading.term?.master == 2 and reading.status == :settling
+  expect reading.uncertainty == 5_000_000 - 120
+}

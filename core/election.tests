@@ -60,3 +60,11 @@ test "a clock that may not lead follows a worse one" {
   election.hear(Rank { id: 9 }, 10)
   expect election.favorite() == Rank { id: 9 }
 }
+
+test "a sync that's handled late doesn't shorten the master's time in office" {
+  var election = Election(own, true, 100, 0)
+  election.hear(Rank { id: 1 }, 60)
+  election.hear(Rank { id: 1 }, 10)
+  election.advance(160)
+  expect election.favorite() == Rank { id: 1 }
+}

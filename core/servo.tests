@@ -78,6 +78,7 @@ test "an exchange that's impossible or stale is left out" {
   exchange = each(
     Exchange { ..good, request: Arrival { ..good.request, correction: 2_000 } },
     Exchange { ..good, request_left: good.sync.at - 1 },
+    Exchange { ..exchange_at(31 * second, 7_000), sync_left: good.sync_left, sync: good.sync },
     Exchange { ..good, sync: Arrival { at: max_time, correction: max_time } },
     exchange_at(20 * second, 7_000, out: 11 * second),
     exchange_at(14 * second, 7_000),
@@ -135,4 +136,23 @@ test "of a pace that may be all queue, only 200 ppm is carried on" {
   expect servo.offset_at(4 * second) == 7_000 + sign * 900_000
   servo.take_over()
   expect servo.offset_at(4 * second) == 7_000 + sign * 200_000
+}
+
+test "exchanges that are each possible, but not all together, start the history again" {
+  // Each gains 400 ticks more than any master could, and its bracket is 1,000 wide.
+  var servo = Servo(10 * second, 0, 0)
+  for i in 1..=5 {
+    expect servo.add(term, exchange_at(i * second, i * 1_000_400))
+    expect servo.is_settled() == (i == 4)
+  }
+}
+
+test "round trips that differ by less than the timestamps' error count about equally" {
+  var servo = Servo(10 * second, 2_000, 0)
+  for i in 1..=9 {
+    (offset, out) = if i % 2 == 1 { (7_000, 500) } else { (7_090, 504) }
+    expect servo.add(term, exchange_at(i * second, offset, out, back: out))
+  }
+
+  expect servo.offset_at(5 * second) == 7_040
 }

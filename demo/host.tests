@@ -1,10 +1,15 @@
 import clocksync { Rank }
 
-// One end of a cable that takes no time.
-type FakeHardware { now: Time, inbox: List<(Frame, Time)> = [], outbox: List<Frame> = [] }
+// One end of a cable that takes no time. The host reads its counter `lag` after anything happens.
+type FakeHardware {
+  now: Time,
+  lag: Time = 0,
+  inbox: List<(Frame, Time)> = [],
+  outbox: List<Frame> = [],
+}
 
 FakeHardware is Hardware {
-  fn counter(self) -> Time { @now }
+  fn counter(self) -> Time { @now + @lag }
 
   fn receive(edit self) -> (Frame, Time)? { @inbox.pop() }
 
@@ -37,4 +42,11 @@ test "two hosts that run the loop agree on the time" {
       expect following?.status == :locked and following?.time == leading?.time
     }
   }
+}
+
+test "a follow-up has the time that the hardware gave its sync, however slow the host is" {
+  var a = FakeHardware { now: 9_000, lag: 700 }, b = FakeHardware { now: 0 }
+  var master = Recorder(Rank { id: 1 }, 0, a.now)
+  _ = step_on(edit a, edit b, edit master)
+  expect packet.decode(b.inbox[1].0).message == :follow_up(9_000)
 }
