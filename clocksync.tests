@@ -252,9 +252,13 @@ test "a lost master isn't back until one of its exchanges can be used" {
   for waited in 0..=200_000 by 10_000 { _ = pair.follower.poll(pair.now + waited) }
   pair.now += 200_000
 
-  // This round trip is longer than the timeout.
-  pair.exchange(cable: 40_001)
-  pair.now += 90_000
+  // A switch says that it held this sync for longer than the whole exchange takes.
+  sync = pair.master.poll(pair.now) else panic("no sync")
+  request = pair.follower.receive(Packet { ..sync, message: :sync(5_000) }, pair.now)
+    else panic("no request")
+  _ = pair.follower.receive(pair.master.sent(sync, pair.now) else panic("no follow-up"), pair.now)
+  _ = pair.follower.sent(request, pair.now)
+  _ = pair.follower.receive(pair.master.receive(request, pair.now) else panic("no reply"), pair.now)
   expect pair.follower.read(pair.now).lost_master == 1
   pair.exchange()
   expect pair.follower.read(pair.now).lost_master is none
