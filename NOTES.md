@@ -5,6 +5,10 @@
   backward, and says nothing of jumping forward. Either would spoil a recording, so a clock that
   has been read does neither: it closes the gap at 500 ppm, and isn't locked until it's close. A
   gap of an hour would take months, so the host can allow one jump, between recordings.
+- **Should a recorder follow exchanges that a long upload has delayed, or coast through it?**
+  SPEC.md asks for a short fixed history, so once a one-way queue has outlasted that, the clock
+  follows them. It's then off by half of the queue's wait, and its uncertainty says so. Coasting
+  would be closer during an upload, but slow to accept a path that has really become longer.
 - **Must it talk to IEEE 1588 (PTP) equipment?** SPEC.md names no standard, and its switches are
   simulated. The exchange follows PTP's, but the packets are this package's own.
 

@@ -29,7 +29,7 @@ fn main() {
 ```
 ```
 1 is leading at 12000000000, within 0
-2 is locked at 12000000000, within 286
+2 is locked at 12000000000, within 296
 ```
 
 The demo shows a wind tunnel whose master is unplugged and comes back. Build and run it with
@@ -64,9 +64,10 @@ Two readings can be compared if they have the same `term`, which names one spell
 `lost_master` names a master that was lost, even after another has taken over.
 
 The uncertainty is a worst case, and is usually far more than the real error, since no exchange
-can tell how its round trip was split between the two directions. It assumes that all oscillators
-are within 500 ppm of each other, and that `stamp_error` and `wander` in the settings are
-true of your hardware. Frames have no checksum or signature, so the network has to be trusted.
+can tell how its round trip was split between the two directions. It assumes that all oscillators,
+the switches' too, are within 500 ppm of each other, and that `stamp_error` and `wander` in the
+settings are true of your hardware. Frames have no checksum or signature, so the network has to be
+trusted.
 
 ## How well it does
 In test/long_run.stet, 64 recorders run for ten minutes on switches that are 50 to 70% busy. The
@@ -81,16 +82,19 @@ On one x86-64 core, a reading takes about 30 ns, a whole exchange 1.5 µs, and a
 2 ns. To time them, run `stet build bench/main.stet -o tmp/bench && tmp/bench`.
 
 ## What's proved
+The laws about a whole recorder are in [proved.stet](proved.stet) and [laws/](laws). They take the
+host's word for the counter's readings.
+
 - **With equal path delays, no drift and correcting switches, the estimate's offset is exact, and
-  so are the readings,** from when the recorder locks, and through a holdover. A clock that was
-  already running on another time first loses its error, by a tick in every 2,001. This is for
-  delays and an offset that are whole ticks, and timestamps that have no error. That a recorder does
-  lock is only tested.
+  so are the readings,** from when the recorder locks until it leaves that term. A clock that was
+  already running on another time first loses its error, by a tick in every 2,001. This is for an
+  offset and a fixed delay that are whole ticks, and timestamps that have no error. That a recorder
+  does lock is only tested.
 - In one exchange, a difference between the paths costs half of itself, to within a tick. A switch
   adds exactly its holding time, and a packet decodes to what was encoded.
 - **Timestamps from different exchanges are never paired,** whatever packets a recorder is given.
-  A master uses each round once, and its follow-ups and replies hold its time for the very packet
-  that they answer.
+  A master uses each round once in a run, and its follow-ups and replies hold its time for the very
+  packet that they answer. Keeping one run's packets from the next rests on the host's `boot`.
 - **A reading is never earlier than the one before,** whatever happens between them, unless the
   host calls `allow_jump`. The clock that gives them keeps within 0.1% of the counter's pace, give
   or take a tick.
@@ -104,12 +108,15 @@ On one x86-64 core, a reading takes about 30 ns, a whole exchange 1.5 µs, and a
   further by slow degrees, and how tight the uncertainty is, are only tested.
 - **A master keeps one time through its term,** and its own readings are within their uncertainty
   of it. Even after a failover, that time runs within 1,000 ppm of any counter that's within 500 ppm
-  of the master's. Joining this and the last proof across a network is only tested.
+  of the master's. Joining this and the last proof across a network is only tested, and so is how
+  well a stand-in carries on its old master's time.
 - On hearing a sync, the election favors a clock that's at least as good as its sender, and doesn't
   change to a worse one. That a whole network settles on the best is only tested.
 - No packet, frame or counter reading can make a recorder or the packet code panic. The compiler
   also checks that sending, receiving and reading never allocate.
 
 The fit is tested against least squares in floating point. Accuracy, failover and recovery are
-tested on simulated networks that lose, repeat and reorder packets, with pulled cables, restarts
-and changing drift. Nothing is proved of the simulator, and nothing has run on real hardware.
+tested on simulated networks that lose, repeat and reorder packets, with pulled cables, restarts,
+changing drift and queues that stand in one direction. test/failover.stet unplugs a master 2,400
+times, just when its pace is worst known. Nothing is proved of the simulator, and nothing has run on
+real hardware.

@@ -39,7 +39,8 @@ pub data Settings {
   // How long a master may go without an exchange before it counts as lost.
   timeout: Span = 1_000_000_000,
 
-  // The most by which the timestamps on one packet's journey can be wrong, all together.
+  // The most by which the timestamps on one packet's journey can be wrong, all together. Count half
+  // a tick for a master that has taken over, since it rounds its time.
   stamp_error: Span = 16,
 
   // The most by which the drift from the master can change, over 32 exchanges and any holdover.
