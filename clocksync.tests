@@ -205,6 +205,36 @@ test "when the master restarts with another time, the clock jumps only if it's a
   expect jumped.time == pair.now + pair.ahead and jumped.status == :locked
 }
 
+test "a jump that's allowed before the new master has been measured isn't spent on the old time" {
+  var pair = Pair(5_000_000)
+  pair.exchange(4)
+  _ = pair.follower.read(pair.now)
+  pair.ahead = 0
+  pair.master = Recorder(Rank { id: 1 }, 1, pair.now, quick)
+  early = each(1..=3)
+  pair.exchange(early)
+  expect pair.follower.read(pair.now).term?.boot == 1
+
+  pair.follower.allow_jump()
+  expect pair.follower.read(pair.now) fails :not_set
+  pair.exchange(4 - early)
+  reading = pair.follower.read(pair.now)
+  expect reading.time == pair.now and reading.status == :locked
+}
+
+test "a leader that was beaten before it was ever read starts on its master's time" {
+  var pair = Pair(5_000_000)
+  pair.now += 90_000
+  _ = pair.follower.poll(pair.now)
+  for _ in 0..4 {
+    pair.exchange()
+    _ = pair.follower.read(pair.now) catch :not_set { continue }
+  }
+
+  reading = pair.follower.read(pair.now)
+  expect reading.time == pair.now + 5_000_000 and reading.status == :locked
+}
+
 test "there's no estimate of a new term until it has settled" {
   var pair = Pair(5_000_000)
   pair.exchange(4)
