@@ -203,6 +203,11 @@ pub fn Recorder.read(edit self, counter: Time) -> Reading fails NoReading {
   claim if succeeds and (old self).last_time() is some(before) { result.time >= before }
   claim if succeeds and result.status is :locked { result.uncertainty <= @settings.tolerance }
 
+  // A clock starts on its own counter only as the master.
+  claim if succeeds and (old self).last_time() is none and @servo.line is none {
+    result.status is :leading | :standing_in
+  }
+
   // The uncertainty reaches both of the servo's bounds.
   claim if succeeds
       and @servo.latest is some(latest)
@@ -361,6 +366,8 @@ internal spec fn Recorder.was_last_read(self, reading: (Time, Time)?) -> Bool {
   (counter, time) = reading else return @clock.last is none
   @clock.last is some(mark) and mark.counter == counter and mark.tick() == time
 }
+
+internal spec fn Recorder.own_id(self) -> ClockId { @election.own.id }
 
 internal spec fn Recorder.terms(self) -> Int { @election.terms }
 

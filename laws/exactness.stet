@@ -32,27 +32,35 @@ spec fn is_exact(estimate: Estimate, link: IdealLink) -> Bool {
 }
 
 // So are the readings, from when the recorder locks until it leaves that term, holdover included.
-// A clock that was already running on another time can't jump, so it has to catch up first.
+// A clock that was already running on another time can't jump, so it has to catch up first. But the
+// reading after `allow_jump` always names a term, and is that term's time.
 pub fn read_exactly(start: Start, term: Term, link: IdealLink, calls: [Call]) {
   proved require are_ideal(calls, term, link)
 
   var recorder = start.recorder(), previous: (Time, Time)? = none
-  spec var has_settled = false
+  spec var has_settled = false, may_jump = false
   for call in calls {
     invariant is_gathered(recorder.open_round(), start, calls)
     invariant recorder.control_loop().is_exact(term, link.offset)
+    invariant recorder.own_id() == start.rank.id
     invariant if recorder.is_settled_on(term) { has_settled }
     invariant if has_settled { recorder.control_loop().runs_on(term, link.offset) }
     invariant recorder.was_last_read(previous)
+    invariant if may_jump { previous is none }
 
     outcome = make(edit recorder, call)
     spec has_settled =
       recorder.is_settled_on(term) or (has_settled and recorder.control_loop().is_measuring(term))
+    spec may_jump = may_jump or call is :allow_jump
     if call is :allow_jump { previous = none }
     if call is :read(counter) and outcome is :reading(reading) {
       spec error = (reading.time - counter - link.offset).abs()
       holds(proof_only(if reading.status is :locked and reading.term == term { has_settled }))
       holds(proof_only(if has_settled { error <= error_left(previous, counter, link) }))
+      spec is_following = reading.term == term and term.master != start.rank.id
+      holds(proof_only(if may_jump { reading.term is not none }))
+      holds(proof_only(if may_jump and is_following { error == 0 }))
+      spec may_jump = false
       previous = (counter, reading.time)
     }
   }
