@@ -47,7 +47,7 @@ packets that it returns. [demo/host.stet](demo/host.stet) is the whole loop, rea
 | `sent(packet, at)` | Takes the time that a packet left, and returns any packet that must follow it. |
 | `read(counter)` | Returns the `Reading` for a sample. It fails with `:not_set` until there's a time to give. |
 | `estimate(counter)`, `elected()` | Report the offset, drift and round trip, and who won the election. |
-| `allow_jump()` | Lets the next reading jump to the master's time, even backward. Use it between recordings. |
+| `allow_jump()` | Lets the next reading jump to the master's time, even backward. Use it between recordings. Until that time has been measured, `read` fails with `:not_set`. |
 
 `clocksync/packet` has `encode` and `decode` for the 64-byte frames, and `add_holding_time` for a
 switch. Times are in ticks of any length, and the default `Settings` suit nanoseconds.
@@ -87,9 +87,9 @@ host's word for the counter's readings.
 
 - **With equal path delays, no drift and correcting switches, the estimate's offset is exact, and
   so are the readings,** from when the recorder locks until it leaves that term. A clock that was
-  already running on another time first loses its error, by a tick in every 2,001. This is for an
-  offset and a fixed delay that are whole ticks, and timestamps that have no error. That a recorder
-  does lock is only tested.
+  already running on another time first loses its error, by a tick in every 2,001, and the reading
+  after `allow_jump` has none. This is for an offset and a fixed delay that are whole ticks, and
+  timestamps that have no error. That a recorder does lock is only tested.
 - In one exchange, a difference between the paths costs half of itself, to within a tick. A switch
   adds exactly its holding time, and a packet decodes to what was encoded.
 - **Timestamps from different exchanges are never paired,** whatever packets a recorder is given.

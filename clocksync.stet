@@ -82,7 +82,7 @@ pub type NoReading = not_set | counter_went_back | out_of_range
 NoReading is Shown {
   fn text(self) -> Text {
     match self {
-      :not_set => "the clock has neither measured a master nor been elected"
+      :not_set => "the clock has yet to measure its master, or to be elected"
       :counter_went_back => "the counter is lower than at the last reading"
       :out_of_range => "the master's time is out of range"
     }
@@ -101,6 +101,7 @@ pub type Recorder {
   boot: u32,
   election: Election,
   clock: Clock = Clock(),
+  was_told_to_jump: Bool = false,
 
   // As a follower.
   pairing: Pairing,
@@ -108,7 +109,6 @@ pub type Recorder {
   lost: ClockId? = none,
 
   // As a master.
-  has_led: Bool = false,
   sequence: u64 = 0,
   next_sync: Int = 0,
   owes_follow_up: Bool = false,
@@ -201,6 +201,7 @@ pub fn Recorder.read(edit self, counter: Time) -> Reading fails NoReading {
   }
 
   claim if succeeds and (old self).last_time() is some(before) { result.time >= before }
+  claim if fails :not_set { (old self).last_time() is none }
   claim if succeeds and result.status is :locked { result.uncertainty <= @settings.tolerance }
 
   // A clock starts on its own counter only as the master.
@@ -218,7 +219,7 @@ pub fn Recorder.read(edit self, counter: Time) -> Reading fails NoReading {
       and latest.bounds.latest(counter) <= (result.time + result.uncertainty) * one
   }
 
-  if @servo.line is none and not @has_led { fail :not_set }
+  if @clock.last is none and not @can_start_clock() { fail :not_set }
   line = @servo.line else Line {}
   time = @clock.read(line, counter) catch refusal {
     match refusal {
@@ -258,8 +259,12 @@ pub fn Recorder.read(edit self, counter: Time) -> Reading fails NoReading {
 }
 
 // Lets the next reading jump straight to the master's time, forward or backward. Call it between
-// recordings, if a new master's time is too far off to catch up with at 500 ppm.
-pub fn Recorder.allow_jump(edit self) { @clock = Clock() }
+// recordings, if a new master's time is too far off to catch up with at 500 ppm. As at the start,
+// `read` fails with `:not_set` until that time has been measured.
+pub fn Recorder.allow_jump(edit self) {
+  @clock = Clock()
+  @was_told_to_jump = true
+}
 
 // The best clock that this recorder knows of, which may be its own.
 pub fn Recorder.elected(self) -> ClockId? { @election.favorite()?.id }
@@ -281,10 +286,17 @@ fn Recorder.advance(edit self, now: Time) {
   @lost = @lost_master(now)
   @election.advance(now)
   if @election.role is :leader {
-    @has_led = true
     if @servo.latest is some(latest) { @lost = latest.term.master }
     @servo.take_over()
   }
+}
+
+// Until the servo has settled, its line is left over from an earlier history. A recorder that has
+// never been read can run on that, but a jump mustn't be spent on it.
+fn Recorder.can_start_clock(self) -> Bool {
+  @election.role is :leader
+    or @servo.is_settled()
+    or (@servo.line is not none and not @was_told_to_jump)
 }
 
 // This goes by exchanges and not by syncs, since a link can fail in just one direction.
@@ -366,6 +378,8 @@ internal spec fn Recorder.was_last_read(self, reading: (Time, Time)?) -> Bool {
   (counter, time) = reading else return @clock.last is none
   @clock.last is some(mark) and mark.counter == counter and mark.tick() == time
 }
+
+internal spec fn Recorder.has_been_told_to_jump(self) -> Bool { @was_told_to_jump }
 
 internal spec fn Recorder.own_id(self) -> ClockId { @election.own.id }
 

@@ -57,6 +57,7 @@ pub type Servo {
   pub readonly own_line: MasterLine = Line {},
 } where count <= max_points
   claim if @latest is none { @count == 0 }
+  claim if @line is none { @count < exchanges_to_lock }
 
 pub fn Servo.new(timeout: Span, stamp_error: StampError, wander: Wander) -> Servo {
   Servo { timeout, stamp_error, wander }
@@ -127,7 +128,7 @@ pub fn Servo.add(edit self, term: Term, exchange: Exchange) -> Bool {
   }
 
   @latest = Measurement { term, at: exchange.sync.at, bounds }
-  if @is_settled() {
+  if @count >= exchanges_to_lock {
     found = fit(points[..@count], @stamp_error)
     center = sample.midpoint + found.time
     offset = fine(sample.offset) + found.offset

@@ -46,7 +46,7 @@ pub fn read_exactly(start: Start, term: Term, link: IdealLink, calls: [Call]) {
     invariant if recorder.is_settled_on(term) { has_settled }
     invariant if has_settled { recorder.control_loop().runs_on(term, link.offset) }
     invariant recorder.was_last_read(previous)
-    invariant if may_jump { previous is none }
+    invariant if may_jump { previous is none and recorder.has_been_told_to_jump() }
 
     outcome = make(edit recorder, call)
     spec has_settled =
