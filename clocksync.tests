@@ -308,3 +308,31 @@ test "a stand-in whose clock is still catching up with the time that it gives ou
   expect reading.term?.master == 2 and reading.status == :settling
   expect reading.uncertainty == 5_000_000 - 120
 }
+
+// Gives a follower an exchange in each default interval. Its counter reads `counters[i]` when the
+// master's reads `i` intervals, and the packets take no time.
+fn follower_after(counters: [Int], settings: Settings = Settings {}) -> Recorder {
+  var master = Recorder(Rank { id: 1 }, 0, 0, settings)
+  var follower = Recorder(Rank { id: 2 }, 0, 0, settings)
+  for i, counter in counters {
+    now = i * settings.interval
+    sync = master.poll(now) else panic("no sync")
+    request = follower.receive(sync, counter) else panic("no request")
+    _ = follower.receive(master.sent(sync, now) else panic("no follow-up"), counter)
+    _ = follower.sent(request, counter)
+    _ = follower.receive(master.receive(request, now) else panic("no reply"), counter)
+  }
+
+  follower
+}
+
+test "a sample that waited in a buffer while the oscillator warmed has an honest uncertainty" {
+  // The pace rises by 32 ppb in each interval, so by 992 over a history.
+  interval = Settings {}.interval
+  var follower = follower_after(List.filled_by(801, i => i * interval + 2 * i * i))
+  seconds_late = each(0, 5, 10, 15, 30, 60)
+  taken = 800 - 8 * seconds_late
+  reading = follower.read(taken * interval + 2 * taken * taken)
+  expect (reading.time - taken * interval).abs() <= reading.uncertainty
+  if seconds_late <= 10 { expect reading.status == :locked }
+}
