@@ -1,3 +1,4 @@
+import random
 import ./packet { Message, Requester }
 
 const quick = Settings { interval: 10_000, timeout: 80_000, stamp_error: 1 }
@@ -335,4 +336,31 @@ test "a sample that waited in a buffer while the oscillator warmed has an honest
   reading = follower.read(taken * interval + 2 * taken * taken)
   expect (reading.time - taken * interval).abs() <= reading.uncertainty
   if seconds_late <= 10 { expect reading.status == :locked }
+}
+
+// A counter whose gain in an interval changes by at most `wander` ticks over any 32 of them. It
+// heads one way, by jumps or by degrees, and now and then turns around.
+fn wandering_counters(edit rng: random.Rng, count: Size, wander: Int) -> List<Int> {
+  var gains: List<Int> = [rng.between(-30_000, 30_000)], counters: List<Int> = [0]
+  var step = rng.between(-wander, wander)
+  for i in 1..count {
+    if rng.below(100) == 0 { step = -step }
+    recent = gains.last_items(31)
+    (least, most) = (recent.min() else never, recent.max() else never)
+    gains.push((gains[i - 1] + step).clamp(most - wander, least + wander))
+    counters.push(counters[i - 1] + Settings {}.interval + gains[i])
+  }
+
+  counters
+}
+
+test "every sample is honest, however late it's read and however the drift wanders" (seed: u32) {
+  var rng = random.new(seed)
+  settings = Settings { wander: rng.below(10_000) }
+  counters = wandering_counters(edit rng, rng.between(4, 400), settings.wander / 8)
+  var follower = follower_after(counters, settings)
+  for i, counter in counters[1..] {
+    reading = follower.read(counter)
+    expect (reading.time - (i + 1) * settings.interval).abs() <= reading.uncertainty
+  }
 }
