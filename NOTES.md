@@ -37,7 +37,9 @@
 - An exchange that contradicts the history empties it, and the recorder is `settling` until it has
   four again. One that's impossible, or whose round trip is longer than the timeout, is ignored.
 - Only the latest sync's exchange is open, so a round trip longer than the interval never finishes.
-- Samples have to be read in the order they were taken. An earlier counter is refused.
+- Samples have to be read in the order they were taken. An earlier counter is refused. One
+  that's older than the history gets another `wander` for each history's span, so by default a
+  sample that's read more than about 19 seconds late is `settling`.
 - Times run from 0 to 2^62 - 1 ticks, and an interval or a timeout is at most 2^40. These keep the
   control loop's sums within 128 bits.
 - In the simulator, a switch's other traffic is drawn afresh for each packet, and doesn't come in

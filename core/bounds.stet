@@ -19,7 +19,15 @@ pub type Wander = Int where 0 <= it <= max_drift
 // The offset was at least `low` when the counter read `low_at`, and at most `high` at `high_at`.
 pub data Bracket { low_at: Time, low: Int, high_at: Time, high: Int }
 
-pub data Bounds { anchor: Bracket, least_drift: Drift, greatest_drift: Drift }
+// The drift was measured by a history that began at `since`, and lasted for `span`.
+pub data Bounds {
+  anchor: Bracket,
+  least_drift: Drift,
+  greatest_drift: Drift,
+  since: Time,
+  span: Int,
+  wander: Wander,
+} where span >= 1
 
 pub fn Bracket.of(exchange: Exchange, stamp_error: StampError) -> Bracket {
   claim every truth: Truth {
@@ -64,7 +72,19 @@ pub fn Bounds.of(brackets: [Bracket], wander: Wander) -> Bounds? {
     if width < best { (anchor, best) = (bracket, width) }
   }
 
-  Bounds { anchor, least_drift: Drift(least), greatest_drift: Drift(greatest) }
+  since = brackets[brackets.size - 1].low_at
+  span = max(now - since, 1)
+  Bounds { anchor, least_drift: Drift(least), greatest_drift: Drift(greatest), since, span, wander }
+}
+
+// The least and the greatest drift between the anchor and a reading of the counter. A sample can be
+// older than the history, and the drift may have wandered again in each history's span before it.
+fn Bounds.drifts_to(self, counter: Time) -> (Drift, Drift) {
+  claim result.0 <= @least_drift and result.1 >= @greatest_drift
+
+  if counter >= @since { return (@least_drift, @greatest_drift) }
+  slack = i128((@since - counter).ceil_div(@span)) * @wander
+  (Drift(max(@least_drift - slack, -max_drift)), Drift(min(@greatest_drift + slack, max_drift)))
 }
 
 pub fn Bounds.earliest(self, counter: Time) -> FineTime {
@@ -73,7 +93,8 @@ pub fn Bounds.earliest(self, counter: Time) -> FineTime {
   }
 
   elapsed = counter - @anchor.low_at
-  drift = if elapsed >= 0 { @least_drift } else { @greatest_drift }
+  (least, greatest) = @drifts_to(counter)
+  drift = if elapsed >= 0 { least } else { greatest }
   fine(counter) + fine(@anchor.low) + i128(elapsed) * drift
 }
 
@@ -83,7 +104,8 @@ pub fn Bounds.latest(self, counter: Time) -> FineTime {
   }
 
   elapsed = counter - @anchor.high_at
-  drift = if elapsed >= 0 { @greatest_drift } else { @least_drift }
+  (least, greatest) = @drifts_to(counter)
+  drift = if elapsed >= 0 { greatest } else { least }
   fine(counter) + fine(@anchor.high) + i128(elapsed) * drift
 }
 

@@ -38,6 +38,14 @@ test "two exchanges limit the drift, and wander loosens the limit" {
   expect Bounds.of(brackets, one / 10_000_000)?.offsets(3 * second) == (1_870, 2_130)
 }
 
+test "before the history, the drift may have wandered again in each of its spans" {
+  brackets = [around(12 * second, 0, 0), around(10 * second, 0, 0)]
+  bounds = Bounds.of(brackets, one / 10_000_000) else panic("no bounds")
+  expect bounds.offsets(10 * second) == (-200, 200)
+  expect bounds.offsets(8 * second) == (-800, 800)
+  expect bounds.offsets(7 * second) == (-1_500, 1_500)
+}
+
 test "an exchange that met no queue is the anchor, although it isn't the newest" {
   brackets = [
     around(4 * second, 0, 9_000),
