@@ -13,13 +13,14 @@ fn Pair.new(ahead: Int, settings: Settings = quick) -> Pair {
   Pair { master, follower: Recorder(Rank { id: 2 }, 0, now, settings), ahead, now }
 }
 
-// Runs an exchange in each interval. A switch holds the sync for `held`, and says so.
-fn Pair.exchange(edit self, times: Size = 1, cable: Ticks = 50, held: Ticks = 0) {
+// Runs an exchange in each interval. A switch holds the sync for `held`, and says so. The sync
+// takes `skew` longer than the request.
+fn Pair.exchange(edit self, times: Size = 1, cable: Ticks = 50, held: Ticks = 0, skew: Int = 0) {
   for _ in 0..times {
     @now += 10_000
     sync = @master.poll(@now + @ahead) else panic("no sync")
     follow_up = @master.sent(sync, @now + @ahead) else panic("no follow-up")
-    arrival = @now + cable + held
+    arrival = @now + cable + held + skew
     corrected = Packet { ..sync, message: :sync(held) }
     request = @follower.receive(corrected, arrival) else panic("no request")
     expect @follower.receive(follow_up, arrival + 1) is none
@@ -39,6 +40,17 @@ test "with equal paths and no drift, the offset is exact" (ahead: u32, cable: u8
 
   expect pair.follower.estimate(pair.now)
     == Estimate { offset: pair.ahead, drift_ppb: 0, round_trip: 2 * Int(cable) }
+}
+
+test "with equal paths that measure a tick apart, the offset is right to one tick, and stays so" {
+  var pair = Pair(5_000_000)
+  for _ in 0..4 { pair.exchange(skew: each(0, 1)) }
+  for waited in [200, 10_000, 80_000, 8_000_000] {
+    now = pair.now + waited
+    estimate = pair.follower.estimate(now) else panic("no estimate")
+    expect (estimate.offset - pair.ahead).abs() <= 1
+    expect (pair.follower.read(now).time - now - pair.ahead).abs() <= 1
+  }
 }
 
 test "a master sends one sync in each interval, and no burst after a stall" {
