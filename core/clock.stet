@@ -3,7 +3,9 @@
 
 must not panic
 
-import ./units { Drift, FineTime, Time, fine, max_drift, max_pace, max_time, one, round_to_tick }
+import ./units {
+  Drift, FineTime, Rounding, Time, fine, max_drift, max_pace, max_time, one, round_to_tick,
+}
 
 // 500 ppm: how much faster or slower than the estimate the clock may run while it catches up.
 const max_slew = one / 2000
@@ -67,11 +69,16 @@ pub fn Clock.read(edit self, target: Line, counter: Time) -> Time fails Refusal 
 
   claim if succeeds and old @last is none { result == round_to_tick(target.time_at(counter)) }
 
-  // With no drift, any error falls by a tick in every 2,001, down to 0.
-  claim every ahead: Int {
-    if succeeds and old @last is some(mark) and target.offset == ahead * one and target.drift == 0 {
-      (result - counter - ahead).abs()
-        <= max((mark.tick() - mark.counter - ahead).abs() - (counter - mark.counter) / 2001, 0)
+  // With no drift, any error falls by a tick in every 2,001, down to the target's own.
+  claim every ahead: Int, rounding: Rounding {
+    if succeeds
+        and old @last is some(mark)
+        and (target.offset - ahead * one).abs() <= rounding * one
+        and target.drift == 0 {
+      (result - counter - ahead).abs() <= max(
+        (mark.tick() - mark.counter - ahead).abs() - (counter - mark.counter) / 2001,
+        rounding,
+      )
     }
   }
 

@@ -31,7 +31,11 @@ pub fn fit(points: [Point], noise: Near) -> Fit {
   require 1 <= points.size <= max_points, noise >= 0
 
   // Exchanges that agree give exactly their offset, and no drift.
-  claim if points.all(point => point.offset == 0) { result.offset == 0 and result.drift == 0 }
+  claim if are_within(points, 0, 0) { result.offset == 0 and result.drift == 0 }
+
+  // Nor do those that are only a tick apart give any drift, and the offset is between theirs.
+  claim if are_within(points, -1, 0) { -one <= result.offset <= 0 and result.drift == 0 }
+  claim if are_within(points, 0, 1) { 0 <= result.offset <= one and result.drift == 0 }
 
   (shortest, fourth_shortest) = shortest_round_trips(points)
 
@@ -44,7 +48,8 @@ pub fn fit(points: [Point], noise: Near) -> Fit {
     invariant -total * (1 << 45) <= time_sum <= total * (1 << 45)
     invariant -total * (1 << 45) <= offset_sum <= total * (1 << 45)
     invariant if points[..i].any(done => done.round_trip == shortest) { total > 0 }
-    invariant if points.all(each => each.offset == 0) { offset_sum == 0 }
+    invariant if are_within(points, -1, 0) { -total <= offset_sum <= 0 }
+    invariant if are_within(points, 0, 1) { 0 <= offset_sum <= total }
 
     weight = weight_of(point.round_trip - shortest, scale)
     weights[i] = weight
@@ -57,6 +62,10 @@ pub fn fit(points: [Point], noise: Near) -> Fit {
   offset = FineNear(offset_sum * one / total)
   drift = slope(points, weights, time, Near(offset / one))
   Fit { time, offset, drift }
+}
+
+spec fn are_within(points: [Point], low: Int, high: Int) -> Bool {
+  points.all(point => low <= point.offset <= high)
 }
 
 // Returns the shortest and the fourth shortest, or the longest if there are fewer than four.

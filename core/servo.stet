@@ -8,7 +8,7 @@ import ./bounds { Bounds, Bracket, StampError, Truth, Wander, is_causal }
 import ./clock { Line, MasterLine }
 import ./exchange { Exchange }
 import ./fit { Near, Point, fit, max_points }
-import ./units { Drift, Time, fine, fraction_bits, max_pace, one }
+import ./units { Drift, Rounding, Time, fine, fraction_bits, max_pace, one }
 
 // Fewer exchanges than this don't move the line. That gives the ones after a stray timestamp the
 // chance to contradict it.
@@ -89,10 +89,11 @@ pub fn Servo.add(edit self, term: Term, exchange: Exchange) -> Bool {
     }
   }
 
-  // Exchanges that agree on the offset give exactly that line.
-  claim every known: Term, ahead: Int {
-    if (old self).is_exact(known, ahead) and (term != known or exchange.offset() == ahead) {
-      @is_exact(known, ahead)
+  // Exchanges that agree on the offset, but for rounding, give a level line that does too.
+  claim every known: Term, ahead: Int, rounding: Rounding {
+    if (old self).is_exact(known, ahead, rounding)
+        and (term != known or ahead - rounding <= exchange.offset() <= ahead) {
+      @is_exact(known, ahead, rounding)
     }
   }
 
@@ -207,16 +208,16 @@ pub spec fn Servo.is_measuring(self, term: Term) -> Bool {
   @latest is some(latest) and latest.term == term
 }
 
-pub spec fn Servo.runs_on(self, term: Term, offset: Int) -> Bool {
+pub spec fn Servo.runs_on(self, term: Term, offset: Int, rounding: Rounding) -> Bool {
   @is_measuring(term)
     and @line == @own_line
-    and @own_line.offset == offset * one
+    and (offset - rounding) * one <= @own_line.offset <= offset * one
     and @own_line.drift == 0
 }
 
-pub spec fn Servo.is_exact(self, term: Term, offset: Int) -> Bool {
+pub spec fn Servo.is_exact(self, term: Term, offset: Int, rounding: Rounding) -> Bool {
   if @is_measuring(term) {
-    (every i in 0..@count { @samples[i].offset == offset })
-      and if @is_settled() { @runs_on(term, offset) }
+    (every i in 0..@count { offset - rounding <= @samples[i].offset <= offset })
+      and if @is_settled() { @runs_on(term, offset, rounding) }
   }
 }

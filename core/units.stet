@@ -12,6 +12,9 @@ pub type Time = Int where 0 <= it <= max_time
 // A length of time.
 pub type Ticks = Int where 0 <= it <= max_time
 
+// How much longer the same journey can measure from one time to the next, in whole ticks.
+pub type Rounding = Int where 0 <= it <= 1
+
 // The control loop works in fixed point, with 40 bits after the point. That's fine enough for a
 // rate to be off by less than a nanosecond in 15 minutes.
 pub const fraction_bits = 40

@@ -3,19 +3,22 @@
 part of proved
 
 import ../clocksync { Estimate }
+import ../core/units { Rounding }
 
 // The master's time is always `offset` ahead of the counter, and each path takes `delay`, on top of
-// the holding times that the switches report.
-pub data IdealLink { offset: Int, delay: Int }
+// the holding times that the switches report. Timestamps are whole ticks, so any packet may measure
+// `rounding` more.
+pub data IdealLink { offset: Int, delay: Int, rounding: Rounding }
 
-// Every estimate of such a master is exact. Nothing is assumed of any other term's packets.
+// Every estimate of such a master is exact, but for that rounding, and shows no drift. Nothing is
+// assumed of any other term's packets.
 pub fn estimate_exactly(start: Start, term: Term, link: IdealLink, calls: [Call], counter: Time) {
   proved require are_ideal(calls, term, link)
 
   var recorder = start.recorder()
   for call in calls {
     invariant is_gathered(recorder.open_round(), start, calls)
-    invariant recorder.control_loop().is_exact(term, link.offset)
+    invariant recorder.control_loop().is_exact(term, link.offset, link.rounding)
 
     _ = make(edit recorder, call)
   }
@@ -28,7 +31,7 @@ pub fn estimate_exactly(start: Start, term: Term, link: IdealLink, calls: [Call]
 }
 
 spec fn is_exact(estimate: Estimate, link: IdealLink) -> Bool {
-  estimate.offset == link.offset and estimate.drift_ppb == 0
+  (estimate.offset - link.offset).abs() <= link.rounding and estimate.drift_ppb == 0
 }
 
 // So are the readings, from when the recorder locks until it leaves that term, holdover included.
@@ -41,10 +44,13 @@ pub fn read_exactly(start: Start, term: Term, link: IdealLink, calls: [Call]) {
   spec var has_settled = false, may_jump = false
   for call in calls {
     invariant is_gathered(recorder.open_round(), start, calls)
-    invariant recorder.control_loop().is_exact(term, link.offset)
+    invariant recorder.control_loop().is_exact(term, link.offset, link.rounding)
     invariant recorder.own_id() == start.rank.id
     invariant if recorder.is_settled_on(term) { has_settled }
-    invariant if has_settled { recorder.control_loop().runs_on(term, link.offset) }
+    invariant if has_settled {
+      recorder.control_loop().runs_on(term, link.offset, link.rounding)
+    }
+
     invariant recorder.was_last_read(previous)
     invariant if may_jump { previous is none and recorder.has_been_told_to_jump() }
 
@@ -59,25 +65,28 @@ pub fn read_exactly(start: Start, term: Term, link: IdealLink, calls: [Call]) {
       holds(proof_only(if has_settled { error <= error_left(previous, counter, link) }))
       spec is_following = reading.term == term and term.master != start.rank.id
       holds(proof_only(if may_jump { reading.term is not none }))
-      holds(proof_only(if may_jump and is_following { error == 0 }))
+      holds(proof_only(if may_jump and is_following { error <= link.rounding }))
       spec may_jump = false
       previous = (counter, reading.time)
     }
   }
 }
 
-// A first reading has no error. After that, any error falls by a tick in every 2,001, down to 0.
+// A first reading has no error but the rounding. Any more than that falls by a tick in every 2,001.
 spec fn error_left(previous: (Time, Time)?, counter: Time, link: IdealLink) -> Int {
-  (last_counter, last_time) = previous else return 0
-  max((last_time - last_counter - link.offset).abs() - (counter - last_counter) / 2001, 0)
+  (last_counter, last_time) = previous else return link.rounding
+  last_error = (last_time - last_counter - link.offset).abs()
+  max(last_error - (counter - last_counter) / 2001, link.rounding)
 }
 
 spec fn are_ideal(calls: [Call], term: Term, link: IdealLink) -> Bool {
   every call in calls, report in calls {
     match trip_of(call, report, term) {
-      :out(left, at, correction) => at + link.offset == left + link.delay + correction
-      :back(at, arrived, correction) => arrived == at + link.offset + link.delay + correction
+      :out(left, at, correction) => link.can_measure(at + link.offset - left - correction)
+      :back(at, arrived, correction) => link.can_measure(arrived - at - link.offset - correction)
       :unrelated => true
     }
   }
 }
+
+spec fn IdealLink.can_measure(self, ticks: Int) -> Bool { @delay <= ticks <= @delay + @rounding }
