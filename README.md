@@ -88,8 +88,9 @@ host's word for the counter's readings.
 - **With equal path delays, no drift and correcting switches, the estimate's offset is exact, and
   so are the readings,** from when the recorder locks until it leaves that term. A clock that was
   already running on another time first loses its error, by a tick in every 2,001, and the reading
-  after `allow_jump` has none. This is for an offset and a fixed delay that are whole ticks, and
-  timestamps that have no error. That a recorder does lock is only tested.
+  after `allow_jump` has none. This is for an offset of whole ticks. If rounding makes some packets
+  measure a tick longer than the rest, they're within one tick. That a recorder does lock is only
+  tested.
 - In one exchange, a difference between the paths costs half of itself, to within a tick. A switch
   adds exactly its holding time, and a packet decodes to what was encoded.
 - **Timestamps from different exchanges are never paired,** whatever packets a recorder is given.

@@ -60,8 +60,21 @@ pub fn fit(points: [Point], noise: Near) -> Fit {
 
   time = Near(time_sum / total)
   offset = FineNear(offset_sum * one / total)
-  drift = slope(points, weights, time, Near(offset / one))
+  drift = if is_level(points) { 0 } else { slope(points, weights, time, Near(offset / one)) }
   Fit { time, offset, drift }
+}
+
+// Rounding alone puts offsets a tick apart. A slope through that would only carry the error on.
+fn is_level(points: [Point]) -> Bool {
+  require points.size >= 1
+
+  var least = points[0].offset, greatest = least
+  for point in points {
+    least = min(least, point.offset)
+    greatest = max(greatest, point.offset)
+  }
+
+  greatest - least <= 1
 }
 
 spec fn are_within(points: [Point], low: Int, high: Int) -> Bool {

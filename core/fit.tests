@@ -21,6 +21,12 @@ test "points on a line give that line, over a short history or a very long one" 
   expect found.newest_offset().abs() < 0.1
 }
 
+test "offsets that are a tick apart show no drift, but two ticks do" {
+  gain = each(-1, 1)
+  expect fit(on_a_line(2, 1 << 20, gain), 16).drift == 0
+  expect fit(on_a_line(3, 1 << 20, gain), 16).drift == gain * (one >> 20)
+}
+
 test "four exchanges that met no queue outweigh all the rest" {
   var points = on_a_line(max_points, second, 20_000)
   for i, edit point in points {

@@ -3,12 +3,13 @@
 part of proved
 
 import ../clocksync { Estimate }
-import ../core/units { Rounding }
+import ../core/units { Rounding, max_time }
 
 // The master's time is always `offset` ahead of the counter, and each path takes `delay`, on top of
 // the holding times that the switches report. Timestamps are whole ticks, so any packet may measure
 // `rounding` more.
 pub data IdealLink { offset: Int, delay: Int, rounding: Rounding }
+  where -max_time <= offset <= max_time
 
 // Every estimate of such a master is exact, but for that rounding, and shows no drift. Nothing is
 // assumed of any other term's packets.
