@@ -100,8 +100,9 @@ host's word for the counter's readings.
   host calls `allow_jump`. The clock that gives them keeps within 0.1% of the counter's pace, give
   or take a tick.
 - **A recorder that loses its master says so.** After a timeout of silence, any reading names the
-  lost master and is neither `locked` nor `leading`. Other clocks' packets can't keep it locked to
-  that master.
+  lost master and is neither `locked` nor `leading`. It's only ever `locked` if the master has
+  answered it, for a sync that arrived within the timeout. That it still names the lost master once
+  it follows another is only tested.
 - **The master's time is within the uncertainty of a follower's reading,** however long packets
   wait, and whichever are lost, repeated or reordered. That takes it as given that no packet arrives
   before it could have, to within `stamp_error` and 0.1% of its correction, and that the drift from

@@ -383,6 +383,8 @@ internal spec fn Recorder.has_been_told_to_jump(self) -> Bool { @was_told_to_jum
 
 internal spec fn Recorder.own_id(self) -> ClockId { @election.own.id }
 
+internal spec fn Recorder.timeout(self) -> Int { @settings.timeout }
+
 internal spec fn Recorder.terms(self) -> Int { @election.terms }
 
 internal spec fn Recorder.syncs(self) -> Int { @sequence }
