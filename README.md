@@ -120,5 +120,5 @@ host's word for the counter's readings.
 The fit is tested against least squares in floating point. Accuracy, failover and recovery are
 tested on simulated networks that lose, repeat and reorder packets, with pulled cables, restarts,
 changing drift and queues that stand in one direction. test/failover.stet unplugs a master 2,400
-times, just when its pace is worst known. Nothing is proved of the simulator, and nothing has run on
-real hardware.
+times, just when its pace is worst known, and test/random_networks.stet draws 1,000 whole networks
+and their mishaps. Nothing is proved of the simulator, and nothing has run on real hardware.
