@@ -4,11 +4,27 @@
 - **What should a clock do when a new master's time is far from its own?** SPEC.md forbids running
   backward, and says nothing of jumping forward. Either would spoil a recording, so a clock that
   has been read does neither: it closes the gap at 500 ppm, and isn't locked until it's close. A
-  gap of an hour would take months, so the host can allow one jump, between recordings.
+  gap of an hour would take months, so the host can allow one jump, between recordings. This happens
+  whenever the best clock restarts, or is switched on late: five seconds late leaves the others
+  unlocked for nearly three hours. It could instead take on the network's time before it bids.
+- **Does "exact to one tick" cover switches that round their holding times?** It holds when each
+  path measures at most a tick more on some exchanges. But a real switch's counter is out of step
+  with the recorders', and each one adds up to a tick that no exchange can reveal. In trials, the
+  worst error was 1.4 ticks through one such switch and 1.8 through three, and 2.4 and 3.1 before
+  the history had filled. A correction field with fractions of a tick, as PTP has, would help.
 - **Should a recorder follow exchanges that a long upload has delayed, or coast through it?**
-  SPEC.md asks for a short fixed history, so once a one-way queue has outlasted that, the clock
+  SPEC.md asks for a short fixed history, so once a one-way queue has nearly filled that, the clock
   follows them. It's then off by half of the queue's wait, and its uncertainty says so. Coasting
   would be closer during an upload, but slow to accept a path that has really become longer.
+- **Should a clock start on four exchanges, if one of them was badly delayed?** The fit always gives
+  four some weight. So one that waited 100 ms at a switch that doesn't correct starts the clock 4 ms
+  off, and it's `settling` for eight seconds. It could wait for four good ones, and start later.
+- **Should the uncertainty in holdover allow for an oscillator that keeps warming?** `wander` has to
+  cover the whole holdover. One that uses all of it in every history leaves its uncertainty after
+  six seconds, and is 490 µs off after a minute, while it claims 70. Allowing for that, as is done
+  for old samples, would make every long holdover's uncertainty far wider.
+- **Should a master that sends but can't hear be replaced?** Its syncs keep it elected, so all the
+  others stay in `holdover`. They could elect the next best, but then two masters would be sending.
 - **Must it talk to IEEE 1588 (PTP) equipment?** SPEC.md names no standard, and its switches are
   simulated. The exchange follows PTP's, but the packets are this package's own.
 
@@ -29,11 +45,14 @@
   time and pace, so a failover causes no jump. But queues can pass for drift, so that pace goes at
   most 200 ppm further from its oscillator's than the exchanges prove, and 499 ppm in all.
 - A follower allows for a master that's up to 1,000 ppm from its oscillator. Its clock never runs
-  further from it than that, so past 500 ppm it has less than the usual room to close a gap.
+  further from it than that, so past 500 ppm it has less than the usual room to close a gap. At
+  997 ppm, which takes several bad failovers in a row, a millisecond takes five minutes.
 - A master counts as lost when exchanges stop finishing, even if its syncs still arrive. Another is
   elected only when the syncs stop too.
 - A master that restarts within the timeout isn't reported as lost. Its followers go back to
-  `settling`, under a new term.
+  `settling`, under a new term. But if it comes back with a worse rank, the clock that then takes
+  over does report it.
+- Offsets that are all within a tick of each other count as rounding, and show no drift.
 - An exchange that contradicts the history empties it, and the recorder is `settling` until it has
   four again. One that's impossible, or whose round trip is longer than the timeout, is ignored.
 - Only the latest sync's exchange is open, so a round trip longer than the interval never finishes.

@@ -75,8 +75,13 @@ worst error is about 20 ns through switches that correct, and 7 µs behind one t
 
 A queue that stands in one direction at a switch that doesn't correct, as an upload's does, can't
 be told from an offset. The uncertainty grows to cover it, so a recorder behind a long one is soon
-`settling`. Once it has outlasted the history, which is four seconds by default, the clock is
-pulled off by about half of the queue's wait, and afterward comes back at 500 ppm.
+`settling`. Once it has delayed all but three exchanges in the history, which takes 3.5 seconds by
+default, the clock is pulled off by half of the queue's wait, and briefly by more. Afterward it
+comes back at 500 ppm.
+
+If the best clock is switched on after the others have been read, or restarts, its time will be far
+from theirs. They stay `settling` until their hosts call `allow_jump`, or they've closed the gap at
+1.8 seconds an hour.
 
 On one x86-64 core, a reading takes about 30 ns, a whole exchange 1.5 µs, and a switch's update
 2 ns. To time them, run `stet build bench/main.stet -o tmp/bench && tmp/bench`.
@@ -89,8 +94,8 @@ host's word for the counter's readings.
   so are the readings,** from when the recorder locks until it leaves that term. A clock that was
   already running on another time first loses its error, by a tick in every 2,001, and the reading
   after `allow_jump` has none. This is for an offset of whole ticks. If rounding makes some packets
-  measure a tick longer than the rest, they're within one tick. That a recorder does lock is only
-  tested.
+  measure a tick longer than the rest, they're within one tick. Switches that round their holding
+  times can cost more (see NOTES.md). That a recorder does lock is only tested.
 - In one exchange, a difference between the paths costs half of itself, to within a tick. A switch
   adds exactly its holding time, and a packet decodes to what was encoded.
 - **Timestamps from different exchanges are never paired,** whatever packets a recorder is given.
@@ -107,13 +112,15 @@ host's word for the counter's readings.
   wait, and whichever are lost, repeated or reordered. That takes it as given that no packet arrives
   before it could have, to within `stamp_error` and 0.1% of its correction, and that the drift from
   the master is within 1,000 ppm and keeps within `wander` for the whole term. Drift that goes
-  further by slow degrees, and how tight the uncertainty is, are only tested.
+  further by slow degrees, also for a sample that's read late, and how tight the uncertainty is, are
+  only tested.
 - **A master keeps one time through its term,** and its own readings are within their uncertainty
   of it. Even after a failover, that time runs within 1,000 ppm of any counter that's within 500 ppm
   of the master's. Joining this and the last proof across a network is only tested, and so is how
   well a stand-in carries on its old master's time.
 - On hearing a sync, the election favors a clock that's at least as good as its sender, and doesn't
-  change to a worse one. That a whole network settles on the best is only tested.
+  change to a worse one. That a recorder passes it every sync, and that a whole network settles on
+  the best, are only tested.
 - No packet, frame or counter reading can make a recorder or the packet code panic. The compiler
   also checks that sending, receiving and reading never allocate.
 

@@ -36,7 +36,8 @@ pub data Settings {
   // How often a master sends a sync. It must be longer than a round trip.
   interval: Span = 125_000_000,
 
-  // How long a master may go without an exchange before it counts as lost.
+  // How long a master may go without an exchange before it counts as lost. Make it several
+  // intervals, or one late poll or lost packet will be enough.
   timeout: Span = 1_000_000_000,
 
   // The most by which the timestamps on one packet's journey can be wrong, all together. Count half

@@ -297,10 +297,10 @@ test "a standing queue costs nothing at a switch that corrects" {
   expect network.worst_error(10 * second) <= 3
 }
 
-test "a queue that stands for less than the history doesn't move the clock" {
+test "a queue that leaves four good exchanges in the history doesn't move the clock" {
   toward = each(u64(1), 2)
   var network = uploading(Switch { corrects: false }, toward, each(100_000, 100 * millisecond))
-  expect network.worst_error(3 * second) <= 4
+  expect network.worst_error(3_400 * millisecond) <= 4
   network.set_backlog(network.root(), toward, 0)
   expect network.worst_error(5 * second) <= 4 and network.read(2).status == :locked
 }
