@@ -7,30 +7,12 @@
   gap of an hour would take months, so the host can allow one jump, between recordings. This happens
   whenever the best clock restarts, or is switched on late: five seconds late leaves the others
   unlocked for nearly three hours. It could instead take on the network's time before it bids.
-- **Does "exact to one tick" cover switches that round their holding times?** It holds when each
-  path measures at most a tick more on some exchanges. But a real switch's counter is out of step
-  with the recorders', and each one adds up to a tick that no exchange can reveal. In trials, the
-  worst error was 1.4 ticks through one such switch and 1.8 through three, and 2.4 and 3.1 before
-  the history had filled. A correction field with fractions of a tick, as PTP has, would help.
-- **Should a recorder follow exchanges that a long upload has delayed, or coast through it?**
-  SPEC.md asks for a short fixed history, so once a one-way queue has nearly filled that, the clock
-  follows them. It's then off by half of the queue's wait, and its uncertainty says so. Coasting
-  would be closer during an upload, but slow to accept a path that has really become longer.
-- **Should a clock start on four exchanges, if one of them was badly delayed?** The fit always gives
-  four some weight. So one that waited 100 ms at a switch that doesn't correct starts the clock 4 ms
-  off, and it's `settling` for eight seconds. It could wait for four good ones, and start later.
-- **Should the uncertainty in holdover allow for an oscillator that keeps warming?** `wander` has to
-  cover the whole holdover. One that uses all of it in every history leaves its uncertainty after
-  six seconds, and is 490 µs off after a minute, while it claims 70. Allowing for that, as is done
-  for old samples, would make every long holdover's uncertainty far wider.
 - **Should a master that sends but can't hear be replaced?** Its syncs keep it elected, so all the
   others stay in `holdover`. They could elect the next best, but then two masters would be sending.
-- **Must it talk to IEEE 1588 (PTP) equipment?** SPEC.md names no standard, and its switches are
-  simulated. The exchange follows PTP's, but the packets are this package's own.
 
 ## Rules that must always hold
-1. With equal path delays, no drift and correcting switches, my recorder's offset is right to one
-   tick, however long the packets sat in queues.
+1. With equal path delays, no drift and switches that report their holding times exactly, my
+   recorder's offset is right to one tick, however long the packets sat in queues.
 2. Timestamps from different exchanges are never paired, whatever is lost, repeated or reordered.
 3. Once my clock has locked, a later sample never gets an earlier time.
 4. A recorder that loses its master says so, and doesn't go on calling itself locked.
@@ -39,6 +21,13 @@
 7. No packet can crash a recorder or a switch.
 
 ## Other rules that a user would notice
+- The owner has settled these:
+  - One tick is promised only for switches that report their holding times exactly.
+  - A recorder follows a queue that outlasts its history, and doesn't coast through it.
+  - A follower starts on four exchanges, even if one was badly delayed. One that waited 100 ms at a
+    switch that doesn't correct starts the clock 4 ms off, and it's `settling` for eight seconds.
+  - `wander` has to cover the whole holdover.
+  - IEEE 1588 equipment needn't be supported.
 - A recorder locks after four exchanges, which is half a second by default. A clock that would be
   master can't be read until it has gone unbeaten for a timeout.
 - A master's time is its counter, unless it has followed another. Then it carries on that one's

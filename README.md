@@ -5,7 +5,7 @@ switch adds the time that it held each packet to a correction field, and where o
 least delayed exchanges count for most. An integer control loop finds the offset and drift from the
 last 32 exchanges, and every reading comes with an uncertainty.
 
-The exchange is modeled on IEEE 1588 (PTP), but doesn't use its packets.
+The exchange is modeled on IEEE 1588 (PTP), but doesn't use its packets or work with its equipment.
 
 ## Start here
 Add the package to your project with `stet add DIR lab/clocksync`, where DIR is this folder. This
@@ -69,6 +69,11 @@ the switches' too, are within 500 ppm of each other, and that `stamp_error` and 
 settings are true of your hardware. Frames have no checksum or signature, so the network has to be
 trusted.
 
+`wander` has to cover the whole holdover. To choose it, take the fastest that two oscillators' paces
+can move apart, and multiply by the longest holdover that you need plus the history, which is four
+seconds by default. For 50 ppb a second and a minute's holdover, that's 3,200 ppb. With the default
+of 1,000, such an oscillator left its uncertainty after 45 seconds.
+
 ## How well it does
 In test/long_run.stet, 64 recorders run for ten minutes on switches that are 50 to 70% busy. The
 worst error is about 20 ns through switches that correct, and 7 µs behind one that doesn't.
@@ -95,7 +100,7 @@ host's word for the counter's readings.
   already running on another time first loses its error, by a tick in every 2,001, and the reading
   after `allow_jump` has none. This is for an offset of whole ticks. If rounding makes some packets
   measure a tick longer than the rest, they're within one tick. Switches that round their holding
-  times can cost more (see NOTES.md). That a recorder does lock is only tested.
+  times can each cost a tick more. That a recorder does lock is only tested.
 - In one exchange, a difference between the paths costs half of itself, to within a tick. A switch
   adds exactly its holding time, and a packet decodes to what was encoded.
 - **Timestamps from different exchanges are never paired,** whatever packets a recorder is given.

@@ -363,3 +363,21 @@ test "the uncertainty is honest while an oscillator warms as fast as the setting
 
   expect network.read(2).status == :locked
 }
+
+test "a wander that's chosen as README.md says covers a minute's holdover" {
+  sign = each(1, -1)
+  var network = Network(Switch { load: 60 })
+  settings = Settings { wander: 50 * (60 + 4), may_lead: false }
+  network.add_recorder(network.root(), Instrument { rank: Rank { id: 1 } })
+  network.add_recorder(network.root(), Instrument { rank: Rank { id: 2 }, settings })
+  network.run(5 * second)
+
+  // It warms by 50 ppb a second, and is unplugged after ten.
+  for step in 1..=700 {
+    network.set_plugged_in(2, step <= 100)
+    network.set_drift(2, sign * step * 5)
+    _ = network.worst_error(100 * millisecond)
+  }
+
+  expect network.read(2).status == :holdover
+}
