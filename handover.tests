@@ -1,0 +1,138 @@
+// What happens when the master changes. Recorder 1 has the best rank, then 2, then 3, and each
+// counter starts at 0 unless a test says otherwise.
+
+import ./clocksync { ClockId, NoReading, Rank, Reading, Settings }
+import ./simulation { Instrument, Network, Switch }
+
+const second = 1_000_000_000
+const millisecond = 1_000_000
+
+// `worst` has the furthest that each recorder's readings have been from true time.
+type Lab { network: Network, ids: List<ClockId> = [], worst: [Int; 5] = [0; 5] }
+
+fn Lab.new(ids: [ClockId], seed: Int, switch: Switch = Switch { load: 60 }) -> Lab {
+  var lab = Lab { network: Network(switch, seed) }
+  for id in ids { lab.switch_on(instrument(id)) }
+  lab
+}
+
+fn instrument(id: ClockId) -> Instrument { Instrument { rank: Rank { id } } }
+
+fn Lab.switch_on(edit self, setup: Instrument) {
+  @network.add_recorder(@network.root(), setup)
+  @ids.push(setup.rank.id)
+}
+
+// Reads every recorder every 10 ms, until this true time.
+fn Lab.run_to(edit self, end: Int) {
+  while @network.now < end {
+    @network.run(10 * millisecond)
+    for id in copy @ids {
+      error = @ahead(id) catch NoReading.not_set { continue }
+      @worst[Int(id)] = max(@worst[Int(id)], error.abs())
+    }
+  }
+}
+
+fn Lab.read(edit self, id: ClockId) -> Reading { @network.read(id) }
+
+// How far a recorder is ahead of true time.
+fn Lab.ahead(edit self, id: ClockId) -> Int { @read(id).time - @network.now }
+
+fn Lab.is_locked_to(edit self, master: ClockId, id: ClockId) -> Bool {
+  reading = @read(id)
+  reading.status == :locked
+    and reading.term?.master == master
+    and reading.term == @read(master).term
+}
+
+fn Lab.expect_all_with_1(edit self) {
+  expect @read(1).status == :leading
+  for id in copy @ids {
+    expect id == 1 or @is_locked_to(1, id)
+    expect @read(id).lost_master is none
+  }
+}
+
+// Recorder 1 is switched on five seconds after the others.
+fn late_start(
+  seed: Int,
+  best: Instrument = instrument(1),
+  switch: Switch = Switch { load: 60 },
+) -> Lab {
+  var lab = Lab([2, 3], seed, switch)
+  lab.run_to(5 * second)
+  lab.switch_on(best)
+  lab
+}
+
+test "the best clock, switched on late, takes up the others' time and then leads" {
+  var lab = late_start(each(0..10))
+  lab.run_to(15 * second)
+  lab.expect_all_with_1()
+  expect lab.worst.all(error => error <= 1)
+}
+
+test "so does a master that restarts, whether or not it has been away" {
+  others: List<ClockId> = each([2, 3], [2])
+  var lab = Lab(others + [1], 1)
+  lab.run_to(595 * second)
+  lab.network.set_plugged_in(1, each(true, false))
+  lab.run_to(600 * second)
+  lab.network.restart(1)
+  lab.network.set_plugged_in(1, true)
+  lab.run_to(610 * second)
+  lab.expect_all_with_1()
+  expect lab.worst.all(error => error <= 1)
+}
+
+test "the time that it takes up goes on at its own oscillator's pace" {
+  var lab = late_start(each(0..10), Instrument { ..instrument(1), drift_ppb: 40_000 })
+  lab.run_to(15 * second)
+  for id in [u64(2), 3] {
+    expect lab.is_locked_to(1, id) and lab.ahead(id).abs() <= 400_000
+  }
+
+  lab.run_to(20 * second)
+  before = [lab.ahead(1), lab.ahead(2), lab.ahead(3)]
+  lab.run_to(30 * second)
+  for i, ahead in before {
+    expect (lab.ahead(u64(i + 1)) - ahead - 400_000).abs() <= 1_000
+  }
+}
+
+test "one that has led alone takes up the others' time too, and it alone has to catch up" {
+  var lab = late_start(each(0..10))
+  lab.network.set_plugged_in(1, false)
+  lab.run_to(35 * second)
+  lab.network.set_plugged_in(1, true)
+  lab.run_to(45 * second)
+  for id in [u64(2), 3] { expect lab.is_locked_to(1, id) and lab.worst[Int(id)] <= 1 }
+  expect lab.read(1).status == :settling and 4_990 * millisecond <= -lab.ahead(1) <= 5 * second
+
+  lab.network.allow_jump(1)
+  expect lab.read(1).status == :leading and lab.ahead(1).abs() <= 1
+}
+
+test "one badly delayed exchange doesn't spoil the time that it takes up" {
+  var lab = late_start(1, switch: Switch { corrects: false })
+
+  // One of these spells catches each sync, or each request, of its first second and a half.
+  toward = each(u64(1), 2)
+  lab.run_to(5 * second + each(0..75) * 20 * millisecond)
+  lab.network.set_backlog(lab.network.root(), toward, 50 * millisecond)
+  lab.run_to(lab.network.now + 20 * millisecond)
+  lab.network.set_backlog(lab.network.root(), toward, 0)
+
+  lab.run_to(15 * second)
+  lab.expect_all_with_1()
+  expect lab.worst.all(error => error <= 1_000)
+}
+
+test "recorders that are switched on together take the best one's counter, within four timeouts" {
+  var lab = Lab([2, 3], each(0..10))
+  lab.switch_on(Instrument { ..instrument(1), counter: 7 * second })
+  lab.run_to(4 * second)
+  lab.expect_all_with_1()
+  for id in 1..=3 { expect lab.read(u64(id)).time == 11 * second }
+}
