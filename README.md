@@ -74,6 +74,23 @@ can move apart, and multiply by the longest holdover that you need plus the hist
 seconds by default. For 50 ppb a second and a minute's holdover, that's 3,200 ppb. With the default
 of 1,000, such an oscillator left its uncertainty after 45 seconds.
 
+## When the master changes
+Times are for the default settings.
+
+- **Recorders that are switched on together** take the best one's counter, and lock in under three
+  seconds.
+- **One that starts where there's a master** takes up that time, and gives no reading on its own
+  counter. So does a master that restarts, while another stands in. If it's the best, it then leads
+  from that time, at its own oscillator's pace. The others lock to it within ten seconds, and
+  usually two, with no jump.
+- **One that has led alone since it started,** as when its cable is plugged in late, also takes up
+  the time of one that has had a master or a follower. If it has been read, it alone is `settling`.
+
+**The limit: in every other meeting of two times, the best clock's wins.** That covers two networks
+that are joined, a master whose cable is put back, and a master that restarts when no other may
+lead. Nothing jumps unless its host allows it. So a clock that has been read on the other time is
+`settling` until its host calls `allow_jump`, or it has closed the gap at 1.8 seconds an hour.
+
 ## How well it does
 In test/long_run.stet, 64 recorders run for ten minutes on switches that are 50 to 70% busy. The
 worst error is about 20 ns through switches that correct, and 7 µs behind one that doesn't.
@@ -83,10 +100,6 @@ be told from an offset. The uncertainty grows to cover it, so a recorder behind 
 `settling`. Once it has delayed all but three exchanges in the history, which takes 3.5 seconds by
 default, the clock is pulled off by half of the queue's wait, and briefly by more. Afterward it
 comes back at 500 ppm.
-
-If the best clock is switched on after the others have been read, or restarts, its time will be far
-from theirs. They stay `settling` until their hosts call `allow_jump`, or they've closed the gap at
-1.8 seconds an hour.
 
 On one x86-64 core, a reading takes about 30 ns, a whole exchange 1.5 µs, and a switch's update
 2 ns. To time them, run `stet build bench/main.stet -o tmp/bench && tmp/bench`.

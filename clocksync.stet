@@ -10,7 +10,7 @@ pub module
 must not panic
 
 import ./core/clock { Clock, Line, MasterLine }
-import ./core/election { Election }
+import ./core/election { Bid, Election }
 import ./core/pairing { Pairing, Progress }
 import ./core/servo { Servo }
 import ./core/units { FineTime, fine, fraction_bits, max_time, one, round_to_tick }
@@ -147,8 +147,14 @@ pub fn Recorder.poll(edit self, now: Time) -> Packet? {
   @next_sync = due + @settings.interval
   @sequence +%= 1
   @owes_follow_up = true
-  own = @election.own
-  Packet { round: @own_round(), priority: own.priority, quality: own.quality, message: :sync(0) }
+  Bid { rank, seniority } = @election.own_bid()
+  Packet {
+    round: @own_round(),
+    priority: rank.priority,
+    quality: rank.quality,
+    seniority,
+    message: :sync(0),
+  }
 }
 
 // Takes a packet, with the counter's reading as it arrived, and returns any answer to send.
@@ -159,12 +165,14 @@ pub fn Recorder.receive(edit self, incoming: Packet, at: Time) -> Packet? {
   match incoming.message {
     :request(requester, correction) => {
       if not @election.is_sending() or incoming.round.term != @own_term() { return none }
-      return Packet { ..incoming, message: :reply(requester, try @master_time(at), correction) }
+      arrived = try @master_time(at)
+      @election.answer(incoming.round.sequence)
+      return Packet { ..incoming, message: :reply(requester, arrived, correction) }
     }
     :sync(_) | :follow_up(_) => {
       // Some networks hand a broadcast back to its sender.
       if incoming.round.term.master == @election.own.id { return none }
-      @election.hear(incoming.master_rank(), at)
+      @election.hear(Bid { rank: incoming.master_rank(), seniority: incoming.seniority }, at)
     }
     :reply(_, _, _) => {}
   }
@@ -267,8 +275,8 @@ pub fn Recorder.allow_jump(edit self) {
   @was_told_to_jump = true
 }
 
-// The best clock that this recorder knows of, which may be its own.
-pub fn Recorder.elected(self) -> ClockId? { @election.favorite()?.id }
+// The clock that this recorder follows, or its own if it knows of none that's better.
+pub fn Recorder.elected(self) -> ClockId? { @election.favorite()?.rank.id }
 
 // Returns none until a master has been measured, and while this recorder leads.
 pub fn Recorder.estimate(self, counter: Time) -> Estimate? {
@@ -293,11 +301,12 @@ fn Recorder.advance(edit self, now: Time) {
 }
 
 // Until the servo has settled, its line is left over from an earlier history. A recorder that has
-// never been read can run on that, but a jump mustn't be spent on it.
+// never been read can run on that, but a jump mustn't be spent on it. One that's taking up a time
+// waits until it has, or a bad exchange would leave it to catch up with itself.
 fn Recorder.can_start_clock(self) -> Bool {
-  @election.role is :leader
-    or @servo.is_settled()
-    or (@servo.line is not none and not @was_told_to_jump)
+  if @election.role is :leader { return true }
+  @election.seniority is :established
+    and (@servo.is_settled() or (@servo.line is not none and not @was_told_to_jump))
 }
 
 // This goes by exchanges and not by syncs, since a link can fail in just one direction.
@@ -323,14 +332,20 @@ fn Recorder.act_on(edit self, progress: Progress, term: Term) -> Packet? {
     :waiting => none
     :send_request(request) => request
     :finished(exchange) => {
-      if @servo.add(term, exchange) and @lost == term.master { @lost = none }
+      if not @servo.add(term, exchange) { return none }
+      if @lost == term.master { @lost = none }
+      if @election.measure(@servo.count) {
+        @servo.take_up(exchange.request_left)
+        @lost = none
+      }
+
       none
     }
   }
 }
 
 fn Recorder.follows(self, term: Term) -> Bool {
-  @election.role is :follower(master, _) and master.id == term.master
+  @election.role is :follower(master, _) and master.rank.id == term.master
 }
 
 fn Recorder.own_term(self) -> Term {
@@ -340,8 +355,10 @@ fn Recorder.own_term(self) -> Term {
 fn Recorder.own_round(self) -> Round { Round { term: @own_term(), sequence: @sequence } }
 
 // A master that used to follow another carries on that one's time, so that its own followers see
-// no jump. Otherwise its time is its counter.
+// no jump. Otherwise its time is its counter. Nobody may lock to that while it's still starting,
+// since it may yet hear of a time to take up.
 fn Recorder.master_time(self, counter: Time) -> Time? {
+  if @election.seniority is :starting { return none }
   Time.of(round_to_tick(@servo.own_line.time_at(counter)))
 }
 
@@ -403,7 +420,7 @@ internal spec fn Recorder.owes(self, round: Round) -> Bool {
 internal spec fn Recorder.is_in_order(self, id: ClockId) -> Bool {
   @election.own.id == id
     and not @is_measuring(id)
-    and (if @election.role is :follower(master, _) { master.id != id })
+    and (if @election.role is :follower(master, _) { master.rank.id != id })
     and (if @servo.line is none { @servo.own_line == Line {} })
     and (if @election.role is :leader { (@servo.line else Line {}) == @servo.own_line })
 }

@@ -3,13 +3,26 @@ import ./packet { Message, Requester }
 
 const quick = Settings { interval: 10_000, timeout: 80_000, stamp_error: 1 }
 
+// A master that has been leading for a while, and has had a follower of its own.
+fn master_at(now: Time, id: ClockId = 1, boot: u32 = 0, settings: Settings = quick) -> Recorder {
+  var master = Recorder(Rank { id }, boot, now - 4 * settings.timeout, settings)
+  for i in reverse 1..=4 {
+    at = now - i * settings.interval
+    sync = master.poll(at) else panic("no sync")
+    request = Packet { ..sync, message: :request(Requester { id: 9, boot: 0, attempt: 0 }, 0) }
+    expect master.receive(request, at) is not none
+  }
+
+  master
+}
+
 // A master and a follower on one cable. The follower's counter is the time, and the master's is
 // `ahead` of it.
 type Pair { master: Recorder, follower: Recorder, ahead: Int, now: Time }
 
 fn Pair.new(ahead: Int, settings: Settings = quick) -> Pair {
-  now = 1_000_000
-  master = Recorder(Rank { id: 1 }, 0, now + ahead, settings)
+  now = 2_000_000
+  master = master_at(now + ahead, settings: settings)
   Pair { master, follower: Recorder(Rank { id: 2 }, 0, now, settings), ahead, now }
 }
 
@@ -66,23 +79,24 @@ test "a master sends one sync in each interval, and no burst after a stall" {
 
 test "only the latest sync gets a follow-up, and only one" {
   var master = Recorder(Rank { id: 1 }, 0, 0, quick)
-  first = master.poll(10_000) else panic("no sync")
-  second = master.poll(20_000) else panic("no sync")
-  expect master.sent(first, 20_001) is none
-  expect master.sent(second, 20_002) == Packet { ..second, message: :follow_up(20_002) }
-  expect master.sent(second, 20_003) is none
+  first = master.poll(210_000) else panic("no sync")
+  second = master.poll(220_000) else panic("no sync")
+  expect master.sent(first, 220_001) is none
+  expect master.sent(second, 220_002) == Packet { ..second, message: :follow_up(220_002) }
+  expect master.sent(second, 220_003) is none
 }
 
 test "a master doesn't answer a request from another term" {
   var master = Recorder(Rank { id: 1 }, 7, 0, quick)
-  sync = master.poll(0) else panic("no sync")
+  sync = master.poll(200_000) else panic("no sync")
   requester = Requester { id: 2, boot: 0, attempt: 1 }
   request = Packet { ..sync, message: :request(requester, 30) }
-  expect master.receive(request, 500) == Packet { ..sync, message: :reply(requester, 500, 30) }
+  expect master.receive(request, 200_500)
+    == Packet { ..sync, message: :reply(requester, 200_500, 30) }
 
   term = sync.round.term
   stale = each(Term { ..term, boot: 6 }, Term { ..term, number: 0 }, Term { ..term, master: 3 })
-  expect master.receive(Packet { ..request, round: Round { term: stale, sequence: 1 } }, 600)
+  expect master.receive(Packet { ..request, round: Round { term: stale, sequence: 1 } }, 200_600)
     is none
 }
 
@@ -124,13 +138,15 @@ test "a follower locks on the fourth exchange, and reads its master's time" {
   expect pair.follower.read(max_time) fails :out_of_range
 }
 
-test "a master can be read once it has gone unbeaten for a timeout" {
+test "a master gives its time to nobody until it has gone unbeaten for two timeouts" {
   var master = Recorder(Rank { id: 1 }, 0, 0, quick)
-  _ = master.poll(80_000)
-  expect master.read(80_000) fails :not_set
-  _ = master.poll(80_001)
-  expect master.read(80_001) == Reading {
-    time: 80_001,
+  sync = master.poll(160_000) else panic("no sync")
+  request = Packet { ..sync, message: :request(Requester { id: 2, boot: 0, attempt: 1 }, 0) }
+  expect master.sent(sync, 160_000) is none and master.receive(request, 160_000) is none
+  expect master.read(160_000) fails :not_set
+  _ = master.poll(160_001)
+  expect master.read(160_001) == Reading {
+    time: 160_001,
     uncertainty: 0,
     term: first_term,
     status: :leading,
@@ -188,7 +204,7 @@ test "a follower that takes over says that it's standing in" {
 
 test "a leader that's beaten stops vouching for its time at once" {
   var pair = Pair(0)
-  pair.now += 90_000
+  pair.follower = Recorder(Rank { id: 2 }, 0, pair.now - 170_000, quick)
   _ = pair.follower.poll(pair.now)
   expect pair.follower.read(pair.now).status == :leading
   _ = pair.follower.receive(pair.master.poll(pair.now) else panic("no sync"), pair.now)
@@ -201,12 +217,12 @@ test "a leader that's beaten stops vouching for its time at once" {
   }
 }
 
-test "when the master restarts with another time, the clock jumps only if it's allowed to" {
+test "when the master comes back with another time, the clock jumps only if it's allowed to" {
   var pair = Pair(5_000_000)
   pair.exchange(4)
   before = pair.follower.read(pair.now)
   pair.ahead = each(0, 10_000_000)
-  pair.master = Recorder(Rank { id: 1 }, 1, pair.now + pair.ahead, quick)
+  pair.master = master_at(pair.now + pair.ahead, boot: 1)
   pair.exchange(4)
 
   after = pair.follower.read(pair.now)
@@ -223,7 +239,7 @@ test "a jump that's allowed before the new master has been measured isn't spent 
   pair.exchange(4)
   _ = pair.follower.read(pair.now)
   pair.ahead = 0
-  pair.master = Recorder(Rank { id: 1 }, 1, pair.now, quick)
+  pair.master = master_at(pair.now, boot: 1)
   early = each(1..=3)
   pair.exchange(early)
   expect pair.follower.read(pair.now).term?.boot == 1
@@ -237,7 +253,7 @@ test "a jump that's allowed before the new master has been measured isn't spent 
 
 test "a leader that was beaten before it was ever read starts on its master's time" {
   var pair = Pair(5_000_000)
-  pair.now += 90_000
+  pair.follower = Recorder(Rank { id: 2 }, 0, pair.now - 170_000, quick)
   _ = pair.follower.poll(pair.now)
   for _ in 0..4 {
     pair.exchange()
@@ -252,7 +268,7 @@ test "there's no estimate of a new term until it has settled" {
   var pair = Pair(5_000_000)
   pair.exchange(4)
   pair.ahead = 0
-  pair.master = Recorder(Rank { id: 1 }, 1, pair.now, quick)
+  pair.master = master_at(pair.now, boot: 1)
   pair.exchange(3)
   expect pair.follower.estimate(pair.now) is none
   pair.exchange()
@@ -261,6 +277,7 @@ test "there's no estimate of a new term until it has settled" {
 
 test "a clock that's beaten while its sync is leaving sends no follow-up" {
   var pair = Pair(0)
+  pair.follower = Recorder(Rank { id: 2 }, 0, pair.now - 170_000, quick)
   sync = pair.follower.poll(pair.now) else panic("no sync")
   pair.exchange()
   expect pair.follower.sent(sync, pair.now + 200) is none
@@ -283,7 +300,7 @@ test "a recorder that's never polled still leaves a lost master for the next, an
   pair.follower = Recorder(Rank { id: 2 }, 0, pair.now, Settings { ..quick, may_lead: false })
   pair.exchange(4)
   pair.now += 80_000
-  pair.master = Recorder(Rank { id: 3 }, 0, pair.now, quick)
+  pair.master = master_at(pair.now, id: 3)
   pair.exchange(4)
   reading = pair.follower.read(pair.now)
   expect reading.status == :locked and reading.term?.master == 3 and reading.lost_master == 1
@@ -312,7 +329,7 @@ test "a stand-in whose clock is still catching up with the time that it gives ou
   pair.exchange(4)
   _ = pair.follower.read(pair.now)
   pair.ahead = 5_000_000
-  pair.master = Recorder(Rank { id: 1 }, 1, pair.now + pair.ahead, quick)
+  pair.master = master_at(pair.now + pair.ahead, boot: 1)
   pair.exchange(4)
   for waited in 0..=200_000 by 10_000 { _ = pair.follower.poll(pair.now + waited) }
 
@@ -322,13 +339,15 @@ test "a stand-in whose clock is still catching up with the time that it gives ou
   expect reading.uncertainty == 5_000_000 - 120
 }
 
+const epoch = 10_000_000_000
+
 // Gives a follower an exchange in each default interval. Its counter reads `counters[i]` when the
-// master's reads `i` intervals, and the packets take no time.
+// master's reads `i` intervals past `epoch`, and the packets take no time.
 fn follower_after(counters: [Int], settings: Settings = Settings {}) -> Recorder {
-  var master = Recorder(Rank { id: 1 }, 0, 0, settings)
+  var master = master_at(epoch, settings: settings)
   var follower = Recorder(Rank { id: 2 }, 0, 0, settings)
   for i, counter in counters {
-    now = i * settings.interval
+    now = epoch + i * settings.interval
     sync = master.poll(now) else panic("no sync")
     request = follower.receive(sync, counter) else panic("no request")
     _ = follower.receive(master.sent(sync, now) else panic("no follow-up"), counter)
@@ -346,7 +365,7 @@ test "a sample that waited in a buffer while the oscillator warmed has an honest
   seconds_late = each(0, 5, 10, 15, 30, 60)
   taken = 800 - 8 * seconds_late
   reading = follower.read(taken * interval + 2 * taken * taken)
-  expect (reading.time - taken * interval).abs() <= reading.uncertainty
+  expect (reading.time - epoch - taken * interval).abs() <= reading.uncertainty
   if seconds_late <= 10 { expect reading.status == :locked }
 }
 
@@ -373,6 +392,6 @@ test "every sample is honest, however late it's read and however the drift wande
   var follower = follower_after(counters, settings)
   for i, counter in counters[1..] {
     reading = follower.read(counter)
-    expect (reading.time - (i + 1) * settings.interval).abs() <= reading.uncertainty
+    expect (reading.time - epoch - (i + 1) * settings.interval).abs() <= reading.uncertainty
   }
 }

@@ -119,14 +119,19 @@ test "one badly delayed exchange doesn't spoil the time that it takes up" {
 
   // One of these spells catches each sync, or each request, of its first second and a half.
   toward = each(u64(1), 2)
-  lab.run_to(5 * second + each(0..75) * 20 * millisecond)
+  delayed_at = each(0..75) * 20 * millisecond
+  lab.run_to(5 * second + delayed_at)
   lab.network.set_backlog(lab.network.root(), toward, 50 * millisecond)
   lab.run_to(lab.network.now + 20 * millisecond)
   lab.network.set_backlog(lab.network.root(), toward, 0)
 
   lab.run_to(15 * second)
   lab.expect_all_with_1()
-  expect lab.worst.all(error => error <= 1_000)
+  expect lab.worst[1] <= 1_000 and lab.ahead(2).abs() <= 1_000 and lab.ahead(3).abs() <= 1_000
+
+  // After that it may have taken over, and a delay is then among the four that a follower starts
+  // on.
+  if delayed_at < 600 * millisecond { expect lab.worst.all(error => error <= 1_000) }
 }
 
 test "recorders that are switched on together take the best one's counter, within four timeouts" {

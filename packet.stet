@@ -11,10 +11,12 @@
 //
 // Every packet is a frame of 64 bytes, with its numbers in big-endian order:
 //
-//    0  version (1)      4  master's boot     24  sequence       48  requester's id
+//    0  header           4  master's boot     24  sequence       48  requester's id
 //    1  kind (0 to 3)    8  master's id       32  correction     56  requester's boot
 //    2  priority        16  term's number     40  time           60  requester's attempt
 //    3  quality
+//
+// The header's low four bits are the version (2), and the next two are the seniority (0 to 2).
 //
 // A field that a kind of packet doesn't use is written as zeros, and ignored. There's no checksum
 // or signature, so carry the frames on a link that you trust, and that drops damaged ones.
@@ -30,7 +32,7 @@ pub type Ticks = units.Ticks
 
 pub const frame_size = 64
 
-const version: u8 = 1
+const version: u8 = 2
 const correction_at = 32
 
 pub type Frame = [u8; frame_size]
@@ -41,6 +43,12 @@ pub type ClockId = u64
 // What a clock stands on in an election. Lower is better, and the fields count in this order.
 // The priority is the operator's preference, and the quality grades the oscillator.
 pub data Rank { priority: u8 = 128, quality: u8 = 128, id: ClockId }
+
+// How much depends on a clock's time. In an election, this counts for more than the rank.
+pub type Seniority =
+  | starting     // It has no time to give yet.
+  | alone        // It has led, but nobody has locked to it.
+  | established  // It has had a master or a follower.
 
 // One unbroken spell of one clock as master. Times can only be compared within a term, since a
 // master that has restarted, or has followed another, may come back with a different time.
@@ -59,8 +67,14 @@ pub type Message =
   | request(requester: Requester, correction: Ticks)
   | reply(requester: Requester, request_arrived: Time, correction: Ticks)
 
-// The priority and quality are the master's, so a sync is also its bid in the election.
-pub data Packet { round: Round, priority: u8, quality: u8, message: Message }
+// The priority, quality and seniority are the master's, so a sync is also its bid in the election.
+pub data Packet {
+  round: Round,
+  priority: u8,
+  quality: u8,
+  seniority: Seniority = :established,
+  message: Message,
+}
 
 pub type BadFrame = wrong_size(Size) | unknown_version(u8) | unknown_kind(u8) | out_of_range
 
@@ -70,7 +84,7 @@ BadFrame is Shown {
       :wrong_size(size) => "the frame has {size} bytes, and not {frame_size}"
       :unknown_version(number) => "the frame has the unknown version {number}"
       :unknown_kind(number) => "the frame has the unknown kind {number}"
-      :out_of_range => "the frame's time or correction is out of range"
+      :out_of_range => "the frame's header, time or correction is out of range"
     }
   }
 }
@@ -93,7 +107,7 @@ pub fn encode(packet: Packet) -> Frame {
   claim decode(result) == packet
 
   var frame = [u8(0); frame_size]
-  frame[0] = version
+  frame[0] = version + 16 * u8(Int(packet.seniority))
   frame[2] = packet.priority
   frame[3] = packet.quality
   frame.store_be32(4, packet.round.term.boot)
@@ -133,9 +147,10 @@ pub fn decode(frame: [u8]) -> Packet fails BadFrame {
     else => :reply(load_requester(frame), load_ticks(frame, 40), load_ticks(frame, correction_at))
   }
 
+  seniority = Seniority.all.get(frame[0] / 16) else fail :out_of_range
   term = Term { master: frame.load_be64(8), boot: frame.load_be32(4), number: frame.load_be64(16) }
   round = Round { term, sequence: frame.load_be64(24) }
-  Packet { round, priority: frame[2], quality: frame[3], message }
+  Packet { round, priority: frame[2], quality: frame[3], seniority, message }
 }
 
 // A correcting switch calls this as a frame leaves, with the time since it arrived. It changes only
@@ -163,6 +178,7 @@ pub fn add_holding_time(edit frame: [u8], held: Ticks) fails BadFrame {
 spec fn was_held(before: Packet, after: Packet, held: Int) -> Bool {
   after.round == before.round
     and after.master_rank() == before.master_rank()
+    and after.seniority == before.seniority
     and match before.message {
       :sync(correction) => after.message is :sync(total) and total == correction + held
       :request(requester, correction) =>
@@ -175,7 +191,7 @@ fn check_header(frame: [u8]) fails BadFrame {
   claim if succeeds { frame.size == frame_size }
 
   if frame.size != frame_size { fail :wrong_size(frame.size) }
-  if frame[0] != version { fail :unknown_version(frame[0]) }
+  if frame[0] % 16 != version { fail :unknown_version(frame[0] % 16) }
   if frame[1] > 3 { fail :unknown_kind(frame[1]) }
 }
 

@@ -14,7 +14,7 @@ type Errors { mean: Int, worst: Int, uncertainty: Int }
 
 // Lets the history fill, and then compares the two recorders for ten seconds.
 fn errors_of(take network: Network) -> Errors {
-  network.run(5 * second)
+  network.run(7 * second)
   var total = 0, worst = 0, uncertainty = 0
   for _ in 0..200 {
     network.run(50 * millisecond + 1)
@@ -44,7 +44,7 @@ test "drift is found, and costs only a few ticks through busy switches that corr
   drift_ppb = each(-249_000, -3_000, 40_000, 249_000)
   switches = [Switch { load: 80, drift_ppb: 20_000 }, Switch { load: 80, drift_ppb: -35_000 }]
   var network = chain(switches, 1, drift_ppb)
-  network.run(5 * second)
+  network.run(7 * second)
   estimate = network.estimate(2) else panic("no estimate")
   expect (estimate.drift_ppb - (billion * billion / (billion + drift_ppb) - billion)).abs() <= 2
   errors = errors_of(network)
@@ -79,7 +79,7 @@ test "every recorder on a tree elects the best clock" (grades: [(u8, u8); 6], se
     network.add_recorder(switches[i % 4], Instrument { rank: ranks[i], counter: i * second })
   }
 
-  network.run(2 * second)
+  network.run(4 * second)
   best = ranks.min_by(rank => (rank.priority, rank.quality, rank.id)) else panic("no ranks")
   for rank in ranks {
     reading = network.read(rank.id)
@@ -117,7 +117,7 @@ fn three_recorders(switch: Switch, seed: Int) -> Network {
 
 test "when the master is unplugged, all say so, the next best takes over, and they stay together" {
   var network = three_recorders(Switch { load: 60 }, each(1..=5))
-  network.run(6 * second)
+  network.run(8 * second)
   network.set_plugged_in(1, false)
   network.run(second + 1)
   for id in [u64(2), 3] { expect network.read(id).lost_master == 1 }
@@ -140,7 +140,7 @@ test "when the master is unplugged, all say so, the next best takes over, and th
 
 test "a recorder locks again after its oscillator changes pace by far more than it allows for" {
   var network = chain([Switch { load: 50 }], 1)
-  network.run(6 * second)
+  network.run(8 * second)
   _ = network.read(2)
   network.set_drift(2, each(-100_000, 3_000, 100_000))
   expect errors_of(network).worst <= 3
@@ -166,7 +166,7 @@ test "whatever goes wrong, time runs forward and the uncertainty is honest" (
 ) {
   var network = three_recorders(Switch { load: 50, corrects, loss: 2, repeats: 20 }, seed)
   var times = [0; 4]
-  watch(edit network, edit times, 100)
+  watch(edit network, edit times, 200)
   for mishap in mishaps {
     match mishap {
       :wait(steps) => watch(edit network, edit times, steps)
@@ -258,7 +258,7 @@ fn three_on(switch: Switch, seed: Int, drift_ppb: Drift) -> Network {
 
 test "the uncertainty is honest under a stand-in that had barely measured its master's pace" {
   var network = three_on(Switch { load: 98, corrects: false }, 42, each(40_000, 249_000))
-  network.run(620 * millisecond)
+  network.run(2_620 * millisecond)
   network.set_plugged_in(1, false)
   network.run(60 * second)
   for _ in 0..100 {
@@ -284,7 +284,7 @@ fn Network.worst_error(edit self, ticks: Ticks) -> Int {
   worst
 }
 
-// Lets the history fill, and then starts a queue on the way to one of the two recorders.
+// Lets the two recorders lock, and then starts a queue on the way to one of them.
 fn uploading(switch: Switch, toward: ClockId, backlog: Delay) -> Network {
   var network = chain([switch], 1, 40_000)
   network.run(5 * second)
@@ -333,7 +333,7 @@ test "the uncertainty covers a queue that grows so steadily that it passes for d
   toward = each(u64(1), 2)
   growth = each(500, 20_000, 150_000)
   var network = chain([Switch { load: 40, corrects: false }], seed, each(-249_000, 249_000))
-  network.run(5 * second)
+  network.run(7 * second)
   for step in 0..200 {
     network.set_backlog(network.root(), toward, min(step, 200 - step) * growth)
     _ = network.worst_error(50 * millisecond)
@@ -343,7 +343,7 @@ test "the uncertainty covers a queue that grows so steadily that it passes for d
 test "a stand-in carries on a pace that it has measured well, however far that is from its own" {
   var network = chain([Switch { load: 60 }], 1, each(-249_000, 249_000))
   network.set_drift(1, each(-249_000, 0, 249_000))
-  network.run(6 * second)
+  network.run(8 * second)
   network.set_plugged_in(1, false)
   network.run(4 * second)
   reading = network.read(2)
@@ -353,7 +353,7 @@ test "a stand-in carries on a pace that it has measured well, however far that i
 test "the uncertainty is honest while an oscillator warms as fast as the settings allow, for long" {
   sign = each(1, -1)
   var network = chain([Switch {}], 1)
-  network.run(5 * second)
+  network.run(7 * second)
 
   // That's 960 ppb over each history, and 14 times the wander in all.
   for step in 1..=1_200 {
@@ -370,7 +370,7 @@ test "a wander that's chosen as README.md says covers a minute's holdover" {
   settings = Settings { wander: 50 * (60 + 4), may_lead: false }
   network.add_recorder(network.root(), Instrument { rank: Rank { id: 1 } })
   network.add_recorder(network.root(), Instrument { rank: Rank { id: 2 }, settings })
-  network.run(5 * second)
+  network.run(7 * second)
 
   // It warms by 50 ppb a second, and is unplugged after ten.
   for step in 1..=700 {

@@ -5,9 +5,12 @@ import clocksync/packet
 
 const interval = 125_000_000
 
+// A master gives out no time until it has been on for two timeouts.
+const warm_up = 16
+
 // One whole exchange, with both recorders' work and the encoding of all four frames.
 fn exchange(edit master: Recorder, edit follower: Recorder, round: Int) {
-  now = round * interval
+  now = (warm_up + round) * interval
   local = now + now / 20_000
   queue = round * 7_919 % 5_000
   sync = over_wire(master.poll(now))
@@ -31,14 +34,15 @@ fn time<E>(name: Str, count: Int, work: fn(Int) -> Int fails E) fails E {
 }
 
 fn main() {
-  var master = Recorder(Rank { id: 1 }, 0, 0), follower = Recorder(Rank { id: 2 }, 0, 0)
+  var master = Recorder(Rank { id: 1 }, 0, 0)
+  var follower = Recorder(Rank { id: 2 }, 0, warm_up * interval)
   rounds = 1_000_000
   time("an exchange", rounds, round => {
     exchange(edit master, edit follower, round)
-    follower.estimate(round * interval)?.drift_ppb else 0
+    follower.estimate((warm_up + round) * interval)?.drift_ppb else 0
   })
 
-  end: Time = rounds * (interval + interval / 20_000)
+  end: Time = (warm_up + rounds) * (interval + interval / 20_000)
   time("a reading", 100_000_000, i => {
     reading = follower.read(end + i)
     reading.time + reading.uncertainty + Int(reading.status)

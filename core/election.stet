@@ -1,39 +1,58 @@
 // Decides which clock a recorder follows. A clock that knows of no better one sends syncs, and
 // falls silent when it hears one, so the best is soon the only one left. Nobody keeps a list of
 // the others: when the master goes quiet, they all bid again.
+//
+// Seniority counts before rank, so a newcomer follows the master that it finds, however good it is.
+// Once it has measured that one's time it's just as senior, and takes over if its rank is better.
 
 must not panic
 
-import ../packet { Rank }
+import ../packet { Rank, Seniority }
+import ./servo { exchanges_to_lock, exchanges_to_take_up }
 import ./units { Ticks, Time }
+
+pub data Bid { rank: Rank, seniority: Seniority = :established }
 
 pub type Role =
   | listener                // It hears no master, and may not lead.
   | candidate(since: Time)  // It sends syncs, but a better clock may not have been heard yet.
   | leader
-  | follower(master: Rank, last_heard: Time)
+  | follower(master: Bid, last_heard: Time)
 
 pub type Election {
   pub readonly own: Rank,
   pub readonly may_lead: Bool,
   pub readonly timeout: Ticks,
-  pub readonly role: Role = :listener,
+  pub readonly role: Role,
+  pub readonly seniority: Seniority = :starting,
 
-  // How many times this clock has become a candidate.
+  // How many times this clock has begun to send.
   pub readonly terms: u64 = 0,
+
+  // How many rounds it answered while it was alone, and the last one's sequence number.
+  answered: Size = 0,
+  last_answered: u64 = 0,
 }
+  claim if @role is :follower(master, _) { master.rank.id != @own.id }
+  claim if @role is :listener { not @may_lead }
+
+  // A clock that may lead only ever follows a better one, and so never a junior.
+  claim if @may_lead and @role is :follower(master, _) {
+    is_better(master, Bid { rank: @own, seniority: @seniority })
+  }
 
 pub fn Election.new(own: Rank, may_lead: Bool, timeout: Ticks, now: Time) -> Election {
-  var election = Election { own, may_lead, timeout }
-  election.stand(now)
-  election
+  if not may_lead { return Election { own, may_lead, timeout, role: :listener } }
+  Election { own, may_lead, timeout, role: :candidate(now), terms: 1 }
 }
 
+pub fn Election.own_bid(self) -> Bid { Bid { rank: @own, seniority: @seniority } }
+
 // The clock that this one takes to be the best, which may be itself.
-pub fn Election.favorite(self) -> Rank? {
+pub fn Election.favorite(self) -> Bid? {
   match @role {
     :listener => none
-    :candidate(_) | :leader => @own
+    :candidate(_) | :leader => @own_bid()
     :follower(master, _) => master
   }
 }
@@ -46,28 +65,34 @@ pub fn Election.advance(edit self, now: Time) {
     if now - last_heard > @timeout { @role is not :follower(_, _) } else { @role == old @role }
   }
 
+  // If the master has just been lost, its followers take a timeout to bid. A clock that's starting
+  // has to wait for them, or it would lead on its own counter.
+  wait = if @seniority is :starting { 2 * @timeout } else { @timeout }
   match @role {
-    :candidate(since) if now - since > @timeout => @role = :leader
+    :candidate(since) if now - since > wait => {
+      @role = :leader
+      if @seniority is :starting { @seniority = :alone }
+    }
     :follower(_, last_heard) if now - last_heard > @timeout => @stand(now)
     else => {}
   }
 }
 
 // Takes note of a sync from another clock.
-pub fn Election.hear(edit self, bid: Rank, now: Time) {
-  require bid.id != @own.id
+pub fn Election.hear(edit self, bid: Bid, now: Time) {
+  require bid.rank.id != @own.id
 
   // It never settles for a clock that's worse than the one that it has just heard.
   claim @favorite() is some(best) and not is_better(bid, best)
 
   // It never leaves one clock for a worse one.
-  claim if (old self).favorite() is some(before) and before.id != bid.id {
+  claim if (old self).favorite() is some(before) and before.rank.id != bid.rank.id {
     @favorite() == if is_better(bid, before) { bid } else { before }
   }
 
-  if @role is :follower(master, last_heard) and master.id == bid.id {
-    // The master may have restarted with a worse rank.
-    if @may_lead and beats(@own, bid) {
+  if @role is :follower(master, last_heard) and master.rank.id == bid.rank.id {
+    // The master may have restarted.
+    if @may_lead and not beats(bid, @own_bid()) {
       @stand(now)
     } else {
       @role = :follower(bid, max(last_heard, now))
@@ -80,6 +105,35 @@ pub fn Election.hear(edit self, bid: Rank, now: Time) {
   @role = :follower(bid, now)
 }
 
+// Takes note of an exchange with the master, which makes this many in the history. Returns true if
+// this clock now relieves that master.
+pub fn Election.measure(edit self, exchanges: Size) -> Bool {
+  :follower(master, last_heard) = @role else return false
+  is_relief = @may_lead and outranks(@own, master.rank)
+  if exchanges < if is_relief { exchanges_to_take_up } else { exchanges_to_lock } { return false }
+
+  @seniority = :established
+  if is_relief {
+    @role = :leader
+    @terms +%= 1
+  } else {
+    // Its next sync will say so too.
+    @role = :follower(Bid { ..master, seniority: :established }, last_heard)
+  }
+
+  is_relief
+}
+
+// Takes note of a request that this clock has answered. A recorder may send one or two before it
+// hears a better master, so it takes as many rounds to count as a follower as it does to lock.
+pub fn Election.answer(edit self, sequence: u64) {
+  proved require @is_sending()
+
+  if @seniority is not :alone or sequence <= @last_answered { return }
+  @last_answered = sequence
+  if @answered + 1 < exchanges_to_lock { @answered += 1 } else { @seniority = :established }
+}
+
 fn Election.stand(edit self, now: Time) {
   if @may_lead {
     @role = :candidate(now)
@@ -89,12 +143,21 @@ fn Election.stand(edit self, now: Time) {
   }
 }
 
-fn beats(a: Rank, b: Rank) -> Bool {
+fn beats(a: Bid, b: Bid) -> Bool {
+  if a.seniority != b.seniority { return Int(a.seniority) > Int(b.seniority) }
+  outranks(a.rank, b.rank)
+}
+
+fn outranks(a: Rank, b: Rank) -> Bool {
   (a.priority, a.quality, a.id) < (b.priority, b.quality, b.id)
 }
 
-spec fn is_better(a: Rank, b: Rank) -> Bool {
-  if a.priority != b.priority { return a.priority < b.priority }
-  if a.quality != b.quality { return a.quality < b.quality }
-  a.id < b.id
+spec fn is_better(a: Bid, b: Bid) -> Bool {
+  if a.seniority != b.seniority {
+    return a.seniority is :established or b.seniority is :starting
+  }
+
+  if a.rank.priority != b.rank.priority { return a.rank.priority < b.rank.priority }
+  if a.rank.quality != b.rank.quality { return a.rank.quality < b.rank.quality }
+  a.rank.id < b.rank.id
 }

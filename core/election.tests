@@ -1,5 +1,9 @@
 const own = Rank { id: 5 }
 
+fn bid_of(id: u64, seniority: Seniority = :established) -> Bid {
+  Bid { rank: Rank { id }, seniority }
+}
+
 test "priority counts first, then quality, and the id breaks a tie" {
   (bid, wins) = each(
     (Rank { priority: 127, quality: 255, id: 9 }, true),
@@ -11,8 +15,8 @@ test "priority counts first, then quality, and the id breaks a tie" {
   )
 
   var election = Election(own, true, 100, 0)
-  election.hear(bid, 1)
-  expect election.favorite() == if wins { bid } else { own }
+  election.hear(Bid { rank: bid, seniority: :starting }, 1)
+  expect election.favorite()?.rank == if wins { bid } else { own }
   expect election.is_sending() != wins
 }
 
@@ -21,28 +25,35 @@ test "the best clock wins, in whatever order they're heard" (grades: List<(u8, u
   for i, (priority, quality) in grades {
     rank = Rank { priority, quality, id: u64(i) + 6 }
     ranks.push(rank)
-    election.hear(rank, 1)
+    election.hear(Bid { rank, seniority: :starting }, 1)
   }
 
-  expect election.favorite() == ranks.min_by(rank => (rank.priority, rank.quality, rank.id))
+  expect election.favorite()?.rank == ranks.min_by(rank => (rank.priority, rank.quality, rank.id))
 }
 
-test "a candidate leads once a whole timeout has passed" {
+test "a candidate leads once a whole timeout has passed, or two if it's starting" {
   var election = Election(own, true, 100, 50)
-  election.advance(150)
-  expect election.role == :candidate(50)
-  election.advance(151)
-  expect election.role == :leader and election.terms == 1
+  election.advance(250)
+  expect election.role == :candidate(50) and election.seniority == :starting
+  election.advance(251)
+  expect election.role == :leader and election.terms == 1 and election.seniority == :alone
+
+  election.hear(bid_of(1), 300)
+  election.advance(450)
+  election.advance(550)
+  expect election.role == :candidate(450)
+  election.advance(551)
+  expect election.role == :leader and election.terms == 2
 }
 
 test "only the master's own syncs keep it in office" {
   may_lead = each(true, false)
   var election = Election(own, may_lead, 100, 0)
-  election.hear(Rank { id: 1 }, 10)
-  election.hear(Rank { id: 1 }, 60)
-  election.hear(Rank { id: 2 }, 150)
+  election.hear(bid_of(1), 10)
+  election.hear(bid_of(1), 60)
+  election.hear(bid_of(2), 150)
   election.advance(160)
-  expect election.favorite() == Rank { id: 1 }
+  expect election.favorite() == bid_of(1)
   election.advance(161)
   expect election.role == if may_lead { :candidate(161) } else { :listener }
   expect election.terms == if may_lead { 2 } else { 0 }
@@ -50,21 +61,58 @@ test "only the master's own syncs keep it in office" {
 
 test "a master that comes back with a worse rank is challenged" {
   var election = Election(own, true, 100, 0)
-  election.hear(Rank { id: 1 }, 10)
-  election.hear(Rank { priority: 200, id: 1 }, 20)
+  election.hear(bid_of(1), 10)
+  election.hear(Bid { rank: Rank { priority: 200, id: 1 }, seniority: :starting }, 20)
   expect election.role == :candidate(20)
 }
 
 test "a clock that may not lead follows a worse one" {
   var election = Election(own, false, 100, 0)
-  election.hear(Rank { id: 9 }, 10)
-  expect election.favorite() == Rank { id: 9 }
+  election.hear(bid_of(9), 10)
+  expect election.favorite() == bid_of(9)
 }
 
 test "a sync that's handled late doesn't shorten the master's time in office" {
   var election = Election(own, true, 100, 0)
-  election.hear(Rank { id: 1 }, 60)
-  election.hear(Rank { id: 1 }, 10)
+  election.hear(bid_of(1), 60)
+  election.hear(bid_of(1), 10)
   election.advance(160)
-  expect election.favorite() == Rank { id: 1 }
+  expect election.favorite() == bid_of(1)
+}
+
+test "a master that has restarted is challenged at once" {
+  var election = Election(own, true, 100, 0)
+  election.hear(bid_of(1), 10)
+  expect not election.measure(4)
+  election.hear(bid_of(1, each(:starting, :alone)), 20)
+  expect election.role == :candidate(20)
+}
+
+test "a newcomer follows a worse clock that has a time, and relieves it after six exchanges" {
+  may_lead = each(true, false)
+  var election = Election(own, may_lead, 100, 0)
+  election.hear(bid_of(9, each(:alone, :established)), 10)
+  for exchanges in 1..=5 {
+    expect not election.measure(exchanges) and not election.is_sending()
+  }
+
+  expect election.measure(6) == may_lead and election.seniority == :established
+  expect (election.role == :leader) == may_lead
+}
+
+test "a master is alone until it has answered four rounds" {
+  var election = Election(own, true, 100, 0)
+  election.advance(201)
+  for sequence in [u64(3), 3, 4, 3, 6, 6] { election.answer(sequence) }
+  expect election.seniority == :alone
+  election.answer(7)
+  expect election.seniority == :established
+}
+
+test "a follower that locks takes its master to have a follower, before any sync says so" {
+  var election = Election(own, true, 100, 0)
+  election.hear(bid_of(1, :alone), 10)
+  expect not election.measure(4)
+  election.hear(bid_of(2), 20)
+  expect election.favorite() == bid_of(1)
 }

@@ -8,11 +8,15 @@ import ./bounds { Bounds, Bracket, StampError, Truth, Wander, is_causal }
 import ./clock { Line, MasterLine }
 import ./exchange { Exchange }
 import ./fit { Near, Point, fit, max_points }
-import ./units { Drift, Rounding, Time, fine, fraction_bits, max_pace, one }
+import ./units { Drift, Rounding, Time, fine, fraction_bits, max_pace, one, round_to_tick }
 
 // Fewer exchanges than this don't move the line. That gives the ones after a stray timestamp the
 // chance to contradict it.
 pub const exchanges_to_lock = 4
+
+// The fit gives four exchanges some weight, however long they were delayed. A follower gets over a
+// bad one, but a master would keep it for good, so it takes up a time only with some to spare.
+pub const exchanges_to_take_up = exchanges_to_lock + 2
 
 // 200 ppm, which is as far apart as a pair of ordinary crystals can be.
 const likely_drift = one / 5000
@@ -45,7 +49,7 @@ pub type Servo {
   samples: [Sample; max_points] = [Sample {}; max_points],
   brackets: [Bracket; max_points] =
     [Bracket { low_at: 0, low: 0, high_at: 0, high: 0 }; max_points],
-  count: Size = 0,
+  pub readonly count: Size = 0,
 
   pub readonly latest: Measurement? = none,
 
@@ -58,6 +62,7 @@ pub type Servo {
 } where count <= max_points
   claim if @latest is none { @count == 0 }
   claim if @line is none { @count < exchanges_to_lock }
+  claim if @count >= exchanges_to_lock { @line is some(line) and line.offset.abs() <= 1 << 104 }
 
 pub fn Servo.new(timeout: Span, stamp_error: StampError, wander: Wander) -> Servo {
   Servo { timeout, stamp_error, wander }
@@ -70,6 +75,15 @@ pub fn Servo.take_over(edit self) {
   @count = 0
   @latest = none
   if @line is not none { @line = @own_line }
+}
+
+// Takes over from a master that's still there. Its time at `now` goes on at the counter's own pace.
+pub fn Servo.take_up(edit self, now: Time) {
+  proved require @is_settled()
+
+  time = round_to_tick((@line else never).time_at(now))
+  @own_line = Line { offset: (time - now) * one }
+  @take_over()
 }
 
 // Returns false, and changes nothing, if the exchange is impossible or too stale to use.

@@ -1,5 +1,5 @@
 import ./exchange { Arrival, exchange_at }
-import ./units { max_time, one, round_to_tick }
+import ./units { max_time }
 
 const second = 1_000_000_000
 const term = Term { master: 1, boot: 0, number: 1 }

@@ -33,20 +33,20 @@ fn step_on(edit own: FakeHardware, edit other: FakeHardware, edit recorder: Reco
 test "two hosts that run the loop agree on the time" {
   var a = FakeHardware { now: 9_000_000 }, b = FakeHardware { now: 0 }
   var master = Recorder(Rank { id: 1 }, 0, a.now), follower = Recorder(Rank { id: 2 }, 0, b.now)
-  for millisecond in 0..2_000 {
+  for millisecond in 0..4_000 {
     a.now += 1_000_000
     b.now += 1_000_000
     leading = step_on(edit a, edit b, edit master)
     following = step_on(edit b, edit a, edit follower)
-    if millisecond > 1_000 {
+    if millisecond > 3_000 {
       expect following?.status == :locked and following?.time == leading?.time
     }
   }
 }
 
 test "a follow-up has the time that the hardware gave its sync, however slow the host is" {
-  var a = FakeHardware { now: 9_000, lag: 700 }, b = FakeHardware { now: 0 }
-  var master = Recorder(Rank { id: 1 }, 0, a.now)
+  var a = FakeHardware { now: 3_000_009_000, lag: 700 }, b = FakeHardware { now: 0 }
+  var master = Recorder(Rank { id: 1 }, 0, 0)
   _ = step_on(edit a, edit b, edit master)
-  expect packet.decode(b.inbox[1].0).message == :follow_up(9_000)
+  expect packet.decode(b.inbox[1].0).message == :follow_up(3_000_009_000)
 }

@@ -26,6 +26,8 @@ fn in_trouble(trouble: Trouble, drift_ppb: Drift, seed: Int) -> Network {
     network.add_recorder(if i == 0 { root } else { others }, setup)
   }
 
+  // The master gives out no time until it has been on for two timeouts.
+  network.run(2 * second)
   if is_busy {
     record(edit network, 620 * millisecond)
     return network

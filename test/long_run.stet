@@ -23,7 +23,7 @@ fn main() -> u8 {
     network.add_recorder(switches[id % 8], setup)
   }
 
-  network.run(5 * second)
+  network.run(7 * second)
   var worst_corrected = 0, worst_uncorrected = 0, warmth = [0; recorders]
   for _ in 0..600 {
     network.run(second + 1_000_000)
