@@ -172,7 +172,11 @@ pub fn Recorder.receive(edit self, incoming: Packet, at: Time) -> Packet? {
     :sync(_) | :follow_up(_) => {
       // Some networks hand a broadcast back to its sender.
       if incoming.round.term.master == @election.own.id { return none }
-      @election.hear(Bid { rank: incoming.master_rank(), seniority: incoming.seniority }, at)
+
+      // A late copy says nothing of its master now, which may have restarted since.
+      if @pairing.is_new(incoming.round, at) {
+        @election.hear(Bid { rank: incoming.master_rank(), seniority: incoming.seniority }, at)
+      }
     }
     :reply(_, _, _) => {}
   }

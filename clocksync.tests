@@ -283,6 +283,20 @@ test "a clock that's beaten while its sync is leaving sends no follow-up" {
   expect pair.follower.sent(sync, pair.now + 200) is none
 }
 
+test "late copies from before a restart don't silence the one that the master needs to hear" {
+  var pair = Pair(5_000_000)
+  pair.exchange(4)
+  last = pair.master.poll(pair.now + 10_000 + pair.ahead) else panic("no sync")
+  _ = pair.follower.receive(last, pair.now + 10_000)
+
+  var restarted = Recorder(Rank { id: 1 }, 1, 0, quick)
+  _ = pair.follower.receive(restarted.poll(0) else panic("no sync"), pair.now + 11_000)
+  stale = Packet { ..last, message: each(Message.sync(0), Message.follow_up(0)) }
+  _ = pair.follower.receive(stale, pair.now + 12_000)
+  _ = restarted.receive(pair.follower.poll(pair.now + 13_000) else panic("no sync"), 2_000)
+  expect restarted.elected() == 2
+}
+
 test "a sequence number from the far future costs a follower only one timeout" {
   var pair = Pair(0)
   sync = pair.master.poll(pair.now) else panic("no sync")

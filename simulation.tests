@@ -2,11 +2,18 @@ const second = 1_000_000_000
 const millisecond = 1_000_000
 
 // Recorder 1 is the best clock and is on the root. Recorder 2 is at the far end of the switches.
-fn chain(switches: [Switch], seed: Int, drift_ppb: Drift = 0, cable: Cable = Cable {}) -> Network {
+fn chain(
+  switches: [Switch],
+  seed: Int,
+  drift_ppb: Drift = 0,
+  cable: Cable = Cable {},
+  settings: Settings = Settings {},
+) -> Network {
   var network = Network(switches[0], seed), last = network.root()
   for switch in switches[1..] { last = network.add_switch(last, switch) }
   network.add_recorder(network.root(), Instrument { rank: Rank { id: 1 }, counter: 1 << 60 })
-  network.add_recorder(last, Instrument { rank: Rank { id: 2 }, counter: 77, drift_ppb }, cable)
+  follower = Instrument { rank: Rank { id: 2 }, settings, counter: 77, drift_ppb }
+  network.add_recorder(last, follower, cable)
   network
 }
 
@@ -100,7 +107,10 @@ test "an id has to be unique, and known" {
 
 test "lost, repeated and reordered packets never put an error into the offset" (seed: u8) {
   switch = Switch { load: 60, loss: 3, repeats: 40 }
-  expect errors_of(chain([switch, switch], seed)).worst == 0
+
+  // One run in 2,000 loses a whole second's exchanges, and a holdover would then be right.
+  settings = Settings { timeout: 2 * second }
+  expect errors_of(chain([switch, switch], seed, settings: settings)).worst == 0
 }
 
 // Three recorders whose counters are far apart, and whose oscillators differ.

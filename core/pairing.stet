@@ -62,7 +62,7 @@ pub fn Pairing.sent(edit self, packet: Packet, at: Time) -> Progress {
 }
 
 // A round expires, or one wrong sequence number would shut out the rest of its master's term.
-fn Pairing.is_new(self, round: Round, now: Time) -> Bool {
+pub fn Pairing.is_new(self, round: Round, now: Time) -> Bool {
   open = @round else return true
   round.term != open.term or round.sequence > open.sequence or now - @opened_at > @timeout
 }
