@@ -129,7 +129,7 @@ pub fn Recorder.new(
   Recorder {
     settings,
     boot,
-    election: Election(rank, settings.may_lead, settings.timeout, now),
+    election: Election(rank, settings.may_lead, settings.interval, settings.timeout, now),
     pairing: Pairing(rank.id, boot, settings.timeout),
     servo: Servo(settings.timeout, settings.stamp_error, wander),
   }

@@ -141,3 +141,15 @@ test "recorders that are switched on together take the best one's counter, withi
   lab.expect_all_with_1()
   for id in 1..=3 { expect lab.read(u64(id)).time == 11 * second }
 }
+
+test "a master that restarts as a lone one is plugged in doesn't bring that one's time in" {
+  var lab = Lab([1, 3], each(0..20))
+  lab.run_to(5 * second)
+  lab.switch_on(instrument(2))
+  lab.network.set_plugged_in(2, false)
+  lab.run_to(10 * second)
+  lab.network.restart(1)
+  lab.network.set_plugged_in(2, true)
+  lab.run_to(20 * second)
+  expect lab.is_locked_to(1, 3) and lab.worst[1] <= 1 and lab.worst[3] <= 1
+}

@@ -22,6 +22,7 @@ pub type Role =
 pub type Election {
   pub readonly own: Rank,
   pub readonly may_lead: Bool,
+  pub readonly interval: Ticks,
   pub readonly timeout: Ticks,
   pub readonly role: Role,
   pub readonly seniority: Seniority = :starting,
@@ -41,9 +42,18 @@ pub type Election {
     is_better(master, Bid { rank: @own, seniority: @seniority })
   }
 
-pub fn Election.new(own: Rank, may_lead: Bool, timeout: Ticks, now: Time) -> Election {
-  if not may_lead { return Election { own, may_lead, timeout, role: :listener } }
-  Election { own, may_lead, timeout, role: :candidate(now), terms: 1 }
+pub fn Election.new(
+  own: Rank,
+  may_lead: Bool,
+  interval: Ticks,
+  timeout: Ticks,
+  now: Time,
+) -> Election {
+  if not may_lead {
+    return Election { own, may_lead, interval, timeout, role: :listener }
+  }
+
+  Election { own, may_lead, interval, timeout, role: :candidate(now), terms: 1 }
 }
 
 pub fn Election.own_bid(self) -> Bid { Bid { rank: @own, seniority: @seniority } }
@@ -85,9 +95,10 @@ pub fn Election.hear(edit self, bid: Bid, now: Time) {
   // It never settles for a clock that's worse than the one that it has just heard.
   claim @favorite() is some(best) and not is_better(bid, best)
 
-  // It never leaves one clock for a worse one.
+  // It never leaves one clock for a worse one, except to offer its own time to a junior.
   claim if (old self).favorite() is some(before) and before.rank.id != bid.rank.id {
     @favorite() == if is_better(bid, before) { bid } else { before }
+      or (bid.seniority is :alone and @seniority is :established and @role == :candidate(now))
   }
 
   if @role is :follower(master, last_heard) and master.rank.id == bid.rank.id {
@@ -99,6 +110,16 @@ pub fn Election.hear(edit self, bid: Bid, now: Time) {
     }
 
     return
+  }
+
+  // A lone master can gain a follower in less than a timeout, and its time would then count as much
+  // as the network's. So if this clock's master is late, it can't wait to be sure that it's lost.
+  if @role is :follower(_, last_heard)
+      and now - last_heard > @interval
+      and @may_lead
+      and bid.seniority is :alone
+      and @seniority is :established {
+    @stand(now)
   }
 
   if @favorite() is some(best) and not beats(bid, best) { return }

@@ -14,14 +14,14 @@ test "priority counts first, then quality, and the id breaks a tie" {
     (Rank { id: 6 }, false),
   )
 
-  var election = Election(own, true, 100, 0)
+  var election = Election(own, true, 20, 100, 0)
   election.hear(Bid { rank: bid, seniority: :starting }, 1)
   expect election.favorite()?.rank == if wins { bid } else { own }
   expect election.is_sending() != wins
 }
 
 test "the best clock wins, in whatever order they're heard" (grades: List<(u8, u8)>) {
-  var election = Election(own, true, 100, 0), ranks: List<Rank> = [own]
+  var election = Election(own, true, 20, 100, 0), ranks: List<Rank> = [own]
   for i, (priority, quality) in grades {
     rank = Rank { priority, quality, id: u64(i) + 6 }
     ranks.push(rank)
@@ -32,7 +32,7 @@ test "the best clock wins, in whatever order they're heard" (grades: List<(u8, u
 }
 
 test "a candidate leads once a whole timeout has passed, or two if it's starting" {
-  var election = Election(own, true, 100, 50)
+  var election = Election(own, true, 20, 100, 50)
   election.advance(250)
   expect election.role == :candidate(50) and election.seniority == :starting
   election.advance(251)
@@ -48,7 +48,7 @@ test "a candidate leads once a whole timeout has passed, or two if it's starting
 
 test "only the master's own syncs keep it in office" {
   may_lead = each(true, false)
-  var election = Election(own, may_lead, 100, 0)
+  var election = Election(own, may_lead, 20, 100, 0)
   election.hear(bid_of(1), 10)
   election.hear(bid_of(1), 60)
   election.hear(bid_of(2), 150)
@@ -60,20 +60,20 @@ test "only the master's own syncs keep it in office" {
 }
 
 test "a master that comes back with a worse rank is challenged" {
-  var election = Election(own, true, 100, 0)
+  var election = Election(own, true, 20, 100, 0)
   election.hear(bid_of(1), 10)
   election.hear(Bid { rank: Rank { priority: 200, id: 1 }, seniority: :starting }, 20)
   expect election.role == :candidate(20)
 }
 
 test "a clock that may not lead follows a worse one" {
-  var election = Election(own, false, 100, 0)
+  var election = Election(own, false, 20, 100, 0)
   election.hear(bid_of(9), 10)
   expect election.favorite() == bid_of(9)
 }
 
 test "a sync that's handled late doesn't shorten the master's time in office" {
-  var election = Election(own, true, 100, 0)
+  var election = Election(own, true, 20, 100, 0)
   election.hear(bid_of(1), 60)
   election.hear(bid_of(1), 10)
   election.advance(160)
@@ -81,7 +81,7 @@ test "a sync that's handled late doesn't shorten the master's time in office" {
 }
 
 test "a master that has restarted is challenged at once" {
-  var election = Election(own, true, 100, 0)
+  var election = Election(own, true, 20, 100, 0)
   election.hear(bid_of(1), 10)
   expect not election.measure(4)
   election.hear(bid_of(1, each(:starting, :alone)), 20)
@@ -90,7 +90,7 @@ test "a master that has restarted is challenged at once" {
 
 test "a newcomer follows a worse clock that has a time, and relieves it after six exchanges" {
   may_lead = each(true, false)
-  var election = Election(own, may_lead, 100, 0)
+  var election = Election(own, may_lead, 20, 100, 0)
   election.hear(bid_of(9, each(:alone, :established)), 10)
   for exchanges in 1..=5 {
     expect not election.measure(exchanges) and not election.is_sending()
@@ -101,7 +101,7 @@ test "a newcomer follows a worse clock that has a time, and relieves it after si
 }
 
 test "a master is alone until it has answered four rounds" {
-  var election = Election(own, true, 100, 0)
+  var election = Election(own, true, 20, 100, 0)
   election.advance(201)
   for sequence in [u64(3), 3, 4, 3, 6, 6] { election.answer(sequence) }
   expect election.seniority == :alone
@@ -110,9 +110,21 @@ test "a master is alone until it has answered four rounds" {
 }
 
 test "a follower that locks takes its master to have a follower, before any sync says so" {
-  var election = Election(own, true, 100, 0)
+  var election = Election(own, true, 20, 100, 0)
   election.hear(bid_of(1, :alone), 10)
   expect not election.measure(4)
   election.hear(bid_of(2), 20)
   expect election.favorite() == bid_of(1)
+}
+
+test "a follower whose master is late bids as soon as it hears one that's alone" {
+  may_lead = each(true, false)
+  seniority = each(Seniority.all)
+  var election = Election(own, may_lead, 20, 100, 0)
+  election.hear(bid_of(1), 10)
+  expect not election.measure(4)
+  election.hear(bid_of(2, seniority), 30)
+  expect not election.is_sending()
+  election.hear(bid_of(2, seniority), 31)
+  expect election.is_sending() == (may_lead and seniority == :alone)
 }

@@ -26,7 +26,7 @@ type Member {
 }
 
 // `ahead` is how far the network's time is ahead of true time.
-type Trial { network: Network, members: List<Member>, ahead: Int = 0, unplugged_at: Int = 0 }
+type Trial { network: Network, members: List<Member>, ahead: Int = 0 }
 
 fn draw_switch(edit rng: Rng) -> Switch {
   Switch { load: rng.below(90), loss: rng.below(3), repeats: rng.below(30) }
@@ -85,9 +85,6 @@ fn Trial.make_trouble(edit self, edit rng: Rng) {
   id = u64(rng.below(@members.size))
   if not @is_time_kept_without(id) { return }
   if @members[Int(id)].state == :unplugged and rng.below(3) > 0 {
-    // While a lost master has yet to be replaced, this one could gain a follower before it meets
-    // the network's time. The best clock's would then win.
-    if @network.now < @unplugged_at + 2 * second { return }
     @network.set_plugged_in(id, true)
     @members[Int(id)].state = :astray
     return
@@ -97,7 +94,6 @@ fn Trial.make_trouble(edit self, edit rng: Rng) {
   if rng.below(3) == 0 {
     @network.set_plugged_in(id, false)
     @members[Int(id)].state = :unplugged
-    @unplugged_at = @network.now
   }
 }
 
