@@ -28,6 +28,8 @@
   gives no time, to its host or to others, until it has gone unbeaten for two timeouts.
 - One that outranks the master that it finds takes up its time over six exchanges. If it hasn't been
   read yet, it can't be until then. It then names no lost master.
+- If a follower finishes no exchange for a timeout during a handover, it names the old master as
+  lost, but only until it reaches the new one.
 - A recorder has had a master once it has had four exchanges with it, and a follower once it has
   answered four rounds.
 - A stand-in carries on its lost master's time and pace, so a failover causes no jump. But queues

@@ -337,7 +337,7 @@ fn Recorder.act_on(edit self, progress: Progress, term: Term) -> Packet? {
     :send_request(request) => request
     :finished(exchange) => {
       if not @servo.add(term, exchange) { return none }
-      if @lost == term.master { @lost = none }
+      if @lost == term.master or @lost == @election.relieved { @lost = none }
       if @election.measure(@servo.count) {
         @servo.take_up(exchange.request_left)
         @lost = none

@@ -153,3 +153,15 @@ test "a master that restarts as a lone one is plugged in doesn't bring that one'
   lab.run_to(20 * second)
   expect lab.is_locked_to(1, 3) and lab.worst[1] <= 1 and lab.worst[3] <= 1
 }
+
+test "a master that's relieved isn't named as lost, even by one that's slow to reach the next" {
+  var lab = late_start(each(0..10))
+
+  // Recorder 3 hears every sync, but too late to finish an exchange until after the handover.
+  lab.network.set_backlog(lab.network.root(), 3, 200 * millisecond)
+  lab.run_to(8 * second)
+  expect lab.read(3).status == :holdover and lab.network.elected(3) == 1
+  lab.network.set_backlog(lab.network.root(), 3, 0)
+  lab.run_to(15 * second)
+  lab.expect_all_with_1()
+}

@@ -7,7 +7,7 @@
 
 must not panic
 
-import ../packet { Rank, Seniority }
+import ../packet { ClockId, Rank, Seniority }
 import ./servo { exchanges_to_lock, exchanges_to_take_up }
 import ./units { Ticks, Time }
 
@@ -29,6 +29,10 @@ pub type Election {
 
   // How many times this clock has begun to send.
   pub readonly terms: u64 = 0,
+
+  // The master that this clock has left for a better one since its last exchange. It isn't lost,
+  // however long the next exchange takes.
+  pub readonly relieved: ClockId? = none,
 
   // How many rounds it answered while it was alone, and the last one's sequence number.
   answered: Size = 0,
@@ -123,6 +127,7 @@ pub fn Election.hear(edit self, bid: Bid, now: Time) {
   }
 
   if @favorite() is some(best) and not beats(bid, best) { return }
+  if @role is :follower(master, _) { @relieved = @relieved else master.rank.id }
   @role = :follower(bid, now)
 }
 
@@ -130,6 +135,7 @@ pub fn Election.hear(edit self, bid: Bid, now: Time) {
 // this clock now relieves that master.
 pub fn Election.measure(edit self, exchanges: Size) -> Bool {
   :follower(master, last_heard) = @role else return false
+  @relieved = none
   is_relief = @may_lead and outranks(@own, master.rank)
   if exchanges < if is_relief { exchanges_to_take_up } else { exchanges_to_lock } { return false }
 
