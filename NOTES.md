@@ -31,7 +31,7 @@
 - If a follower finishes no exchange for a timeout during a handover, it names the old master as
   lost, but only until it reaches the new one.
 - A recorder has had a master once it has had four exchanges with it, and a follower once it has
-  answered four rounds.
+  answered four rounds of one term.
 - A stand-in carries on its lost master's time and pace, so a failover causes no jump. But queues
   can pass for drift, so that pace goes at most 200 ppm further from its oscillator's than the
   exchanges prove, and 499 ppm in all.

@@ -34,7 +34,8 @@ pub type Election {
   // however long the next exchange takes.
   pub readonly relieved: ClockId? = none,
 
-  // How many rounds it answered while it was alone, and the last one's sequence number.
+  // How many of this term's rounds it answered while it was alone, and the last one's sequence
+  // number.
   answered: Size = 0,
   last_answered: u64 = 0,
 }
@@ -165,6 +166,7 @@ fn Election.stand(edit self, now: Time) {
   if @may_lead {
     @role = :candidate(now)
     @terms +%= 1
+    @answered = 0
   } else {
     @role = :listener
   }

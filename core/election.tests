@@ -109,6 +109,18 @@ test "a master is alone until it has answered four rounds" {
   expect election.seniority == :established
 }
 
+test "stray requests in several terms don't add up to a follower" {
+  var election = Election(own, true, 20, 100, 0)
+  election.advance(201)
+  for term in 1..=5 {
+    election.answer(u64(term))
+    election.hear(bid_of(1), term * 1_000)
+    election.advance(term * 1_000 + 101)
+  }
+
+  expect election.seniority == :alone
+}
+
 test "a follower that locks takes its master to have a follower, before any sync says so" {
   var election = Election(own, true, 20, 100, 0)
   election.hear(bid_of(1, :alone), 10)
