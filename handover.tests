@@ -1,7 +1,7 @@
 // What happens when the master changes. Recorder 1 has the best rank, then 2, then 3, and each
 // counter starts at 0 unless a test says otherwise.
 
-import ./clocksync { ClockId, NoReading, Rank, Reading, Settings }
+import ./clocksync { ClockId, NoReading, Rank, Reading, Status }
 import ./simulation { Instrument, Network, Switch }
 
 const second = 1_000_000_000
@@ -164,4 +164,52 @@ test "a master that's relieved isn't named as lost, even by one that's slow to r
   lab.network.set_backlog(lab.network.root(), 3, 0)
   lab.run_to(15 * second)
   lab.expect_all_with_1()
+}
+
+// The others have to stay locked to recorder 2 until `end`, in the term that it has now.
+fn Lab.expect_all_with_2(edit self, end: Int, status: Status, lost_master: ClockId?) {
+  term = @read(2).term
+  while @network.now < end {
+    expect @read(2).status == status and @read(2).term == term and @is_locked_to(2, 3)
+    expect @read(2).lost_master == lost_master and @read(3).lost_master == lost_master
+    @run_to(@network.now + 10 * millisecond)
+  }
+}
+
+test "a master that has never heard anyone is passed over, and takes up their time once it hears" {
+  var lab = Lab([2, 3], each(0..5))
+  lab.switch_on(Instrument { ..instrument(1), counter: 7 * second })
+  lab.network.set_deaf(1, true)
+  lab.run_to(10 * second)
+  lab.expect_all_with_2(60 * second, :leading, none)
+
+  lab.network.set_deaf(1, false)
+  lab.run_to(70 * second)
+  for id in [u64(2), 3] { expect lab.is_locked_to(1, id) and lab.worst[Int(id)] <= 1 }
+}
+
+test "a master that goes deaf is replaced and named as lost, until it hears again" {
+  var lab = Lab([1, 2, 3], each(0..5))
+  lab.run_to(10 * second)
+  lab.network.set_deaf(1, true)
+  lab.run_to(20 * second)
+  lab.expect_all_with_2(60 * second, :standing_in, 1)
+
+  lab.network.set_deaf(1, false)
+  lab.run_to(70 * second)
+  lab.expect_all_with_1()
+  expect lab.worst.all(error => error <= 1)
+}
+
+test "a master that still hears anyone stays, and one that it can't hear stays in holdover" {
+  var lab = Lab([1, 2, 3], each(0..5))
+  lab.run_to(10 * second)
+  first_term = lab.read(1).term
+  lab.network.set_mute(3, true)
+  lab.run_to(20 * second)
+  while lab.network.now < 60 * second {
+    expect lab.read(1).status == :leading and lab.read(1).term == first_term
+    expect lab.is_locked_to(1, 2) and lab.read(3).status == :holdover
+    lab.run_to(lab.network.now + 10 * millisecond)
+  }
 }

@@ -111,6 +111,8 @@ type Host {
   port: Port,
   boot: u32 = 0,
   is_plugged_in: Bool = true,
+  is_deaf: Bool = false,
+  is_mute: Bool = false,
 }
 
 type Action = poll(Size) | send(Size, Packet) | arrive(to: Device, from: Device, Frame)
@@ -224,6 +226,16 @@ pub fn Network.set_plugged_in(edit self, id: ClockId, is_plugged_in: Bool) fails
   @hosts[@index_of(id)].is_plugged_in = is_plugged_in
 }
 
+// A recorder that's deaf receives nothing, but can still send.
+pub fn Network.set_deaf(edit self, id: ClockId, is_deaf: Bool) fails Mistake {
+  @hosts[@index_of(id)].is_deaf = is_deaf
+}
+
+// The packets of a recorder that's mute reach nobody, but it can still receive.
+pub fn Network.set_mute(edit self, id: ClockId, is_mute: Bool) fails Mistake {
+  @hosts[@index_of(id)].is_mute = is_mute
+}
+
 // Changes the pace of a recorder's oscillator, as a change in temperature would.
 pub fn Network.set_drift(edit self, id: ClockId, drift_ppb: Drift) fails Mistake {
   edit host = @hosts[@index_of(id)]
@@ -269,7 +281,7 @@ fn Network.poll(edit self, index: Size) {
 
 fn Network.deliver(edit self, index: Size, frame: Frame) {
   edit host = @hosts[index]
-  if not host.is_plugged_in { return }
+  if not host.is_plugged_in or host.is_deaf { return }
   @send_soon(index, host.recorder.receive(parse(frame), host.oscillator.counter(@now)))
 }
 
@@ -280,7 +292,7 @@ fn Network.send_soon(edit self, index: Size, answer: Packet?) {
 
 fn Network.send(edit self, index: Size, outgoing: Packet) {
   edit host = @hosts[index]
-  if host.is_plugged_in {
+  if host.is_plugged_in and not host.is_mute {
     frame = packet.encode(outgoing)
     @agenda.plan(@now + host.port.delay, :arrive(host.port.to, :host(index), frame))
   }
