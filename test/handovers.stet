@@ -1,6 +1,7 @@
-// Draws networks whose recorders come and go, often several within a second. As long as one that
-// may lead has kept the network's time, every reading has to be on that time, and the best clock
-// has to lead again within ten seconds. Nothing drifts and every switch corrects, so it's exact.
+// Draws networks whose recorders come, go and turn deaf, often several within a second. As long as
+// one that may lead has kept the network's time, every reading has to be on that time, and the best
+// clock that can hear has to lead within ten seconds. Nothing drifts and every switch corrects, so
+// the time is exact.
 
 import clocksync { ClockId, NoReading, Rank, Reading, Settings }
 import random { Rng }
@@ -16,12 +17,13 @@ type State =
   | starting  // It has yet to give a reading.
   | on_time
   | unplugged  // It has been since it started, so it may have been read on its own counter.
-  | astray     // It has been plugged in since, but not allowed a jump.
+  | astray     // It was cut off while it was starting, and hasn't been allowed a jump since.
 
 type Member {
   setup: Instrument,
   switch: SwitchId,
   state: State = :off,
+  is_deaf: Bool = false,
   was_ever_lost: Bool = false,
 }
 
@@ -52,7 +54,7 @@ fn Trial.new(edit rng: Rng, seed: Int) -> Trial {
   trial
 }
 
-fn Member.is_present(self) -> Bool { @state is not :off | :unplugged }
+fn Member.is_present(self) -> Bool { @state is not :off | :unplugged and not @is_deaf }
 
 fn Trial.best(self) -> ClockId {
   ranks = @members
@@ -63,7 +65,10 @@ fn Trial.best(self) -> ClockId {
 
 fn Trial.is_time_kept_without(self, id: ClockId) -> Bool {
   @members.any(member => {
-    member.setup.rank.id != id and member.state == :on_time and member.setup.settings.may_lead
+    member.setup.rank.id != id
+      and member.state == :on_time
+      and not member.is_deaf
+      and member.setup.settings.may_lead
   })
 }
 
@@ -78,12 +83,26 @@ fn Trial.start(edit self, id: ClockId) {
   }
 
   @network.set_plugged_in(id, true)
-  member.state = :starting
+  member.state = if member.is_deaf { :astray } else { :starting }
+}
+
+fn Trial.set_deaf(edit self, id: ClockId, is_deaf: Bool) {
+  edit member = @members[Int(id)]
+  @network.set_deaf(id, is_deaf)
+  member.is_deaf = is_deaf
+  member.was_ever_lost = true
+  if member.state == :starting { member.state = :astray }
 }
 
 fn Trial.make_trouble(edit self, edit rng: Rng) {
   id = u64(rng.below(@members.size))
   if not @is_time_kept_without(id) { return }
+  is_deaf = @members[Int(id)].is_deaf
+  if @members[Int(id)].state != :off and rng.below(6) < if is_deaf { 4 } else { 1 } {
+    @set_deaf(id, not is_deaf)
+    return
+  }
+
   if @members[Int(id)].state == :unplugged and rng.below(3) > 0 {
     @network.set_plugged_in(id, true)
     @members[Int(id)].state = :astray
@@ -131,6 +150,16 @@ fn Trial.has_recovered(edit self) -> Bool {
   true
 }
 
+// A deaf recorder goes on sending, and mustn't unseat the master that was elected without it.
+fn Trial.keep_one_term(edit self, edit rng: Rng, from: Int) {
+  while @network.now < from { @step(edit rng) }
+  term = @network.read(@best()).term
+  while @network.now < from + 5 * second {
+    @step(edit rng)
+    if @network.read(@best()).term != term { fail Broken { rule: "{@best()} lost its term" } }
+  }
+}
+
 fn Trial.recover(edit self, edit rng: Rng) {
   deadline = @network.now + 10 * second
   while not @has_recovered() {
@@ -138,8 +167,9 @@ fn Trial.recover(edit self, edit rng: Rng) {
     @step(edit rng)
   }
 
+  if @members.any(member => member.is_deaf) { @keep_one_term(edit rng, deadline) }
   for edit member in @members {
-    if member.state != :astray { continue }
+    if member.state != :astray or member.is_deaf { continue }
     @network.allow_jump(member.setup.rank.id)
     member.state = :starting
   }

@@ -58,13 +58,15 @@ fn Trial.new(edit rng: Rng, seed: Int) -> Trial {
 
 fn Trial.make_trouble(edit self, edit rng: Rng) {
   id = u64(rng.below(@setups.size))
-  match rng.below(5) {
+  match rng.below(7) {
     0 | 1 => @network.set_plugged_in(id, rng.below(3) > 0)
     2 => @network.set_backlog(@network.root(), id, rng.below(2) * rng.below(@interval))
     3 => {
       @network.restart(id)
       _ = @times.swap_remove(id)
     }
+    4 => @network.set_deaf(id, rng.below(3) == 0)
+    5 => @network.set_mute(id, rng.below(3) == 0)
     else => @allow_jump(id)
   }
 }
@@ -103,13 +105,15 @@ fn disagree(a: Reading, b: Reading) -> Bool {
 fn run(seed: Int) {
   var rng = random.new(seed), trial = Trial(edit rng, seed)
   for _ in 0..1_600 {
-    if rng.below(25) == 0 { trial.make_trouble(edit rng) }
+    if rng.below(18) == 0 { trial.make_trouble(edit rng) }
     _ = trial.step(edit rng)
   }
 
   ids = trial.setups.map(setup => setup.rank.id)
   for id in ids {
     trial.network.set_plugged_in(id, true)
+    trial.network.set_deaf(id, false)
+    trial.network.set_mute(id, false)
     trial.network.set_backlog(trial.network.root(), id, 0)
   }
 
