@@ -1,8 +1,7 @@
 # Notes
 
 ## Open questions
-- **Should a master that sends but can't hear be replaced?** Its syncs keep it elected, so all the
-  others stay in `holdover`. They could elect the next best, but then two masters would be sending.
+None.
 
 ## Rules that must always hold
 1. With equal path delays, no drift and switches that report their holding times exactly, my
@@ -11,7 +10,8 @@
 3. Once my clock has locked, a later sample never gets an earlier time, through any handover.
 4. A recorder that loses its master says so, and doesn't go on calling itself locked.
 5. The master's time is never further from a reading than the uncertainty that comes with it.
-6. Recorders that can hear each other end up following the best clock among them.
+6. Recorders that can hear each other end up following the best clock among them, even beside a
+   master that hears nobody.
 7. No packet can crash a recorder or a switch.
 8. Within the limit that README.md gives, switching on or restarting a recorder never throws the
    others off their time.
@@ -39,7 +39,8 @@
   further from it than that, so past 500 ppm it has less than the usual room to close a gap. At
   997 ppm, which takes several bad failovers in a row, a millisecond takes five minutes.
 - A master counts as lost when exchanges stop finishing, even if its syncs still arrive. Another is
-  elected only when the syncs stop too, or show that it has restarted.
+  elected only when the syncs stop too, or show that it has restarted, or has heard nobody for two
+  timeouts. So a master's only follower stands in if its own packets reach nobody.
 - Offsets that are all within a tick of each other count as rounding, and show no drift.
 - An exchange that contradicts the history empties it, and the recorder is `settling` until it has
   four again. One that's impossible, or whose round trip is longer than the timeout, is ignored.

@@ -85,6 +85,10 @@ Times are for the default settings.
   usually two, with no jump.
 - **One that has led alone since it started,** as when its cable is plugged in late, also takes up
   the time of one that has had a master or a follower. If it has been read, it alone is `settling`.
+- **A master that hears nobody** is passed over. Within ten seconds the others elect the best among
+  themselves, and name it as lost if they had followed it. Once it hears again, it comes back by
+  these same rules. A master that still hears anyone stays, and a recorder that it doesn't answer
+  stays in `holdover`.
 
 **The limit: in every other meeting of two times, the best clock's wins.** That covers two networks
 that are joined, a master whose cable is put back, and a master that restarts when no other may

@@ -147,12 +147,13 @@ pub fn Recorder.poll(edit self, now: Time) -> Packet? {
   @next_sync = due + @settings.interval
   @sequence +%= 1
   @owes_follow_up = true
-  Bid { rank, seniority } = @election.own_bid()
+  is_deaf = @election.send()
   Packet {
     round: @own_round(),
-    priority: rank.priority,
-    quality: rank.quality,
-    seniority,
+    priority: @election.own.priority,
+    quality: @election.own.quality,
+    seniority: @election.seniority,
+    is_deaf,
     message: :sync(0),
   }
 }
@@ -164,6 +165,7 @@ pub fn Recorder.receive(edit self, incoming: Packet, at: Time) -> Packet? {
   @advance(at)
   match incoming.message {
     :request(requester, correction) => {
+      @election.notice()
       if not @election.is_sending() or incoming.round.term != @own_term() { return none }
       arrived = try @master_time(at)
       @election.answer(incoming.round.sequence)
@@ -172,10 +174,12 @@ pub fn Recorder.receive(edit self, incoming: Packet, at: Time) -> Packet? {
     :sync(_) | :follow_up(_) => {
       // Some networks hand a broadcast back to its sender.
       if incoming.round.term.master == @election.own.id { return none }
+      @election.notice()
 
       // A late copy says nothing of its master now, which may have restarted since.
       if @pairing.is_new(incoming.round, at) {
-        @election.hear(Bid { rank: incoming.master_rank(), seniority: incoming.seniority }, at)
+        Packet { seniority, is_deaf, .. } = incoming
+        @election.hear(Bid { rank: incoming.master_rank(), seniority, is_deaf }, at)
       }
     }
     :reply(_, _, _) => {}

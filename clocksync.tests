@@ -191,6 +191,19 @@ test "a master whose syncs arrive but whose replies don't is lost too" {
   expect pair.follower.read(pair.now) is Reading { status: :holdover, lost_master: some(1), .. }
 }
 
+test "a master says that it's deaf after two timeouts with nothing but its own echo" {
+  var master = Recorder(Rank { id: 1 }, 0, 0, quick), other = Recorder(Rank { id: 2 }, 0, 0, quick)
+  sync = other.poll(0) else panic("no sync")
+  request = Packet { ..sync, message: :request(Requester { id: 3, boot: 0, attempt: 1 }, 0) }
+  heard = each(sync, request)
+  for i in 0..40 {
+    if i == 20 { _ = master.receive(heard, i * 10_000) }
+    echo = master.poll(i * 10_000) else panic("no sync")
+    expect echo.is_deaf == (i % 20 >= 16)
+    _ = master.receive(echo, i * 10_000)
+  }
+}
+
 test "a follower that takes over says that it's standing in" {
   may_lead = each(true, false)
   var pair = Pair(5_000_000)

@@ -1,7 +1,7 @@
 // What happens when the master changes. Recorder 1 has the best rank, then 2, then 3, and each
 // counter starts at 0 unless a test says otherwise.
 
-import ./clocksync { ClockId, NoReading, Rank, Reading, Status }
+import ./clocksync { ClockId, NoReading, Rank, Reading, Settings, Status }
 import ./simulation { Instrument, Network, Switch }
 
 const second = 1_000_000_000
@@ -212,4 +212,22 @@ test "a master that still hears anyone stays, and one that it can't hear stays i
     expect lab.is_locked_to(1, 2) and lab.read(3).status == :holdover
     lab.run_to(lab.network.now + 10 * millisecond)
   }
+}
+
+test "one that may not lead leaves a deaf master too, and names it" {
+  var lab = Lab([1, 2], each(0..5))
+  lab.switch_on(Instrument { ..instrument(3), settings: Settings { may_lead: false } })
+  lab.run_to(10 * second)
+  lab.network.set_deaf(1, true)
+  lab.run_to(20 * second)
+  lab.expect_all_with_2(30 * second, :standing_in, 1)
+}
+
+test "a master that's only been on its own isn't passed over by one that joins it" {
+  var lab = Lab([1], each(0..5))
+  lab.run_to(10 * second)
+  lab.switch_on(Instrument { ..instrument(2), settings: Settings { may_lead: each(true, false) } })
+  lab.run_to(11 * second)
+  lab.expect_all_with_1()
+  expect lab.worst.all(error => error <= 1)
 }

@@ -16,7 +16,8 @@
 //    2  priority        16  term's number     40  time           60  requester's attempt
 //    3  quality
 //
-// The header's low four bits are the version (2), and the next two are the seniority (0 to 2).
+// The header's low four bits are the version (2), the next is set if the master is deaf, and the
+// rest are its seniority (0 to 2).
 //
 // A field that a kind of packet doesn't use is written as zeros, and ignored. There's no checksum
 // or signature, so carry the frames on a link that you trust, and that drops damaged ones.
@@ -67,12 +68,13 @@ pub type Message =
   | request(requester: Requester, correction: Ticks)
   | reply(requester: Requester, request_arrived: Time, correction: Ticks)
 
-// The priority, quality and seniority are the master's, so a sync is also its bid in the election.
+// All but the message is about the master, so a sync is also its bid in the election.
 pub data Packet {
   round: Round,
   priority: u8,
   quality: u8,
   seniority: Seniority = :established,
+  is_deaf: Bool = false,  // It has heard nobody for a while, so it may be unable to answer.
   message: Message,
 }
 
@@ -107,7 +109,7 @@ pub fn encode(packet: Packet) -> Frame {
   claim decode(result) == packet
 
   var frame = [u8(0); frame_size]
-  frame[0] = version + 16 * u8(Int(packet.seniority))
+  frame[0] = version + (if packet.is_deaf { 16 } else { 0 }) + 32 * u8(Int(packet.seniority))
   frame[2] = packet.priority
   frame[3] = packet.quality
   frame.store_be32(4, packet.round.term.boot)
@@ -147,10 +149,11 @@ pub fn decode(frame: [u8]) -> Packet fails BadFrame {
     else => :reply(load_requester(frame), load_ticks(frame, 40), load_ticks(frame, correction_at))
   }
 
-  seniority = Seniority.all.get(frame[0] / 16) else fail :out_of_range
+  seniority = Seniority.all.get(frame[0] / 32) else fail :out_of_range
+  is_deaf = frame[0] % 32 >= 16
   term = Term { master: frame.load_be64(8), boot: frame.load_be32(4), number: frame.load_be64(16) }
   round = Round { term, sequence: frame.load_be64(24) }
-  Packet { round, priority: frame[2], quality: frame[3], seniority, message }
+  Packet { round, priority: frame[2], quality: frame[3], seniority, is_deaf, message }
 }
 
 // A correcting switch calls this as a frame leaves, with the time since it arrived. It changes only
@@ -179,6 +182,7 @@ spec fn was_held(before: Packet, after: Packet, held: Int) -> Bool {
   after.round == before.round
     and after.master_rank() == before.master_rank()
     and after.seniority == before.seniority
+    and after.is_deaf == before.is_deaf
     and match before.message {
       :sync(correction) => after.message is :sync(total) and total == correction + held
       :request(requester, correction) =>

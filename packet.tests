@@ -9,10 +9,11 @@ fn packet_of(message: Message) -> Packet { Packet { round, priority: 5, quality:
 test "a reply is laid out as the top of packet.stet says" {
   frame = encode(packet_of(:reply(requester, 0x1234, 0x56)))
   expect codec.hex(frame[..32])
-    == "22030506000000b200000000000000a100000000000000c300000000000000d4"
+    == "42030506000000b200000000000000a100000000000000c300000000000000d4"
   expect codec.hex(frame[32..])
     == "0000000000000056000000000000123400000000000000e5000000f600000017"
   expect decode(frame).destination() == 0xe5
+  expect encode(Packet { ..decode(frame), seniority: :alone, is_deaf: true })[0] == 0x32
 }
 
 test "a packet reads back as it was written" (packet: Packet) {
@@ -24,7 +25,7 @@ test "a frame that isn't ours is refused" {
   expect decode([]) fails :wrong_size(0)
   expect decode(frame[..63]) fails :wrong_size(63)
   expect decode(with_byte(frame, 0, 1)) fails :unknown_version(1)
-  expect decode(with_byte(frame, 0, 0x32)) fails :out_of_range
+  expect decode(with_byte(frame, 0, 0x62)) fails :out_of_range
   expect decode(with_byte(frame, 1, 4)) fails :unknown_kind(4)
   expect decode(with_byte(frame, 40, 0x40)) fails :out_of_range
 }

@@ -4,14 +4,17 @@
 //
 // Seniority counts before rank, so a newcomer follows the master that it finds, however good it is.
 // Once it has measured that one's time it's just as senior, and takes over if its rank is better.
+//
+// A clock that hears nobody says so, and then loses to any that can hear. It can't tell whether
+// it's deaf or just on its own, so it goes on sending, and counts again once somebody gets through.
 
 must not panic
 
 import ../packet { ClockId, Rank, Seniority }
-import ./servo { exchanges_to_lock, exchanges_to_take_up }
-import ./units { Ticks, Time }
+import ./servo { Span, exchanges_to_lock, exchanges_to_take_up }
+import ./units { Time }
 
-pub data Bid { rank: Rank, seniority: Seniority = :established }
+pub data Bid { rank: Rank, seniority: Seniority = :established, is_deaf: Bool = false }
 
 pub type Role =
   | listener                // It hears no master, and may not lead.
@@ -22,10 +25,13 @@ pub type Role =
 pub type Election {
   pub readonly own: Rank,
   pub readonly may_lead: Bool,
-  pub readonly interval: Ticks,
-  pub readonly timeout: Ticks,
+  pub readonly interval: Span,
+  pub readonly timeout: Span,
   pub readonly role: Role,
   pub readonly seniority: Seniority = :starting,
+
+  // For how long it has been sending since it last heard another recorder.
+  unanswered: Int = 0,
 
   // How many times this clock has begun to send.
   pub readonly terms: u64 = 0,
@@ -42,7 +48,7 @@ pub type Election {
   claim if @role is :follower(master, _) { master.rank.id != @own.id }
   claim if @role is :listener { not @may_lead }
 
-  // A clock that may lead only ever follows a better one, and so never a junior.
+  // A clock that may lead only ever follows a better one, and so never a junior or a deaf one.
   claim if @may_lead and @role is :follower(master, _) {
     is_better(master, Bid { rank: @own, seniority: @seniority })
   }
@@ -50,8 +56,8 @@ pub type Election {
 pub fn Election.new(
   own: Rank,
   may_lead: Bool,
-  interval: Ticks,
-  timeout: Ticks,
+  interval: Span,
+  timeout: Span,
   now: Time,
 ) -> Election {
   if not may_lead {
@@ -61,7 +67,8 @@ pub fn Election.new(
   Election { own, may_lead, interval, timeout, role: :candidate(now), terms: 1 }
 }
 
-pub fn Election.own_bid(self) -> Bid { Bid { rank: @own, seniority: @seniority } }
+// This is only weighed against a bid that has just been heard, so it's never deaf.
+fn Election.own_bid(self) -> Bid { Bid { rank: @own, seniority: @seniority } }
 
 // The clock that this one takes to be the best, which may be itself.
 pub fn Election.favorite(self) -> Bid? {
@@ -73,6 +80,17 @@ pub fn Election.favorite(self) -> Bid? {
 }
 
 pub fn Election.is_sending(self) -> Bool { @role is :candidate(_) | :leader }
+
+// Takes note of a sync that's being sent, and returns whether it has to say that this clock is
+// deaf. That takes two timeouts, so that a spell of lost packets only costs a holdover.
+pub fn Election.send(edit self) -> Bool {
+  if @unanswered >= 2 * @timeout { return true }
+  @unanswered += @interval
+  false
+}
+
+// Takes note that another recorder got through, whatever it said.
+pub fn Election.notice(edit self) { @unanswered = 0 }
 
 // Gives up on a master that has gone quiet, and confirms a candidate that nobody has beaten.
 pub fn Election.advance(edit self, now: Time) {
@@ -107,7 +125,7 @@ pub fn Election.hear(edit self, bid: Bid, now: Time) {
   }
 
   if @role is :follower(master, last_heard) and master.rank.id == bid.rank.id {
-    // The master may have restarted.
+    // The master may have restarted, or turned deaf.
     if @may_lead and not beats(bid, @own_bid()) {
       @stand(now)
     } else {
@@ -123,12 +141,16 @@ pub fn Election.hear(edit self, bid: Bid, now: Time) {
       and now - last_heard > @interval
       and @may_lead
       and bid.seniority is :alone
+      and not bid.is_deaf
       and @seniority is :established {
     @stand(now)
   }
 
   if @favorite() is some(best) and not beats(bid, best) { return }
-  if @role is :follower(master, _) { @relieved = @relieved else master.rank.id }
+  if @role is :follower(master, _) and not master.is_deaf {
+    @relieved = @relieved else master.rank.id
+  }
+
   @role = :follower(bid, now)
 }
 
@@ -173,6 +195,7 @@ fn Election.stand(edit self, now: Time) {
 }
 
 fn beats(a: Bid, b: Bid) -> Bool {
+  if a.is_deaf != b.is_deaf { return b.is_deaf }
   if a.seniority != b.seniority { return Int(a.seniority) > Int(b.seniority) }
   outranks(a.rank, b.rank)
 }
@@ -182,6 +205,7 @@ fn outranks(a: Rank, b: Rank) -> Bool {
 }
 
 spec fn is_better(a: Bid, b: Bid) -> Bool {
+  if a.is_deaf != b.is_deaf { return not a.is_deaf }
   if a.seniority != b.seniority {
     return a.seniority is :established or b.seniority is :starting
   }

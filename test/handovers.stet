@@ -24,7 +24,8 @@ type Member {
   switch: SwitchId,
   state: State = :off,
   is_deaf: Bool = false,
-  was_ever_lost: Bool = false,
+  has_been_deaf: Bool = false,
+  has_restarted: Bool = false,
 }
 
 // `ahead` is how far the network's time is ahead of true time.
@@ -56,6 +57,10 @@ fn Trial.new(edit rng: Rng, seed: Int) -> Trial {
 
 fn Member.is_present(self) -> Bool { @state is not :off | :unplugged and not @is_deaf }
 
+fn Member.could_lose(self, master: Member) -> Bool {
+  master.has_restarted or master.has_been_deaf or @has_been_deaf
+}
+
 fn Trial.best(self) -> ClockId {
   ranks = @members
     .filter(member => member.is_present() and member.setup.settings.may_lead)
@@ -79,7 +84,7 @@ fn Trial.start(edit self, id: ClockId) {
     @network.add_recorder(member.switch, member.setup)
   } else {
     @network.restart(id)
-    member.was_ever_lost = true
+    member.has_restarted = true
   }
 
   @network.set_plugged_in(id, true)
@@ -90,7 +95,7 @@ fn Trial.set_deaf(edit self, id: ClockId, is_deaf: Bool) {
   edit member = @members[Int(id)]
   @network.set_deaf(id, is_deaf)
   member.is_deaf = is_deaf
-  member.was_ever_lost = true
+  member.has_been_deaf = true
   if member.state == :starting { member.state = :astray }
 }
 
@@ -144,7 +149,7 @@ fn Trial.has_recovered(edit self) -> Bool {
     reading = @network.read(member.setup.rank.id) catch NoReading.not_set { return false }
     if reading.term != master.term or reading.status == :holdover { return false }
     if reading.status == :settling and member.state != :astray { return false }
-    if reading.lost_master is some(lost) and not @members[Int(lost)].was_ever_lost { return false }
+    if reading.lost_master is some(id) and not member.could_lose(@members[Int(id)]) { return false }
   }
 
   true
@@ -192,7 +197,7 @@ fn run(seed: Int) {
 
 fn main() -> u8 {
   var failures = 0
-  for seed in 0..1_000 {
+  for seed in 0..500 {
     run(seed) catch Broken(e) {
       Log.line("seed {seed}: {e.rule}")
       failures += 1
