@@ -26,8 +26,9 @@ None.
   - IEEE 1588 equipment needn't be supported.
 - A recorder locks after four exchanges, which is half a second by default. One that finds no master
   gives no time, to its host or to others, until it has gone unbeaten for two timeouts.
-- One that outranks the master that it finds takes up its time over six exchanges. If it hasn't been
-  read yet, it can't be until then. It then names no lost master.
+- One that outranks the master that it finds takes up its time over six exchanges. If that time
+  isn't yet known to within its tolerance, it waits until it is, or until the history is full. Unless
+  it has been read already, it gives no reading until then. It then names no lost master.
 - If a follower finishes no exchange for a timeout during a handover, it names the old master as
   lost, but only until it reaches the new one.
 - A recorder has had a master once it has had four exchanges with it, and a follower once it has

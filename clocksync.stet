@@ -342,7 +342,7 @@ fn Recorder.act_on(edit self, progress: Progress, term: Term) -> Packet? {
     :finished(exchange) => {
       if not @servo.add(term, exchange) { return none }
       if @lost == term.master or @lost == @election.relieved { @lost = none }
-      if @election.measure(@servo.count) {
+      if @election.measure(@servo.is_settled(), @servo.can_take_up(@settings.tolerance)) {
         @servo.take_up(exchange.request_left)
         @lost = none
       }

@@ -134,6 +134,23 @@ test "one badly delayed exchange doesn't spoil the time that it takes up" {
   if delayed_at < 600 * millisecond { expect lab.worst.all(error => error <= 1_000) }
 }
 
+test "nor does a queue that's over before the history is full" {
+  var lab = late_start(each(0..5), switch: Switch { corrects: false })
+  lab.network.set_backlog(lab.network.root(), 1, 50 * millisecond)
+  lab.run_to(5 * second + each(500, 1_000, 3_400) * millisecond)
+  lab.network.set_backlog(lab.network.root(), 1, 0)
+  lab.run_to(15 * second)
+  lab.expect_all_with_1()
+  expect lab.worst.all(error => error <= 1_000)
+}
+
+test "the best clock takes over even on a network that's too poor to lock" {
+  var lab = late_start(1, Instrument { ..instrument(1), settings: Settings { tolerance: 0 } })
+  lab.run_to(15 * second)
+  lab.expect_all_with_1()
+  expect lab.worst.all(error => error <= 1)
+}
+
 test "recorders that are switched on together take the best one's counter, within four timeouts" {
   var lab = Lab([2, 3], each(0..10))
   lab.switch_on(Instrument { ..instrument(1), counter: 7 * second })

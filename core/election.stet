@@ -11,7 +11,7 @@
 must not panic
 
 import ../packet { ClockId, Rank, Seniority }
-import ./servo { Span, exchanges_to_lock, exchanges_to_take_up }
+import ./servo { Span, exchanges_to_lock }
 import ./units { Time }
 
 pub data Bid { rank: Rank, seniority: Seniority = :established, is_deaf: Bool = false }
@@ -154,13 +154,13 @@ pub fn Election.hear(edit self, bid: Bid, now: Time) {
   @role = :follower(bid, now)
 }
 
-// Takes note of an exchange with the master, which makes this many in the history. Returns true if
-// this clock now relieves that master.
-pub fn Election.measure(edit self, exchanges: Size) -> Bool {
+// Takes note of an exchange with the master, and of how well its time is now known. Returns true if
+// this clock relieves that master.
+pub fn Election.measure(edit self, is_settled: Bool, can_take_up: Bool) -> Bool {
   :follower(master, last_heard) = @role else return false
   @relieved = none
   is_relief = @may_lead and outranks(@own, master.rank)
-  if exchanges < if is_relief { exchanges_to_take_up } else { exchanges_to_lock } { return false }
+  if not is_settled or (is_relief and not can_take_up) { return false }
 
   @seniority = :established
   if is_relief {

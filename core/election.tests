@@ -83,21 +83,21 @@ test "a sync that's handled late doesn't shorten the master's time in office" {
 test "a master that has restarted is challenged at once" {
   var election = Election(own, true, 20, 100, 0)
   election.hear(bid_of(1), 10)
-  expect not election.measure(4)
+  expect not election.measure(is_settled: true, can_take_up: false)
   election.hear(bid_of(1, each(:starting, :alone)), 20)
   expect election.role == :candidate(20)
 }
 
-test "a newcomer follows a worse clock that has a time, and relieves it after six exchanges" {
+test "a newcomer follows a worse clock that has a time, and relieves it once it can" {
   may_lead = each(true, false)
   var election = Election(own, may_lead, 20, 100, 0)
   election.hear(bid_of(9, each(:alone, :established)), 10)
-  for exchanges in 1..=5 {
-    expect not election.measure(exchanges) and not election.is_sending()
+  for is_settled in [false, true] {
+    expect not election.measure(is_settled, can_take_up: false) and not election.is_sending()
   }
 
-  expect election.measure(6) == may_lead and election.seniority == :established
-  expect (election.role == :leader) == may_lead
+  expect election.measure(is_settled: true, can_take_up: true) == may_lead
+  expect election.seniority == :established and (election.role == :leader) == may_lead
 }
 
 test "a master is alone until it has answered four rounds" {
@@ -124,7 +124,7 @@ test "stray requests in several terms don't add up to a follower" {
 test "a follower that locks takes its master to have a follower, before any sync says so" {
   var election = Election(own, true, 20, 100, 0)
   election.hear(bid_of(1, :alone), 10)
-  expect not election.measure(4)
+  expect not election.measure(is_settled: true, can_take_up: false)
   election.hear(bid_of(2), 20)
   expect election.favorite() == bid_of(1)
 }
@@ -134,7 +134,7 @@ test "a follower whose master is late bids as soon as it hears one that's alone"
   seniority = each(Seniority.all)
   var election = Election(own, may_lead, 20, 100, 0)
   election.hear(bid_of(1), 10)
-  expect not election.measure(4)
+  expect not election.measure(is_settled: true, can_take_up: false)
   election.hear(bid_of(2, seniority), 30)
   expect not election.is_sending()
   election.hear(bid_of(2, seniority), 31)

@@ -8,7 +8,7 @@ import ./bounds { Bounds, Bracket, StampError, Truth, Wander, is_causal }
 import ./clock { Line, MasterLine }
 import ./exchange { Exchange }
 import ./fit { Near, Point, fit, max_points }
-import ./units { Drift, Rounding, Time, fine, fraction_bits, max_pace, one, round_to_tick }
+import ./units { Drift, Rounding, Ticks, Time, fine, fraction_bits, max_pace, one, round_to_tick }
 
 // Fewer exchanges than this don't move the line. That gives the ones after a stray timestamp the
 // chance to contradict it.
@@ -16,7 +16,7 @@ pub const exchanges_to_lock = 4
 
 // The fit gives four exchanges some weight, however long they were delayed. A follower gets over a
 // bad one, but a master would keep it for good, so it takes up a time only with some to spare.
-pub const exchanges_to_take_up = exchanges_to_lock + 2
+const exchanges_to_take_up = exchanges_to_lock + 2
 
 // 200 ppm, which is as far apart as a pair of ordinary crystals can be.
 const likely_drift = one / 5000
@@ -49,7 +49,7 @@ pub type Servo {
   samples: [Sample; max_points] = [Sample {}; max_points],
   brackets: [Bracket; max_points] =
     [Bracket { low_at: 0, low: 0, high_at: 0, high: 0 }; max_points],
-  pub readonly count: Size = 0,
+  count: Size = 0,
 
   pub readonly latest: Measurement? = none,
 
@@ -75,6 +75,16 @@ pub fn Servo.take_over(edit self) {
   @count = 0
   @latest = none
   if @line is not none { @line = @own_line }
+}
+
+// Whether the line is good enough to become everyone's time. It waits for one that's known to be
+// within the tolerance, but only until the history is full, or the best clock might never lead.
+pub fn Servo.can_take_up(self, tolerance: Ticks) -> Bool {
+  if @count < exchanges_to_take_up { return false }
+  if @count == max_points { return true }
+  Measurement { at, bounds, .. } = @latest else never
+  time = (@line else never).time_at(at)
+  max(time - bounds.earliest(at), bounds.latest(at) - time) <= fine(tolerance)
 }
 
 // Takes over from a master that's still there. Its time at `now` goes on at the counter's own pace.

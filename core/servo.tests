@@ -156,3 +156,15 @@ test "round trips that differ by less than the timestamps' error count about equ
 
   expect servo.offset_at(5 * second) == 7_040
 }
+
+test "a time is taken up on six exchanges that are within the tolerance, or on a full history" {
+  expect not servo_after(5).can_take_up(second) and servo_after(6).can_take_up(500)
+  expect not servo_after(31).can_take_up(499) and servo_after(32).can_take_up(0)
+}
+
+test "a time that's taken up goes on from that moment, at the counter's pace" {
+  var servo = Servo(10 * second, 0, 0)
+  for i in 1..=6 { expect servo.add(term, exchange_at(i * second, i * 100_000)) }
+  servo.take_up(7 * second)
+  expect servo.own_line == Line { offset: fine(700_000) } and servo.line == servo.own_line
+}
