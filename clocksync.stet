@@ -10,7 +10,7 @@ pub module
 must not panic
 
 import ./core/clock { Clock, Line, MasterLine }
-import ./core/election { Bid, Election }
+import ./core/election { Bid, Election, Role }
 import ./core/pairing { Pairing, Progress }
 import ./core/servo { Servo }
 import ./core/units { FineTime, fine, fraction_bits, max_time, one, round_to_tick }
@@ -390,6 +390,14 @@ internal spec fn Recorder.is_measuring(self, master: ClockId) -> Bool {
 internal spec fn Recorder.has_given_up(self, master: ClockId) -> Bool {
   @servo.latest is none and @lost == master
 }
+
+internal spec fn Recorder.has_lost_nobody(self) -> Bool { @servo.latest is none and @lost is none }
+
+internal spec fn Recorder.keeps_the_time(self) -> Bool {
+  @election.may_lead and @election.seniority is :established
+}
+
+internal spec fn Recorder.role(self) -> Role { @election.role }
 
 internal spec fn Recorder.open_round(self) -> Pairing { @pairing }
 

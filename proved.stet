@@ -1,6 +1,6 @@
 // Laws about any series of calls. This file is only here for its proofs, and can't be imported.
 
-part laws/exactness, laws/master, laws/pairing, laws/silence, laws/uncertainty
+part laws/exactness, laws/handover, laws/master, laws/pairing, laws/silence, laws/uncertainty
 
 import ./clocksync { ClockId, Packet, Rank, Reading, Recorder, Settings, Term, Ticks, Time }
 

@@ -91,6 +91,14 @@ pub fn Servo.can_take_up(self, tolerance: Ticks) -> Bool {
 pub fn Servo.take_up(edit self, now: Time) {
   proved require @is_settled()
 
+  claim @latest is none and @own_line.drift == 0
+  claim old @line is some(line) and 2 * (@own_line.time_at(now) - line.time_at(now)).abs() <= one
+  claim every term: Term, ahead: Int, rounding: Rounding {
+    if (old self).is_measuring(term) and (old self).is_exact(term, ahead, rounding) {
+      (ahead - rounding) * one <= @own_line.offset <= ahead * one
+    }
+  }
+
   time = round_to_tick((@line else never).time_at(now))
   @own_line = Line { offset: (time - now) * one }
   @take_over()
