@@ -1,7 +1,10 @@
 # Notes
 
 ## Open questions
-None.
+- **Should the best clock take over on a time that it couldn't measure well?** Rules 6 and 8 clash
+  if a one-way queue stands at a switch that doesn't correct for its whole first history. It takes
+  over then, so everyone's time moves by half of the queue's wait. It could wait for the queue to
+  clear, but would then never lead on a network that's always outside its tolerance.
 
 ## Rules that must always hold
 1. With equal path delays, no drift and switches that report their holding times exactly, my
@@ -22,17 +25,18 @@ None.
   - A recorder follows a queue that outlasts its history, and doesn't coast through it.
   - A follower starts on four exchanges, even if one was badly delayed. One that waited 100 ms at a
     switch that doesn't correct starts the clock 4 ms off, and it's `settling` for eight seconds.
+    That goes for each new master too, so one of 50 ms just after a handover pulls it 60 µs off.
   - `wander` has to cover the whole holdover.
   - IEEE 1588 equipment needn't be supported.
 - A recorder locks after four exchanges, which is half a second by default. One that finds no master
   gives no time, to its host or to others, until it has gone unbeaten for two timeouts.
 - One that outranks the master that it finds takes up its time over six exchanges. If that time
-  isn't yet known to within its tolerance, it waits until it is, or until the history is full. Unless
-  it has been read already, it gives no reading until then. It then names no lost master.
+  isn't yet known to within its tolerance, it waits until it is, or until the history is full.
+  Unless it has been read already, it gives no reading until then. It then names no lost master.
 - If a follower finishes no exchange for a timeout during a handover, it names the old master as
   lost, but only until it reaches the new one.
-- A recorder has had a master once it has had four exchanges with it, and a follower once it has
-  answered four rounds of one term.
+- A recorder has had a master once it has had four exchanges with a better one, or has taken up a
+  worse one's time. It has had a follower once it has answered four rounds of one term.
 - A stand-in carries on its lost master's time and pace, so a failover causes no jump. But queues
   can pass for drift, so that pace goes at most 200 ppm further from its oscillator's than the
   exchanges prove, and 499 ppm in all.

@@ -29,7 +29,7 @@ fn main() {
 ```
 ```
 1 is leading at 12000000000, within 0
-2 is locked at 12000000000, within 296
+2 is locked at 12000000000, within 303
 ```
 
 The demo shows a wind tunnel whose master is unplugged and comes back. Build and run it with
@@ -50,7 +50,8 @@ packets that it returns. [demo/host.stet](demo/host.stet) is the whole loop, rea
 | `allow_jump()` | Lets the next reading jump to the master's time, even backward. Use it between recordings. Until that time has been measured, `read` fails with `:not_set`. |
 
 `clocksync/packet` has `encode` and `decode` for the 64-byte frames, and `add_holding_time` for a
-switch. Times are in ticks of any length, and the default `Settings` suit nanoseconds.
+switch. They refuse frames of version 1, so update a whole network together. Times are in ticks of
+any length, and the default `Settings` suit nanoseconds.
 
 | A reading's status | Means |
 |-|-|
@@ -81,8 +82,8 @@ Times are for the default settings.
   seconds.
 - **One that starts where there's a master** takes up that time, and gives no reading on its own
   counter. So does a master that restarts, while another stands in. If it's the best, it then leads
-  from that time, at its own oscillator's pace. The others lock to it within ten seconds, and
-  usually two, with no jump.
+  from that time, at its own oscillator's pace. Where the network is good enough to lock, the others
+  lock to it within ten seconds, and usually two, with no jump.
 - **One that has led alone since it started,** as when its cable is plugged in late, also takes up
   the time of one that has had a master or a follower. If it has been read, it alone is `settling`.
 - **A master that hears nobody** is passed over. Within ten seconds the others elect the best among
@@ -104,6 +105,10 @@ be told from an offset. The uncertainty grows to cover it, so a recorder behind 
 `settling`. Once it has delayed all but three exchanges in the history, which takes 3.5 seconds by
 default, the clock is pulled off by half of the queue's wait, and briefly by more. Afterward it
 comes back at 500 ppm.
+
+A newcomer waits out such a queue for those same 3.5 seconds. If it lasts longer, the time that's
+taken up is off by half of the wait, and everyone's with it. Lost packets only slow a handover. It
+takes about three seconds if a switch drops 20%, and often more than ten at 30%.
 
 On one x86-64 core, a reading takes about 30 ns, a whole exchange 1.5 µs, and a switch's update
 2 ns. To time them, run `stet build bench/main.stet -o tmp/bench && tmp/bench`.
@@ -140,9 +145,16 @@ host's word for the counter's readings.
   of it. Even after a failover, that time runs within 1,000 ppm of any counter that's within 500 ppm
   of the master's. Joining this and the last proof across a network is only tested, and so is how
   well a stand-in carries on its old master's time.
-- On hearing a sync, the election favors a clock that's at least as good as its sender, and doesn't
-  change to a worse one. That a recorder passes it every sync, and that a whole network settles on
-  the best, are only tested.
+- **A recorder that may lead, and has had a master or a follower, never begins an exchange with a
+  clock that says it's starting, alone or deaf.** That each clock says so at the right times is only
+  tested.
+- **A recorder that relieves its master goes on from that one's time,** as exactly as the first law
+  says, on such a link. It runs at its counter's pace, and names nobody as lost. When it relieves
+  one, that it gives no reading first, and what a delayed exchange costs are only tested.
+- On hearing a sync, the election favors a clock that's at least as good as its sender. Hearing
+  counts first, then whose time has been shared, and then rank. It doesn't change to a worse clock,
+  except to offer its own time to one that has led alone. That a recorder passes it every new sync,
+  that a whole network settles on the best, and how soon, are only tested.
 - No packet, frame or counter reading can make a recorder or the packet code panic. The compiler
   also checks that sending, receiving and reading never allocate.
 
@@ -150,4 +162,6 @@ The fit is tested against least squares in floating point. Accuracy, failover an
 tested on simulated networks that lose, repeat and reorder packets, with pulled cables, restarts,
 changing drift and queues that stand in one direction. test/failover.stet unplugs a master 2,400
 times, just when its pace is worst known, and test/random_networks.stet draws 1,000 whole networks
-and their mishaps. Nothing is proved of the simulator, and nothing has run on real hardware.
+and their mishaps. test/handovers.stet draws 500 more, whose recorders start, restart and turn deaf
+in bursts, and holds every reading to the network's time. Nothing is proved of the simulator, and
+nothing has run on real hardware.
