@@ -1,10 +1,7 @@
 # Notes
 
 ## Open questions
-- **Should the best clock take over on a time that it couldn't measure well?** Rules 6 and 8 clash
-  if a one-way queue stands at a switch that doesn't correct for its whole first history. It takes
-  over then, so everyone's time moves by half of the queue's wait. It could wait for the queue to
-  clear, but would then never lead on a network that's always outside its tolerance.
+None.
 
 ## Rules that must always hold
 1. With equal path delays, no drift and switches that report their holding times exactly, my
@@ -18,6 +15,10 @@
 7. No packet can crash a recorder or a switch.
 8. Within the limit that README.md gives, switching on or restarting a recorder never throws the
    others off their time.
+9. Each of a plan's samples is given once or counted as missed once, in order, at counters that
+   always rise.
+10. Every trigger's uncertainty is honest. With equal paths, no drift and exact switches, a locked
+    recorder with no gap to close triggers within one tick of the due time.
 
 ## Other rules that a user would notice
 - The owner has settled these:
@@ -28,6 +29,8 @@
     That goes for each new master too, so one of 50 ms just after a handover pulls it 60 µs off.
   - `wander` has to cover the whole holdover.
   - IEEE 1588 equipment needn't be supported.
+  - The best clock takes over once its history is full, however poorly it measured the time. So
+    rule 8 gives way to rule 6 if a one-way queue stands for that whole history.
 - A recorder locks after four exchanges, which is half a second by default. One that finds no master
   gives no time, to its host or to others, until it has gone unbeaten for two timeouts.
 - One that outranks the master that it finds takes up its time over six exchanges. If that time
@@ -53,6 +56,20 @@
 - Samples have to be read in the order they were taken. An earlier counter is refused. One
   that's older than the history gets another `wander` for each history's span, so by default a
   sample that's read more than about 19 seconds late is `settling`.
+- A trigger's status and lost master are as of the asking. Its uncertainty is for when it fires.
+- Once a plan's triggers have begun, `wait` is as final as a trigger: none will come within that
+  interval, unless a jump is allowed. So asking in time means asking again within an interval.
+- Samples count as missed at the first asking that finds them too late, even if it's told to wait.
+  They stay missed, and a finished plan stays finished, even if the time then goes back.
+- A plan's first trigger doesn't wait for four exchanges with a new master. It goes by the time that
+  the recorder had, unless that was never shared, or an exchange shows it to be out by more than the
+  tolerance. The plan is `not_set` then, even if readings go on.
+- After `allow_jump`, a plan is `not_set` until the master's time is measured, as readings are. A
+  reading doesn't use up the triggers' jump, and a trigger doesn't use up the readings'.
+- A tally of no triggers counts as having one term.
+- A sample that's due after the counter's range has run out is waited for without end.
+- Replacing or canceling a plan doesn't take back its triggers, and the next plan's may be earlier.
+  In the simulator they still fire, unless the recorder restarts first.
 - Times run from 0 to 2^62 - 1 ticks, and an interval or a timeout is at most 2^40. These keep the
   control loop's sums within 128 bits.
 - In the simulator, a switch's other traffic is drawn afresh for each packet, and doesn't come in
