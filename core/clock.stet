@@ -82,19 +82,44 @@ pub fn Clock.read(edit self, target: Line, counter: Time) -> Time fails Refusal 
     }
   }
 
-  var time: i128 = target.time_at(counter)
-  if @last is some(mark) {
-    if counter < mark.counter { fail :counter_went_back }
-    elapsed = i128(counter - mark.counter)
-    slowest = one + max(target.drift - max_slew, -max_stray)
-    fastest = one + min(target.drift + max_slew, max_stray)
-    time = time.clamp(mark.time + elapsed * slowest, mark.time + elapsed * fastest)
-  }
-
-  reached = FineTime.of(time) else fail :out_of_range
+  if @last is some(mark) and counter < mark.counter { fail :counter_went_back }
+  reached = FineTime.of(time_at(@last, target, counter)) else fail :out_of_range
   tick = Time.of(round_to_tick(reached)) else fail :out_of_range
   @last = Mark { counter, time: reached }
   tick
+}
+
+// Where a clock has got to at `counter`, in fixed point, on its way from `last` toward the target.
+pub fn time_at(last: Mark?, target: Line, counter: Time) -> i128 {
+  require if last is some(mark) { counter >= mark.counter }
+
+  time: i128 = target.time_at(counter)
+  mark = last else return time
+  elapsed = i128(counter - mark.counter)
+  time.clamp(mark.time + elapsed * slowest(target), mark.time + elapsed * fastest(target))
+}
+
+// The first counter at which that clock reads `tick` or more. It may be out of range.
+pub fn counter_at(last: Mark?, target: Line, tick: Time) -> i128 {
+  goal = fine(tick) - one / 2
+  on_target = ticks_to_cover(goal - target.offset, one + target.drift)
+  mark = last else return on_target
+  earliest = mark.counter + ticks_to_cover(goal - mark.time, fastest(target))
+  latest = mark.counter + ticks_to_cover(goal - mark.time, slowest(target))
+  max(earliest, min(on_target, latest))
+}
+
+// How much time passes for each tick of the counter, in fixed point.
+type Pace = Int where one - max_stray <= it <= one + max_stray
+
+fn slowest(target: Line) -> Pace { one + max(target.drift - max_slew, -max_stray) }
+
+fn fastest(target: Line) -> Pace { one + min(target.drift + max_slew, max_stray) }
+
+fn ticks_to_cover(time: i128, pace: Pace) -> i128 {
+  require -(1 << 111) <= time <= 1 << 111
+
+  (time - 1).floor_div(pace) + 1
 }
 
 pub spec fn Mark.tick(self) -> i128 { round_to_tick(@time) }

@@ -45,3 +45,17 @@ test "a reading that's refused leaves the clock alone" {
   expect clock.read(ahead_by(5), max_time) fails :out_of_range
   expect clock.read(ahead_by(5), 100) == 105
 }
+
+test "the counter for a time is the first at which the clock would read it" {
+  drift = each(-max_drift, -one / 25_000, 0, max_drift)
+  line = Line { offset: fine(each(-10, 0, 1, 10)) + one / 3, drift }
+  var clock = Clock()
+  if each(true, false) { _ = clock.read(Line {}, 100) }
+
+  // The clock has caught up before the end, and passes over a tick or repeats one on the way.
+  var counter = 101
+  for tick in 120..30_000 {
+    while round_to_tick(time_at(clock.last, line, counter)) < tick { counter += 1 }
+    expect counter_at(clock.last, line, tick) == counter
+  }
+}
