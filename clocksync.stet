@@ -12,7 +12,9 @@ must not panic
 import ./core/clock { Clock, Line, MasterLine }
 import ./core/election { Bid, Election, Role }
 import ./core/pairing { Pairing, Progress }
-import ./core/servo { Servo }
+import ./core/plan as plans
+import ./core/schedule { Schedule, Slot }
+import ./core/servo { Measurement, Servo }
 import ./core/units { FineTime, fine, fraction_bits, max_time, one, round_to_tick }
 import ./packet { Round }
 
@@ -22,6 +24,10 @@ pub type ClockId = packet.ClockId
 pub type Rank = packet.Rank
 pub type Term = packet.Term
 pub type Packet = packet.Packet
+pub type Plan = plans.Plan
+pub type Rate = plans.Rate
+pub type RatePart = plans.RatePart
+pub type BadPlan = plans.BadPlan
 
 // Up to 18 minutes, in nanoseconds. The control loop's sums have no room for more.
 pub type Span = Int where 1 <= it <= 1 << 40
@@ -90,6 +96,31 @@ NoReading is Shown {
   }
 }
 
+// When to take one of a plan's samples. It's final, whatever the recorder learns before it fires.
+pub data Trigger {
+  number: Int,
+  due: Time,
+  counter: Time,
+
+  // How many samples were missed since the plan's last trigger.
+  missed: Int,
+
+  // When the counter gets there, the time of `term`'s master is within this many ticks of `due`.
+  uncertainty: Ticks,
+
+  // These mean what a reading's do, at the time of asking.
+  term: Term?,
+  status: Status,
+  lost_master: ClockId?,
+}
+
+pub type NextTrigger =
+  | trigger(Trigger)
+  | wait      // It's more than an interval ahead, so ask again within one.
+  | finished  // No sample is left.
+  | not_set   // There's no time to go by yet.
+  | no_plan
+
 // The control loop's view of the master, before it's smoothed into the clock.
 pub data Estimate {
   offset: Int,      // How far the master's time is ahead of the counter.
@@ -103,6 +134,10 @@ pub type Recorder {
   election: Election,
   clock: Clock = Clock(),
   was_told_to_jump: Bool = false,
+
+  // For triggers. The flag is set from `allow_jump` until they have a measured time to jump to.
+  schedule: Schedule? = none,
+  triggers_await_time: Bool = false,
 
   // As a follower.
   pairing: Pairing,
@@ -237,50 +272,55 @@ pub fn Recorder.read(edit self, counter: Time) -> Reading fails NoReading {
   }
 
   if @clock.last is none and not @can_start_clock() { fail :not_set }
-  line = @servo.line else Line {}
-  time = @clock.read(line, counter) catch refusal {
+  time = @clock.read(@line(), counter) catch refusal {
     match refusal {
       :counter_went_back => fail :counter_went_back
       :out_of_range => fail :out_of_range
     }
   }
 
-  lost_master = @lost_master(counter)
-  if @election.role is :leader {
-    // Its followers get the line, which its clock may still be catching up with.
-    uncertainty = Ticks(min((round_to_tick(line.time_at(counter)) - time).abs(), max_time))
-    status: Status = if uncertainty > @settings.tolerance {
-      :settling
-    } else if lost_master is none {
-      :leading
-    } else {
-      :standing_in
-    }
-
-    return Reading { time, uncertainty, term: @own_term(), status, lost_master }
-  }
-
-  latest = @servo.latest
-    else return Reading { time, uncertainty: max_time, term: none, status: :settling, lost_master }
-
-  uncertainty = furthest(time, latest.bounds.earliest(counter), latest.bounds.latest(counter))
-  status: Status = if counter - latest.at > @settings.timeout {
-    :holdover
-  } else if @servo.is_settled() and uncertainty <= @settings.tolerance {
-    :locked
-  } else {
-    :settling
-  }
-
-  Reading { time, uncertainty, term: latest.term, status, lost_master }
+  @reading_of(time, counter, counter)
 }
 
-// Lets the next reading jump straight to the master's time, forward or backward. Call it between
-// recordings, if a new master's time is too far off to catch up with at 500 ppm. As at the start,
-// `read` fails with `:not_set` until that time has been measured.
+// Lets the next reading and the next trigger jump straight to the master's time, forward or
+// backward. Call it between recordings, if a new master's time is too far off to catch up with at
+// 500 ppm. As at the start, both are `:not_set` until that time has been measured.
 pub fn Recorder.allow_jump(edit self) {
   @clock = Clock()
   @was_told_to_jump = true
+  @triggers_await_time = true
+  if edit @schedule is some(schedule) { schedule.allow_jump() }
+}
+
+// Replaces any plan that the recorder has, unless this one is refused.
+pub fn Recorder.set_plan(edit self, plan: Plan) fails BadPlan {
+  claim never allocates
+
+  @schedule = Schedule(plan)
+
+  // A reading since `allow_jump` shows that the time has been measured.
+  if @clock.last is not none { @triggers_await_time = false }
+}
+
+pub fn Recorder.cancel_plan(edit self) { @schedule = none }
+
+// Takes the counter's present reading, and returns the plan's next trigger. To miss none, call it
+// until it returns something else, and again within an interval.
+pub fn Recorder.next_trigger(edit self, now: Time) -> NextTrigger {
+  claim never allocates
+
+  before = @schedule else return :no_plan
+  if before.is_finished() { return :finished }
+  if before.mark is none and not @can_start_triggers(now) { return :not_set }
+  @triggers_await_time = false
+
+  line = @line()
+  edit schedule = @schedule else never
+  Slot { number, due, counter, missed } = schedule.advance(line, now, @settings.interval)
+    else return if schedule.is_finished() { :finished } else { :wait }
+
+  Reading { uncertainty, term, status, lost_master, .. } = @reading_of(due, counter, now)
+  :trigger(Trigger { number, due, counter, missed, uncertainty, term, status, lost_master })
 }
 
 // The clock that this recorder follows, or its own if it knows of none that's better.
@@ -315,6 +355,54 @@ fn Recorder.can_start_clock(self) -> Bool {
   if @election.role is :leader { return true }
   @election.seniority is :established
     and (@servo.is_settled() or (@servo.line is not none and not @was_told_to_jump))
+}
+
+// Triggers keep to the time that they start on, so that mustn't be one which is about to be given
+// up. But a handover keeps the time, and shouldn't cost a plan its first samples.
+fn Recorder.can_start_triggers(self, now: Time) -> Bool {
+  if @election.role is :leader { return true }
+  if @election.seniority is not :established { return false }
+  if @servo.is_settled() { return true }
+  if @triggers_await_time { return false }
+  Measurement { bounds, .. } = @servo.latest else return true
+  margin = fine(@settings.tolerance)
+  bounds.earliest(now) - margin <= @line().time_at(now) <= bounds.latest(now) + margin
+}
+
+// The best estimate of the master's time. Until one has been measured, it's the counter.
+fn Recorder.line(self) -> Line { @servo.line else Line {} }
+
+// Says how good `time` is for `counter`. That may be ahead of `now`, and a master isn't lost for
+// not having answered by then.
+fn Recorder.reading_of(self, time: Time, counter: Time, now: Time) -> Reading {
+  lost_master = @lost_master(now)
+  if @election.role is :leader {
+    // Its followers get the line, which its clock may still be catching up with.
+    uncertainty = Ticks(min((round_to_tick(@line().time_at(counter)) - time).abs(), max_time))
+    status: Status = if uncertainty > @settings.tolerance {
+      :settling
+    } else if lost_master is none {
+      :leading
+    } else {
+      :standing_in
+    }
+
+    return Reading { time, uncertainty, term: @own_term(), status, lost_master }
+  }
+
+  latest = @servo.latest
+    else return Reading { time, uncertainty: max_time, term: none, status: :settling, lost_master }
+
+  uncertainty = furthest(time, latest.bounds.earliest(counter), latest.bounds.latest(counter))
+  status: Status = if now - latest.at > @settings.timeout {
+    :holdover
+  } else if @servo.is_settled() and uncertainty <= @settings.tolerance {
+    :locked
+  } else {
+    :settling
+  }
+
+  Reading { time, uncertainty, term: latest.term, status, lost_master }
 }
 
 // This goes by exchanges and not by syncs, since a link can fail in just one direction.

@@ -422,3 +422,125 @@ test "every sample is honest, however late it's read and however the drift wande
     expect (reading.time - epoch - (i + 1) * settings.interval).abs() <= reading.uncertainty
   }
 }
+
+// A sample in every 1,000 ticks.
+fn plan_from(start: Time, count: Int = 1_000_000) -> Plan {
+  Plan { start, count, rate: Rate { samples: 1, ticks: 1_000 } }
+}
+
+// Asks a little after the last exchange.
+fn Pair.ask(edit self) -> NextTrigger { @follower.next_trigger(@now + 500) }
+
+fn Pair.trigger(edit self) -> Trigger {
+  :trigger(trigger) = @ask() else panic("no trigger")
+  trigger
+}
+
+// The master restarts, with its time this far ahead of the follower's counter.
+fn Pair.change_master(edit self, ahead: Int) {
+  @ahead = ahead
+  @master = master_at(@now + ahead, boot: 1)
+}
+
+test "a plan is not set, waits, gives its triggers and is finished" {
+  var pair = Pair(5_000_000)
+  expect pair.ask() == :no_plan
+  pair.follower.set_plan(plan_from(7_060_000, 2))
+  pair.exchange(3)
+  expect pair.ask() == :not_set
+  pair.exchange()
+  expect pair.ask() == :wait
+
+  pair.exchange(2)
+  trigger = pair.trigger()
+  expect (trigger.number, trigger.missed) == (1, 1)
+  expect (trigger.due, trigger.counter) == (7_061_000, 2_061_000)
+  Reading { uncertainty, term, .. } = pair.follower.read(trigger.counter)
+  expect (trigger.uncertainty, trigger.term, trigger.status) == (uncertainty, term, :locked)
+
+  pair.follower.allow_jump()
+  pair.change_master(0)
+  for _ in 0..5 {
+    pair.exchange()
+    expect pair.ask() == :finished
+  }
+}
+
+test "a plan that's refused leaves the old one where it was, and a new one starts afresh" {
+  var pair = Pair(0)
+  pair.exchange(4)
+  pair.follower.set_plan(plan_from(pair.now + 1_000))
+  expect pair.trigger().number == 0
+  expect pair.follower.set_plan(plan_from(0, 0)) fails :no_samples
+  expect pair.trigger().number == 1
+  pair.follower.set_plan(plan_from(pair.now + 600))
+  expect pair.trigger().counter == pair.now + 600
+  pair.follower.cancel_plan()
+  expect pair.ask() == :no_plan
+}
+
+test "a master isn't lost for not having answered by the time of a trigger" {
+  var pair = Pair(0)
+  pair.follower = Recorder(Rank { id: 2 }, 0, pair.now, Settings { ..quick, timeout: 15_000 })
+  pair.exchange(4)
+  pair.follower.set_plan(plan_from(pair.now + 18_000))
+  pair.now += 9_000
+  early = pair.trigger()
+  expect early.status == :locked and early.lost_master is none
+  pair.now += 6_000
+  late = pair.trigger()
+  expect late.status == :holdover and late.lost_master == 1
+}
+
+test "a jump waits until the time is measured, and readings and triggers each have their own" {
+  var pair = Pair(0)
+  pair.exchange(4)
+  pair.follower.set_plan(plan_from(pair.now))
+  _ = pair.trigger()
+  _ = pair.follower.read(pair.now)
+  pair.change_master(3_000)
+  pair.exchange(3)
+  pair.follower.allow_jump()
+  if each(true, false) { pair.follower.set_plan(plan_from(pair.now)) }
+  expect pair.ask() == :not_set
+
+  pair.exchange()
+  if each(true, false) { _ = pair.follower.read(pair.now) }
+  trigger = pair.trigger()
+  expect trigger.due - trigger.counter == 3_000
+  expect pair.follower.read(pair.now).time == pair.now + 3_000
+}
+
+test "a plan can start as the master changes, even after a jump that's long over" {
+  var pair = Pair(0)
+  pair.follower.allow_jump()
+  pair.exchange(4)
+  if each(true, false) {
+    _ = pair.follower.read(pair.now)
+  } else {
+    pair.follower.set_plan(plan_from(pair.now))
+    _ = pair.trigger()
+  }
+
+  pair.change_master(0)
+  pair.exchange()
+  pair.follower.set_plan(plan_from(pair.now + 1_000))
+  trigger = pair.trigger()
+  expect trigger.number == 0 and trigger.due == trigger.counter and trigger.status == :settling
+}
+
+test "but not on a time that the new master has shown to be wrong" {
+  var pair = Pair(0)
+  pair.exchange(4)
+  _ = pair.follower.read(pair.now)
+  pair.change_master(each(-101_000, 101_000))
+  pair.follower.set_plan(plan_from(0))
+  for _ in 0..3 {
+    pair.exchange()
+    expect pair.ask() == :not_set
+  }
+
+  pair.exchange()
+  trigger = pair.trigger()
+  expect trigger.due - trigger.counter == pair.ahead and trigger.status == :locked
+}
