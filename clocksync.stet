@@ -121,6 +121,18 @@ pub type NextTrigger =
   | not_set   // There's no time to go by yet.
   | no_plan
 
+// How a plan has gone so far. Once it's finished, `given` and `missed` add up to its count.
+pub data Tally {
+  given: Int,
+  missed: Int,
+
+  // Is 0 if no trigger was given.
+  worst_uncertainty: Ticks,
+
+  // Is false once a trigger has had no term, or another than the first had.
+  has_one_term: Bool,
+}
+
 // The control loop's view of the master, before it's smoothed into the clock.
 pub data Estimate {
   offset: Int,      // How far the master's time is ahead of the counter.
@@ -320,7 +332,21 @@ pub fn Recorder.next_trigger(edit self, now: Time) -> NextTrigger {
     else return if schedule.is_finished() { :finished } else { :wait }
 
   Reading { uncertainty, term, status, lost_master, .. } = @reading_of(due, counter, now)
+  (@schedule else never).record(uncertainty, term)
   :trigger(Trigger { number, due, counter, missed, uncertainty, term, status, lost_master })
+}
+
+// Returns none if there's no plan.
+pub fn Recorder.tally(self) -> Tally? {
+  claim never allocates
+
+  schedule = try @schedule
+  Tally {
+    given: schedule.given,
+    missed: schedule.next - schedule.given,
+    worst_uncertainty: schedule.worst_uncertainty,
+    has_one_term: schedule.given == 0 or schedule.only_term is not none,
+  }
 }
 
 // The clock that this recorder follows, or its own if it knows of none that's better.

@@ -544,3 +544,53 @@ test "but not on a time that the new master has shown to be wrong" {
   trigger = pair.trigger()
   expect trigger.due - trigger.counter == pair.ahead and trigger.status == :locked
 }
+
+test "the tally counts a plan's triggers, until it's replaced or canceled" {
+  nothing = Tally { given: 0, missed: 0, worst_uncertainty: 0, has_one_term: true }
+  var pair = Pair(0)
+  expect pair.follower.tally() is none
+  pair.exchange(4)
+  pair.follower.set_plan(plan_from(pair.now - 2_000, 40))
+  expect pair.follower.tally() == nothing
+
+  // The uncertainty grows with the time since an exchange.
+  triggers = List.filled_by(10, _ => pair.trigger())
+  pair.exchange(2)
+  expect pair.trigger().uncertainty < triggers[9].uncertainty
+  tally = Tally { ..nothing, given: 11, missed: 13, worst_uncertainty: triggers[9].uncertainty }
+  expect pair.follower.tally() == tally
+
+  pair.exchange(2)
+  expect pair.ask() == :finished
+  expect pair.follower.set_plan(plan_from(0, 0)) fails :no_samples
+  expect pair.follower.tally() == Tally { ..tally, missed: 29 }
+  pair.follower.set_plan(plan_from(0))
+  expect pair.follower.tally() == nothing
+  pair.follower.cancel_plan()
+  expect pair.follower.tally() is none
+}
+
+test "a tally doesn't have one term again once a second has gone on for a while" {
+  var pair = Pair(0)
+  pair.exchange(4)
+  pair.follower.set_plan(plan_from(0))
+  _ = pair.trigger()
+  pair.change_master(0)
+  for _ in 0..5 {
+    pair.exchange()
+    _ = pair.trigger()
+    expect pair.follower.tally()?.has_one_term == false
+  }
+}
+
+test "nor do triggers whose term isn't known count as having one" {
+  now = 2_000_000
+  var beaten = master_at(now, id: 2), better = master_at(now)
+  _ = beaten.receive(better.poll(now) else panic("no sync"), now)
+  beaten.set_plan(plan_from(now))
+  for given in 1..=2 {
+    expect beaten.next_trigger(now) is :trigger(trigger) and trigger.term is none
+    expect beaten.tally()
+      == Tally { given, missed: 1, worst_uncertainty: max_time, has_one_term: false }
+  }
+}

@@ -5,9 +5,10 @@
 
 must not panic
 
+import ../packet { Term }
 import ./clock { Line, Mark, counter_at, time_at }
 import ./plan { BadPlan, Plan, count_due_by, due, fault_in }
-import ./units { FineTime, Time, max_time, round_to_tick }
+import ./units { FineTime, Ticks, Time, max_time, round_to_tick }
 
 // A sample, and the counter to trigger it at. `missed` is how many were since the last trigger.
 pub data Slot { number: Int, due: Time, counter: Time, missed: Int }
@@ -21,8 +22,13 @@ pub type Schedule {
 
   // How far the triggers' clock has been run. Without a mark, the next trigger may jump.
   pub readonly mark: Mark? = none,
+
+  // For the tally. `only_term` is the one that every trigger has had, if there is one.
+  pub readonly given: Int = 0,
+  pub readonly worst_uncertainty: Ticks = 0,
+  pub readonly only_term: Term? = none,
 }
-  claim fault_in(@plan) is none and 0 <= @next <= @plan.count
+  claim fault_in(@plan) is none and 0 <= @given <= @next <= @plan.count
   claim if @last is some(last) { 0 <= last.number < @next }
 
 pub fn Schedule.new(plan: Plan) -> Schedule fails BadPlan {
@@ -55,7 +61,14 @@ pub fn Schedule.advance(edit self, target: Line, now: Time, notice: Time) -> Slo
   @mark = run_to(@mark, target, slot.counter)
   @last = slot
   @next += 1
+  @given += 1
   slot
+}
+
+// Takes note of what the trigger for the latest slot said.
+pub fn Schedule.record(edit self, uncertainty: Ticks, term: Term?) {
+  @worst_uncertainty = max(@worst_uncertainty, uncertainty)
+  @only_term = if @given == 1 or term == @only_term { term } else { none }
 }
 
 fn run_to(last: Mark?, target: Line, counter: Time) -> Mark {
