@@ -5,7 +5,10 @@
 pub module
 
 import random
-import ./clocksync { ClockId, Estimate, Packet, Rank, Reading, Recorder, Settings, Ticks, Time }
+import ./clocksync {
+  ClockId, Estimate, NextTrigger, Packet, Plan, Rank, Reading, Recorder, Settings, Tally, Ticks,
+  Time, Trigger,
+}
 import ./packet { Frame }
 
 const billion = 1_000_000_000
@@ -60,6 +63,9 @@ pub data Instrument {
   reaction: Delay = 50_000,
 }
 
+// A trigger, and the true time at which its recorder's counter got there.
+pub data Firing { trigger: Trigger, at: Ticks }
+
 // Is only for use with the network that it came from.
 pub type SwitchId { index: Size }
 
@@ -87,6 +93,11 @@ fn Oscillator.exact(self, now: Ticks) -> i128 {
 
 fn Oscillator.counter(self, now: Ticks) -> Time { Time(@exact(now) / billion) }
 
+// The true time at which the counter reaches a reading, if it keeps this pace.
+fn Oscillator.time_of(self, counter: Time) -> Ticks {
+  Ticks(@since + (i128(counter) * billion - @reading - 1) / (billion + @drift_ppb) + 1)
+}
+
 type Device = switch(Size) | host(Size)
 
 // One direction of a cable. Packets leave in order, and the last one is due to at `free_at`.
@@ -113,7 +124,21 @@ type Host {
   is_plugged_in: Bool = true,
   is_deaf: Bool = false,
   is_mute: Bool = false,
+  armed: Heap<Trigger> = Heap(),
+  fired: List<Firing> = [],
 }
+
+// Fires the triggers that the counter has reached. This has to come before any change to the
+// oscillator.
+fn Host.fire(edit self, now: Ticks) {
+  counter = @oscillator.counter(now)
+  while @armed.peek() is some(next) and next.counter <= counter {
+    trigger = @armed.pop(fires_sooner) else never
+    @fired.push(Firing { trigger, at: @oscillator.time_of(trigger.counter) })
+  }
+}
+
+fn fires_sooner(a: Trigger, b: Trigger) -> Bool { a.counter < b.counter }
 
 type Action = poll(Size) | send(Size, Packet) | arrive(to: Device, from: Device, Frame)
 
@@ -221,6 +246,34 @@ pub fn Network.allow_jump(edit self, id: ClockId) fails Mistake {
   @hosts[@index_of(id)].recorder.allow_jump()
 }
 
+pub fn Network.set_plan(edit self, id: ClockId, plan: Plan) fails Mistake | clocksync.BadPlan {
+  @hosts[@index_of(id)].recorder.set_plan(plan)
+}
+
+pub fn Network.cancel_plan(edit self, id: ClockId) fails Mistake {
+  @hosts[@index_of(id)].recorder.cancel_plan()
+}
+
+// Asks a recorder for its next trigger, now. Any that it gives fires as the network runs.
+pub fn Network.next_trigger(edit self, id: ClockId) -> NextTrigger fails Mistake {
+  edit host = @hosts[@index_of(id)]
+  answer = host.recorder.next_trigger(host.oscillator.counter(@now))
+  if answer is :trigger(trigger) { host.armed.push(trigger, fires_sooner) }
+  answer
+}
+
+// Returns a recorder's triggers that have fired since this was last called, in that order. They're
+// kept until then, so call it now and then in a long run.
+pub fn Network.take_firings(edit self, id: ClockId) -> List<Firing> fails Mistake {
+  edit host = @hosts[@index_of(id)]
+  host.fire(@now)
+  replace(edit host.fired, [])
+}
+
+pub fn Network.tally(self, id: ClockId) -> Tally? fails Mistake {
+  @hosts[@index_of(id)].recorder.tally()
+}
+
 // A recorder that's unplugged keeps running, and can still be read.
 pub fn Network.set_plugged_in(edit self, id: ClockId, is_plugged_in: Bool) fails Mistake {
   @hosts[@index_of(id)].is_plugged_in = is_plugged_in
@@ -239,6 +292,7 @@ pub fn Network.set_mute(edit self, id: ClockId, is_mute: Bool) fails Mistake {
 // Changes the pace of a recorder's oscillator, as a change in temperature would.
 pub fn Network.set_drift(edit self, id: ClockId, drift_ppb: Drift) fails Mistake {
   edit host = @hosts[@index_of(id)]
+  host.fire(@now)
   host.oscillator = Oscillator { since: @now, reading: host.oscillator.exact(@now), drift_ppb }
 }
 
@@ -251,9 +305,12 @@ pub fn Network.set_backlog(edit self, switch: SwitchId, toward: ClockId, backlog
   state.ports[state.port_toward(toward)].backlog = backlog
 }
 
-// Cycles a recorder's power, so that its counter starts again. Packets on their way still arrive.
+// Cycles a recorder's power, so that its counter starts again. Packets on their way still arrive,
+// but its plan is forgotten, and so are its triggers that have yet to fire.
 pub fn Network.restart(edit self, id: ClockId) fails Mistake {
   edit host = @hosts[@index_of(id)]
+  host.fire(@now)
+  host.armed = Heap()
   host.boot +%= 1
   host.oscillator = Oscillator(@now, host.setup.counter, host.oscillator.drift_ppb)
   host.recorder = Recorder(host.setup.rank, host.boot, host.setup.counter, host.setup.settings)

@@ -391,3 +391,49 @@ test "a wander that's chosen as README.md says covers a minute's holdover" {
 
   expect network.read(2).status == :holdover
 }
+
+// A lone master at 10 s, which has given a trigger for every 10 ms of its counter's next 100.
+fn armed_master() -> Network {
+  var network = Network(Switch {})
+  network.add_recorder(network.root(), Instrument { rank: Rank { id: 1 }, counter: 7 * second })
+  network.run(10 * second)
+  rate = clocksync.Rate { samples: 100, ticks: second }
+  network.set_plan(1, Plan { start: 17 * second + 10 * millisecond, count: 10, rate })
+  while network.next_trigger(1) is :trigger(_) {}
+  network
+}
+
+fn Network.firing_times(edit self) -> List<Int> {
+  @take_firings(1).map(firing => firing.at - 10 * second)
+}
+
+test "a trigger fires when the counter gets there, even if the oscillator's pace changes first" {
+  var network = armed_master()
+  network.run(10 * millisecond - 1)
+  expect network.firing_times() == []
+  network.run(1)
+  expect network.firing_times() == [10_000_000]
+  network.run(15 * millisecond)
+  network.set_drift(1, 200_000)
+  network.run(15 * millisecond)
+  expect network.firing_times() == [20_000_000, 29_999_001, 39_997_001]
+}
+
+test "triggers outlive their plan, and fire in order among the next one's" {
+  var network = armed_master()
+  rate = clocksync.Rate { samples: 1, ticks: second }
+  network.set_plan(1, Plan { start: 17 * second + 15 * millisecond, count: 1, rate })
+  expect network.next_trigger(1) is :trigger(_) and network.tally(1)?.given == 1
+  network.cancel_plan(1)
+  network.run(20 * millisecond)
+  expect network.firing_times() == [10_000_000, 15_000_000, 20_000_000]
+}
+
+test "a restart forgets the plan, and the triggers that have yet to fire" {
+  var network = armed_master()
+  network.run(25 * millisecond)
+  network.restart(1)
+  expect network.next_trigger(1) == :no_plan and network.tally(1) is none
+  network.run(20 * second)
+  expect network.firing_times() == [10_000_000, 20_000_000]
+}
