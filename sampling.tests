@@ -1,0 +1,271 @@
+// Recorders that sample together. Recorder 1 has the best rank, then 2, then 3. Its counter starts
+// at 0 and has no drift, so the shared time is true time.
+
+import ./clocksync { ClockId, NextTrigger, NoReading, Plan, Rank, Rate, Reading, Tally, Trigger }
+import ./simulation { Firing, Instrument, Network, Switch }
+
+const second = 1_000_000_000
+const millisecond = 1_000_000
+
+const audio = Rate { samples: 51_200, ticks: second }
+const ten_seconds = Plan { start: 10 * second, count: 512_000, rate: audio }
+
+fn instrument(id: ClockId) -> Instrument { Instrument { rank: Rank { id } } }
+
+// Recorder 2's counter starts at 7 s. Its oscillator is this fast, and 3's is as slow.
+fn three_recorders(drift_ppb: Int = 0) -> Network {
+  var network = Network(Switch { load: 60 })
+  network.add_recorder(network.root(), instrument(1))
+  network.add_recorder(network.root(), Instrument {
+    ..instrument(2),
+    counter: 7 * second,
+    drift_ppb,
+  })
+
+  network.add_recorder(network.root(), Instrument { ..instrument(3), drift_ppb: -drift_ppb })
+  network
+}
+
+fn all_given_a_plan(drift_ppb: Int = 0) -> Network {
+  var network = three_recorders(drift_ppb)
+  network.run(5 * second)
+  for id in [u64(1), 2, 3] { network.set_plan(id, ten_seconds) }
+  network
+}
+
+// Asks until the answer isn't a trigger.
+fn ask(edit network: Network, id: ClockId) -> List<Trigger> {
+  var triggers = List<Trigger>()
+  while network.next_trigger(id) is :trigger(trigger) { triggers.push(trigger) }
+  triggers
+}
+
+fn lateness(firing: Firing) -> Int { firing.at - firing.trigger.due }
+
+fn is_on_time(firing: Firing) -> Bool { lateness(firing).abs() <= 1 }
+
+// Whether these are all of the samples from `first` to the end of the ten seconds.
+fn are_the_rest(firings: [Firing], first: Int) -> Bool {
+  for i, firing in firings {
+    Trigger { number, due, missed, .. } = firing.trigger
+    if number != first + i or due != 10 * second + number * second / 51_200 { return false }
+    if missed != if i == 0 { first } else { 0 } { return false }
+  }
+
+  first + firings.size == 512_000
+}
+
+// Every host asks every 10 ms, until this true time.
+fn run_to(edit network: Network, end: Int) {
+  while network.now < end {
+    network.run(10 * millisecond)
+    for id in [u64(1), 2, 3] { _ = ask(edit network, id) }
+  }
+}
+
+test "three recorders take every sample together" {
+  var network = all_given_a_plan()
+  run_to(edit network, 20 * second)
+  term = network.read(1).term
+  for id in [u64(1), 2, 3] {
+    firings = network.take_firings(id)
+    expect are_the_rest(firings, 0) and firings.all(is_on_time)
+    expect firings[..5].map(firing => firing.trigger.due)
+      == [10_000_000_000, 10_000_019_531, 10_000_039_062, 10_000_058_593, 10_000_078_125]
+    expect firings[511_999].trigger.due == 19_999_980_468
+
+    ahead = if id == 2 { 7 * second } else { 0 }
+    expect firings.all(firing => (firing.trigger.counter - firing.trigger.due - ahead).abs() <= 1)
+    expect firings.all(firing => firing.trigger.status == if id == 1 { :leading } else { :locked })
+    expect firings.all(firing => firing.trigger.term == term)
+
+    worst_uncertainty = firings.map(firing => firing.trigger.uncertainty).max() else never
+    expect network.next_trigger(id) == :finished
+    expect network.tally(id)
+      == Tally { given: 512_000, missed: 0, worst_uncertainty, has_one_term: true }
+  }
+}
+
+test "they do when their oscillators drift too, and no reading is changed by it" {
+  var network = all_given_a_plan(40_000), planless = three_recorders(40_000)
+  planless.run(5 * second)
+  while network.now < 20 * second {
+    run_to(edit network, network.now + 10 * millisecond)
+    planless.run(10 * millisecond)
+    for id in [u64(1), 2, 3] { expect network.read(id) == planless.read(id) }
+  }
+
+  for id in [u64(1), 2, 3] {
+    firings = network.take_firings(id)
+    expect are_the_rest(firings, 0)
+    expect firings.all(firing => lateness(firing).abs() <= min(100, firing.trigger.uncertainty))
+    span = firings[511_999].trigger.counter - firings[0].trigger.counter
+    if id == 2 { expect (span - 10_000_380_467).abs() <= 200 }
+  }
+}
+
+fn first_asking_at(time: Int) -> Network {
+  var network = three_recorders()
+  network.set_plan(2, ten_seconds)
+  network.run(time)
+  network
+}
+
+test "a host that asks early is not set, and is then told to wait" {
+  var network = first_asking_at(0)
+  expect network.next_trigger(2) == :not_set
+  network.run(9 * second)
+  expect network.next_trigger(2) == :wait
+}
+
+test "a host gets an interval's triggers at a time" {
+  var network = first_asking_at(9_900_010_000)
+  expect ask(edit network, 2).map(trigger => trigger.number) == List.filled_by(1_281, n => n)
+  expect network.next_trigger(2) == :wait
+}
+
+test "a host that asks late uses the others' numbers" {
+  var network = first_asking_at(12_000_010_000)
+  expect network.next_trigger(2) is :trigger(Trigger { number: 102_401, missed: 102_401, .. })
+}
+
+test "a host that asks after the end has missed them all" {
+  var network = first_asking_at(25 * second)
+  expect network.next_trigger(2) == :finished
+  expect network.tally(2) is some(Tally { given: 0, missed: 512_000, worst_uncertainty: 0, .. })
+}
+
+test "triggers carry on through a failover and a handover, and a restarted recorder joins in" {
+  var network = all_given_a_plan()
+  run_to(edit network, 13 * second)
+  network.set_plugged_in(1, false)
+  run_to(edit network, 14_090 * millisecond)
+  while network.now < 15 * second {
+    network.run(10 * millisecond)
+    _ = ask(edit network, 1)
+    for id in [u64(2), 3] {
+      triggers = ask(edit network, id)
+      expect triggers.size == 512 and triggers.all(trigger => trigger.lost_master == 1)
+    }
+  }
+
+  network.set_plugged_in(1, true)
+  network.restart(1)
+  network.set_plan(1, ten_seconds)
+  _ = network.take_firings(1)
+  expect network.next_trigger(1) == :not_set
+  run_to(edit network, 20 * second)
+  for id in [u64(1), 2, 3] {
+    firings = network.take_firings(id)
+    missed = if id == 1 { firings[0].trigger.number } else { 0 }
+    expect are_the_rest(firings, missed) and firings.all(is_on_time)
+    tally = network.tally(id) else panic("no tally")
+    expect (tally.given, tally.missed, tally.has_one_term) == (512_000 - missed, missed, id == 1)
+    if id == 1 { expect 5 * 51_200 < missed < 8 * 51_200 }
+  }
+}
+
+test "a plan of years is joined at once, and bad ones are refused" {
+  var network = Network(Switch { load: 60 })
+  now = 1_000_000_000_000_010_000
+  network.add_recorder(network.root(), Instrument { ..instrument(1), counter: now - 5 * second })
+  network.run(5 * second)
+  years = Plan { start: 0, count: 100_000_000_000_000, rate: audio }
+  network.set_plan(1, years)
+  expect network.set_plan(1, Plan { ..years, count: 0 }) fails :no_samples
+  expect network.set_plan(1, Plan { ..years, rate: Rate { samples: 2, ticks: 3 } }) fails :too_fast
+  expect network.set_plan(1, Plan { ..years, start: (1 << 62) - 1, count: 2 }) fails :out_of_range
+
+  :trigger(trigger) = network.next_trigger(1) else panic("no trigger")
+  expect trigger.number == 51_200_000_000_001 and trigger.missed == trigger.number
+  expect trigger.due == 1_000_000_000_000_019_531 and trigger.counter == trigger.due
+  expect trigger.status == :leading
+  network.cancel_plan(1)
+  expect network.next_trigger(1) == :no_plan
+}
+
+const kilohertz = Rate { samples: 1, ticks: millisecond }
+
+// Recorder 1 is switched on at 5 s, with a plan, and leads alone until it's plugged in at 35 s.
+fn plugged_in_late(counter: Int, until: Int = 45 * second) -> Network {
+  var network = Network(Switch { load: 60 })
+  for id in [u64(2), 3] { network.add_recorder(network.root(), instrument(id)) }
+  network.run(5 * second)
+  network.add_recorder(network.root(), Instrument { ..instrument(1), counter })
+  network.set_plan(1, Plan { start: 20 * second, count: 100_000, rate: kilohertz })
+  while network.now < until {
+    network.set_plugged_in(1, network.now >= 35 * second)
+    run_to(edit network, network.now + 10 * millisecond)
+    _ = network.read(1) catch NoReading.not_set { continue }
+  }
+
+  network
+}
+
+// Checks recorder 1's triggers so far, and returns the last one that has fired.
+fn expect_no_jump(edit network: Network) -> Firing {
+  firings = network.take_firings(1)
+  for i, firing in firings {
+    expect firing.trigger.number == i and firing.trigger.missed == 0
+    if i == 0 { continue }
+    expect (firing.trigger.counter - firings[i - 1].trigger.counter - millisecond).abs() <= 1_003
+  }
+
+  last = firings.last() else panic("no triggers")
+  expect last.trigger.status == :settling and lateness(last).abs() <= last.trigger.uncertainty
+  last
+}
+
+// Returns the last of recorder 1's triggers that have been given, and the next one.
+fn last_and_next(edit network: Network) -> (Firing, Firing) {
+  given = (network.tally(1) else panic("no tally")).given
+  run_to(edit network, 51 * second)
+  firings = network.take_firings(1)
+  at = firings.find_where(firing => firing.trigger.number >= given) else panic("no trigger")
+  (firings[at - 1], firings[at])
+}
+
+test "triggers that are behind close the gap slowly, and a jump misses what it passes over" {
+  var network = plugged_in_late(0)
+  expect 4_990 * millisecond <= lateness(expect_no_jump(edit network)) <= 5 * second
+  network.allow_jump(1)
+  (before, after) = last_and_next(edit network)
+  expect is_on_time(after) and 4_990 <= after.trigger.missed <= 5_000
+  expect after.trigger.number == before.trigger.number + 1 + after.trigger.missed
+}
+
+test "triggers that are ahead do too, and after a jump they wait for the next number" {
+  var network = plugged_in_late(10 * second)
+  expect 4_990 * millisecond <= -lateness(expect_no_jump(edit network)) <= 5 * second
+  network.allow_jump(1)
+  expect network.next_trigger(1) == :wait
+  (before, after) = last_and_next(edit network)
+  expect is_on_time(after) and after.trigger.missed == 0
+  expect after.trigger.number == before.trigger.number + 1
+}
+
+// Gives recorder 1 ten samples from `start`, which it has to take on time.
+fn expect_fresh_start(edit network: Network, start: Int) {
+  network.set_plan(1, Plan { start, count: 10, rate: kilohertz })
+  run_to(edit network, start + second)
+  firings = network.take_firings(1)
+  for number, firing in firings.last_items(10) {
+    expect firing.trigger.number == number and is_on_time(firing)
+    expect firing.trigger.status == :leading
+  }
+
+  expect network.tally(1)?.given == 10
+  reading = network.read(1)
+  expect reading.status == :settling and (network.now - reading.time).abs() > 4_900 * millisecond
+}
+
+test "a new plan goes by the master's time, though readings are still catching up" {
+  var network = plugged_in_late(0)
+  expect_fresh_start(edit network, 50 * second)
+}
+
+test "nor does it start on a lone master's own time, while that one takes up the others'" {
+  var network = plugged_in_late(10 * second, until: 35_200 * millisecond)
+  expect network.elected(1) == 2
+  expect_fresh_start(edit network, 40_400 * millisecond)
+}
