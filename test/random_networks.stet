@@ -1,15 +1,28 @@
 // Draws whole networks: their switches, cables, ranks, oscillators and settings, and what goes
 // wrong with them. Time has to run forward and be honest throughout, and once the trouble is over,
-// every recorder has to lock to the best clock that may lead.
+// every recorder has to lock to the best clock that may lead. They all have one plan too, whose
+// triggers have to be steady and honest.
 
-import clocksync { ClockId, NoReading, Rank, Reading, Settings }
+import clocksync { ClockId, NoReading, Plan, Rank, Rate, Reading, Settings, Term, Trigger }
 import random { Rng }
-import clocksync/simulation { Cable, Instrument, Network, Switch, SwitchId }
+import clocksync/simulation { Cable, Firing, Instrument, Network, Switch, SwitchId }
 
 type Broken { rule: Text }
 
 // `times` has each recorder's last reading, until it restarts or may jump.
-type Trial { network: Network, interval: Int, setups: List<Instrument>, times: Map<ClockId, Int> }
+type Trial {
+  network: Network,
+  interval: Int,
+  setups: List<Instrument>,
+  times: Map<ClockId, Int> = Map(),
+  plan: Plan,
+  progress: Map<ClockId, Progress> = Map(),
+
+  // The most certain firing so far of each sample, in each term.
+  firings: Map<(Term, Int), Firing> = Map(),
+}
+
+type Progress { last: Trigger? = none, given: Int = 0, may_jump: Bool = true }
 
 fn pick(edit rng: Rng, choices: [Int]) -> Int { choices[rng.below(choices.size)] }
 
@@ -53,7 +66,17 @@ fn Trial.new(edit rng: Rng, seed: Int) -> Trial {
     setups.push(setup)
   }
 
-  Trial { network, interval, setups, times: Map() }
+  // The plan covers any time that the recorders may agree on.
+  rate = Rate { samples: [2, 9, 31][seed % 3], ticks: 10 * interval + seed }
+  plan = Plan { start: 0, count: (1 << 61) / rate.ticks * rate.samples, rate }
+  var trial = Trial { network, interval, setups, plan }
+  for id in 0..u64(trial.setups.size) { trial.set_plan(id) }
+  trial
+}
+
+fn Trial.set_plan(edit self, id: ClockId) {
+  @network.set_plan(id, @plan)
+  @progress[id] = Progress {}
 }
 
 fn Trial.make_trouble(edit self, edit rng: Rng) {
@@ -63,6 +86,7 @@ fn Trial.make_trouble(edit self, edit rng: Rng) {
     2 => @network.set_backlog(@network.root(), id, rng.below(2) * rng.below(@interval))
     3 => {
       @network.restart(id)
+      @set_plan(id)
       _ = @times.swap_remove(id)
     }
     4 => @network.set_deaf(id, rng.below(3) == 0)
@@ -74,6 +98,51 @@ fn Trial.make_trouble(edit self, edit rng: Rng) {
 fn Trial.allow_jump(edit self, id: ClockId) {
   @network.allow_jump(id)
   _ = @times.swap_remove(id)
+  (@progress.get(id) else never).may_jump = true
+}
+
+fn Trial.take_triggers(edit self, id: ClockId) {
+  edit progress = @progress.get(id) else never
+  while @network.next_trigger(id) is :trigger(trigger) {
+    if trigger.number != (progress.last?.number else -1) + 1 + trigger.missed {
+      fail Broken { rule: "{id} miscounted its samples" }
+    }
+
+    if progress.last is some(last) and trigger.counter <= last.counter {
+      fail Broken { rule: "{id}'s triggers went back" }
+    }
+
+    if progress.last is some(last) and not progress.may_jump and not follows(trigger, last) {
+      fail Broken { rule: "{id}'s triggers jumped" }
+    }
+
+    progress = Progress { last: trigger, given: progress.given + 1, may_jump: false }
+  }
+
+  if @network.tally(id)?.given != progress.given { fail Broken { rule: "{id}'s tally is wrong" } }
+  if not progress.may_jump and @network.next_trigger(id) != :wait {
+    fail Broken { rule: "{id} stopped giving triggers" }
+  }
+}
+
+fn follows(trigger: Trigger, last: Trigger) -> Bool {
+  advance = trigger.counter - last.counter
+  trigger.missed == 0 and 1_000 * ((trigger.due - last.due - advance).abs() - 2) <= advance
+}
+
+fn Trial.check_firings(edit self, id: ClockId) {
+  for firing in @network.take_firings(id) {
+    term = firing.trigger.term else continue
+    edit best = @firings.get_or_insert((term, firing.trigger.number), firing)
+
+    // A master's time is within 0.1% of true time's pace, and firings are rounded to a tick.
+    apart = (firing.at - best.at).abs()
+    if apart - apart / 1_000 - 1 > firing.trigger.uncertainty + best.trigger.uncertainty {
+      fail Broken { rule: "{id} fired further from another than their uncertainties" }
+    }
+
+    if firing.trigger.uncertainty < best.trigger.uncertainty { best = firing }
+  }
 }
 
 // Lets up to half of an interval pass, and returns the readings, once they've been checked.
@@ -81,6 +150,8 @@ fn Trial.step(edit self, edit rng: Rng) -> List<Reading> {
   @network.run(rng.below(@interval / 2))
   var readings = List<Reading>()
   for id in 0..u64(@setups.size) {
+    @take_triggers(id)
+    @check_firings(id)
     reading = @network.read(id) catch NoReading.not_set {
       if @times.has(id) { fail Broken { rule: "{id} stopped giving readings" } }
       continue
@@ -104,8 +175,9 @@ fn disagree(a: Reading, b: Reading) -> Bool {
 
 fn run(seed: Int) {
   var rng = random.new(seed), trial = Trial(edit rng, seed)
-  for _ in 0..1_600 {
+  for step in 0..1_600 {
     if rng.below(18) == 0 { trial.make_trouble(edit rng) }
+    if step % 100 == 99 { trial.set_plan(u64(step / 100 % trial.setups.size)) }
     _ = trial.step(edit rng)
   }
 
