@@ -1,6 +1,6 @@
-// Times the three things that happen often: stamping a sample, an exchange, and a switch's part.
+// Times what happens often: stamping a sample, triggering one, an exchange, and a switch's part.
 
-import clocksync { Packet, Rank, Recorder, Time }
+import clocksync { Packet, Plan, Rank, Rate, Recorder, Time }
 import clocksync/packet
 
 const interval = 125_000_000
@@ -47,6 +47,15 @@ fn main() {
     reading = follower.read(end + i)
     reading.time + reading.uncertainty + Int(reading.status)
   })
+
+  rate = Rate { samples: 51_200, ticks: 1_000_000_000 }
+  for (name, gap) in [("a trigger", 19_532), ("one a minute late", 60_000_000_000)] {
+    follower.set_plan(Plan { start: 0, count: 100_000_000_000_000, rate })
+    time(name, 10_000_000, i => {
+      :trigger(trigger) = follower.next_trigger(end + i * gap) else return 0
+      trigger.counter + trigger.uncertainty
+    })
+  }
 
   var frame = packet.encode(over_wire(master.poll(end)))
   time("a switch's update", 100_000_000, i => {

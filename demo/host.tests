@@ -1,4 +1,4 @@
-import clocksync { Rank }
+import clocksync { Plan, Rank, Rate }
 
 // One end of a cable that takes no time. The host reads its counter `lag` after anything happens.
 type FakeHardware {
@@ -6,6 +6,7 @@ type FakeHardware {
   lag: Time = 0,
   inbox: List<(Frame, Time)> = [],
   outbox: List<Frame> = [],
+  armed: List<Trigger> = [],
 }
 
 FakeHardware is Hardware {
@@ -17,6 +18,10 @@ FakeHardware is Hardware {
     @outbox.push(frame)
     @now
   }
+
+  fn has_room(self) -> Bool { @armed.count(trigger => trigger.counter > @now) < 8 }
+
+  fn arm(edit self, trigger: Trigger) { @armed.push(trigger) }
 }
 
 fn step_on(edit own: FakeHardware, edit other: FakeHardware, edit recorder: Recorder) -> Reading? {
@@ -49,4 +54,22 @@ test "a follow-up has the time that the hardware gave its sync, however slow the
   var master = Recorder(Rank { id: 1 }, 0, 0)
   _ = step_on(edit a, edit b, edit master)
   expect packet.decode(b.inbox[1].0).message == :follow_up(3_000_009_000)
+}
+
+test "two hosts that have one plan take its samples together, through a short queue" {
+  var a = FakeHardware { now: 9_000_000 }, b = FakeHardware { now: 0 }
+  var master = Recorder(Rank { id: 1 }, 0, a.now), follower = Recorder(Rank { id: 2 }, 0, b.now)
+  plan = Plan { start: 3_500_000_000, count: 100, rate: Rate { samples: 3, ticks: 1_000_000 } }
+  master.set_plan(plan)
+  follower.set_plan(plan)
+  for _ in 0..4_000 {
+    a.now += 1_000_000
+    b.now += 1_000_000
+    _ = step_on(edit a, edit b, edit master)
+    _ = step_on(edit b, edit a, edit follower)
+  }
+
+  dues = List.filled_by(100, number => plan.start + number * 1_000_000 / 3)
+  expect a.armed.map(trigger => Int(trigger.counter)) == dues
+  expect b.armed.map(trigger => trigger.counter + 9_000_000) == dues
 }
