@@ -11,7 +11,7 @@ import ./units {
 const max_slew = one / 2000
 
 // 0.1%: how far from the counter's pace the clock may run, with drift and catching up together.
-const max_stray = one / 1000
+pub const max_stray = one / 1000
 
 // An estimate of the master's time at every reading of the counter. The offset is for a reading
 // of 0, and is in fixed point.
@@ -91,7 +91,14 @@ pub fn Clock.read(edit self, target: Line, counter: Time) -> Time fails Refusal 
 
 // Where a clock has got to at `counter`, in fixed point, on its way from `last` toward the target.
 pub fn time_at(last: Mark?, target: Line, counter: Time) -> i128 {
-  require if last is some(mark) { counter >= mark.counter }
+  proved require if last is some(mark) { counter >= mark.counter }
+
+  claim if last is some(mark) {
+    (result - mark.time - (counter - mark.counter) * one).abs()
+      <= (counter - mark.counter) * max_stray
+  } else {
+    result == target.time_at(counter)
+  }
 
   time: i128 = target.time_at(counter)
   mark = last else return time
@@ -109,6 +116,28 @@ pub fn counter_at(last: Mark?, target: Line, tick: Time) -> i128 {
   max(earliest, min(on_target, latest))
 }
 
+pub proof fn counter_is_first(last: Mark?, target: Line, tick: Time, counter: Time) {
+  require if last is some(mark) { counter >= mark.counter }
+
+  claim (counter >= counter_at(last, target, tick))
+    == (time_at(last, target, counter) >= tick * one - one / 2)
+
+  goal = fine(tick) - one / 2
+  covers(goal - target.offset, one + target.drift, counter)
+  if last is some(mark) {
+    covers(goal - mark.time, fastest(target), counter - mark.counter)
+    covers(goal - mark.time, slowest(target), counter - mark.counter)
+  }
+}
+
+// Between any two counters, it keeps within 0.1% of their pace.
+pub proof fn keeps_pace(last: Mark?, target: Line, from: Time, to: Time) {
+  require from <= to, if last is some(mark) { from >= mark.counter }
+
+  claim (time_at(last, target, to) - time_at(last, target, from) - (to - from) * one).abs()
+    <= (to - from) * max_stray
+}
+
 // How much time passes for each tick of the counter, in fixed point.
 type Pace = Int where one - max_stray <= it <= one + max_stray
 
@@ -120,6 +149,12 @@ fn ticks_to_cover(time: i128, pace: Pace) -> i128 {
   require -(1 << 111) <= time <= 1 << 111
 
   (time - 1).floor_div(pace) + 1
+}
+
+proof fn covers(time: i128, pace: Pace, ticks: Int) {
+  require -(1 << 111) <= time <= 1 << 111
+
+  claim (ticks >= ticks_to_cover(time, pace)) == (ticks * pace >= time)
 }
 
 pub spec fn Mark.tick(self) -> i128 { round_to_tick(@time) }

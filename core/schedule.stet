@@ -6,9 +6,9 @@
 must not panic
 
 import ../packet { Term }
-import ./clock { Line, Mark, counter_at, time_at }
-import ./plan { BadPlan, Plan, count_due_by, due, fault_in }
-import ./units { FineTime, Ticks, Time, max_time, round_to_tick }
+import ./clock { Line, Mark, counter_at, counter_is_first, keeps_pace, max_stray, time_at }
+import ./plan { BadPlan, Plan, count_due_by, due, due_time, dues_rise, fault_in, is_sound }
+import ./units { FineTime, Ticks, Time, max_time, one, round_to_tick }
 
 // A sample, and the counter to trigger it at. `missed` is how many were since the last trigger.
 pub data Slot { number: Int, due: Time, counter: Time, missed: Int }
@@ -28,8 +28,13 @@ pub type Schedule {
   pub readonly worst_uncertainty: Ticks = 0,
   pub readonly only_term: Term? = none,
 }
-  claim fault_in(@plan) is none and 0 <= @given <= @next <= @plan.count
+  claim is_sound(@plan) and 0 <= @given <= @next <= @plan.count
   claim if @last is some(last) { 0 <= last.number < @next }
+
+  // The clock has kept pace since the last trigger, and has yet to reach the next sample.
+  claim if @mark is some(mark) {
+    @last is some(last) and has_kept_pace(last, mark) and is_short_of(mark, @plan, @next)
+  }
 
 pub fn Schedule.new(plan: Plan) -> Schedule fails BadPlan {
   if fault_in(plan) is some(fault) { fail fault }
@@ -43,21 +48,76 @@ pub fn Schedule.allow_jump(edit self) { @mark = none }
 // Passes over the samples that it's too late for. Returns the next one, if there is one and it's no
 // more than `notice` ahead of `now`.
 pub fn Schedule.advance(edit self, target: Line, now: Time, notice: Time) -> Slot? {
+  claim @plan == old @plan and @next >= old @next
+  claim if result is some(slot) {
+    @last == slot and @given == old @given + 1 and @mark is not none
+  } else {
+    @last == old @last and @given == old @given and (@mark is none) == (old @mark is none)
+  }
+
+  claim if result is some(slot) {
+    old @next <= slot.number
+      and @next == slot.number + 1
+      and slot.due == due_time(@plan, slot.number)
+      and now < slot.counter <= now + notice
+      and slot.missed == slot.number - (old @last?.number else -1) - 1
+      and if old @last is some(last) { slot.counter > last.counter }
+  }
+
+  // It doesn't jump, and it misses nothing if it's asked before its clock has been overtaken.
+  claim if result is some(slot) and old @last is some(last) and old @mark is not none {
+    is_steady(last, slot)
+  }
+
+  claim if old @mark is some(mark) and now <= mark.counter {
+    @next - @given == old @next - old @given
+  }
+
+  claim if @mark is some(mark) {
+    if result is some(slot) {
+      mark.counter == slot.counter
+    } else {
+      @is_finished() or mark.counter >= min(now + notice, max_time)
+    }
+  }
+
+  claim if old @mark is some(before) { @mark is some(mark) and mark.counter >= before.counter }
+
   spent = max(now, @mark?.counter else @last?.counter else now)
-  @next = max(@next, count_due_by(@plan, round_to_tick(time_at(@mark, target, spent))))
+  passed = count_due_by(@plan, round_to_tick(time_at(@mark, target, spent)))
+  prove if @mark is some(mark) and now <= mark.counter { passed <= @next } by {
+    if passed > @next { dues_rise(@plan, @next, passed - 1) }
+  }
+
+  prove if @mark is some(mark) { is_short_of(mark, @plan, max(@next, passed)) } by {
+    dues_rise(@plan, @next, max(@next, passed))
+  }
+
+  @next = max(@next, passed)
   if @is_finished() { return none }
 
+  proof dues_rise(@plan, @next, @plan.count - 1)
+  proof dues_rise(@plan, passed, @next)
+  proof dues_rise(@plan, @next, @next + 1)
   time = Time(due(@plan, @next))
   counter = counter_at(@mark, target, time)
   horizon = min(now + notice, max_time)
+  proof counter_is_first(@mark, target, time, spent)
   if counter > horizon {
     // The host may not be back until then, so no later estimate can bring a trigger sooner.
-    if @mark is not none and horizon > spent { @mark = run_to(@mark, target, horizon) }
+    if @mark is some(mark) and horizon > mark.counter {
+      proof counter_is_first(@mark, target, time, horizon)
+      @mark = run_to(@mark, target, horizon)
+    }
+
     return none
   }
 
   first_not_given = if @last is some(last) { last.number + 1 } else { 0 }
   slot = Slot { number: @next, due: time, counter: Time(counter), missed: @next - first_not_given }
+  proof counter_is_first(@mark, target, time, slot.counter)
+  proof counter_is_first(@mark, target, time, slot.counter - 1)
+  proof keeps_pace(@mark, target, slot.counter - 1, slot.counter)
   @mark = run_to(@mark, target, slot.counter)
   @last = slot
   @next += 1
@@ -72,5 +132,24 @@ pub fn Schedule.record(edit self, uncertainty: Ticks, term: Term?) {
 }
 
 fn run_to(last: Mark?, target: Line, counter: Time) -> Mark {
+  proved require if last is some(mark) { counter >= mark.counter and mark.time.abs() <= 1 << 104 }
+
   Mark { counter, time: FineTime(time_at(last, target, counter)) }
+}
+
+// From one trigger to the next, the due time advances within 0.1% of the counter's advance, give or
+// take two ticks.
+pub spec fn is_steady(last: Slot, next: Slot) -> Bool {
+  advance = next.counter - last.counter
+  1000 * (next.due - last.due - advance).abs() <= advance + 2000
+}
+
+spec fn has_kept_pace(last: Slot, mark: Mark) -> Bool {
+  elapsed = mark.counter - last.counter
+  elapsed >= 0
+    and (mark.time - (last.due + elapsed) * one).abs() <= (elapsed + 1) * max_stray + one / 2
+}
+
+spec fn is_short_of(mark: Mark, plan: Plan, number: Int) -> Bool {
+  mark.time < due_time(plan, number) * one - one / 2
 }
