@@ -307,6 +307,9 @@ pub fn Recorder.allow_jump(edit self) {
 // Replaces any plan that the recorder has, unless this one is refused.
 pub fn Recorder.set_plan(edit self, plan: Plan) fails BadPlan {
   claim never allocates
+  claim succeeds == plans.is_sound(plan)
+  claim if fails { self == old self }
+  claim @is_same_but_for_plan(old self)
 
   @schedule = Schedule(plan)
 
@@ -314,12 +317,20 @@ pub fn Recorder.set_plan(edit self, plan: Plan) fails BadPlan {
   if @clock.last is not none { @triggers_await_time = false }
 }
 
-pub fn Recorder.cancel_plan(edit self) { @schedule = none }
+pub fn Recorder.cancel_plan(edit self) {
+  claim @is_same_but_for_plan(old self)
+
+  @schedule = none
+}
 
 // Takes the counter's present reading, and returns the plan's next trigger. To miss none, call it
 // until it returns something else, and again within an interval.
 pub fn Recorder.next_trigger(edit self, now: Time) -> NextTrigger {
   claim never allocates
+  claim @is_same_but_for_plan(old self)
+  claim if result is :trigger(trigger) and trigger.status is :locked {
+    trigger.uncertainty <= @settings.tolerance
+  }
 
   before = @schedule else return :no_plan
   if before.is_finished() { return :finished }
@@ -528,6 +539,14 @@ internal spec fn Recorder.was_last_read(self, reading: (Time, Time)?) -> Bool {
 }
 
 internal spec fn Recorder.has_been_told_to_jump(self) -> Bool { @was_told_to_jump }
+
+internal spec fn Recorder.is_same_but_for_plan(self, other: Recorder) -> Bool {
+  self == Recorder { ..other, schedule: @schedule, triggers_await_time: @triggers_await_time }
+}
+
+internal spec fn Recorder.plan_in_hand(self) -> Schedule? { @schedule }
+
+internal spec fn Recorder.interval(self) -> Int { @settings.interval }
 
 internal spec fn Recorder.own_id(self) -> ClockId { @election.own.id }
 

@@ -1,8 +1,11 @@
 // Laws about any series of calls. This file is only here for its proofs, and can't be imported.
 
-part laws/exactness, laws/handover, laws/master, laws/pairing, laws/silence, laws/uncertainty
+part laws/exactness, laws/handover, laws/master, laws/pairing, laws/silence
+part laws/triggers, laws/uncertainty
 
-import ./clocksync { ClockId, Packet, Rank, Reading, Recorder, Settings, Term, Ticks, Time }
+import ./clocksync {
+  ClockId, NextTrigger, Packet, Plan, Rank, Reading, Recorder, Settings, Term, Ticks, Time, Trigger,
+}
 
 // How a recorder was started.
 pub data Start { rank: Rank, boot: u32, now: Time, settings: Settings }
@@ -10,9 +13,17 @@ pub data Start { rank: Rank, boot: u32, now: Time, settings: Settings }
 fn Start.recorder(self) -> Recorder { Recorder(@rank, @boot, @now, @settings) }
 
 // Everything that a host can do to a recorder.
-pub type Call = poll(Time) | receive(Packet, Time) | sent(Packet, Time) | read(Time) | allow_jump
+pub type Call =
+  | poll(Time)
+  | receive(Packet, Time)
+  | sent(Packet, Time)
+  | read(Time)
+  | allow_jump
+  | set_plan(Plan)
+  | cancel_plan
+  | ask(Time)
 
-type Outcome = nothing | packet(Packet) | reading(Reading)
+type Outcome = nothing | packet(Packet) | reading(Reading) | answer(NextTrigger)
 
 fn make(edit recorder: Recorder, call: Call) -> Outcome {
   answer = match call {
@@ -24,6 +35,15 @@ fn make(edit recorder: Recorder, call: Call) -> Outcome {
       recorder.allow_jump()
       none
     }
+    :set_plan(plan) => {
+      recorder.set_plan(plan) catch _ {}
+      none
+    }
+    :cancel_plan => {
+      recorder.cancel_plan()
+      none
+    }
+    :ask(now) => return :answer(recorder.next_trigger(now))
   }
 
   if answer is some(packet) { :packet(packet) } else { :nothing }
