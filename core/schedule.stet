@@ -83,6 +83,15 @@ pub fn Schedule.advance(edit self, target: Line, now: Time, notice: Time) -> Slo
 
   claim if old @mark is some(before) { @mark is some(mark) and mark.counter >= before.counter }
 
+  // On a level estimate that's right to a tick, so are its triggers, unless it has a gap to close.
+  claim every ahead: Int {
+    if target.drift == 0
+        and (target.offset - ahead * one).abs() <= one
+        and (old self).is_on(ahead) {
+      @is_on(ahead) and if result is some(slot) { (slot.counter + ahead - slot.due).abs() <= 1 }
+    }
+  }
+
   spent = max(now, @mark?.counter else @last?.counter else now)
   passed = count_due_by(@plan, round_to_tick(time_at(@mark, target, spent)))
   prove if @mark is some(mark) and now <= mark.counter { passed <= @next } by {
@@ -135,6 +144,11 @@ fn run_to(last: Mark?, target: Line, counter: Time) -> Mark {
   proved require if last is some(mark) { counter >= mark.counter and mark.time.abs() <= 1 << 104 }
 
   Mark { counter, time: FineTime(time_at(last, target, counter)) }
+}
+
+// Whether it has no gap to close to a time that's `ahead` of the counter.
+pub spec fn Schedule.is_on(self, ahead: Int) -> Bool {
+  if @mark is some(mark) { (mark.time - (mark.counter + ahead) * one).abs() <= one }
 }
 
 // From one trigger to the next, the due time advances within 0.1% of the counter's advance, give or

@@ -1,8 +1,10 @@
-// Rule 1: with equal path delays, no drift and correcting switches, the offset is exact.
+// Rules 1 and 10: with equal path delays, no drift and correcting switches, the offset is exact,
+// and so are the triggers.
 
 part of proved
 
 import ../clocksync { Estimate }
+import ../core/plan { is_sound }
 import ../core/units { Rounding, max_time }
 
 // The master's time is always `offset` ahead of the counter, and each path takes `delay`, on top of
@@ -69,6 +71,44 @@ pub fn read_exactly(start: Start, term: Term, link: IdealLink, calls: [Call]) {
       holds(proof_only(if may_jump and is_following { error <= link.rounding }))
       spec may_jump = false
       previous = (counter, reading.time)
+    }
+  }
+}
+
+// A locked trigger is within a tick of its due time, if there's no gap to close. There's none at
+// the start of a plan or after `allow_jump`, and none opens while the recorder is settled on the
+// term.
+pub fn trigger_exactly(start: Start, term: Term, link: IdealLink, calls: [Call]) {
+  proved require are_ideal(calls, term, link)
+
+  var recorder = start.recorder()
+  spec var may_have_gap = false
+  for call in calls {
+    invariant is_gathered(recorder.open_round(), start, calls)
+    invariant recorder.control_loop().is_exact(term, link.offset, link.rounding)
+    invariant if not may_have_gap and recorder.plan_in_hand() is some(schedule) {
+      schedule.is_on(link.offset)
+    }
+
+    outcome = make(edit recorder, call)
+    if call is :allow_jump | :cancel_plan {
+      spec may_have_gap = false
+    }
+
+    if call is :set_plan(plan) {
+      spec may_have_gap = may_have_gap and not is_sound(plan)
+    }
+
+    if outcome is :answer(answer) and answer is :trigger(_) | :wait {
+      spec has_begun = recorder.plan_in_hand()?.mark is not none
+      spec may_have_gap = may_have_gap or (has_begun and not recorder.is_settled_on(term))
+    }
+
+    if outcome is :answer(:trigger(trigger))
+        and trigger.status is :locked
+        and trigger.term == term {
+      holds(proof_only(recorder.is_settled_on(term)))
+      holds(proof_only(may_have_gap or (trigger.counter + link.offset - trigger.due).abs() <= 1))
     }
   }
 }

@@ -1,4 +1,4 @@
-// What a master gives out. This is the other half of rules 2 and 5.
+// What a master gives out. This is the other half of rules 2, 5 and 10.
 
 part of proved
 
@@ -6,7 +6,7 @@ import ../core/clock { MasterLine }
 import ../core/units { max_time, one }
 
 // All through a term, its master's time is one straight line against its counter, at a pace that a
-// follower allows for. Its packets and its own readings all give that time.
+// follower allows for. Its packets, and its own readings and triggers, all give that time.
 pub fn keep_one_time(start: Start, term: Term, calls: [Call]) {
   var recorder = start.recorder()
 
@@ -24,6 +24,8 @@ pub fn keep_one_time(start: Start, term: Term, calls: [Call]) {
         holds(proof_only(is_stamped_right(packet, call, time)))
       :reading(reading) if reading.term == term and term.master == start.rank.id =>
         holds(proof_only(is_read_right(reading, call, time)))
+      :answer(:trigger(trigger)) if trigger.term == term and term.master == start.rank.id =>
+        holds(proof_only(is_triggered_right(trigger, time)))
       else => {}
     }
   }
@@ -48,6 +50,11 @@ spec fn is_stamped_right(packet: Packet, call: Call, time: MasterLine?) -> Bool 
 spec fn is_read_right(reading: Reading, call: Call, time: MasterLine?) -> Bool {
   reading.uncertainty == max_time
     or (call is :read(counter) and is_within(reading.time, reading.uncertainty, time, counter))
+}
+
+spec fn is_triggered_right(trigger: Trigger, time: MasterLine?) -> Bool {
+  trigger.uncertainty == max_time
+    or is_within(trigger.due, trigger.uncertainty, time, trigger.counter)
 }
 
 // Whether a line's time, to the nearest tick, is within `margin` of `tick`.

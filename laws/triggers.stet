@@ -111,3 +111,16 @@ pub fn carry_on(edit recorder: Recorder, first: Time, calls: [Call]) {
     }
   }
 }
+
+// Two recorders that differ only in their plans give the same packets and readings, and go on
+// differing only in that. So plans and triggers change no reading.
+pub fn ignore_plans(edit with_plan: Recorder, edit without: Recorder, call: Call) {
+  proved require with_plan.is_same_but_for_plan(without)
+
+  claim with_plan.is_same_but_for_plan(without)
+
+  outcome = make(edit with_plan, call)
+  if call is :set_plan(_) | :cancel_plan | :ask(_) { return }
+  other = make(edit without, call)
+  holds(proof_only(outcome == other))
+}

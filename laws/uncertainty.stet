@@ -1,4 +1,5 @@
-// Rule 5: the master's time is never further from a reading than its uncertainty.
+// Rules 5 and 10: the master's time is never further from a reading, or from a trigger's due time,
+// than its uncertainty.
 
 part of proved
 
@@ -20,16 +21,20 @@ pub fn read_honestly(start: Start, term: Term, truth: ProofOnly<Truth>, calls: [
     invariant recorder.control_loop().is_true(term, truth)
     invariant recorder.control_loop().allows_for(truth, start.settings.stamp_error)
 
-    if make(edit recorder, call) is :reading(reading) and reading.term == term {
-      holds(proof_only(call is :read(counter) and is_honest(reading, truth.time_at(counter))))
+    outcome = make(edit recorder, call)
+    if outcome is :reading(Reading { time, uncertainty, term: its_term, .. }) and its_term == term {
+      holds(proof_only(call is :read(counter) and is_honest(time, uncertainty, truth, counter)))
+    }
+
+    if outcome is :answer(:trigger(trigger)) and trigger.term == term {
+      holds(proof_only(is_honest(trigger.due, trigger.uncertainty, truth, trigger.counter)))
     }
   }
 }
 
-spec fn is_honest(reading: Reading, master_time: Int) -> Bool {
-  if 0 <= master_time <= max_time * one {
-    (reading.time * one - master_time).abs() <= reading.uncertainty * one
-  }
+spec fn is_honest(time: Time, uncertainty: Ticks, truth: Truth, counter: Time) -> Bool {
+  master_time = truth.time_at(counter)
+  if 0 <= master_time <= max_time * one { (time * one - master_time).abs() <= uncertainty * one }
 }
 
 // None of the term's syncs or requests arrived before it could have.
