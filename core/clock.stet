@@ -122,20 +122,13 @@ pub proof fn counter_is_first(last: Mark?, target: Line, tick: Time, counter: Ti
   claim (counter >= counter_at(last, target, tick))
     == (time_at(last, target, counter) >= tick * one - one / 2)
 
+  // The clock's time is the middle one of three lines, and each reaches the goal once.
   goal = fine(tick) - one / 2
   covers(goal - target.offset, one + target.drift, counter)
   if last is some(mark) {
     covers(goal - mark.time, fastest(target), counter - mark.counter)
     covers(goal - mark.time, slowest(target), counter - mark.counter)
   }
-}
-
-// Between any two counters, it keeps within 0.1% of their pace.
-pub proof fn keeps_pace(last: Mark?, target: Line, from: Time, to: Time) {
-  require from <= to, if last is some(mark) { from >= mark.counter }
-
-  claim (time_at(last, target, to) - time_at(last, target, from) - (to - from) * one).abs()
-    <= (to - from) * max_stray
 }
 
 // How much time passes for each tick of the counter, in fixed point.

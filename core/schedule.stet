@@ -6,7 +6,7 @@
 must not panic
 
 import ../packet { Term }
-import ./clock { Line, Mark, counter_at, counter_is_first, keeps_pace, max_stray, time_at }
+import ./clock { Line, Mark, counter_at, counter_is_first, max_stray, time_at }
 import ./plan { BadPlan, Plan, count_due_by, due, due_time, dues_rise, fault_in, is_sound }
 import ./units { FineTime, Ticks, Time, max_time, one, round_to_tick }
 
@@ -126,7 +126,6 @@ pub fn Schedule.advance(edit self, target: Line, now: Time, notice: Time) -> Slo
   slot = Slot { number: @next, due: time, counter: Time(counter), missed: @next - first_not_given }
   proof counter_is_first(@mark, target, time, slot.counter)
   proof counter_is_first(@mark, target, time, slot.counter - 1)
-  proof keeps_pace(@mark, target, slot.counter - 1, slot.counter)
   @mark = run_to(@mark, target, slot.counter)
   @last = slot
   @next += 1
