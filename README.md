@@ -3,7 +3,8 @@ Lines up the clocks of instruments across busy switches, so that samples from se
 can be compared. The recorders elect the best clock and exchange timestamped packets with it. A
 switch adds the time that it held each packet to a correction field, and where one can't, the
 least delayed exchanges count for most. An integer control loop finds the offset and drift from the
-last 32 exchanges, and every reading comes with an uncertainty.
+last 32 exchanges, and every reading comes with an uncertainty. Recorders that are given the same
+plan can also take their samples at the same moments.
 
 The exchange is modeled on IEEE 1588 (PTP), but doesn't use its packets or work with its equipment.
 
@@ -47,7 +48,10 @@ packets that it returns. [demo/host.stet](demo/host.stet) is the whole loop, rea
 | `sent(packet, at)` | Takes the time that a packet left, and returns any packet that must follow it. |
 | `read(counter)` | Returns the `Reading` for a sample. It fails with `:not_set` until there's a time to give. |
 | `estimate(counter)`, `elected()` | Report the offset, drift and round trip, and who won the election. |
-| `allow_jump()` | Lets the next reading jump to the master's time, even backward. Use it between recordings. Until that time has been measured, `read` fails with `:not_set`. |
+| `allow_jump()` | Lets the next reading and the next trigger jump to the master's time, even backward. Use it between recordings. Until that time has been measured, both are `:not_set`. |
+| `set_plan(plan)`, `cancel_plan()` | Replace or drop the one plan that it has. See [Sampling together](#sampling-together). |
+| `next_trigger(now)` | Returns the counter at which to take the plan's next sample, or why there's none. |
+| `tally()` | Reports how the plan has gone, or returns none if there's no plan. |
 
 `clocksync/packet` has `encode` and `decode` for the 64-byte frames, and `add_holding_time` for a
 switch. They refuse frames of version 1, so update a whole network together. Times are in ticks of
@@ -73,7 +77,66 @@ trusted.
 `wander` has to cover the whole holdover. To choose it, take the fastest that two oscillators' paces
 can move apart, and multiply by the longest holdover that you need plus the history, which is four
 seconds by default. For 50 ppb a second and a minute's holdover, that's 3,200 ppb. With the default
-of 1,000, such an oscillator left its uncertainty after 45 seconds.
+of 1,000, such an oscillator left its uncertainty after 45 seconds. Triggers look an interval ahead,
+so add that too if you use them.
+
+## Sampling together
+Give each recorder the same `Plan`: a start in the shared time, a count, and a `Rate` of S samples
+in T ticks, each from 1 to 2^40. Sample n, from 0, is due at start + n × T / S, rounded down. A plan
+is refused, and changes nothing, if it has no samples, a period under two ticks, or a sample that's
+due after 2^62 - 1. A restart forgets it.
+
+The simulator has the same calls, and `take_firings` tells the true time at which each trigger
+fired. Import `Plan` and `Rate` beside `Rank`, and the first program can go on like this:
+
+```stet
+  rate = Rate { samples: 51_200, ticks: 1_000_000_000 }
+  for id in [u64(1), 2] {
+    network.set_plan(id, Plan { start: 12_100_000_000, count: 2, rate })
+    while network.next_trigger(id) is :trigger(_) {}
+  }
+
+  network.run(1_000_000_000)
+  for id in [u64(1), 2] {
+    for firing in network.take_firings(id) {
+      (number, counter) = (firing.trigger.number, firing.trigger.counter)
+      Console.print("{id} took {number} at counter {counter}, true time {firing.at}")
+    }
+  }
+```
+```
+1 took 0 at counter 12100000000, true time 5100000000
+1 took 1 at counter 12100019531, true time 5100019531
+2 took 0 at counter 5100204000, true time 5100000000
+2 took 1 at counter 5100223532, true time 5100019532
+```
+
+| `next_trigger` returns | Means |
+|-|-|
+| `trigger` | Take sample `number` at `counter`. The master's time is then within `uncertainty` of `due`. `missed` counts the samples since the last trigger, and `status`, `term` and `lost_master` are as in a reading. It's final. |
+| `wait` | The next trigger is more than an interval ahead. |
+| `finished` | No sample is left. |
+| `not_set` | It has no time to go by yet. |
+| `no_plan` | It has no plan. |
+
+**To miss none, ask until the answer isn't a trigger, and again within an interval.** If your queue
+fills first, ask again before its last trigger fires, as [demo/host.stet](demo/host.stet) does. A
+trigger's counter is later than both `now` and the plan's last trigger. Samples for which that's too
+late are missed, so a recorder that joins late uses the others' numbers.
+
+- **A plan's first trigger** goes by the best estimate of the master's time, even if readings are
+  still catching up. So start a plan once the recorders agree on a master.
+- **After that, triggers never jump.** They close a gap at 500 ppm, as readings do, and carry on
+  through holdover, failover and handover.
+- **`allow_jump` lets the next one jump.** Going forward, the samples passed over are missed.
+  Going backward, the plan waits for its next number to come due.
+- **Plans and triggers change no reading,** so a sample can still be read after later triggers have
+  been given.
+
+To judge whether to repeat a test point, `tally` has how many samples were `given` and `missed`, the
+`worst_uncertainty`, and `has_one_term`, which says that all the triggers had one known term. If a
+master has just been relieved, and has yet to measure the new one, its triggers have no term and the
+greatest uncertainty that there is, as its readings do.
 
 ## When the master changes
 Times are for the default settings.
@@ -106,12 +169,13 @@ be told from an offset. The uncertainty grows to cover it, so a recorder behind 
 default, the clock is pulled off by half of the queue's wait, and briefly by more. Afterward it
 comes back at 500 ppm.
 
-A newcomer waits out such a queue for those same 3.5 seconds. If it lasts longer, the time that's
-taken up is off by half of the wait, and everyone's with it. Lost packets only slow a handover. It
-takes about three seconds if a switch drops 20%, and often more than ten at 30%.
+A newcomer waits out such a queue for those same 3.5 seconds. If it lasts longer, the best clock
+takes over anyway, so its time is off by half of the wait, and everyone's with it. Lost packets only
+slow a handover. It takes about three seconds if a switch drops 20%, and often more than ten at 30%.
 
-On one x86-64 core, a reading takes about 30 ns, a whole exchange 1.5 µs, and a switch's update
-2 ns. To time them, run `stet build bench/main.stet -o tmp/bench && tmp/bench`.
+On one x86-64 core, a reading takes about 30 ns, a trigger 100 ns however many were missed, a whole
+exchange 1.5 µs, and a switch's update 2 ns. To time them, run
+`stet build bench/main.stet -o tmp/bench && tmp/bench`.
 
 ## What's proved
 The laws about a whole recorder are in [proved.stet](proved.stet) and [laws/](laws). They take the
@@ -155,13 +219,28 @@ host's word for the counter's readings.
   counts first, then whose time has been shared, and then rank. It doesn't change to a worse clock,
   except to offer its own time to one that has led alone. That a recorder passes it every new sync,
   that a whole network settles on the best, and how soon, are only tested.
-- No packet, frame or counter reading can make a recorder or the packet code panic. The compiler
-  also checks that sending, receiving and reading never allocate.
+- **Each of a plan's samples is given once or counted as missed once,** in order, with the right due
+  time, and at counters that always rise. The tally agrees with the triggers, and has every sample
+  once the plan is finished. Which sample a late host starts on, and when a plan is `not_set` before
+  its first trigger or after a jump, are only tested.
+- **After its first trigger, a plan carries on and never jumps,** until `allow_jump`. From one
+  trigger to the next, the due time advances within 0.1% of the counter's advance, give or take two
+  ticks. A host that always asks by its last trigger's counter, or within an interval of a `wait`,
+  misses none. That a gap closes at 500 ppm is only tested.
+- **A trigger's uncertainty is as honest as a reading's,** for a follower and for a master, on the
+  terms above. With equal path delays, no drift and correcting switches, a locked trigger is within
+  one tick of its due time, if the recorder has been settled on that term at every asking since the
+  plan's first trigger or its last jump. That it is again once a gap has closed, and that a trigger
+  names a lost master, are only tested.
+- **Plans and triggers change no reading,** and no packet.
+- No packet, frame, plan or counter reading can make a recorder or the packet code panic. The
+  compiler also checks that sending, receiving, reading and asking for a trigger never allocate.
 
 The fit is tested against least squares in floating point. Accuracy, failover and recovery are
 tested on simulated networks that lose, repeat and reorder packets, with pulled cables, restarts,
 changing drift and queues that stand in one direction. test/failover.stet unplugs a master 2,400
 times, just when its pace is worst known, and test/random_networks.stet draws 1,000 whole networks
-and their mishaps. test/handovers.stet draws 500 more, whose recorders start, restart and turn deaf
-in bursts, and holds every reading to the network's time. Nothing is proved of the simulator, and
-nothing has run on real hardware.
+and their mishaps, with a plan running. test/handovers.stet draws 500 more, whose recorders start,
+restart and turn deaf in bursts, and holds every reading to the network's time. Triggers are also
+tested against a slow model. Nothing is proved of the simulator, and nothing has run on real
+hardware.
