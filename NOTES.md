@@ -1,15 +1,23 @@
 # Notes
 
 ## Open questions
-None.
+- **What should a reading give just after the filter delay is raised?** Its sample may have been
+  sensed before the last one that was read, so the time of sensing would break rule 3. Rule 3 wins:
+  such a reading repeats the last time, and its uncertainty covers the difference. It could be
+  refused instead, or be let go back.
+- **Should lowering the delay in the middle of a plan cost samples?** It does, since triggers move
+  at once, and those that would come no later than the last one are missed. Easing the change in at
+  500 ppm would miss none, but 500 µs would put a second's samples off their due times.
 
 ## Rules that must always hold
 1. With equal path delays, no drift and switches that report their holding times exactly, my
    recorder's offset is right to one tick, however long the packets sat in queues.
 2. Timestamps from different exchanges are never paired, whatever is lost, repeated or reordered.
-3. Once my clock has locked, a later sample never gets an earlier time, through any handover.
+3. Once my clock has locked, a later sample never gets an earlier time, through any handover or
+   change of filter delay.
 4. A recorder that loses its master says so, and doesn't go on calling itself locked.
-5. The master's time is never further from a reading than the uncertainty that comes with it.
+5. The master's time, when a sample was sensed, is never further from its reading than the
+   uncertainty that comes with it.
 6. Recorders that can hear each other end up following the best clock among them, even beside a
    master that hears nobody.
 7. No packet can crash a recorder or a switch.
@@ -18,7 +26,9 @@ None.
 9. Each of a plan's samples is given once or counted as missed once, in order, at counters that
    always rise.
 10. Every trigger's uncertainty is honest. With equal paths, no drift and exact switches, a locked
-    recorder with no gap to close triggers within one tick of the due time.
+    recorder with no gap to close has each sample sensed within one tick of its due time.
+11. One recorder's filter delay changes nothing that another recorder gives.
+12. If no delay is ever set, every answer is what it would be if there were no such setting.
 
 ## Other rules that a user would notice
 - The owner has settled these:
@@ -31,6 +41,8 @@ None.
   - IEEE 1588 equipment needn't be supported.
   - The best clock takes over once its history is full, however poorly it measured the time. So
     rule 8 gives way to rule 6 if a one-way queue stands for that whole history.
+  - A master that has just been relieved may give triggers with no term and the greatest
+    uncertainty, and its tally then shows this.
 - A recorder locks after four exchanges, which is half a second by default. One that finds no master
   gives no time, to its host or to others, until it has gone unbeaten for two timeouts.
 - One that outranks the master that it finds takes up its time over six exchanges. If that time
@@ -56,9 +68,16 @@ None.
 - Samples have to be read in the order they were taken. An earlier counter is refused. One
   that's older than the history gets another `wander` for each history's span, so by default a
   sample that's read more than about 19 seconds late is `settling`.
-- A trigger's status and lost master are as of the asking. Its uncertainty is for when it fires.
+- Whether a reading is in holdover, and names a lost master, goes by when its sample was taken, so a
+  long delay doesn't put off the news. A counter that's both less than the delay and earlier than
+  the last one is refused as out of range.
+- A trigger's status and lost master are as of the asking. Its uncertainty is for when its sample is
+  sensed, by the delay at the asking.
+- A sample that would be sensed before the counter read 0 is still triggered, though it can't be
+  read.
 - Once a plan's triggers have begun, `wait` is as final as a trigger: none will come within that
-  interval, unless a jump is allowed. So asking in time means asking again within an interval.
+  interval, unless a jump is allowed or the delay is lowered. So asking in time means asking again
+  within an interval.
 - Samples count as missed at the first asking that finds them too late, even if it's told to wait.
   They stay missed, and a finished plan stays finished, even if the time then goes back.
 - A plan's first trigger doesn't wait for four exchanges with a new master. It goes by the time that
