@@ -28,6 +28,7 @@ pub type Plan = plans.Plan
 pub type Rate = plans.Rate
 pub type RatePart = plans.RatePart
 pub type BadPlan = plans.BadPlan
+pub type FilterDelay = units.FilterDelay
 
 // Up to 18 minutes, in nanoseconds. The control loop's sums have no room for more.
 pub type Span = Int where 1 <= it <= 1 << 40
@@ -68,6 +69,7 @@ pub type Status =
   | standing_in  // It's the master because it lost its own. It may just have been cut off.
 
 pub data Reading {
+  // When the sample was sensed.
   time: Time,
 
   // The time of `term`'s master was within this many ticks of `time`. So two readings of one moment
@@ -91,7 +93,7 @@ NoReading is Shown {
     match self {
       :not_set => "the clock has yet to measure its master, or to be elected"
       :counter_went_back => "the counter is lower than at the last reading"
-      :out_of_range => "the master's time is out of range"
+      :out_of_range => "the master's time is out of range, or the counter is less than the delay"
     }
   }
 }
@@ -144,6 +146,7 @@ pub type Recorder {
   settings: Settings,
   boot: u32,
   election: Election,
+  delay: FilterDelay = 0,
   clock: Clock = Clock(),
   was_told_to_jump: Bool = false,
 
@@ -254,8 +257,16 @@ pub fn Recorder.sent(edit self, outgoing: Packet, at: Time) -> Packet? {
   @act_on(@pairing.sent(outgoing, at), outgoing.round.term)
 }
 
-// Returns the master's time at a reading of the counter, such as the one that a sample was taken
-// at. The readings have to be in order, but may lag behind those given to the other methods.
+// Says how long before a sample is taken it's sensed. It's 0 at every start. It applies to what's
+// read from now on, so first read any samples that came through the old filter.
+pub fn Recorder.set_delay(edit self, delay: FilterDelay) {
+  claim never allocates
+
+  @delay = delay
+}
+
+// Takes the counter's reading as a sample was taken, and returns the master's time as it was
+// sensed. The readings have to be in order, but may lag behind those given to the other methods.
 pub fn Recorder.read(edit self, counter: Time) -> Reading fails NoReading {
   claim never allocates
   claim if succeeds {
@@ -266,6 +277,7 @@ pub fn Recorder.read(edit self, counter: Time) -> Reading fails NoReading {
 
   claim if succeeds and (old self).last_time() is some(before) { result.time >= before }
   claim if fails :not_set { (old self).last_time() is none }
+  claim if counter < @delay { fails :not_set or fails :out_of_range }
   claim if succeeds and result.status is :locked { result.uncertainty <= @settings.tolerance }
 
   // A clock starts on its own counter only as the master.
@@ -279,19 +291,19 @@ pub fn Recorder.read(edit self, counter: Time) -> Reading fails NoReading {
       and result.term == latest.term
       and @election.role is not :leader
       and result.uncertainty < max_time {
-    (result.time - result.uncertainty) * one <= latest.bounds.earliest(counter)
-      and latest.bounds.latest(counter) <= (result.time + result.uncertainty) * one
+    (result.time - result.uncertainty) * one <= latest.bounds.earliest(counter - @delay)
+      and latest.bounds.latest(counter - @delay) <= (result.time + result.uncertainty) * one
   }
 
   if @clock.last is none and not @can_start_clock() { fail :not_set }
-  time = @clock.read(@line(), counter) catch refusal {
+  time = @clock.read(@line(), counter, @delay) catch refusal {
     match refusal {
       :counter_went_back => fail :counter_went_back
       :out_of_range => fail :out_of_range
     }
   }
 
-  @reading_of(time, counter, counter)
+  @reading_of(time, counter - @delay, counter)
 }
 
 // Lets the next reading and the next trigger jump straight to the master's time, forward or
@@ -409,8 +421,8 @@ fn Recorder.can_start_triggers(self, now: Time) -> Bool {
 // The best estimate of the master's time. Until one has been measured, it's the counter.
 fn Recorder.line(self) -> Line { @servo.line else Line {} }
 
-// Says how good `time` is for `counter`. That may be ahead of `now`, and a master isn't lost for
-// not having answered by then.
+// Says how good `time` is for `counter`. That may be ahead of `now` or behind it, and it's `now`
+// that decides whether a master is lost.
 fn Recorder.reading_of(self, time: Time, counter: Time, now: Time) -> Reading {
   lost_master = @lost_master(now)
   if @election.role is :leader {

@@ -4,7 +4,8 @@
 must not panic
 
 import ./units {
-  Drift, FineTime, Rounding, Time, fine, max_drift, max_pace, max_time, one, round_to_tick,
+  Drift, FilterDelay, FineTime, Rounding, Time, fine, max_drift, max_pace, max_time, one,
+  round_to_tick,
 }
 
 // 500 ppm: how much faster or slower than the estimate the clock may run while it catches up.
@@ -37,7 +38,13 @@ pub proof fn master_can_be_followed(line: MasterLine, from: Time, to: Time, foll
 
 // Only the last reading ties the clock down, and not the arrival of a packet. So samples that
 // waited in a buffer can be stamped after later packets have been handled.
-pub type Clock { pub readonly last: Mark? = none }
+pub type Clock {
+  // The latest moment at which a sample that it read was sensed.
+  pub readonly last: Mark? = none,
+
+  // The counter at which the last of them was taken.
+  pub readonly taken: Time = 0,
+}
 
 // The fraction is kept, or a clock that's read on every tick could never gain or lose one.
 pub data Mark { counter: Time, time: FineTime }
@@ -46,28 +53,40 @@ pub type Refusal = counter_went_back | out_of_range
 
 pub fn Clock.new() -> Clock { Clock {} }
 
-pub fn Clock.read(edit self, target: Line, counter: Time) -> Time fails Refusal {
+// Returns the time at which a sample that was taken at `counter` was sensed. If the delay has been
+// raised, that may be before the last one was, and the clock then stands still.
+pub fn Clock.read(edit self, target: Line, counter: Time, delay: FilterDelay = 0) -> Time
+    fails Refusal {
+  // The moment that it's run to, and how far that is from the last.
+  spec moment = max(counter - delay, old @last?.counter else 0)
+  spec elapsed = moment - (old @last?.counter else 0)
+
   claim if fails { self == old self }
+  claim if counter < delay { fails :out_of_range }
   claim if succeeds {
-    @last is some(mark) and mark.counter == counter and result == mark.tick()
+    @taken == counter and @last is some(mark) and mark.counter == moment and result == mark.tick()
   }
 
-  // Once it has started, it refuses only a counter that went back, or a time near the end of time.
+  // Once it has started, it refuses only a counter that went back or is less than the delay, or a
+  // time near the end of time.
   claim if old @last is some(mark)
-      and counter >= mark.counter
-      and 0 <= mark.tick() < max_time - 2 * (counter - mark.counter) {
+      and counter >= max(old @taken, delay)
+      and 0 <= mark.tick() < max_time - 2 * elapsed {
     succeeds
   }
 
   // It keeps within 0.1% of the counter's pace, so it neither runs backward nor jumps.
   claim if succeeds and old @last is some(mark) {
-    counter >= mark.counter
+    counter >= old @taken
       and result >= mark.tick()
-      and 999 * (counter - mark.counter) - 1000 <= 1000 * (result - mark.tick())
-      and 1000 * (result - mark.tick()) <= 1001 * (counter - mark.counter) + 1000
+      and 999 * elapsed - 1000 <= 1000 * (result - mark.tick())
+      and 1000 * (result - mark.tick()) <= 1001 * elapsed + 1000
+      and if elapsed == 0 { result == mark.tick() }
   }
 
-  claim if succeeds and old @last is none { result == round_to_tick(target.time_at(counter)) }
+  claim if succeeds and old @last is none {
+    result == round_to_tick(target.time_at(counter - delay))
+  }
 
   // With no drift, any error falls by a tick in every 2,001, down to the target's own.
   claim every ahead: Int, rounding: Rounding {
@@ -75,17 +94,18 @@ pub fn Clock.read(edit self, target: Line, counter: Time) -> Time fails Refusal 
         and old @last is some(mark)
         and (target.offset - ahead * one).abs() <= rounding * one
         and target.drift == 0 {
-      (result - counter - ahead).abs() <= max(
-        (mark.tick() - mark.counter - ahead).abs() - (counter - mark.counter) / 2001,
-        rounding,
-      )
+      (result - moment - ahead).abs()
+        <= max((mark.tick() - mark.counter - ahead).abs() - elapsed / 2001, rounding)
     }
   }
 
-  if @last is some(mark) and counter < mark.counter { fail :counter_went_back }
-  reached = FineTime.of(time_at(@last, target, counter)) else fail :out_of_range
+  if counter < delay { fail :out_of_range }
+  if counter < @taken { fail :counter_went_back }
+  latest = max(counter - delay, @last?.counter else 0)
+  reached = FineTime.of(time_at(@last, target, latest)) else fail :out_of_range
   tick = Time.of(round_to_tick(reached)) else fail :out_of_range
-  @last = Mark { counter, time: reached }
+  @last = Mark { counter: latest, time: reached }
+  @taken = counter
   tick
 }
 

@@ -59,3 +59,26 @@ test "the counter for a time is the first at which the clock would read it" {
     expect counter_at(clock.last, line, tick) == counter
   }
 }
+
+test "a delay is in the counter's ticks, and a counter that's less than it is refused" {
+  var clock = Clock()
+  line = Line { offset: fine(5_000), drift: one / 10_000 }
+  expect clock.read(line, 999_999, 1_000_000) fails :out_of_range
+  expect clock.read(line, 1_000_000, 1_000_000) == 5_000
+  expect clock.read(line, 3_000_000, 1_000_000) == 2_005_200
+  expect clock.read(line, 999_999, 1_000_000) fails :out_of_range
+}
+
+test "when the delay is raised, it stands still until a sample is sensed later than the last" {
+  var clock = Clock()
+  expect clock.read(ahead_by(50), 1_000, 100) == 950
+  expect [1_000, 1_199, 1_200, 1_201].map(counter => clock.read(ahead_by(50), counter, 300))
+    == [950, 950, 950, 951]
+}
+
+test "samples are read in the order that they were taken, whichever way the delay changes" {
+  var clock = Clock()
+  _ = clock.read(Line {}, 1_000, 100)
+  expect clock.read(Line {}, 999, each(0, 300)) fails :counter_went_back
+  expect clock.read(Line {}, 1_001, 0) == 1_001
+}

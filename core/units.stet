@@ -12,6 +12,11 @@ pub type Time = Int where 0 <= it <= max_time
 // A length of time.
 pub type Ticks = Int where 0 <= it <= max_time
 
+// How long a converter's filter holds up its signal, in ticks of the recorder's own counter.
+pub type FilterDelay = Int where 0 <= it <= max_filter_delay
+
+const max_filter_delay = 1 << 32
+
 // How much longer the same journey can measure from one time to the next, in whole ticks.
 pub type Rounding = Int where 0 <= it <= 1
 
