@@ -15,7 +15,7 @@ import ./core/pairing { Pairing, Progress }
 import ./core/plan as plans
 import ./core/schedule { Schedule, Slot }
 import ./core/servo { Measurement, Servo }
-import ./core/units { FineTime, fine, fraction_bits, max_time, one, round_to_tick }
+import ./core/units { FineTime, Instant, fine, fraction_bits, max_time, one, round_to_tick }
 import ./packet { Round }
 
 pub type Time = packet.Time
@@ -107,7 +107,7 @@ pub data Trigger {
   // How many samples were missed since the plan's last trigger.
   missed: Int,
 
-  // When the counter gets there, the time of `term`'s master is within this many ticks of `due`.
+  // When the sample is sensed, the time of `term`'s master is within this many ticks of `due`.
   uncertainty: Ticks,
 
   // These mean what a reading's do, at the time of asking.
@@ -257,8 +257,9 @@ pub fn Recorder.sent(edit self, outgoing: Packet, at: Time) -> Packet? {
   @act_on(@pairing.sent(outgoing, at), outgoing.round.term)
 }
 
-// Says how long before a sample is taken it's sensed. It's 0 at every start. It applies to what's
-// read from now on, so first read any samples that came through the old filter.
+// Says how long before a sample is taken it's sensed. It's 0 at every start. It applies to the
+// readings and triggers that are given from now on, so first read any samples that came through the
+// old filter.
 pub fn Recorder.set_delay(edit self, delay: FilterDelay) {
   claim never allocates
 
@@ -351,10 +352,11 @@ pub fn Recorder.next_trigger(edit self, now: Time) -> NextTrigger {
 
   line = @line()
   edit schedule = @schedule else never
-  Slot { number, due, counter, missed } = schedule.advance(line, now, @settings.interval)
+  slot = schedule.advance(line, now, @settings.interval, @delay)
     else return if schedule.is_finished() { :finished } else { :wait }
 
-  Reading { uncertainty, term, status, lost_master, .. } = @reading_of(due, counter, now)
+  Slot { number, due, counter, missed, .. } = slot
+  Reading { uncertainty, term, status, lost_master, .. } = @reading_of(due, slot.sensed(), now)
   (@schedule else never).record(uncertainty, term)
   :trigger(Trigger { number, due, counter, missed, uncertainty, term, status, lost_master })
 }
@@ -423,7 +425,7 @@ fn Recorder.line(self) -> Line { @servo.line else Line {} }
 
 // Says how good `time` is for `counter`. That may be ahead of `now` or behind it, and it's `now`
 // that decides whether a master is lost.
-fn Recorder.reading_of(self, time: Time, counter: Time, now: Time) -> Reading {
+fn Recorder.reading_of(self, time: Time, counter: Instant, now: Time) -> Reading {
   lost_master = @lost_master(now)
   if @election.role is :leader {
     // Its followers get the line, which its clock may still be catching up with.

@@ -642,3 +642,28 @@ test "a delay doesn't put off the news of a lost master" {
   expect pair.follower.read(pair.now + 80_051)
     is Reading { status: :holdover, lost_master: some(1), .. }
 }
+
+test "a trigger's uncertainty is for when its sample is sensed, which its reading agrees with" {
+  delay = each(1, 7_000, 150_000)
+  var pair = Pair(5_000_000)
+  pair.exchange(4)
+  var plain = copy pair.follower
+  pair.follower.set_delay(delay)
+  start = pair.now + 5_010_000 - delay
+  pair.follower.set_plan(plan_from(start))
+  trigger = pair.trigger()
+  expect (trigger.number, trigger.due, trigger.counter) == (0, start, pair.now + 10_000)
+  reading = pair.follower.read(trigger.counter)
+  expect reading == plain.read(trigger.counter - delay)
+  expect (reading.time, reading.uncertainty) == (trigger.due, trigger.uncertainty)
+}
+
+test "a sample that's sensed before the counter read 0 is triggered, but can't be read" {
+  var pair = Pair(5_000_000)
+  pair.exchange(4)
+  pair.follower.set_delay(pair.now + 3_000)
+  pair.follower.set_plan(plan_from(4_998_000))
+  trigger = pair.trigger()
+  expect (trigger.number, trigger.counter) == (0, pair.now + 1_000)
+  expect pair.follower.read(trigger.counter) fails :out_of_range
+}

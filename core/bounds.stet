@@ -8,7 +8,7 @@
 must not panic
 
 import ./exchange { Exchange }
-import ./units { Drift, FineTime, Time, fine, max_drift, one }
+import ./units { Drift, FineTime, Instant, Time, fine, max_drift, one }
 
 // The most by which the timestamps on one packet's journey can be wrong, all together.
 pub type StampError = Int where 0 <= it <= 1 << 40
@@ -79,7 +79,7 @@ pub fn Bounds.of(brackets: [Bracket], wander: Wander) -> Bounds? {
 
 // The least and the greatest drift between the anchor and a reading of the counter. A sample can be
 // older than the history, and the drift may have wandered again in each history's span before it.
-fn Bounds.drifts_to(self, counter: Time) -> (Drift, Drift) {
+fn Bounds.drifts_to(self, counter: Instant) -> (Drift, Drift) {
   claim result.0 <= @least_drift and result.1 >= @greatest_drift
 
   if counter >= @since { return (@least_drift, @greatest_drift) }
@@ -87,7 +87,7 @@ fn Bounds.drifts_to(self, counter: Time) -> (Drift, Drift) {
   (Drift(max(@least_drift - slack, -max_drift)), Drift(min(@greatest_drift + slack, max_drift)))
 }
 
-pub fn Bounds.earliest(self, counter: Time) -> FineTime {
+pub fn Bounds.earliest(self, counter: Instant) -> FineTime {
   claim every truth: Truth {
     if truth.is_possible() and @holds(truth) { result <= truth.time_at(counter) }
   }
@@ -98,7 +98,7 @@ pub fn Bounds.earliest(self, counter: Time) -> FineTime {
   fine(counter) + fine(@anchor.low) + i128(elapsed) * drift
 }
 
-pub fn Bounds.latest(self, counter: Time) -> FineTime {
+pub fn Bounds.latest(self, counter: Instant) -> FineTime {
   claim every truth: Truth {
     if truth.is_possible() and @holds(truth) { result >= truth.time_at(counter) }
   }
@@ -150,13 +150,13 @@ fn greatest_slope(older: Bracket, newer: Bracket) -> i128 {
 
 // The master's true offset at every reading of the counter, in fixed point. Its drift may move
 // about in any way between `slowest` and `fastest`.
-pub spec data Truth { offsets: SpecMap<Time, Int>, slowest: Int, fastest: Int }
+pub spec data Truth { offsets: SpecMap<Instant, Int>, slowest: Int, fastest: Int }
 
-pub spec fn Truth.offset_at(self, counter: Time) -> Int { @offsets.get(counter) else 0 }
+pub spec fn Truth.offset_at(self, counter: Instant) -> Int { @offsets.get(counter) else 0 }
 
-pub spec fn Truth.time_at(self, counter: Time) -> Int { counter * one + @offset_at(counter) }
+pub spec fn Truth.time_at(self, counter: Instant) -> Int { counter * one + @offset_at(counter) }
 
-pub spec fn Truth.keeps_pace(self, from: Time, to: Time) -> Bool {
+pub spec fn Truth.keeps_pace(self, from: Instant, to: Instant) -> Bool {
   if from <= to {
     @slowest * (to - from) <= @offset_at(to) - @offset_at(from) <= @fastest * (to - from)
   }
@@ -164,7 +164,7 @@ pub spec fn Truth.keeps_pace(self, from: Time, to: Time) -> Bool {
 
 pub spec fn Truth.is_possible(self) -> Bool {
   -max_drift <= @slowest <= @fastest <= max_drift
-    and every from: Time, to: Time { @keeps_pace(from, to) }
+    and every from: Instant, to: Instant { @keeps_pace(from, to) }
 }
 
 // By the master's clock, a packet takes at least as long as the switches say that they held it,
@@ -189,7 +189,7 @@ pub spec fn Bounds.holds(self, truth: Truth) -> Bool {
 
 // If the drift keeps within the wander and every bracket is true, there are bounds, and the
 // master's time is within them at every reading of the counter, past or future.
-pub proof fn bounds_hold(brackets: [Bracket], wander: Wander, truth: Truth, counter: Time) {
+pub proof fn bounds_hold(brackets: [Bracket], wander: Wander, truth: Truth, counter: Instant) {
   require truth.is_possible(), truth.fastest - truth.slowest <= wander
   require brackets.size >= 1, every bracket in brackets { bracket.holds(truth) }
 

@@ -4,7 +4,7 @@
 must not panic
 
 import ./units {
-  Drift, FilterDelay, FineTime, Rounding, Time, fine, max_drift, max_pace, max_time, one,
+  Drift, FilterDelay, FineTime, Instant, Rounding, Time, fine, max_drift, max_pace, max_time, one,
   round_to_tick,
 }
 
@@ -23,7 +23,7 @@ pub type FineOffset = i128 where -(1 << 105) <= it <= 1 << 105
 // A line that a master may give out as its time. No follower could keep up with a steeper one.
 pub type MasterLine = Line where -max_pace <= it.drift <= max_pace
 
-pub fn Line.time_at(self, counter: Time) -> FineTime {
+pub fn Line.time_at(self, counter: Instant) -> FineTime {
   fine(counter) + @offset + i128(counter) * @drift
 }
 
@@ -47,7 +47,7 @@ pub type Clock {
 }
 
 // The fraction is kept, or a clock that's read on every tick could never gain or lose one.
-pub data Mark { counter: Time, time: FineTime }
+pub data Mark { counter: Instant, time: FineTime }
 
 pub type Refusal = counter_went_back | out_of_range
 
@@ -110,7 +110,7 @@ pub fn Clock.read(edit self, target: Line, counter: Time, delay: FilterDelay = 0
 }
 
 // Where a clock has got to at `counter`, in fixed point, on its way from `last` toward the target.
-pub fn time_at(last: Mark?, target: Line, counter: Time) -> i128 {
+pub fn time_at(last: Mark?, target: Line, counter: Instant) -> i128 {
   proved require if last is some(mark) { counter >= mark.counter }
 
   claim if last is some(mark) {
@@ -136,7 +136,7 @@ pub fn counter_at(last: Mark?, target: Line, tick: Time) -> i128 {
   max(earliest, min(on_target, latest))
 }
 
-pub proof fn counter_is_first(last: Mark?, target: Line, tick: Time, counter: Time) {
+pub proof fn counter_is_first(last: Mark?, target: Line, tick: Time, counter: Instant) {
   require if last is some(mark) { counter >= mark.counter }
 
   claim (counter >= counter_at(last, target, tick))

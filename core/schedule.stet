@@ -1,17 +1,20 @@
 // Goes through a plan, and finds the counter at which to trigger each sample.
 //
 // Triggers follow the estimate of the master's time as readings do, but on a clock of their own,
-// since they run ahead of the counter and readings may lag behind it.
+// since they run ahead of the counter and readings may lag behind it. That clock finds when each
+// sample is to be sensed, and the trigger comes the filter's delay later.
 
 must not panic
 
 import ../packet { Term }
 import ./clock { Line, Mark, counter_at, counter_is_first, max_stray, time_at }
 import ./plan { BadPlan, Plan, count_due_by, due, due_time, dues_rise, fault_in, is_sound }
-import ./units { FineTime, Ticks, Time, max_time, one, round_to_tick }
+import ./units { FilterDelay, FineTime, Instant, Ticks, Time, max_time, one, round_to_tick }
 
 // A sample, and the counter to trigger it at. `missed` is how many were since the last trigger.
-pub data Slot { number: Int, due: Time, counter: Time, missed: Int }
+pub data Slot { number: Int, due: Time, counter: Time, missed: Int, delay: FilterDelay = 0 }
+
+pub fn Slot.sensed(self) -> Instant { @counter - @delay }
 
 pub type Schedule {
   pub readonly plan: Plan,
@@ -47,7 +50,13 @@ pub fn Schedule.allow_jump(edit self) { @mark = none }
 
 // Passes over the samples that it's too late for. Returns the next one, if there is one and it's no
 // more than `notice` ahead of `now`.
-pub fn Schedule.advance(edit self, target: Line, now: Time, notice: Time) -> Slot? {
+pub fn Schedule.advance(
+  edit self,
+  target: Line,
+  now: Time,
+  notice: Time,
+  delay: FilterDelay = 0,
+) -> Slot? {
   claim @plan == old @plan and @next >= old @next
   claim if result is some(slot) {
     @last == slot and @given == old @given + 1 and @mark is not none
@@ -60,24 +69,28 @@ pub fn Schedule.advance(edit self, target: Line, now: Time, notice: Time) -> Slo
       and @next == slot.number + 1
       and slot.due == due_time(@plan, slot.number)
       and now < slot.counter <= now + notice
+      and slot.delay == delay
       and slot.missed == slot.number - (old @last?.number else -1) - 1
       and if old @last is some(last) { slot.counter > last.counter }
   }
 
-  // It doesn't jump, and it misses nothing if it's asked before its clock has been overtaken.
+  // It doesn't jump, and it misses nothing unless the counter or the last trigger has overtaken its
+  // clock. A trigger can only do that if the delay has been lowered.
   claim if result is some(slot) and old @last is some(last) and old @mark is not none {
     is_steady(last, slot)
   }
 
-  claim if old @mark is some(mark) and now <= mark.counter {
+  claim if old @mark is some(mark)
+      and old @last is some(last)
+      and max(now, last.counter) - delay <= mark.counter {
     @next - @given == old @next - old @given
   }
 
   claim if @mark is some(mark) {
     if result is some(slot) {
-      mark.counter == slot.counter
+      mark.counter == slot.counter - delay
     } else {
-      @is_finished() or mark.counter >= min(now + notice, max_time)
+      @is_finished() or mark.counter >= min(now + notice, max_time) - delay
     }
   }
 
@@ -88,13 +101,14 @@ pub fn Schedule.advance(edit self, target: Line, now: Time, notice: Time) -> Slo
     if target.drift == 0
         and (target.offset - ahead * one).abs() <= one
         and (old self).is_on(ahead) {
-      @is_on(ahead) and if result is some(slot) { (slot.counter + ahead - slot.due).abs() <= 1 }
+      @is_on(ahead) and if result is some(slot) { (slot.sensed() + ahead - slot.due).abs() <= 1 }
     }
   }
 
-  spent = max(now, @mark?.counter else @last?.counter else now)
+  too_late = max(now, @last?.counter else now) - delay
+  spent = max(too_late, @mark?.counter else too_late)
   passed = count_due_by(@plan, round_to_tick(time_at(@mark, target, spent)))
-  prove if @mark is some(mark) and now <= mark.counter { passed <= @next } by {
+  prove if @mark is some(mark) and too_late <= mark.counter { passed <= @next } by {
     if passed > @next { dues_rise(@plan, @next, passed - 1) }
   }
 
@@ -109,10 +123,10 @@ pub fn Schedule.advance(edit self, target: Line, now: Time, notice: Time) -> Slo
   proof dues_rise(@plan, passed, @next)
   proof dues_rise(@plan, @next, @next + 1)
   time = Time(due(@plan, @next))
-  counter = counter_at(@mark, target, time)
-  horizon = min(now + notice, max_time)
+  sensed = counter_at(@mark, target, time)
+  horizon = min(now + notice, max_time) - delay
   proof counter_is_first(@mark, target, time, spent)
-  if counter > horizon {
+  if sensed > horizon {
     // The host may not be back until then, so no later estimate can bring a trigger sooner.
     if @mark is some(mark) and horizon > mark.counter {
       proof counter_is_first(@mark, target, time, horizon)
@@ -123,10 +137,11 @@ pub fn Schedule.advance(edit self, target: Line, now: Time, notice: Time) -> Slo
   }
 
   first_not_given = if @last is some(last) { last.number + 1 } else { 0 }
-  slot = Slot { number: @next, due: time, counter: Time(counter), missed: @next - first_not_given }
-  proof counter_is_first(@mark, target, time, slot.counter)
-  proof counter_is_first(@mark, target, time, slot.counter - 1)
-  @mark = run_to(@mark, target, slot.counter)
+  missed = @next - first_not_given
+  slot = Slot { number: @next, due: time, counter: Time(sensed + delay), missed, delay }
+  proof counter_is_first(@mark, target, time, slot.sensed())
+  proof counter_is_first(@mark, target, time, slot.sensed() - 1)
+  @mark = run_to(@mark, target, slot.sensed())
   @last = slot
   @next += 1
   @given += 1
@@ -139,7 +154,7 @@ pub fn Schedule.record(edit self, uncertainty: Ticks, term: Term?) {
   @only_term = if @given == 1 or term == @only_term { term } else { none }
 }
 
-fn run_to(last: Mark?, target: Line, counter: Time) -> Mark {
+fn run_to(last: Mark?, target: Line, counter: Instant) -> Mark {
   proved require if last is some(mark) { counter >= mark.counter and mark.time.abs() <= 1 << 104 }
 
   Mark { counter, time: FineTime(time_at(last, target, counter)) }
@@ -150,15 +165,15 @@ pub spec fn Schedule.is_on(self, ahead: Int) -> Bool {
   if @mark is some(mark) { (mark.time - (mark.counter + ahead) * one).abs() <= one }
 }
 
-// From one trigger to the next, the due time advances within 0.1% of the counter's advance, give or
-// take two ticks.
+// From one sample's sensing to the next's, the due time advances within 0.1% of the counter's
+// advance, give or take two ticks.
 pub spec fn is_steady(last: Slot, next: Slot) -> Bool {
-  advance = next.counter - last.counter
+  advance = next.sensed() - last.sensed()
   1000 * (next.due - last.due - advance).abs() <= advance + 2000
 }
 
 spec fn has_kept_pace(last: Slot, mark: Mark) -> Bool {
-  elapsed = mark.counter - last.counter
+  elapsed = mark.counter - last.sensed()
   elapsed >= 0
     and (mark.time - (last.due + elapsed) * one).abs() <= (elapsed + 1) * max_stray + one / 2
 }

@@ -61,18 +61,56 @@ test "the last time and the last counter can both be used" {
   expect schedule.advance(Line {}, max_time - 5, 100)?.counter == max_time
 }
 
+test "a delay puts a trigger later, and it's the trigger that's waited for or missed" {
+  var schedule = every_period(100)
+  expect schedule.advance(Line {}, 1_249, 50, 300) is none and schedule.next == 0
+  expect schedule.advance(Line {}, each(1_250, 1_299), 50, 300)
+    == Slot { number: 0, due: 1_000, counter: 1_300, missed: 0, delay: 300 }
+  expect schedule.advance(Line {}, 1_400, 100, 300)
+    == Slot { number: 2, due: 1_200, counter: 1_500, missed: 1, delay: 300 }
+}
+
+test "a new delay moves the next trigger, and misses those that it would put by the last one" {
+  (delay, number, counter) = each((900, 1, 2_000), (201, 1, 1_301), (200, 2, 1_400), (0, 4, 1_400))
+
+  var schedule = every_period(100)
+  expect schedule.advance(Line {}, 999, 2_000, 300)?.counter == 1_300
+  if each(true, false) { schedule.allow_jump() }
+  expect schedule.advance(Line {}, 999, 2_000, delay)
+    == Slot { number, due: 1_000 + 100 * number, counter, missed: number - 1, delay }
+}
+
+test "the longest delay works at both ends of the counter's range" {
+  delay = 1 << 32
+  var early = every_period(100)
+  expect early.advance(ahead_by(delay), 0, 1_000, delay)
+    == Slot { number: 0, due: 1_000, counter: 1_000, missed: 0, delay }
+
+  var late = Schedule(Plan { start: max_time - delay, count: 2, rate: early.plan.rate })
+  expect late.advance(Line {}, max_time - 5, 1_000, delay)?.counter == max_time
+  expect late.advance(Line {}, max_time - 5, 1_000, delay) is none and not late.is_finished()
+}
+
 // A slow model, which reads a real clock at every tick and looks for the samples one by one.
-type Model { plan: Plan, clock: Clock = Clock(), spent: Time = 0, next: Int = 0, missed: Int = 0 }
+type Model {
+  plan: Plan,
+  delay: FilterDelay = 0,
+  clock: Clock = Clock(),
+  spent: Time = 0,
+  next: Int = 0,
+  missed: Int = 0,
+}
 
 fn Model.due(self) -> Int { @plan.start + @next * @plan.rate.ticks / @plan.rate.samples }
 
+// When a sample that's taken at `counter` is sensed.
 fn Model.peek(self, target: Line, counter: Time) -> Time {
   var clock = copy @clock
-  clock.read(target, counter)
+  clock.read(target, counter - @delay)
 }
 
 fn Model.ask(edit self, target: Line, now: Time, notice: Time) -> Slot? {
-  from = max(now, @clock.last?.counter else @spent)
+  from = max(max(now, @spent), (@clock.last?.counter else 0) + @delay)
   while @next < @plan.count and @due() <= @peek(target, from) {
     @next += 1
     @missed += 1
@@ -81,18 +119,28 @@ fn Model.ask(edit self, target: Line, now: Time, notice: Time) -> Slot? {
   if @next == @plan.count { return none }
   for counter in from + 1..=now + notice {
     if @peek(target, counter) < @due() { continue }
-    slot = Slot { number: @next, due: @due(), counter, missed: replace(edit @missed, 0) }
-    _ = @clock.read(target, counter)
+    missed = replace(edit @missed, 0)
+    slot = Slot { number: @next, due: @due(), counter, missed, delay: @delay }
+    _ = @clock.read(target, counter - @delay)
     @spent = counter
     @next += 1
     return slot
   }
 
-  if @clock.last is not none { _ = @clock.read(target, max(now + notice, from)) }
+  if @clock.last is some(mark) {
+    _ = @clock.read(target, max(now + notice - @delay, mark.counter))
+  }
+
   none
 }
 
-type Step = pass(i8) | ask | fill | estimate(offset: i8, fraction: u8, drift: Drift) | jump
+type Step =
+  | pass(i8)
+  | ask
+  | fill
+  | estimate(offset: i8, fraction: u8, drift: Drift)
+  | jump
+  | delay(u8)
 
 test "a schedule agrees with a slow model" (samples: u8, spare: u16, count: u16, steps: [Step]) {
   rate = Rate { samples: Int(samples) + 1, ticks: 2 * (Int(samples) + 1) + spare }
@@ -105,12 +153,13 @@ test "a schedule agrees with a slow model" (samples: u8, spare: u16, count: u16,
         offset: fine(offset) + Int(fraction) * one / 256 - i128(now) * drift,
         drift,
       }
+      :delay(ticks) => model.delay = ticks
       :jump => {
         schedule.allow_jump()
         model.clock = Clock()
       }
       :ask | :fill => loop {
-        slot = schedule.advance(target, now, 100)
+        slot = schedule.advance(target, now, 100, model.delay)
         expect slot == model.ask(target, now, 100) and schedule.next == model.next
         if slot is none or step is :ask { break }
       }

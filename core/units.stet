@@ -17,6 +17,9 @@ pub type FilterDelay = Int where 0 <= it <= max_filter_delay
 
 const max_filter_delay = 1 << 32
 
+// A moment, by a recorder's counter. A sample can be sensed before the counter read 0.
+pub type Instant = Int where -max_filter_delay <= it <= max_time
+
 // How much longer the same journey can measure from one time to the next, in whole ticks.
 pub type Rounding = Int where 0 <= it <= 1
 
