@@ -104,8 +104,9 @@ test "they do when their oscillators drift too, and no reading is changed by it"
   }
 }
 
-fn first_asking_at(time: Int) -> Network {
+fn first_asking_at(time: Int, delay: Int? = none) -> Network {
   var network = three_recorders()
+  if delay is some(ticks) { network.set_delay(2, ticks) }
   network.set_plan(2, ten_seconds)
   network.run(time)
   network
@@ -268,4 +269,138 @@ test "nor does it start on a lone master's own time, while that one takes up the
   var network = plugged_in_late(10 * second, until: 35_200 * millisecond)
   expect network.elected(1) == 2
   expect_fresh_start(edit network, 40_400 * millisecond)
+}
+
+// From here on, recorders have filters that delay their signals.
+
+fn with_delays(first: Int, next: Int, drift_ppb: Int = 0) -> Network {
+  var network = three_recorders(drift_ppb)
+  network.set_delay(1, first)
+  network.set_delay(2, next)
+  network
+}
+
+fn are_late_by(firings: [Firing], delay: Int) -> Bool {
+  firings.all(firing => (lateness(firing) - delay).abs() <= 1)
+}
+
+// Recorder 1 leads, and the others are locked to it.
+fn expect_times(edit network: Network, times: [Int; 3]) {
+  leader = network.read(1)
+  expect (leader.time, leader.status, leader.uncertainty) == (times[0], :leading, 0)
+  for id in [u64(2), 3] {
+    reading = network.read(id)
+    expect (reading.time, reading.status) == (times[Int(id) - 1], :locked)
+    expect reading.term == leader.term
+  }
+}
+
+test "each recorder reads the time at which its sample was sensed" {
+  var network = with_delays(250_000, 762_000)
+  network.run(5 * second)
+  expect_times(edit network, [4_999_750_000, 4_999_238_000, 5_000_000_000])
+  expect network.estimate(2)?.offset == -7_000_000_000
+}
+
+test "recorders with different delays sense every sample together" {
+  var network = with_delays(250_000, 762_000)
+  network.run(5 * second)
+  for id in [u64(1), 2, 3] { network.set_plan(id, ten_seconds) }
+  run_to(edit network, 21 * second)
+  for (id, delay) in [(u64(1), 250_000), (2, 762_000), (3, 0)] {
+    firings = network.take_firings(id)
+    expect are_the_rest(firings, 0) and are_late_by(firings, delay)
+    if id == 2 { expect firings[0].trigger.counter == 17_000_762_000 }
+    expect network.tally(id) is some(Tally { given: 512_000, missed: 0, has_one_term: true, .. })
+  }
+}
+
+test "a host gets the triggers that fire within an interval, whatever is sensed by then" {
+  var network = first_asking_at(9_900_010_000, delay: 762_000)
+  expect ask(edit network, 2).map(trigger => trigger.number) == List.filled_by(1_242, n => n)
+  expect network.next_trigger(2) == :wait
+}
+
+test "a late host gets a sample that has been sensed, but has yet to be taken" {
+  var network = first_asking_at(12_000_010_000, delay: 762_000)
+  :trigger(trigger) = network.next_trigger(2) else panic("no trigger")
+  expect (trigger.number, trigger.missed) == (102_362, 102_362)
+  expect (trigger.due, trigger.counter) == (11_999_257_812, 19_000_019_812)
+}
+
+test "a delay is by the recorder's own oscillator" {
+  var network = with_delays(0, 100_000_000, drift_ppb: 40_000)
+  network.run(10 * second)
+  reading = network.read(2)
+  expect (reading.time - 9_900_004_000).abs() <= 100 and reading.status == :locked
+}
+
+test "a delay can be changed, and a restart forgets it" {
+  var network = with_delays(0, 762_000)
+  network.run(4 * second)
+  network.set_delay(2, 381_000)
+  network.run(second)
+  expect network.read(2).time == 4_999_619_000
+  network.set_plan(2, ten_seconds)
+  run_to(edit network, 25 * second)
+  firings = network.take_firings(2)
+  expect are_the_rest(firings, 0) and are_late_by(firings, 381_000)
+
+  network.restart(2)
+  network.run(5 * second)
+  expect network.read(2).time == 30 * second
+}
+
+test "a handover passes on the time, and neither master's delay" {
+  var network = Network(Switch { load: 60 })
+  for id in [u64(2), 3] { network.add_recorder(network.root(), instrument(id)) }
+  network.set_delay(2, 762_000)
+  network.run(5 * second)
+  network.add_recorder(network.root(), instrument(1))
+  network.set_delay(1, 250_000)
+  network.run(10 * second)
+  expect_times(edit network, [14_999_750_000, 14_999_238_000, 15_000_000_000])
+}
+
+test "a counter that's less than the delay is out of range, once there's a time to give" {
+  var network = Network(Switch { load: 60 })
+  network.add_recorder(network.root(), instrument(1))
+  network.set_delay(1, 1 << 32)
+  network.run(second)
+  expect network.read(1) fails NoReading.not_set
+  network.run(2 * second)
+  expect network.read(1) fails NoReading.out_of_range
+  network.run(2 * second)
+  expect network.read(1) is Reading { time: 705_032_704, status: :leading, .. }
+}
+
+test "a change in the middle of a plan applies from the next trigger that's given" {
+  (id, (delay, missed)) = (each(u64(1), 2), each((762_000, 0), (0, 12)))
+  var network = with_delays(250_000, 250_000)
+  network.set_plan(id, ten_seconds)
+  run_to(edit network, 11 * second)
+  given = (network.tally(id) else panic("no tally")).given
+  network.set_delay(id, delay)
+  run_to(edit network, 12 * second)
+
+  firings = network.take_firings(id)
+  expect are_late_by(firings[..given], 250_000) and are_late_by(firings[given..], delay)
+  expect firings[given].trigger.number == given + missed and network.tally(id)?.missed == missed
+}
+
+test "one recorder's delay changes nothing that the others give, through a failover and back" {
+  delayed = each(u64(1), 2, 3)
+  var network = all_given_a_plan(40_000), plain = all_given_a_plan(40_000)
+  for step in 0..100 {
+    network.set_delay(delayed, [762_000, 1 << 32, 0][step % 3])
+    network.set_plugged_in(1, step is not 55..=75)
+    plain.set_plugged_in(1, step is not 55..=75)
+    network.run(100 * millisecond)
+    plain.run(100 * millisecond)
+    for id in [u64(1), 2, 3] {
+      expect network.estimate(id) == plain.estimate(id) and network.elected(id) == plain.elected(id)
+      given = (network.read(id), ask(edit network, id))
+      if id != delayed { expect given == (plain.read(id), ask(edit plain, id)) }
+    }
+  }
 }

@@ -6,8 +6,8 @@ pub module
 
 import random
 import ./clocksync {
-  ClockId, Estimate, NextTrigger, Packet, Plan, Rank, Reading, Recorder, Settings, Tally, Ticks,
-  Time, Trigger,
+  ClockId, Estimate, FilterDelay, NextTrigger, Packet, Plan, Rank, Reading, Recorder, Settings,
+  Tally, Ticks, Time, Trigger,
 }
 import ./packet { Frame }
 
@@ -246,6 +246,11 @@ pub fn Network.allow_jump(edit self, id: ClockId) fails Mistake {
   @hosts[@index_of(id)].recorder.allow_jump()
 }
 
+// Tells a recorder its filter's delay. A firing is still when a sample is taken, and not sensed.
+pub fn Network.set_delay(edit self, id: ClockId, delay: FilterDelay) fails Mistake {
+  @hosts[@index_of(id)].recorder.set_delay(delay)
+}
+
 pub fn Network.set_plan(edit self, id: ClockId, plan: Plan) fails Mistake | clocksync.BadPlan {
   @hosts[@index_of(id)].recorder.set_plan(plan)
 }
@@ -306,7 +311,7 @@ pub fn Network.set_backlog(edit self, switch: SwitchId, toward: ClockId, backlog
 }
 
 // Cycles a recorder's power, so that its counter starts again. Packets on their way still arrive,
-// but its plan is forgotten, and so are its triggers that have yet to fire.
+// but its plan and its delay are forgotten, and so are its triggers that have yet to fire.
 pub fn Network.restart(edit self, id: ClockId) fails Mistake {
   edit host = @hosts[@index_of(id)]
   host.fire(@now)

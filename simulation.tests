@@ -102,6 +102,7 @@ test "an id has to be unique, and known" {
   }) fails Mistake.id_in_use(2)
 
   expect network.read(3) fails Mistake.no_such_recorder(3)
+  expect network.set_delay(3, 0) fails Mistake.no_such_recorder(3)
   expect network.set_backlog(network.root(), 3, 0) fails Mistake.no_such_recorder(3)
 }
 
