@@ -546,8 +546,8 @@ internal spec fn Recorder.is_settled_on(self, term: Term) -> Bool {
   @servo.is_measuring(term) and @servo.is_settled()
 }
 
-// `reading` is a counter, and the time that it was given.
-internal spec fn Recorder.was_last_read(self, reading: (Time, Time)?) -> Bool {
+// `reading` is the latest moment of sensing that has been read, and the time that it was given.
+internal spec fn Recorder.was_last_read(self, reading: (Int, Time)?) -> Bool {
   (counter, time) = reading else return @clock.last is none
   @clock.last is some(mark) and mark.counter == counter and mark.tick() == time
 }
@@ -557,6 +557,11 @@ internal spec fn Recorder.has_been_told_to_jump(self) -> Bool { @was_told_to_jum
 internal spec fn Recorder.is_same_but_for_plan(self, other: Recorder) -> Bool {
   self == Recorder { ..other, schedule: @schedule, triggers_await_time: @triggers_await_time }
 }
+
+internal spec fn Recorder.filter_delay(self) -> FilterDelay { @delay }
+
+// When a sample that's taken at `counter` is sensed.
+internal spec fn Recorder.sensed(self, counter: Time) -> Instant { counter - @delay }
 
 internal spec fn Recorder.plan_in_hand(self) -> Schedule? { @schedule }
 

@@ -4,7 +4,8 @@ part laws/exactness, laws/handover, laws/master, laws/pairing, laws/silence
 part laws/triggers, laws/uncertainty
 
 import ./clocksync {
-  ClockId, NextTrigger, Packet, Plan, Rank, Reading, Recorder, Settings, Term, Ticks, Time, Trigger,
+  ClockId, FilterDelay, NextTrigger, Packet, Plan, Rank, Reading, Recorder, Settings, Term, Ticks,
+  Time, Trigger,
 }
 
 // How a recorder was started.
@@ -19,6 +20,7 @@ pub type Call =
   | sent(Packet, Time)
   | read(Time)
   | allow_jump
+  | set_delay(FilterDelay)
   | set_plan(Plan)
   | cancel_plan
   | ask(Time)
@@ -33,6 +35,10 @@ fn make(edit recorder: Recorder, call: Call) -> Outcome {
     :read(counter) => return :reading(recorder.read(counter) catch _ { return :nothing })
     :allow_jump => {
       recorder.allow_jump()
+      none
+    }
+    :set_delay(delay) => {
+      recorder.set_delay(delay)
       none
     }
     :set_plan(plan) => {

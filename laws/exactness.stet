@@ -39,11 +39,14 @@ spec fn is_exact(estimate: Estimate, link: IdealLink) -> Bool {
 
 // So are the readings, from when the recorder locks until it leaves that term, holdover included.
 // A clock that was already running on another time can't jump, so it has to catch up first. But the
-// reading after `allow_jump` always names a term, and is that term's time.
+// reading after `allow_jump` always names a term, and is that term's time. A sample that was
+// sensed before one that has been read, as it can be once the delay is raised, gets that one's
+// time.
 pub fn read_exactly(start: Start, term: Term, link: IdealLink, calls: [Call]) {
   proved require are_ideal(calls, term, link)
 
-  var recorder = start.recorder(), previous: (Time, Time)? = none
+  var recorder = start.recorder()
+  spec var previous: (Int, Time)? = none
   spec var has_settled = false, may_jump = false
   for call in calls {
     invariant is_gathered(recorder.open_round(), start, calls)
@@ -61,23 +64,26 @@ pub fn read_exactly(start: Start, term: Term, link: IdealLink, calls: [Call]) {
     spec has_settled =
       recorder.is_settled_on(term) or (has_settled and recorder.control_loop().is_measuring(term))
     spec may_jump = may_jump or call is :allow_jump
-    if call is :allow_jump { previous = none }
+    spec previous = if call is :allow_jump { none } else { previous }
     if call is :read(counter) and outcome is :reading(reading) {
-      spec error = (reading.time - counter - link.offset).abs()
+      spec sensed = recorder.sensed(counter)
+      spec is_held = previous is some((latest, _)) and sensed < latest
+      spec error = (reading.time - sensed - link.offset).abs()
       holds(proof_only(if reading.status is :locked and reading.term == term { has_settled }))
-      holds(proof_only(if has_settled { error <= error_left(previous, counter, link) }))
+      holds(proof_only(if is_held { previous is some((_, time)) and reading.time == time }))
+      holds(proof_only(if has_settled { is_held or error <= error_left(previous, sensed, link) }))
       spec is_following = reading.term == term and term.master != start.rank.id
       holds(proof_only(if may_jump { reading.term is not none }))
       holds(proof_only(if may_jump and is_following { error <= link.rounding }))
       spec may_jump = false
-      previous = (counter, reading.time)
+      spec previous = if is_held { previous } else { (sensed, reading.time) }
     }
   }
 }
 
-// A locked trigger is within a tick of its due time, if there's no gap to close. There's none at
-// the start of a plan or after `allow_jump`, and none opens while the recorder is settled on the
-// term.
+// A locked trigger's sample is sensed within a tick of its due time, if there's no gap to close.
+// There's none at the start of a plan or after `allow_jump`, and none opens while the recorder is
+// settled on the term, however its delay changes.
 pub fn trigger_exactly(start: Start, term: Term, link: IdealLink, calls: [Call]) {
   proved require are_ideal(calls, term, link)
 
@@ -108,13 +114,14 @@ pub fn trigger_exactly(start: Start, term: Term, link: IdealLink, calls: [Call])
         and trigger.status is :locked
         and trigger.term == term {
       holds(proof_only(recorder.is_settled_on(term)))
-      holds(proof_only(may_have_gap or (trigger.counter + link.offset - trigger.due).abs() <= 1))
+      spec error = (recorder.sensed(trigger.counter) + link.offset - trigger.due).abs()
+      holds(proof_only(may_have_gap or error <= 1))
     }
   }
 }
 
 // A first reading has no error but the rounding. Any more than that falls by a tick in every 2,001.
-spec fn error_left(previous: (Time, Time)?, counter: Time, link: IdealLink) -> Int {
+spec fn error_left(previous: (Int, Time)?, counter: Int, link: IdealLink) -> Int {
   (last_counter, last_time) = previous else return link.rounding
   last_error = (last_time - last_counter - link.offset).abs()
   max(last_error - (counter - last_counter) / 2001, link.rounding)

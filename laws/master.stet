@@ -23,9 +23,9 @@ pub fn keep_one_time(start: Start, term: Term, calls: [Call]) {
       :packet(packet) if packet.round.term == term =>
         holds(proof_only(is_stamped_right(packet, call, time)))
       :reading(reading) if reading.term == term and term.master == start.rank.id =>
-        holds(proof_only(is_read_right(reading, call, time)))
+        holds(proof_only(is_read_right(reading, call, recorder, time)))
       :answer(:trigger(trigger)) if trigger.term == term and term.master == start.rank.id =>
-        holds(proof_only(is_triggered_right(trigger, time)))
+        holds(proof_only(is_triggered_right(trigger, recorder, time)))
       else => {}
     }
   }
@@ -47,14 +47,15 @@ spec fn is_stamped_right(packet: Packet, call: Call, time: MasterLine?) -> Bool 
   }
 }
 
-spec fn is_read_right(reading: Reading, call: Call, time: MasterLine?) -> Bool {
+spec fn is_read_right(reading: Reading, call: Call, recorder: Recorder, time: MasterLine?) -> Bool {
   reading.uncertainty == max_time
-    or (call is :read(counter) and is_within(reading.time, reading.uncertainty, time, counter))
+    or (call is :read(counter)
+      and is_within(reading.time, reading.uncertainty, time, recorder.sensed(counter)))
 }
 
-spec fn is_triggered_right(trigger: Trigger, time: MasterLine?) -> Bool {
+spec fn is_triggered_right(trigger: Trigger, recorder: Recorder, time: MasterLine?) -> Bool {
   trigger.uncertainty == max_time
-    or is_within(trigger.due, trigger.uncertainty, time, trigger.counter)
+    or is_within(trigger.due, trigger.uncertainty, time, recorder.sensed(trigger.counter))
 }
 
 // Whether a line's time, to the nearest tick, is within `margin` of `tick`.

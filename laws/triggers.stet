@@ -73,25 +73,35 @@ spec fn agrees(told: Tally, from_triggers: Tally) -> Bool {
   told.missed >= from_triggers.missed and told == Tally { ..from_triggers, missed: told.missed }
 }
 
-// After a trigger, and until the plan is changed or a jump is allowed, triggers carry on and never
-// jump. A host is in time if it asks by the last trigger's counter, or within an interval of being
-// told to wait. For as long as it is, it misses none.
+// After a trigger, and until the plan is changed or a jump is allowed, triggers carry on, and the
+// moments at which their samples are sensed never jump. A host is in time if it asks by the last
+// trigger's counter, or within an interval of being told to wait, and doesn't lower the delay. For
+// as long as it is, it misses none.
 pub fn carry_on(edit recorder: Recorder, first: Time, calls: [Call]) {
   :trigger(opening) = recorder.next_trigger(first) else return
   var last = opening
   spec var deadline: Int = opening.counter, is_in_time = true
+  spec var last_sensed: Int = recorder.sensed(opening.counter)
   spec missed = recorder.tally()?.missed
   for call in calls {
     invariant recorder.plan_in_hand() is some(schedule)
       and schedule.last is some(slot)
       and slot.due == last.due
       and slot.counter == last.counter
+      and slot.sensed() == last_sensed
       and schedule.mark is some(mark)
-      and (schedule.is_finished() or mark.counter >= min(deadline, max_time))
-      and if is_in_time { schedule.next == slot.number + 1 }
+      and if is_in_time {
+        schedule.next == slot.number + 1
+          and deadline >= last.counter
+          and (schedule.is_finished()
+            or mark.counter + recorder.filter_delay() >= min(deadline, max_time))
+      }
+
     invariant if is_in_time { recorder.tally()?.missed == missed }
 
     if call is :set_plan(_) | :cancel_plan | :allow_jump { continue }
+    spec is_lowered = call is :set_delay(delay) and delay < recorder.filter_delay()
+    spec is_in_time = is_in_time and not is_lowered
     outcome = make(edit recorder, call)
     if call is :ask(now) and outcome is :answer(answer) {
       spec is_in_time = is_in_time and now <= deadline
@@ -102,10 +112,11 @@ pub fn carry_on(edit recorder: Recorder, first: Time, calls: [Call]) {
       }
 
       if answer is :trigger(trigger) {
-        spec advance = trigger.counter - last.counter
+        spec advance = recorder.sensed(trigger.counter) - last_sensed
         holds(proof_only(1000 * ((trigger.due - last.due - advance).abs() - 2) <= advance))
         holds(proof_only(if is_in_time { trigger.missed == 0 }))
         spec deadline = trigger.counter
+        spec last_sensed = recorder.sensed(trigger.counter)
         last = trigger
       }
     }

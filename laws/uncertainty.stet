@@ -1,10 +1,10 @@
-// Rules 5 and 10: the master's time is never further from a reading, or from a trigger's due time,
-// than its uncertainty.
+// Rules 5 and 10: when a sample is sensed, the master's time is never further from its reading, or
+// from its trigger's due time, than its uncertainty.
 
 part of proved
 
 import ../core/bounds { Truth, could_travel }
-import ../core/units { max_time, one }
+import ../core/units { Instant, max_time, one }
 
 // `truth` is the time of the master of `term`. Nothing is assumed of how long a packet takes, of
 // which are lost or repeated, or of any other term's packets.
@@ -23,16 +23,21 @@ pub fn read_honestly(start: Start, term: Term, truth: ProofOnly<Truth>, calls: [
 
     outcome = make(edit recorder, call)
     if outcome is :reading(Reading { time, uncertainty, term: its_term, .. }) and its_term == term {
-      holds(proof_only(call is :read(counter) and is_honest(time, uncertainty, truth, counter)))
+      holds(
+        proof_only(
+          call is :read(counter) and is_honest(time, uncertainty, truth, recorder.sensed(counter))
+        )
+      )
     }
 
     if outcome is :answer(:trigger(trigger)) and trigger.term == term {
-      holds(proof_only(is_honest(trigger.due, trigger.uncertainty, truth, trigger.counter)))
+      spec sensed = recorder.sensed(trigger.counter)
+      holds(proof_only(is_honest(trigger.due, trigger.uncertainty, truth, sensed)))
     }
   }
 }
 
-spec fn is_honest(time: Time, uncertainty: Ticks, truth: Truth, counter: Time) -> Bool {
+spec fn is_honest(time: Time, uncertainty: Ticks, truth: Truth, counter: Instant) -> Bool {
   master_time = truth.time_at(counter)
   if 0 <= master_time <= max_time * one { (time * one - master_time).abs() <= uncertainty * one }
 }
