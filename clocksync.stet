@@ -558,6 +558,10 @@ internal spec fn Recorder.is_same_but_for_plan(self, other: Recorder) -> Bool {
   self == Recorder { ..other, schedule: @schedule, triggers_await_time: @triggers_await_time }
 }
 
+internal spec fn Recorder.is_same_but_for_samples(self, other: Recorder) -> Bool {
+  @is_same_but_for_plan(Recorder { ..other, delay: @delay, clock: @clock })
+}
+
 internal spec fn Recorder.filter_delay(self) -> FilterDelay { @delay }
 
 // When a sample that's taken at `counter` is sensed.

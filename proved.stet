@@ -1,6 +1,6 @@
 // Laws about any series of calls. This file is only here for its proofs, and can't be imported.
 
-part laws/exactness, laws/handover, laws/master, laws/pairing, laws/silence
+part laws/delay, laws/exactness, laws/handover, laws/master, laws/pairing, laws/silence
 part laws/triggers, laws/uncertainty
 
 import ./clocksync {

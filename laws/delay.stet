@@ -1,0 +1,32 @@
+// Rule 11: one recorder's filter delay changes nothing that another recorder gives.
+
+part of proved
+
+// The delay that the other laws go by is 0 at the start, and then the last that the host set.
+pub fn keep_delay(start: Start, calls: [Call]) {
+  var recorder = start.recorder()
+  spec var last_set: FilterDelay = 0
+  for call in calls {
+    invariant recorder.filter_delay() == last_set
+
+    _ = make(edit recorder, call)
+    spec last_set = if call is :set_delay(delay) { delay } else { last_set }
+  }
+
+  holds(proof_only(recorder.filter_delay() == last_set))
+}
+
+// Two recorders that differ only in their delays, and in how their readings and triggers have gone,
+// go on differing only in that. They give the same packets, which are all that another recorder
+// gets from them, and have the same estimate and election.
+pub fn ignore_delays(edit delayed: Recorder, edit plain: Recorder, call: Call, counter: Time) {
+  proved require delayed.is_same_but_for_samples(plain)
+
+  claim delayed.is_same_but_for_samples(plain)
+  claim delayed.estimate(counter) == plain.estimate(counter)
+  claim delayed.elected() == plain.elected()
+
+  outcome = make(edit delayed, call)
+  other = if call is :set_delay(_) { Outcome.nothing } else { make(edit plain, call) }
+  holds(proof_only(if outcome is :packet(_) or other is :packet(_) { outcome == other }))
+}
