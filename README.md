@@ -4,7 +4,7 @@ can be compared. The recorders elect the best clock and exchange timestamped pac
 switch adds the time that it held each packet to a correction field, and where one can't, the
 least delayed exchanges count for most. An integer control loop finds the offset and drift from the
 last 32 exchanges, and every reading comes with an uncertainty. Recorders that are given the same
-plan can also take their samples at the same moments.
+plan can also sense their samples at the same moments, whatever their filters' delays.
 
 The exchange is modeled on IEEE 1588 (PTP), but doesn't use its packets or work with its equipment.
 
@@ -47,6 +47,7 @@ packets that it returns. [demo/host.stet](demo/host.stet) is the whole loop, rea
 | `receive(packet, at)` | Takes a packet that arrived, and returns any answer. |
 | `sent(packet, at)` | Takes the time that a packet left, and returns any packet that must follow it. |
 | `read(counter)` | Returns the `Reading` for a sample. It fails with `:not_set` until there's a time to give. |
+| `set_delay(ticks)` | Says how long before a sample is taken it's sensed. See [Filter delay](#filter-delay). |
 | `estimate(counter)`, `elected()` | Report the offset, drift and round trip, and who won the election. |
 | `allow_jump()` | Lets the next reading and the next trigger jump to the master's time, even backward. Use it between recordings. Until that time has been measured, both are `:not_set`. |
 | `set_plan(plan)`, `cancel_plan()` | Replace or drop the one plan that it has. See [Sampling together](#sampling-together). |
@@ -113,7 +114,7 @@ fired. Import `Plan` and `Rate` beside `Rank`, and the first program can go on l
 
 | `next_trigger` returns | Means |
 |-|-|
-| `trigger` | Take sample `number` at `counter`. The master's time is then within `uncertainty` of `due`. `missed` counts the samples since the last trigger, and `status`, `term` and `lost_master` are as in a reading. It's final. |
+| `trigger` | Take sample `number` at `counter`. When it's sensed, the master's time is within `uncertainty` of `due`. `missed` counts the samples since the last trigger, and `status`, `term` and `lost_master` are as in a reading. It's final. |
 | `wait` | The next trigger is more than an interval ahead. |
 | `finished` | No sample is left. |
 | `not_set` | It has no time to go by yet. |
@@ -126,8 +127,8 @@ late are missed, so a recorder that joins late uses the others' numbers.
 
 - **A plan's first trigger** goes by the best estimate of the master's time, even if readings are
   still catching up. So start a plan once the recorders agree on a master.
-- **After that, triggers never jump.** They close a gap at 500 ppm, as readings do, and carry on
-  through holdover, failover and handover.
+- **After that, triggers never jump,** unless the filter delay is changed. They close a gap at
+  500 ppm, as readings do, and carry on through holdover, failover and handover.
 - **`allow_jump` lets the next one jump.** Going forward, the samples passed over are missed.
   Going backward, the plan waits for its next number to come due.
 - **Plans and triggers change no reading,** so a sample can still be read after later triggers have
@@ -137,6 +138,51 @@ To judge whether to repeat a test point, `tally` has how many samples were `give
 `worst_uncertainty`, and `has_one_term`, which says that all the triggers had one known term. If a
 master has just been relieved, and has yet to measure the new one, its triggers have no term and the
 greatest uncertainty that there is, as its readings do.
+
+## Filter delay
+A converter's filter delays its signal, so a sample that's taken at counter c was *sensed* when the
+counter read c minus the delay. Give each recorder its own with `set_delay`, from 0 to 2^32 ticks of
+its counter. It's 0 at every start, so set it again after a restart.
+
+- **A reading's time and uncertainty** are for when its sample was sensed. Once there's a time to
+  give, a counter that's less than the delay is refused as `:out_of_range`.
+- **A plan's due times** are when its samples are sensed, so triggers come later by the delay.
+  Whether a sample is missed or waited for goes by the counter to trigger at.
+- **Other recorders don't notice,** even if it's the master's. Nor do estimates or the election.
+
+The program can go on like this:
+
+```stet
+  network.set_delay(1, 250_000)
+  network.set_delay(2, 762_000)
+  for id in [u64(1), 2] {
+    Console.print("{id} reads {network.read(id).time}")
+    network.set_plan(id, Plan { start: 13_100_000_000, count: 1, rate })
+    _ = network.next_trigger(id)
+  }
+
+  network.run(1_000_000_000)
+  for id in [u64(1), 2] {
+    for firing in network.take_firings(id) {
+      Console.print("{id} fired at true time {firing.at}, for {firing.trigger.due}")
+    }
+  }
+```
+```
+1 reads 12999750000
+2 reads 12999238031
+1 fired at true time 6100250000, for 13100000000
+2 fired at true time 6100761970, for 13100000000
+```
+
+The delay can be changed at any time, though between recordings is best. It applies from the next
+call, so first read any samples that came through the old filter. Triggers that have been given are
+final, and are only right for the old one.
+
+| If it's | Readings | A plan that has begun |
+|-|-|-|
+| raised | Repeat the last time, for up to as long as the change, since they never go back. Their uncertainty covers the difference. `allow_jump` spares that wait. | Pauses for the change, and misses nothing. |
+| lowered | Move forward by the change. | Misses the samples whose triggers would now be too late. Ask again at once, even after a `wait`. |
 
 ## When the master changes
 Times are for the default settings.
@@ -179,14 +225,16 @@ exchange 1.5 µs, and a switch's update 2 ns. To time them, run
 
 ## What's proved
 The laws about a whole recorder are in [proved.stet](proved.stet) and [laws/](laws). They take the
-host's word for the counter's readings.
+host's word for the counter's readings and its filter's delay. A reading or a trigger is judged by
+the moment when its sample is sensed, with the delay that was last set before it was given.
 
 - **With equal path delays, no drift and correcting switches, the estimate's offset is exact, and
   so are the readings,** from when the recorder locks until it leaves that term. A clock that was
   already running on another time first loses its error, by a tick in every 2,001, and the reading
   after `allow_jump` has none. This is for an offset of whole ticks. If rounding makes some packets
   measure a tick longer than the rest, they're within one tick. Switches that round their holding
-  times can each cost a tick more. That a recorder does lock is only tested.
+  times can each cost a tick more. After the delay is raised, a sample that was sensed before one
+  already read gets that one's time instead. That a recorder does lock is only tested.
 - In one exchange, a difference between the paths costs half of itself, to within a tick. A switch
   adds exactly its holding time, and a packet decodes to what was encoded.
 - **Timestamps from different exchanges are never paired,** whatever packets a recorder is given.
@@ -194,7 +242,7 @@ host's word for the counter's readings.
   packet that they answer. Keeping one run's packets from the next rests on the host's `boot`.
 - **A reading is never earlier than the one before,** whatever happens between them, unless the
   host calls `allow_jump`. The clock that gives them keeps within 0.1% of the counter's pace, give
-  or take a tick.
+  or take a tick, from the latest moment of sensing to the next that's later.
 - **A recorder that loses its master says so.** After a timeout of silence, any reading names the
   lost master and is neither `locked` nor `leading`. It's only ever `locked` if the master has
   answered it, for a sync that arrived within the timeout. That it still names the lost master once
@@ -224,16 +272,20 @@ host's word for the counter's readings.
   once the plan is finished. Which sample a late host starts on, and when a plan is `not_set` before
   its first trigger or after a jump, are only tested.
 - **After its first trigger, a plan carries on and never jumps,** until `allow_jump`. From one
-  trigger to the next, the due time advances within 0.1% of the counter's advance, give or take two
-  ticks. A host that always asks by its last trigger's counter, or within an interval of a `wait`,
-  misses none. That a gap closes at 500 ppm is only tested.
+  sample's sensing to the next's, the due time advances within 0.1% of the counter's advance, give
+  or take two ticks. A host that always asks by its last trigger's counter, or within an interval of
+  a `wait`, misses none unless it lowers the delay. Which ones that costs, and that a gap closes at
+  500 ppm, are only tested.
 - **A trigger's uncertainty is as honest as a reading's,** for a follower and for a master, on the
   terms above. With equal path delays, no drift and correcting switches, a locked trigger is within
   one tick of its due time, if the recorder has been settled on that term at every asking since the
   plan's first trigger or its last jump. That it is again once a gap has closed, and that a trigger
   names a lost master, are only tested.
 - **Plans and triggers change no reading,** and no packet.
-- No packet, frame, plan or counter reading can make a recorder or the packet code panic. The
+- **A recorder's delay changes none of its packets,** which are all that the others get from it, and
+  neither its estimate nor its election. A counter that's less than the delay is never given a
+  reading. That every answer is as it used to be if no delay is set is only tested.
+- No packet, frame, plan, delay or counter reading can make a recorder or the packet code panic. The
   compiler also checks that sending, receiving, reading and asking for a trigger never allocate.
 
 The fit is tested against least squares in floating point. Accuracy, failover and recovery are
