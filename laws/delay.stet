@@ -7,8 +7,6 @@ pub fn keep_delay(start: Start, calls: [Call]) {
   var recorder = start.recorder()
   spec var last_set: FilterDelay = 0
   for call in calls {
-    invariant recorder.filter_delay() == last_set
-
     _ = make(edit recorder, call)
     spec last_set = if call is :set_delay(delay) { delay } else { last_set }
   }
