@@ -93,7 +93,7 @@ NoReading is Shown {
     match self {
       :not_set => "the clock has yet to measure its master, or to be elected"
       :counter_went_back => "the counter is lower than at the last reading"
-      :out_of_range => "the master's time is out of range, or the counter is less than the delay"
+      :out_of_range => "the master's time is out of range"
     }
   }
 }
@@ -268,6 +268,7 @@ pub fn Recorder.set_delay(edit self, delay: FilterDelay) {
 
 // Takes the counter's reading as a sample was taken, and returns the master's time as it was
 // sensed. The readings have to be in order, but may lag behind those given to the other methods.
+// One that's less than the delay is `:out_of_range`.
 pub fn Recorder.read(edit self, counter: Time) -> Reading fails NoReading {
   claim never allocates
   claim if succeeds {
