@@ -225,68 +225,87 @@ exchange 1.5 µs, and a switch's update 2 ns. To time them, run
 
 ## What's proved
 The laws about a whole recorder are in [proved.stet](proved.stet) and [laws/](laws). They take the
-host's word for the counter's readings and its filter's delay. A reading or a trigger is judged by
-the moment when its sample is sensed, with the delay that was last set before it was given.
+host's word for the counter's readings and its filter's delay, and judge a reading or a trigger by
+the moment when its sample is sensed. They're about the answers that a recorder gives. That it does
+lock, and then gives readings and starts its plan, is only tested.
 
-- **With equal path delays, no drift and correcting switches, the estimate's offset is exact, and
-  so are the readings,** from when the recorder locks until it leaves that term. A clock that was
-  already running on another time first loses its error, by a tick in every 2,001, and the reading
-  after `allow_jump` has none. This is for an offset of whole ticks. If rounding makes some packets
-  measure a tick longer than the rest, they're within one tick. Switches that round their holding
-  times can each cost a tick more. After the delay is raised, a sample that was sensed before one
-  already read gets that one's time instead. That a recorder does lock is only tested.
-- In one exchange, a difference between the paths costs half of itself, to within a tick. A switch
-  adds exactly its holding time, and a packet decodes to what was encoded.
-- **Timestamps from different exchanges are never paired,** whatever packets a recorder is given.
-  A master uses each round once in a run, and its follow-ups and replies hold its time for the very
-  packet that they answer. Keeping one run's packets from the next rests on the host's `boot`.
-- **A reading is never earlier than the one before,** whatever happens between them, unless the
-  host calls `allow_jump`. The clock that gives them keeps within 0.1% of the counter's pace, give
-  or take a tick, from the latest moment of sensing to the next that's later.
-- **A recorder that loses its master says so.** After a timeout of silence, any reading names the
-  lost master and is neither `locked` nor `leading`. It's only ever `locked` if the master has
-  answered it, for a sync that arrived within the timeout. That it still names the lost master once
-  it follows another is only tested.
+An *ideal link* has equal path delays, no drift, an offset of whole ticks, and switches that report
+their holding times exactly.
+
+**Readings**
+- **On an ideal link, the estimate's offset and the readings are exact,** from when the recorder
+  locks until it leaves that term. If rounding makes some packets measure a tick longer than the
+  rest, they're within one tick. There are two exceptions, since readings don't jump:
+  - A clock that was running on another time first loses its error, by a tick for each whole 2,001
+    between readings. The reading after `allow_jump` has none.
+  - After the delay is raised, a sample that was sensed before one already read gets that one's
+    time.
+- **A reading is never earlier than the one before,** unless the host calls `allow_jump`. The clock
+  that gives them keeps within 0.1% of the counter's pace, give or take a tick.
 - **The master's time is within the uncertainty of a follower's reading,** however long packets
-  wait, and whichever are lost, repeated or reordered. That takes it as given that no packet arrives
-  before it could have, to within `stamp_error` and 0.1% of its correction, and that the drift from
-  the master is within 1,000 ppm and keeps within `wander` for the whole term. Drift that goes
-  further by slow degrees, also for a sample that's read late, and how tight the uncertainty is, are
-  only tested.
+  wait, and whichever are lost, repeated or reordered. That the uncertainty is tight is only tested.
+  The proof assumes two things:
+  - No packet arrives before it could have, to within `stamp_error` and 0.1% of its correction.
+  - The drift from the master is within 1,000 ppm, and changes by no more than `wander` in the whole
+    term. Drift that slowly goes further, as when an oscillator warms, is only tested.
+- **A recorder that loses its master says so.** After a timeout of hearing nothing, a reading names
+  the lost master, and is neither `locked` nor `leading`. That it still names it once it hears other
+  clocks is only tested.
+- **A reading is only `locked` if the master has answered,** for a sync that arrived no more than a
+  timeout before the sample was taken. That sync may have come after the sample, so one that's taken
+  while the master is lost can be `locked` if it's read once the master is back.
+
+**Masters and the election**
 - **A master keeps one time through its term,** and its own readings are within their uncertainty
   of it. Even after a failover, that time runs within 1,000 ppm of any counter that's within 500 ppm
-  of the master's. Joining this and the last proof across a network is only tested, and so is how
-  well a stand-in carries on its old master's time.
+  of the master's. How well a stand-in carries on its old master's time is only tested.
 - **A recorder that may lead, and has had a master or a follower, never begins an exchange with a
-  clock that says it's starting, alone or deaf.** That each clock says so at the right times is only
-  tested.
-- **A recorder that relieves its master goes on from that one's time,** as exactly as the first law
-  says, on such a link. It runs at its counter's pace, and names nobody as lost. When it relieves
-  one, that it gives no reading first, and what a delayed exchange costs are only tested.
-- On hearing a sync, the election favors a clock that's at least as good as its sender. Hearing
-  counts first, then whose time has been shared, and then rank. It doesn't change to a worse clock,
-  except to offer its own time to one that has led alone. That a recorder passes it every new sync,
-  that a whole network settles on the best, and how soon, are only tested.
+  clock that says it's starting, alone or deaf.** That each recorder knows which of these it is, and
+  says so, is only tested.
+- **On an ideal link, a recorder that relieves its master gives out that one's time,** as exactly as
+  a reading. It runs at its counter's pace, and names nobody as lost. Three things are only tested:
+  how soon it takes over, that it gives no reading first, and what a delayed exchange costs.
+- **On hearing a sync, the election favors a clock that's at least as good as its sender.** A clock
+  that can hear counts first, then one whose time has been shared, and then rank. Another clock's
+  sync never makes it change to a worse one, except to offer its own time to one that has led alone.
+  That the election is told of every new sync is only tested.
+
+These laws are about one recorder at a time. That a whole network settles on the best clock, how
+soon, and that its recorders' readings then agree, are only tested.
+
+**Plans**
 - **Each of a plan's samples is given once or counted as missed once,** in order, with the right due
   time, and at counters that always rise. The tally agrees with the triggers, and has every sample
-  once the plan is finished. Which sample a late host starts on, and when a plan is `not_set` before
-  its first trigger or after a jump, are only tested.
+  once the plan is finished.
 - **After its first trigger, a plan carries on and never jumps,** until `allow_jump`. From one
   sample's sensing to the next's, the due time advances within 0.1% of the counter's advance, give
-  or take two ticks. A host that always asks by its last trigger's counter, or within an interval of
-  a `wait`, misses none unless it lowers the delay. Which ones that costs, and that a gap closes at
-  500 ppm, are only tested.
-- **A trigger's uncertainty is as honest as a reading's,** for a follower and for a master, on the
-  terms above. With equal path delays, no drift and correcting switches, a locked trigger is within
-  one tick of its due time, if the recorder has been settled on that term at every asking since the
-  plan's first trigger or its last jump. That it is again once a gap has closed, and that a trigger
-  names a lost master, are only tested.
+  or take two ticks. That a gap closes at 500 ppm is only tested.
+- **After its first trigger, a host that asks in time misses none,** unless it lowers the delay or
+  allows a jump. In time means by the last trigger's counter, or within an interval of a `wait`.
+  Which sample a plan starts on, or goes on from after either of those, is only tested. Even a host
+  that's in time can miss a plan's first samples, if the estimate moves while it waits.
+- **A trigger's uncertainty is as honest as a reading's,** for a follower and for a master, with the
+  same assumptions. That its status and lost master report a loss is only tested.
+- **On an ideal link, each sample is sensed within one tick of its due time,** if the recorder has
+  stayed locked in one term since the plan's first trigger or its last jump. That it's as exact
+  again once a gap has closed is only tested.
 - **Plans and triggers change no reading,** and no packet.
+
+**Packets and filter delays**
+- **Timestamps from different exchanges are never paired,** whatever packets a recorder is given.
+  A master's follow-ups and replies hold its time for the very packet that they answer. Across a
+  restart, this rests on the host giving a new `boot`.
+- **In one exchange, a difference between the paths costs half of itself,** to within a tick.
+- **A packet decodes to what was encoded,** and `add_holding_time` adds exactly the time that it's
+  given. A switch that rounds that time can cost a tick.
 - **A recorder's delay changes none of its packets,** which are all that the others get from it, and
   neither its estimate nor its election. A counter that's less than the delay is never given a
   reading. That every answer is as it used to be if no delay is set is only tested.
-- No packet, frame, plan, delay or counter reading can make a recorder or the packet code panic. The
-  compiler also checks that sending, receiving, reading and asking for a trigger never allocate.
+
+**A recorder and the packet code never panic.** But a number that's outside its type's range, such
+as a delay over 2^32 or a rate of 0 samples, panics in the host's code that passes it. So check one
+that comes from outside first, as with `FilterDelay.of(n)`. The compiler also checks that sending,
+receiving, reading and asking for a trigger never allocate.
 
 The fit is tested against least squares in floating point. Accuracy, failover and recovery are
 tested on simulated networks that lose, repeat and reorder packets, with pulled cables, restarts,
