@@ -65,3 +65,67 @@ busy. Nothing drifts, counters start at 0, and recorder 1 has the best rank, the
   step with their size.
 - Values just outside the ranges of a delay, a rate and a counter. They panic in the caller, as any
   value outside its type does.
+
+## 2027-01-07, of 8d89d3d
+This review looked at what a host does around a change of master, and saw three more bugs. The
+first gives a wrong time with no warning. Unless a case says otherwise, the setup is as above, and
+every recorder is read every 10 ms.
+
+### Bugs
+**1. A sample that's read after a handover, but was taken before it, is `locked` on a wrong time.**
+- Input: `Recorder`s 2, 3 and 4, without the simulator. Poll them every 10 ms, and deliver their
+  packets in 200 ns. 4's host reads each sample 3 s after taking it. At 20 s, switch on 1, whose
+  oscillator is 40 ppm fast.
+- Right answer: 4's sample at 18.5 s reads 18,500,000,000, as 2's and 3's do, or its uncertainty
+  covers the difference. 2 was the master then, and 1 was still off. Rule 5 says, "The master's
+  time, when a sample was sensed, is never further from its reading than the uncertainty". Rule 8
+  says that switching on a recorder never throws the others off their time.
+- What it did: it reads 18,499,914,799, and is `locked` within 14,225, in 1's term. That's 85 µs
+  out. If the host is 10 s behind, the sample at 12 s is `locked` within 84 µs, and is 345 µs out.
+  The only hint is that its term differs from the others'.
+- The simulator shows it too, with just 2 and 3 at first, and a filter delay of 3 s on 3. At 21.5 s,
+  3 reads 18,499,914,493, and is `locked` within 14,493.
+
+**2. A jump that's allowed just after the master restarts is spent on the old time, and a whole
+plan is missed.**
+- Input: recorders 1 and 2, and 2 has `may_lead: false`. Restart 1 at 600 s. At 601.5 s, when 2 is
+  in `holdover` and names 1 as lost, call `allow_jump` on 2. Give both a plan of 1,000 samples from
+  10,000,000,000, at 51,200 in 1,000,000,000 ticks, and ask every 10 ms.
+- Right answer: 2 is `not_set` until it has measured 1's new time, and is then `locked` and gives
+  all 1,000 samples. It has been hearing the restarted 1's syncs since 600 s. README.md says of
+  `allow_jump`, "Until that time has been measured, both are `:not_set`", and NOTES.md agrees. That's
+  what happens if the same calls are made at 602.1 s.
+- What it did: 2 gives a reading on the old time at once, and its tally has 0 given and 1,000 missed,
+  while 1 gives them all. At 620 s it's `settling` and 600 s out, and needs another `allow_jump`.
+  The plan was missed on 50 seeds of 50. It's the same if the calls are made at 600.5 s or at 602 s.
+
+**3. A follower never says that it lost a master that restarted and didn't come back.**
+- Input: recorders 1, 2 and 3. Restart 1 at 10 s, and unplug it for good at 10.5 s. Or restart it
+  at 10 s and make it deaf.
+- Right answer: 3 names 1 as lost, as it does if 1 is unplugged or turns deaf without restarting.
+  SPEC.md says that a clock that loses its master says so. README.md says that the others name a
+  master that hears nobody "as lost if they had followed it".
+- What it did: read every millisecond until 60 s, 3 names nobody, and is never in `holdover`. Only
+  its term changes. 2 is `standing_in`, and names 1. That was so on 50 seeds of 50, whether or not 3
+  may lead. If 1 is unplugged at 10.7 s, 3 does name it.
+
+### For the owner to decide
+- **Should a lone master keep its time when a better recorder's link is slow to come up?** 2 has led
+  alone for 600 s. Switch on 1, and plug it in 1.9 s later. 2 is then `settling` and 600 s out.
+  That's within README.md's limit, but an Ethernet link can take that long.
+- **Is a lost master back if it returns as a follower?** Restart 1 with a priority of 200, to hand
+  the lead to 2. Ten minutes on, 1 is `locked` to 2, but 2 is still `standing_in` and names 1 as
+  lost. Likewise, a master that's unplugged, and put back once a better one leads, stays named.
+- **Should a short outage wipe out the news of an earlier loss?** Unplug 1 for good at 10 s, and 3
+  names it. Then unplug 3 for 1.2 s. Afterward it names nobody, so a host that seldom looks doesn't
+  find out about 1.
+
+### What else was tried, with no bug found
+- 3,000 drawn networks of up to seven `Recorder`s, with what the simulator can't do: networks that
+  split and join, one-way faults between pairs, hosts that stall for up to 4 s, and restarts with a
+  new rank. No reading went back, and those of one term agreed to within their uncertainties. Once
+  the faults ended, each part of the network locked to its best clock.
+- 8,000 restarts of the master, with drift, at switches that drop up to 30%. None lost the network's
+  time. A minute later it had moved by at most 13 ns if the switch corrects, and 337 µs if not.
+- 3,000,000 random frames. The 1,200,941 that decoded came back the same from `encode` and `decode`,
+  and a recorder took them all without a panic.
