@@ -166,6 +166,30 @@ test "triggers carry on through a failover and a handover, and a restarted recor
   }
 }
 
+// Recorder 1's counter starts at 7 s. Returns the tallies of a plan that they all took.
+fn tallies_of(edit network: Network, is_plugged_in: Bool) -> List<Tally> {
+  network.add_recorder(network.root(), Instrument { ..instrument(1), counter: 7 * second })
+  for id in [u64(2), 3] { network.add_recorder(network.root(), instrument(id)) }
+  network.set_plugged_in(1, is_plugged_in)
+  network.run(60 * second)
+  for id in [u64(1), 2, 3] {
+    network.set_plan(id, Plan { start: 70 * second, count: 1_000, rate: audio })
+  }
+
+  run_to(edit network, 72 * second)
+  [u64(1), 2, 3].map(id => network.tally(id) else panic("no tally"))
+}
+
+test "the tallies show that a recorder was cut off" {
+  is_plugged_in = each(true, false)
+  var network = Network(Switch { load: 60 })
+  tallies = tallies_of(edit network, is_plugged_in)
+    .map(tally => { Tally { ..tally, worst_uncertainty: 0 } })
+
+  expect tallies.all(tally => tally is Tally { given: 1_000, missed: 0, has_one_term: true, .. })
+  expect tallies[1] == tallies[2] and (tallies[0] == tallies[1]) == is_plugged_in
+}
+
 test "a plan of years is joined at once, and bad ones are refused" {
   var network = Network(Switch { load: 60 })
   now = 1_000_000_000_000_010_000
