@@ -133,6 +133,10 @@ pub data Tally {
 
   // Is false once a trigger has had no term, or another than the first had.
   has_one_term: Bool,
+
+  // The term that all its triggers had. Is none if there were none, or `has_one_term` is false.
+  // Recorders only sampled together if theirs are the same.
+  term: Term? = none,
 }
 
 // The control loop's view of the master, before it's smoothed into the clock.

@@ -17,11 +17,13 @@ pub fn account_for_samples(edit recorder: Recorder, plan: Plan, calls: [Call]) {
       and schedule.plan == plan
       and schedule.last?.number == last?.number
       and schedule.last?.counter == last?.counter
-      and schedule.only_term == if tally.has_one_term { first_term } else { none }
+      and schedule.only_term == tally.term
     invariant if last is some(before) {
-      tally.given >= 1 and tally.given + tally.missed == before.number + 1
+      tally.given >= 1
+        and tally.given + tally.missed == before.number + 1
+        and tally.term == if tally.has_one_term { first_term } else { none }
     } else {
-      tally.given == 0 and tally.missed == 0 and tally.has_one_term
+      tally.given == 0 and tally.missed == 0 and tally.has_one_term and tally.term is none
     }
 
     invariant recorder.tally() is some(told) and agrees(told, tally)
@@ -33,13 +35,13 @@ pub fn account_for_samples(edit recorder: Recorder, plan: Plan, calls: [Call]) {
       holds(proof_only(now < trigger.counter <= now + recorder.interval()))
       if last is none { first_term = trigger.term }
       last = trigger
+      has_one_term = tally.has_one_term and trigger.term is not none and trigger.term == first_term
       tally = Tally {
         given: tally.given + 1,
         missed: tally.missed + trigger.missed,
         worst_uncertainty: max(tally.worst_uncertainty, trigger.uncertainty),
-        has_one_term: tally.has_one_term
-          and trigger.term is not none
-          and trigger.term == first_term,
+        has_one_term,
+        term: if has_one_term { first_term } else { none },
       }
     }
 
