@@ -85,7 +85,7 @@
   tolerance. The plan is `not_set` then, even if readings go on.
 - After `allow_jump`, a plan is `not_set` until the master's time is measured, as readings are. A
   reading doesn't use up the triggers' jump, and a trigger doesn't use up the readings'.
-- A tally of no triggers counts as having one term.
+- A tally of no triggers counts as having one term, though it gives none.
 - A sample that's due after the counter's range has run out is waited for without end.
 - Replacing or canceling a plan doesn't take back its triggers, and the next plan's may be earlier.
   In the simulator they still fire, unless the recorder restarts first.

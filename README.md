@@ -135,9 +135,11 @@ late are missed, so a recorder that joins late uses the others' numbers.
   been given.
 
 To judge whether to repeat a test point, `tally` has how many samples were `given` and `missed`, the
-`worst_uncertainty`, and `has_one_term`, which says that all the triggers had one known term. If a
-master has just been relieved, and has yet to measure the new one, its triggers have no term and the
-greatest uncertainty that there is, as its readings do.
+`worst_uncertainty`, and `has_one_term`, which says that all the triggers had one known term. `term`
+is that one, or none if there were no triggers or they didn't all have one. **Compare the recorders'
+terms:** one that's cut off leads alone, and its tally looks perfect but for that. If a master has
+just been relieved, and has yet to measure the new one, its triggers have no term and the greatest
+uncertainty that there is, as its readings do.
 
 ## Filter delay
 A converter's filter delays its signal, so a sample that's taken at counter c was *sensed* when the

@@ -376,6 +376,7 @@ pub fn Recorder.tally(self) -> Tally? {
     missed: schedule.next - schedule.given,
     worst_uncertainty: schedule.worst_uncertainty,
     has_one_term: schedule.given == 0 or schedule.only_term is not none,
+    term: schedule.only_term,
   }
 }
 

@@ -557,7 +557,8 @@ test "the tally counts a plan's triggers, until it's replaced or canceled" {
   triggers = List.filled_by(10, _ => pair.trigger())
   pair.exchange(2)
   expect pair.trigger().uncertainty < triggers[9].uncertainty
-  tally = Tally { ..nothing, given: 11, missed: 13, worst_uncertainty: triggers[9].uncertainty }
+  worst_uncertainty = triggers[9].uncertainty
+  tally = Tally { ..nothing, given: 11, missed: 13, worst_uncertainty, term: first_term }
   expect pair.follower.tally() == tally
 
   pair.exchange(2)
@@ -579,7 +580,7 @@ test "a tally doesn't have one term again once a second has gone on for a while"
   for _ in 0..5 {
     pair.exchange()
     _ = pair.trigger()
-    expect pair.follower.tally()?.has_one_term == false
+    expect pair.follower.tally() is some(Tally { has_one_term: false, term: none, .. })
   }
 }
 

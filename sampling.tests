@@ -82,7 +82,7 @@ test "three recorders take every sample together" {
     worst_uncertainty = firings.map(firing => firing.trigger.uncertainty).max() else never
     expect network.next_trigger(id) == :finished
     expect network.tally(id)
-      == Tally { given: 512_000, missed: 0, worst_uncertainty, has_one_term: true }
+      == Tally { given: 512_000, missed: 0, worst_uncertainty, has_one_term: true, term }
   }
 }
 
@@ -166,28 +166,25 @@ test "triggers carry on through a failover and a handover, and a restarted recor
   }
 }
 
-// Recorder 1's counter starts at 7 s. Returns the tallies of a plan that they all took.
-fn tallies_of(edit network: Network, is_plugged_in: Bool) -> List<Tally> {
+test "the tallies show that a recorder was cut off" {
+  is_plugged_in = each(true, false)
+  var network = Network(Switch { load: 60 })
   network.add_recorder(network.root(), Instrument { ..instrument(1), counter: 7 * second })
   for id in [u64(2), 3] { network.add_recorder(network.root(), instrument(id)) }
   network.set_plugged_in(1, is_plugged_in)
   network.run(60 * second)
   for id in [u64(1), 2, 3] {
     network.set_plan(id, Plan { start: 70 * second, count: 1_000, rate: audio })
+    expect network.tally(id) is some(Tally { term: none, .. })
   }
 
   run_to(edit network, 72 * second)
-  [u64(1), 2, 3].map(id => network.tally(id) else panic("no tally"))
-}
-
-test "the tallies show that a recorder was cut off" {
-  is_plugged_in = each(true, false)
-  var network = Network(Switch { load: 60 })
-  tallies = tallies_of(edit network, is_plugged_in)
-    .map(tally => { Tally { ..tally, worst_uncertainty: 0 } })
-
-  expect tallies.all(tally => tally is Tally { given: 1_000, missed: 0, has_one_term: true, .. })
-  expect tallies[1] == tallies[2] and (tallies[0] == tallies[1]) == is_plugged_in
+  for id in [u64(1), 2, 3] {
+    master: ClockId = if id == 1 or is_plugged_in { 1 } else { 2 }
+    tally = network.tally(id) else panic("no tally")
+    expect tally is Tally { given: 1_000, missed: 0, has_one_term: true, .. }
+    expect tally.term?.master == master and tally.term == network.read(master).term
+  }
 }
 
 test "a plan of years is joined at once, and bad ones are refused" {
