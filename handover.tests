@@ -248,3 +248,31 @@ test "a master that's only been on its own isn't passed over by one that joins i
   lab.expect_all_with_1()
   expect lab.worst.all(error => error <= 1)
 }
+
+test "everyone names a master that restarts and doesn't come back" {
+  (may_lead, is_deaf) = (each(true, false), each(true, false))
+  var lab = Lab([1, 2], each(0..3))
+  lab.switch_on(Instrument { ..instrument(3), settings: Settings { may_lead } })
+  lab.run_to(10 * second)
+  lab.network.restart(1)
+  lab.network.set_deaf(1, is_deaf)
+  lab.run_to(10_500 * millisecond)
+  lab.network.set_plugged_in(1, is_deaf)
+  lab.run_to(15 * second)
+  lab.expect_all_with_2(60 * second, :standing_in, 1)
+}
+
+test "nobody names one that was only relieved, or that's back as master" {
+  var lab = late_start(each(0..10))
+  while lab.network.now < 15 * second {
+    lab.run_to(lab.network.now + 10 * millisecond)
+    for id in [u64(1), 2, 3] {
+      reading = lab.read(id) catch NoReading.not_set { continue }
+      expect reading.lost_master is none
+    }
+  }
+
+  lab.network.restart(1)
+  lab.run_to(25 * second)
+  lab.expect_all_with_1()
+}
