@@ -1,6 +1,7 @@
 // What happens when the master changes. Recorder 1 has the best rank, then 2, then 3, and each
 // counter starts at 0 unless a test says otherwise.
 
+import random
 import ./clocksync { ClockId, NoReading, Rank, Reading, Settings, Status }
 import ./simulation { Instrument, Network, Switch }
 
@@ -275,4 +276,45 @@ test "nobody names one that was only relieved, or that's back as master" {
   lab.network.restart(1)
   lab.run_to(25 * second)
   lab.expect_all_with_1()
+}
+
+type Upset = restart | unplug | deafen | mute | plug_in_a_lone_one
+
+fn Lab.upset(edit self, upset: Upset) {
+  match upset {
+    :restart => @network.restart(1)
+    :unplug => @network.set_plugged_in(1, false)
+    :deafen => @network.set_deaf(1, true)
+    :mute => @network.set_mute(1, true)
+    :plug_in_a_lone_one => for id in [u64(8), 9] { @network.set_plugged_in(id, true) }
+  }
+}
+
+test "however a master goes for good, all who followed it name it" (seed: u32) {
+  var rng = random.new(seed), lab = Lab([1, 2], seed)
+  for id in [u64(3), 4] {
+    lab.switch_on(Instrument {
+      ..instrument(id),
+      settings: Settings { may_lead: rng.below(3) > 0 },
+    })
+  }
+
+  // Recorder 8 has led alone. Once it's plugged in, it hears 9 starting, so it isn't deaf.
+  for id in [u64(8), 9] {
+    lab.network.add_recorder(lab.network.root(), instrument(id))
+    lab.network.set_plugged_in(id, false)
+  }
+
+  lab.run_to(5 * second)
+  lab.network.restart(9)
+  var upsets: List<Upset> = [[Upset.unplug, :deafen, :mute][rng.below(3)]]
+  for _ in 0..3 { upsets.push(Upset.all[rng.below(Upset.all.size)]) }
+  rng.shuffle(edit upsets)
+  for upset in upsets {
+    lab.upset(upset)
+    lab.network.run(rng.below(600 * millisecond))
+  }
+
+  lab.network.run(10 * second)
+  for id in [u64(2), 3, 4] { expect lab.read(id).lost_master == 1 }
 }
