@@ -61,6 +61,8 @@
 - A master counts as lost when exchanges stop finishing, even if its syncs still arrive. Another is
   elected only when the syncs stop too, or show that it has restarted, or has heard nobody for two
   timeouts. So a master's only follower stands in if its own packets reach nobody.
+- A master that a recorder has left for a worse one, as when it restarts, is named a timeout after
+  their last exchange. So one that's back as master by then is never named.
 - Offsets that are all within a tick of each other count as rounding, and show no drift.
 - An exchange that contradicts the history empties it, and the recorder is `settling` until it has
   four again. One that's impossible, or whose round trip is longer than the timeout, is ignored.

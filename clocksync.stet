@@ -163,6 +163,9 @@ pub type Recorder {
   servo: Servo,
   lost: ClockId? = none,
 
+  // The last word on a master that it has left for a worse one, until that's back or overdue.
+  missing: Measurement? = none,
+
   // As a master.
   sequence: u64 = 0,
   next_sync: Int = 0,
@@ -397,10 +400,17 @@ pub fn Recorder.estimate(self, counter: Time) -> Estimate? {
 }
 
 fn Recorder.advance(edit self, now: Time) {
-  @lost = @lost_master(now)
+  if @missing is some(last) and now - last.at > @settings.timeout {
+    @lost = last.term.master
+    @missing = none
+  }
+
+  // A master that was relieved is only named until the next is reached, so it displaces no other.
+  if @lost_master(now) != @election.relieved { @lost = @lost_master(now) }
   @election.advance(now)
   if @election.role is :leader {
     if @servo.latest is some(latest) { @lost = latest.term.master }
+    @missing = none
     @servo.take_over()
   }
 }
@@ -485,11 +495,14 @@ fn Recorder.act_on(edit self, progress: Progress, term: Term) -> Packet? {
     :waiting => none
     :send_request(request) => request
     :finished(exchange) => {
+      last = @servo.latest
       if not @servo.add(term, exchange) { return none }
       if @lost == term.master or @lost == @election.relieved { @lost = none }
+      if @election.has_fallen_back() { @missing = @missing else last }
+      if @missing?.term.master == term.master { @missing = none }
       if @election.measure(@servo.is_settled(), @servo.can_take_up(@settings.tolerance)) {
         @servo.take_up(exchange.request_left)
-        @lost = none
+        (@lost, @missing) = (none, none)
       }
 
       none

@@ -318,3 +318,40 @@ test "however a master goes for good, all who followed it name it" (seed: u32) {
   lab.network.run(10 * second)
   for id in [u64(2), 3, 4] { expect lab.read(id).lost_master == 1 }
 }
+
+test "one that may not lead names a restarted master, even if a better one comes next" {
+  var lab = Lab([2], each(0..3))
+  lab.switch_on(Instrument { ..instrument(3), settings: Settings { may_lead: false } })
+  lab.run_to(10 * second)
+  lab.network.restart(2)
+  lab.network.set_deaf(2, true)
+  lab.run_to(10_500 * millisecond)
+  lab.switch_on(instrument(1))
+  lab.run_to(20 * second)
+  expect lab.read(3).term?.master == 1 and lab.read(3).lost_master == 2
+}
+
+test "a restarted master isn't back if it takes over and then answers nobody" {
+  var lab = Lab([1, 2, 3, 4], each(0..5))
+  lab.run_to(10 * second)
+  lab.network.restart(1)
+  while lab.network.now < 10_100 * millisecond or lab.network.elected(1) != 1 {
+    lab.network.run(10_000)
+  }
+
+  lab.network.set_deaf(1, true)
+  lab.run_to(20 * second)
+  for id in [u64(2), 3, 4] { expect lab.read(id).lost_master == 1 }
+}
+
+test "a stand-in that restarts and comes straight back doesn't wipe out the news of the first" {
+  var lab = Lab([1, 2, 3, 4], each(0..5))
+  lab.run_to(10 * second)
+  lab.network.set_plugged_in(1, false)
+  lab.run_to(15 * second)
+  lab.network.restart(2)
+  lab.run_to(20 * second)
+  for id in [u64(3), 4] {
+    expect lab.is_locked_to(2, id) and lab.read(id).lost_master == 1
+  }
+}

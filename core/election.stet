@@ -40,6 +40,9 @@ pub type Election {
   // however long the next exchange takes.
   pub readonly relieved: ClockId? = none,
 
+  // The master's bid, as of the last exchange.
+  measured: Bid? = none,
+
   // How many of this term's rounds it answered while it was alone, and the last one's sequence
   // number.
   answered: Size = 0,
@@ -80,6 +83,15 @@ pub fn Election.favorite(self) -> Bid? {
 }
 
 pub fn Election.is_sending(self) -> Bool { @role is :candidate(_) | :leader }
+
+// Whether it now follows a worse clock than the master of its last exchange, which nobody relieved.
+// That one may have restarted, so this can be well within a timeout of the exchange.
+pub fn Election.has_fallen_back(self) -> Bool {
+  @role is :follower(master, _)
+    and @measured is some(last)
+    and last.rank.id != @relieved
+    and beats(last, master)
+}
 
 // Takes note of a sync that's being sent, and returns whether it has to say that this clock is
 // deaf. That takes two timeouts, so that a spell of lost packets only costs a holdover.
@@ -147,7 +159,9 @@ pub fn Election.hear(edit self, bid: Bid, now: Time) {
   }
 
   if @favorite() is some(best) and not beats(bid, best) { return }
-  if @role is :follower(master, _) and not master.is_deaf {
+
+  // A master that has turned deaf or restarted was lost before this one came.
+  if @role is :follower(master, _) and not master.is_deaf and master.seniority is not :starting {
     @relieved = @relieved else master.rank.id
   }
 
@@ -159,6 +173,7 @@ pub fn Election.hear(edit self, bid: Bid, now: Time) {
 pub fn Election.measure(edit self, is_settled: Bool, can_take_up: Bool) -> Bool {
   :follower(master, last_heard) = @role else return false
   @relieved = none
+  @measured = master
   is_relief = @may_lead and outranks(@own, master.rank)
   if not is_settled or (is_relief and not can_take_up) { return false }
 
