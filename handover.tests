@@ -2,7 +2,7 @@
 // counter starts at 0 unless a test says otherwise.
 
 import random
-import ./clocksync { ClockId, NoReading, Rank, Reading, Settings, Status }
+import ./clocksync { ClockId, NoReading, Plan, Rank, Rate, Reading, Settings, Status }
 import ./simulation { Instrument, Network, Switch }
 
 const second = 1_000_000_000
@@ -354,4 +354,46 @@ test "a stand-in that restarts and comes straight back doesn't wipe out the news
   for id in [u64(3), 4] {
     expect lab.is_locked_to(2, id) and lab.read(id).lost_master == 1
   }
+}
+
+// Recorder 2 may not lead, so nobody can keep the time for recorder 1.
+fn with_no_stand_in(seed: Int, switch: Switch = Switch { load: 60 }) -> Lab {
+  var lab = Lab([1], seed, switch)
+  lab.switch_on(Instrument { ..instrument(2), settings: Settings { may_lead: false } })
+  lab
+}
+
+test "a jump that's allowed just after the master restarts waits for the new time" {
+  var lab = with_no_stand_in(each(0..3))
+  lab.run_to(60 * second)
+  lab.network.restart(1)
+  lab.run_to(each(60_500, 61_500, 62_000) * millisecond)
+  lab.network.allow_jump(2)
+  plan = Plan { start: 10 * second, count: 1_000, rate: Rate { samples: 51_200, ticks: second } }
+  for id in [u64(1), 2] { lab.network.set_plan(id, plan) }
+  expect lab.read(2) fails NoReading.not_set
+  expect lab.network.next_trigger(2) == :not_set
+
+  while lab.network.now < 71 * second {
+    lab.run_to(lab.network.now + 10 * millisecond)
+    for id in [u64(1), 2] {
+      while lab.network.next_trigger(id) is :trigger(_) {}
+    }
+
+    if lab.network.now == 65 * second {
+      expect lab.read(2).time == 5 * second and lab.is_locked_to(1, 2)
+    }
+  }
+
+  for id in [u64(1), 2] { expect lab.network.tally(id)?.given == 1_000 }
+}
+
+test "a jump doesn't wait for a master that has only gone silent" {
+  var lab = with_no_stand_in(each(0..3))
+  lab.run_to(60 * second)
+  lab.network.set_plugged_in(1, false)
+  lab.run_to(61_500 * millisecond)
+  lab.network.allow_jump(2)
+  expect lab.read(2)
+    is Reading { time: 61_500_000_000, status: :holdover, lost_master: some(1), .. }
 }
