@@ -397,3 +397,36 @@ test "a jump doesn't wait for a master that has only gone silent" {
   expect lab.read(2)
     is Reading { time: 61_500_000_000, status: :holdover, lost_master: some(1), .. }
 }
+
+// The switch sends late copies, so syncs from before the restart still arrive after it.
+test "no jump is spent on a time that has been heard to be over, whenever it was allowed" (
+  seed: u32,
+) {
+  var rng = random.new(seed), lab = with_no_stand_in(seed, Switch { load: 60, repeats: 60 })
+  (restart, heard) = (5 * second, 5_050 * millisecond)
+  lab.run_to(4 * second)
+  rate = Rate { samples: 1, ticks: rng.between(millisecond, second) }
+  lab.network.set_plan(2, Plan { start: rng.below(7 * second), count: 100_000, rate })
+
+  // The host's next reading, and its next asking, may each come well after it allows the jump.
+  allowed_at = 4 * second + rng.below(300) * 10 * millisecond
+  (read_from, ask_from) = (allowed_at + rng.below(second), allowed_at + rng.below(second))
+  var has_read = false, has_triggered = false
+  while lab.network.now < 15 * second {
+    now = lab.network.now
+    if now == restart { lab.network.restart(1) }
+    if now == allowed_at { lab.network.allow_jump(2) }
+    if now >= ask_from and not has_triggered and lab.network.next_trigger(2) is :trigger(trigger) {
+      expect now < heard or trigger.due == trigger.counter - restart
+      has_triggered = true
+    }
+
+    lab.network.run(10 * millisecond)
+    if now < read_from or has_read { continue }
+    time = lab.read(2).time catch NoReading.not_set { continue }
+    expect lab.network.now < heard or time == lab.network.now - restart
+    has_read = true
+  }
+
+  expect has_read and has_triggered
+}
