@@ -29,6 +29,7 @@
     recorder with no gap to close has each sample sensed within one tick of its due time.
 11. One recorder's filter delay changes nothing that another recorder gives.
 12. If no delay is ever set, every answer is what it would be if there were no such setting.
+13. A jump is never spent on a time that the recorder has already heard is being replaced.
 
 ## Other rules that a user would notice
 - The owner has settled these:
@@ -86,7 +87,10 @@
   the recorder had, unless that was never shared, or an exchange shows it to be out by more than the
   tolerance. The plan is `not_set` then, even if readings go on.
 - After `allow_jump`, a plan is `not_set` until the master's time is measured, as readings are. A
-  reading doesn't use up the triggers' jump, and a trigger doesn't use up the readings'.
+  reading doesn't use up the triggers' jump, and a trigger doesn't use up the readings'. Nor does
+  `wait` use it up, but a plan that's set after the readings have jumped starts as any other does.
+- If a new or restarted master goes silent before it's measured, a jump goes on waiting, until the
+  recorder has measured a master or leads.
 - A tally of no triggers counts as having one term, though it gives none.
 - A sample that's due after the counter's range has run out is waited for without end.
 - Replacing or canceling a plan doesn't take back its triggers, and the next plan's may be earlier.

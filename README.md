@@ -49,7 +49,7 @@ packets that it returns. [demo/host.stet](demo/host.stet) is the whole loop, rea
 | `read(counter)` | Returns the `Reading` for a sample. It fails with `:not_set` until there's a time to give. |
 | `set_delay(ticks)` | Says how long before a sample is taken it's sensed. See [Filter delay](#filter-delay). |
 | `estimate(counter)`, `elected()` | Report the offset, drift and round trip, and who won the election. |
-| `allow_jump()` | Lets the next reading and the next trigger jump to the master's time, even backward. Use it between recordings. Until that time has been measured, both are `:not_set`. |
+| `allow_jump()` | Lets the next reading and the next trigger jump to the master's time, even backward. Use it between recordings. Until that time has been measured, both are `:not_set`. So it waits for a new or restarted master that the recorder follows, but not for one that has only gone silent. |
 | `set_plan(plan)`, `cancel_plan()` | Replace or drop the one plan that it has. See [Sampling together](#sampling-together). |
 | `next_trigger(now)` | Returns the counter at which to take the plan's next sample, or why there's none. |
 | `tally()` | Reports how the plan has gone, or returns none if there's no plan. |

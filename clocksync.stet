@@ -146,6 +146,12 @@ pub data Estimate {
   round_trip: Int,  // The shortest recent one, without the holding times that switches reported.
 }
 
+// What has become of the last jump that was allowed for triggers.
+type Jump =
+  | unmeasured  // They have yet to have a measured time to jump to.
+  | ready       // They've had one, but no sample has come due.
+  | spent
+
 pub type Recorder {
   settings: Settings,
   boot: u32,
@@ -154,9 +160,9 @@ pub type Recorder {
   clock: Clock = Clock(),
   was_told_to_jump: Bool = false,
 
-  // For triggers. The flag is set from `allow_jump` until they have a measured time to jump to.
+  // For triggers.
   schedule: Schedule? = none,
-  triggers_await_time: Bool = false,
+  trigger_jump: Jump = :spent,
 
   // As a follower.
   pairing: Pairing,
@@ -165,6 +171,10 @@ pub type Recorder {
 
   // The last word on a master that it has left for a worse one, until that's back or overdue.
   missing: Measurement? = none,
+
+  // This is set from when it follows a new term until the servo next settles. Neither a late copy
+  // from the old term nor the new one's silence brings the old time back.
+  awaits_new_time: Bool = false,
 
   // As a master.
   sequence: u64 = 0,
@@ -238,6 +248,9 @@ pub fn Recorder.receive(edit self, incoming: Packet, at: Time) -> Packet? {
         Packet { seniority, is_deaf, .. } = incoming
         @election.hear(Bid { rank: incoming.master_rank(), seniority, is_deaf }, at)
       }
+
+      term = incoming.round.term
+      if @follows(term) and @servo.latest?.term != term { @awaits_new_time = true }
     }
     :reply(_, _, _) => {}
   }
@@ -317,11 +330,12 @@ pub fn Recorder.read(edit self, counter: Time) -> Reading fails NoReading {
 
 // Lets the next reading and the next trigger jump straight to the master's time, forward or
 // backward. Call it between recordings, if a new master's time is too far off to catch up with at
-// 500 ppm. As at the start, both are `:not_set` until that time has been measured.
+// 500 ppm. As at the start, both are `:not_set` until that time has been measured. So they wait for
+// any new or restarted master that the recorder has begun to follow.
 pub fn Recorder.allow_jump(edit self) {
   @clock = Clock()
   @was_told_to_jump = true
-  @triggers_await_time = true
+  @trigger_jump = :unmeasured
   if edit @schedule is some(schedule) { schedule.allow_jump() }
 }
 
@@ -335,7 +349,7 @@ pub fn Recorder.set_plan(edit self, plan: Plan) fails BadPlan {
   @schedule = Schedule(plan)
 
   // A reading since `allow_jump` shows that the time has been measured.
-  if @clock.last is not none { @triggers_await_time = false }
+  if @clock.last is not none { @trigger_jump = :spent }
 }
 
 pub fn Recorder.cancel_plan(edit self) {
@@ -356,13 +370,13 @@ pub fn Recorder.next_trigger(edit self, now: Time) -> NextTrigger {
   before = @schedule else return :no_plan
   if before.is_finished() { return :finished }
   if before.mark is none and not @can_start_triggers(now) { return :not_set }
-  @triggers_await_time = false
 
   line = @line()
   edit schedule = @schedule else never
-  slot = schedule.advance(line, now, @settings.interval, @delay)
-    else return if schedule.is_finished() { :finished } else { :wait }
-
+  next = schedule.advance(line, now, @settings.interval, @delay)
+  is_waiting = next is none and not schedule.is_finished()
+  @trigger_jump = if is_waiting and @trigger_jump is not :spent { :ready } else { :spent }
+  slot = next else return if is_waiting { :wait } else { :finished }
   Slot { number, due, counter, missed, .. } = slot
   Reading { uncertainty, term, status, lost_master, .. } = @reading_of(due, slot.sensed(), now)
   (@schedule else never).record(uncertainty, term)
@@ -420,8 +434,12 @@ fn Recorder.advance(edit self, now: Time) {
 // waits until it has, or a bad exchange would leave it to catch up with itself.
 fn Recorder.can_start_clock(self) -> Bool {
   if @election.role is :leader { return true }
-  @election.seniority is :established
-    and (@servo.is_settled() or (@servo.line is not none and not @was_told_to_jump))
+  if @election.seniority is not :established { return false }
+  if @was_told_to_jump {
+    @servo.is_settled() and not @awaits_new_time
+  } else {
+    @servo.line is not none
+  }
 }
 
 // Triggers keep to the time that they start on, so that mustn't be one which is about to be given
@@ -429,8 +447,9 @@ fn Recorder.can_start_clock(self) -> Bool {
 fn Recorder.can_start_triggers(self, now: Time) -> Bool {
   if @election.role is :leader { return true }
   if @election.seniority is not :established { return false }
+  if @awaits_new_time and @trigger_jump is not :spent { return false }
   if @servo.is_settled() { return true }
-  if @triggers_await_time { return false }
+  if @trigger_jump is :unmeasured { return false }
   Measurement { bounds, .. } = @servo.latest else return true
   margin = fine(@settings.tolerance)
   bounds.earliest(now) - margin <= @line().time_at(now) <= bounds.latest(now) + margin
@@ -497,6 +516,7 @@ fn Recorder.act_on(edit self, progress: Progress, term: Term) -> Packet? {
     :finished(exchange) => {
       last = @servo.latest
       if not @servo.add(term, exchange) { return none }
+      if @servo.is_settled() { @awaits_new_time = false }
       if @lost == term.master or @lost == @election.relieved { @lost = none }
       if @election.has_fallen_back() { @missing = @missing else last }
       if @missing?.term.master == term.master { @missing = none }
@@ -574,7 +594,7 @@ internal spec fn Recorder.was_last_read(self, reading: (Int, Time)?) -> Bool {
 internal spec fn Recorder.has_been_told_to_jump(self) -> Bool { @was_told_to_jump }
 
 internal spec fn Recorder.is_same_but_for_plan(self, other: Recorder) -> Bool {
-  self == Recorder { ..other, schedule: @schedule, triggers_await_time: @triggers_await_time }
+  self == Recorder { ..other, schedule: @schedule, trigger_jump: @trigger_jump }
 }
 
 internal spec fn Recorder.is_same_but_for_samples(self, other: Recorder) -> Bool {

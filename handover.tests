@@ -430,3 +430,14 @@ test "no jump is spent on a time that has been heard to be over, whenever it was
 
   expect has_read and has_triggered
 }
+
+test "a jump goes on waiting if the restarted master goes silent too" {
+  var lab = with_no_stand_in(0)
+  lab.run_to(10 * second)
+  lab.network.restart(1)
+  lab.run_to(10_500 * millisecond)
+  lab.network.set_plugged_in(1, false)
+  lab.run_to(20 * second)
+  lab.network.allow_jump(2)
+  expect lab.read(2) fails NoReading.not_set
+}
