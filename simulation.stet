@@ -233,6 +233,16 @@ pub fn Network.read(edit self, id: ClockId) -> Reading fails Mistake | clocksync
   host.recorder.read(host.oscillator.counter(@now))
 }
 
+// These two let a test keep samples in a buffer, and read them later.
+internal fn Network.counter(self, id: ClockId) -> Time fails Mistake {
+  @hosts[@index_of(id)].oscillator.counter(@now)
+}
+
+internal fn Network.read_sample(edit self, id: ClockId, counter: Time) -> Reading
+    fails Mistake | clocksync.NoReading {
+  @hosts[@index_of(id)].recorder.read(counter)
+}
+
 pub fn Network.estimate(self, id: ClockId) -> Estimate? fails Mistake {
   host = @hosts[@index_of(id)]
   host.recorder.estimate(host.oscillator.counter(@now))
