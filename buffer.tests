@@ -1,7 +1,8 @@
 // Samples that wait in a buffer, or in a filter, while the master changes. Recorder 1 has the best
 // rank, then 2, 3 and 4, and each counter starts at 0.
 
-import ./clocksync { ClockId, NoReading, Rank, Reading, Settings, Time }
+import random
+import ./clocksync { ClockId, NoReading, Plan, Rank, Rate, Reading, Settings, Time }
 import ./simulation { Drift, Instrument, Network, Switch }
 
 const second = 1_000_000_000
@@ -85,5 +86,86 @@ test "after a long delay, the uncertainty covers the master that the sample was 
   for taken in 5 * second..=23 * second by step {
     reading = lab.hosts[0].reading(taken)
     expect (reading.time - (taken - 3 * second)).abs() <= reading.uncertainty
+  }
+}
+
+test "so does a trigger's" {
+  var lab = Lab([2, 3], [], each(0..3))
+  lab.network.set_delay(3, 3 * second)
+  lab.run_to(20 * second)
+  lab.switch_on(1, drift_ppb: 40_000)
+  rate = Rate { samples: 1, ticks: step }
+  lab.network.set_plan(3, Plan { start: 17_500 * millisecond, count: 250, rate })
+  while lab.network.now < 24 * second {
+    while lab.network.next_trigger(3) is :trigger(trigger) {
+      expect (trigger.counter - 3 * second - trigger.due).abs() <= trigger.uncertainty
+    }
+
+    lab.run_to(lab.network.now + step)
+  }
+
+  expect lab.network.tally(3)?.given == 250
+}
+
+// Runs a drawn network through drawn mishaps, and returns what recorder 3's host read. Neither its
+// lag nor its delay changes a packet, so a seed always gives the same run. Recorder 3 doesn't
+// drift.
+fn drawn_run(seed: Int, lag: Int = 0, delay: Int = 0) -> Host {
+  var rng = random.new(seed), lab = Lab([], [Host { id: 3, lag }], seed)
+  for id in [u64(2), 3, 4] {
+    drift_ppb = if id == 3 { 0 } else { rng.between(-100_000, 100_000) }
+    lab.switch_on(id, drift_ppb, may_lead: id == 2 or rng.below(3) > 0)
+  }
+
+  lab.network.set_delay(3, delay)
+  lab.run_to(6 * second)
+  var best: ClockId = 2
+  for _ in 0..5 {
+    id = u64(rng.between(Int(best), 4))
+    match rng.below(6) {
+      0 if best > 0 => {
+        best -= 1
+        lab.switch_on(best, rng.between(-100_000, 100_000))
+      }
+      1 if id != 3 => lab.network.restart(id)
+      2 => lab.network.set_deaf(id, rng.below(3) > 0)
+      3 => lab.network.set_mute(id, rng.below(3) > 0)
+      else => lab.network.set_plugged_in(id, rng.below(3) == 0)
+    }
+
+    lab.run_to(lab.network.now + rng.below(3 * second))
+    if rng.below(2) == 0 { lab.network.set_plugged_in(id, true) }
+  }
+
+  lab.run_to(lab.network.now + 3 * second + lag)
+  lab.hosts[0]
+}
+
+type Lag = Int where 0 <= it <= 10 * second
+type Steps = Int where 0 <= it <= 400
+
+// Whether the master that `prompt` names can have been within the uncertainty of both.
+fn agree(late: Reading, prompt: Reading) -> Bool {
+  (late.time - prompt.time).abs() <= late.uncertainty + prompt.uncertainty
+}
+
+test "however late a sample is read, it has the term and time that it would have had" (
+  seed: u32,
+  lag: Lag,
+) {
+  late = drawn_run(seed, lag)
+  for taken, prompt in drawn_run(seed).readings {
+    expect late.reading(taken).term == prompt.term and agree(late.reading(taken), prompt)
+  }
+}
+
+test "whatever the delay, the uncertainty covers the master at the moment of sensing" (
+  seed: u32,
+  lag: Lag,
+  steps: Steps,
+) {
+  late = drawn_run(seed, lag, delay: steps * step)
+  for sensed, prompt in drawn_run(seed).readings {
+    expect agree(late.readings.get(sensed + steps * step) else continue, prompt)
   }
 }
