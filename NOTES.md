@@ -16,8 +16,8 @@
 3. Once my clock has locked, a later sample never gets an earlier time, through any handover or
    change of filter delay.
 4. A recorder that loses its master says so, and doesn't go on calling itself locked.
-5. The master's time, when a sample was sensed, is never further from its reading than the
-   uncertainty that comes with it.
+5. However late a sample is read, and whatever the delay, its uncertainty covers the time of the
+   master that its recorder was going by when it was sensed.
 6. Recorders that can hear each other end up following the best clock among them, even beside a
    master that hears nobody.
 7. No packet can crash a recorder or a switch.

@@ -11,11 +11,12 @@ must not panic
 
 import ./core/clock { Clock, Line, MasterLine }
 import ./core/election { Bid, Election, Role }
+import ./core/memory { Memory, Source, Spell }
 import ./core/pairing { Pairing, Progress }
 import ./core/plan as plans
 import ./core/schedule { Schedule, Slot }
 import ./core/servo { Measurement, Servo }
-import ./core/units { FineTime, Instant, fine, fraction_bits, max_time, one, round_to_tick }
+import ./core/units { Instant, fine, fraction_bits, max_time, one, round_to_tick }
 import ./packet { Round }
 
 pub type Time = packet.Time
@@ -160,6 +161,11 @@ pub type Recorder {
   clock: Clock = Clock(),
   was_told_to_jump: Bool = false,
 
+  // For samples that are read late. The last jump was to the time of the spell that began at
+  // `jumped_to`, and the clock never goes back to an earlier one's.
+  memory: Memory = Memory(),
+  jumped_to: Time = 0,
+
   // For triggers.
   schedule: Schedule? = none,
   trigger_jump: Jump = :spent,
@@ -246,7 +252,9 @@ pub fn Recorder.receive(edit self, incoming: Packet, at: Time) -> Packet? {
       // A late copy says nothing of its master now, which may have restarted since.
       if @pairing.is_new(incoming.round, at) {
         Packet { seniority, is_deaf, .. } = incoming
+        before = @spell()
         @election.hear(Bid { rank: incoming.master_rank(), seniority, is_deaf }, at)
+        @remember(before, at)
       }
 
       term = incoming.round.term
@@ -256,7 +264,7 @@ pub fn Recorder.receive(edit self, incoming: Packet, at: Time) -> Packet? {
   }
 
   if not @follows(incoming.round.term) { return none }
-  @act_on(@pairing.receive(incoming, at), incoming.round.term)
+  @act_on(@pairing.receive(incoming, at), incoming.round.term, at)
 }
 
 // Call this for each packet that was sent, with the counter's reading as it left. It returns any
@@ -274,7 +282,7 @@ pub fn Recorder.sent(edit self, outgoing: Packet, at: Time) -> Packet? {
   }
 
   if not @follows(outgoing.round.term) { return none }
-  @act_on(@pairing.sent(outgoing, at), outgoing.round.term)
+  @act_on(@pairing.sent(outgoing, at), outgoing.round.term, at)
 }
 
 // Says how long before a sample is taken it's sensed. It's 0 at every start. It applies to the
@@ -317,15 +325,20 @@ pub fn Recorder.read(edit self, counter: Time) -> Reading fails NoReading {
       and latest.bounds.latest(counter - @delay) <= (result.time + result.uncertainty) * one
   }
 
-  if @clock.last is none and not @can_start_clock() { fail :not_set }
-  time = @clock.read(@line(), counter, @delay) catch refusal {
+  if @clock.last is none {
+    if not @can_start_clock() { fail :not_set }
+    if @was_told_to_jump { @jumped_to = @memory.last_change() }
+  }
+
+  line = @memory.recall(max(counter, @jumped_to))?.line else @line()
+  time = @clock.read(line, counter, @delay) catch refusal {
     match refusal {
       :counter_went_back => fail :counter_went_back
       :out_of_range => fail :out_of_range
     }
   }
 
-  @reading_of(time, counter - @delay, counter)
+  @reading_of(@memory.recall(counter) else @spell(), time, counter - @delay, counter)
 }
 
 // Lets the next reading and the next trigger jump straight to the master's time, forward or
@@ -378,7 +391,8 @@ pub fn Recorder.next_trigger(edit self, now: Time) -> NextTrigger {
   @trigger_jump = if is_waiting and @trigger_jump is not :spent { :ready } else { :spent }
   slot = next else return if is_waiting { :wait } else { :finished }
   Slot { number, due, counter, missed, .. } = slot
-  Reading { uncertainty, term, status, lost_master, .. } = @reading_of(due, slot.sensed(), now)
+  Reading { uncertainty, term, status, lost_master, .. } =
+    @reading_of(@spell(), due, slot.sensed(), now)
   (@schedule else never).record(uncertainty, term)
   :trigger(Trigger { number, due, counter, missed, uncertainty, term, status, lost_master })
 }
@@ -414,32 +428,55 @@ pub fn Recorder.estimate(self, counter: Time) -> Estimate? {
 }
 
 fn Recorder.advance(edit self, now: Time) {
+  before = @spell()
   if @missing is some(last) and now - last.at > @settings.timeout {
     @lost = last.term.master
     @missing = none
   }
 
   // A master that was relieved is only named until the next is reached, so it displaces no other.
-  if @lost_master(now) != @election.relieved { @lost = @lost_master(now) }
+  lost = @spell().lost_master(now, @settings.timeout)
+  if lost != @election.relieved { @lost = lost }
   @election.advance(now)
   if @election.role is :leader {
     if @servo.latest is some(latest) { @lost = latest.term.master }
     @missing = none
     @servo.take_over()
   }
+
+  @remember(before, now)
+}
+
+// What it's going by now.
+fn Recorder.spell(self) -> Spell {
+  source: Source = if @election.role is :leader {
+    :own(@own_term())
+  } else if @servo.latest is some(latest) {
+    :master(latest, @servo.is_settled())
+  } else {
+    :unknown
+  }
+
+  Spell { source, line: @line(), lost: @lost }
+}
+
+// This has to follow anything that may end a spell.
+fn Recorder.remember(edit self, before: Spell, now: Time) {
+  if before.term() != @spell().term() { @memory.add(before, now) }
+  if @has_time() { @memory.begin(now) }
+}
+
+// One that's taking up a time waits until it has, or a bad exchange would leave it to catch up with
+// itself.
+fn Recorder.has_time(self) -> Bool {
+  @election.role is :leader or (@election.seniority is :established and @servo.line is not none)
 }
 
 // Until the servo has settled, its line is left over from an earlier history. A recorder that has
-// never been read can run on that, but a jump mustn't be spent on it. One that's taking up a time
-// waits until it has, or a bad exchange would leave it to catch up with itself.
+// never been read can run on that, but a jump mustn't be spent on it.
 fn Recorder.can_start_clock(self) -> Bool {
-  if @election.role is :leader { return true }
-  if @election.seniority is not :established { return false }
-  if @was_told_to_jump {
-    @servo.is_settled() and not @awaits_new_time
-  } else {
-    @servo.line is not none
-  }
+  is_measured = @election.role is :leader or (@servo.is_settled() and not @awaits_new_time)
+  @has_time() and (is_measured or not @was_told_to_jump)
 }
 
 // Triggers keep to the time that they start on, so that mustn't be one which is about to be given
@@ -458,63 +495,36 @@ fn Recorder.can_start_triggers(self, now: Time) -> Bool {
 // The best estimate of the master's time. Until one has been measured, it's the counter.
 fn Recorder.line(self) -> Line { @servo.line else Line {} }
 
-// Says how good `time` is for `counter`. That may be ahead of `now` or behind it, and it's `now`
-// that decides whether a master is lost.
-fn Recorder.reading_of(self, time: Time, counter: Instant, now: Time) -> Reading {
-  lost_master = @lost_master(now)
-  if @election.role is :leader {
-    // Its followers get the line, which its clock may still be catching up with.
-    uncertainty = Ticks(min((round_to_tick(@line().time_at(counter)) - time).abs(), max_time))
-    status: Status = if uncertainty > @settings.tolerance {
-      :settling
-    } else if lost_master is none {
-      :leading
-    } else {
-      :standing_in
-    }
+// Says how good `time` is for a sample that's sensed at `sensed`. That may be ahead of `now` or
+// behind it, and it's `now` that decides whether the master of its spell is lost.
+fn Recorder.reading_of(self, spell: Spell, time: Time, sensed: Instant, now: Time) -> Reading {
+  lost_master = spell.lost_master(now, @settings.timeout)
+  var term = spell.term(), uncertainty = spell.uncertainty(time, sensed)
 
-    return Reading { time, uncertainty, term: @own_term(), status, lost_master }
+  // The master may have changed while the sample was in the filter.
+  if @memory.recall(sensed) is some(earlier) and earlier.term() != term {
+    uncertainty = max(uncertainty, earlier.uncertainty(time, sensed))
+    if earlier.term() is none { term = none }
   }
 
-  latest = @servo.latest
-    else return Reading { time, uncertainty: max_time, term: none, status: :settling, lost_master }
-
-  uncertainty = furthest(time, latest.bounds.earliest(counter), latest.bounds.latest(counter))
-  status: Status = if now - latest.at > @settings.timeout {
-    :holdover
-  } else if @servo.is_settled() and uncertainty <= @settings.tolerance {
-    :locked
-  } else {
-    :settling
+  is_close = uncertainty <= @settings.tolerance
+  status: Status = match spell.source {
+    _ if term is none => :settling
+    :own(_) if is_close => if lost_master is none { :leading } else { :standing_in }
+    :master(_, _) if spell.is_overdue(now, @settings.timeout) => :holdover
+    :master(_, is_settled) if is_settled and is_close => :locked
+    else => :settling
   }
 
-  Reading { time, uncertainty, term: latest.term, status, lost_master }
+  Reading { time, uncertainty, term, status, lost_master }
 }
 
-// This goes by exchanges and not by syncs, since a link can fail in just one direction.
-fn Recorder.lost_master(self, now: Time) -> ClockId? {
-  if @servo.latest is some(latest) and now - latest.at > @settings.timeout {
-    latest.term.master
-  } else {
-    @lost
-  }
-}
-
-// The distance to the further of two times, rounded up. No real time is more than `max_time` away.
-fn furthest(time: Time, earliest: FineTime, latest: FineTime) -> Ticks {
-  claim result == max_time
-    or (result * one >= time * one - earliest and result * one >= latest - time * one)
-
-  distance = max((fine(time) - earliest).abs(), (latest - fine(time)).abs())
-  Ticks(min((distance + one - 1) >> fraction_bits, max_time))
-}
-
-fn Recorder.act_on(edit self, progress: Progress, term: Term) -> Packet? {
+fn Recorder.act_on(edit self, progress: Progress, term: Term, now: Time) -> Packet? {
   match progress {
     :waiting => none
     :send_request(request) => request
     :finished(exchange) => {
-      last = @servo.latest
+      (before, last) = (@spell(), @servo.latest)
       if not @servo.add(term, exchange) { return none }
       if @servo.is_settled() { @awaits_new_time = false }
       if @lost == term.master or @lost == @election.relieved { @lost = none }
@@ -525,6 +535,7 @@ fn Recorder.act_on(edit self, progress: Progress, term: Term) -> Packet? {
         (@lost, @missing) = (none, none)
       }
 
+      @remember(before, now)
       none
     }
   }
@@ -598,7 +609,7 @@ internal spec fn Recorder.is_same_but_for_plan(self, other: Recorder) -> Bool {
 }
 
 internal spec fn Recorder.is_same_but_for_samples(self, other: Recorder) -> Bool {
-  @is_same_but_for_plan(Recorder { ..other, delay: @delay, clock: @clock })
+  @is_same_but_for_plan(Recorder { ..other, delay: @delay, clock: @clock, jumped_to: @jumped_to })
 }
 
 internal spec fn Recorder.filter_delay(self) -> FilterDelay { @delay }

@@ -255,7 +255,7 @@ test "a jump that's allowed before the new master has been measured isn't spent 
   pair.master = master_at(pair.now, boot: 1)
   early = each(1..=3)
   pair.exchange(early)
-  expect pair.follower.read(pair.now).term?.boot == 1
+  expect pair.follower.read(pair.now + 200).term?.boot == 1
 
   pair.follower.allow_jump()
   expect pair.follower.read(pair.now) fails :not_set
@@ -348,7 +348,7 @@ test "a lost master isn't back until one of its exchanges can be used" {
   _ = pair.follower.receive(pair.master.receive(request, pair.now) else panic("no reply"), pair.now)
   expect pair.follower.read(pair.now).lost_master == 1
   pair.exchange()
-  expect pair.follower.read(pair.now).lost_master is none
+  expect pair.follower.read(pair.now + 200).lost_master is none
 }
 
 test "a stand-in whose clock is still catching up with the time that it gives out says so" {

@@ -1,0 +1,98 @@
+// Remembers which master a recorder was going by, so that a sample which waited in a buffer is read
+// by the one that it was taken under.
+
+must not panic
+
+import ../packet { ClockId, Term }
+import ./clock { Line }
+import ./servo { Measurement, Span }
+import ./units { FineTime, Instant, Ticks, Time, fine, fraction_bits, max_time, one, round_to_tick }
+
+// A failover takes only a few, but one more for each stand-in that's tried on the way to the best.
+pub const max_spells = 64
+
+// Whose time a recorder goes by.
+pub type Source =
+  | unknown    // It has yet to measure the clock that it follows, or the spell has been forgotten.
+  | own(Term)  // It's the master.
+  | master(latest: Measurement, is_settled: Bool)
+
+// What a recorder knew, by the end of a stretch in which it went by one master.
+pub data Spell { source: Source = :unknown, line: Line = Line {}, lost: ClockId? = none }
+
+pub fn Spell.term(self) -> Term? {
+  match @source {
+    :unknown => none
+    :own(term) => term
+    :master(latest, _) => latest.term
+  }
+}
+
+// This goes by exchanges and not by syncs, since a link can fail in just one direction.
+pub fn Spell.is_overdue(self, now: Time, timeout: Span) -> Bool {
+  @source is :master(latest, _) and now - latest.at > timeout
+}
+
+pub fn Spell.lost_master(self, now: Time, timeout: Span) -> ClockId? {
+  if @is_overdue(now, timeout) { @term()?.master } else { @lost }
+}
+
+// How far from `time` the master's time can be at `counter`.
+pub fn Spell.uncertainty(self, time: Time, counter: Instant) -> Ticks {
+  match @source {
+    :unknown => max_time
+
+    // Its followers get the line, which its clock may still be catching up with.
+    :own(_) => Ticks(min((round_to_tick(@line.time_at(counter)) - time).abs(), max_time))
+    :master(latest, _) =>
+      furthest(time, latest.bounds.earliest(counter), latest.bounds.latest(counter))
+  }
+}
+
+// The distance to the further of two times, rounded up. No real time is more than `max_time` away.
+fn furthest(time: Time, earliest: FineTime, latest: FineTime) -> Ticks {
+  claim result == max_time
+    or (result * one >= time * one - earliest and result * one >= latest - time * one)
+
+  distance = max((fine(time) - earliest).abs(), (latest - fine(time)).abs())
+  Ticks(min((distance + one - 1) >> fraction_bits, max_time))
+}
+
+pub type Memory {
+  // When the recorder first had a time to give. It remembers nothing from before that.
+  pub readonly began: Time? = none,
+
+  // The spells that are over, newest first, and the counter at which each ended.
+  spells: [Spell; max_spells] = [Spell {}; max_spells],
+  ends: [Time; max_spells] = [0; max_spells],
+  count: Size = 0,
+} where count <= max_spells
+
+pub fn Memory.new() -> Memory { Memory {} }
+
+pub fn Memory.begin(edit self, now: Time) { @began = @began else now }
+
+// When the present spell began.
+pub fn Memory.last_change(self) -> Time {
+  if @count == 0 { @began else 0 } else { @ends[0] }
+}
+
+pub fn Memory.add(edit self, spell: Spell, end: Time) {
+  if @began is none or end <= @last_change() { return }
+  kept = min(@count, max_spells - 1)
+  @spells.copy_items(0, 1, kept)
+  @ends.copy_items(0, 1, kept)
+  @spells[0] = spell
+  @ends[0] = end
+
+  // Once one has been dropped, the oldest stands for all that's forgotten.
+  if @count == max_spells { @spells[kept] = Spell { line: @spells[kept].line } }
+  @count = kept + 1
+}
+
+// Returns none for a counter that's in the present spell, or from before the first.
+pub fn Memory.recall(self, counter: Instant) -> read Spell? {
+  if counter < try @began { return none }
+  later = @ends[..@count].find_where(end => end <= counter) else @count
+  if later == 0 { none } else { @spells[later - 1] }
+}
