@@ -79,6 +79,33 @@ test "a sample that waits through a handover keeps the time and term of its own 
   }
 }
 
+// Recorder 2 is unplugged from 10 s to 13 s, and its host takes a sample every 500 ms.
+fn after_outage(may_lead: Bool, lag: Int, seed: Int) -> Host {
+  var lab = Lab([1], [Host { id: 2, lag, period: 500 * millisecond }], seed)
+  lab.switch_on(2, may_lead: may_lead)
+  lab.run_to(10 * second)
+  lab.network.set_plugged_in(2, false)
+  lab.run_to(13 * second)
+  lab.network.set_plugged_in(2, true)
+  lab.run_to(30 * second)
+  lab.hosts[0]
+}
+
+test "an outage marks the samples that were taken in it, and no others" {
+  may_lead = each(false, true)
+  for taken, reading in after_outage(may_lead, each(3, 10) * second, each(0..3)).readings {
+    Reading { time, status, lost_master, .. } = reading
+    said = (status, reading.term?.master, lost_master)
+    expect time == taken
+    match taken / millisecond {
+      0..=10_500 | 15_000..=30_000 => expect said == (:locked, 1, none)
+      11_000..=12_500 if not may_lead => expect said == (:holdover, 1, 1)
+      12_500 => expect said == (:standing_in, 2, 1)
+      else => {}
+    }
+  }
+}
+
 test "after a long delay, the uncertainty covers the master that the sample was sensed under" {
   var lab = Lab([2, 3], [Host { id: 3 }], each(0..3))
   lab.network.set_delay(3, 3 * second)
