@@ -2,7 +2,7 @@
 // rank, then 2, 3 and 4, and each counter starts at 0.
 
 import random
-import ./clocksync { ClockId, NoReading, Plan, Rank, Rate, Reading, Settings, Time }
+import ./clocksync { ClockId, NoReading, Plan, Rank, Rate, Reading, Settings, Status, Time }
 import ./simulation { Drift, Instrument, Network, Switch }
 
 const second = 1_000_000_000
@@ -183,6 +183,18 @@ test "however late a sample is read, it has the term and time that it would have
   late = drawn_run(seed, lag)
   for taken, prompt in drawn_run(seed).readings {
     expect late.reading(taken).term == prompt.term and agree(late.reading(taken), prompt)
+  }
+}
+
+// Later exchanges may tell better whether the clock was within the tolerance, but nothing else.
+fn standing_of(reading: Reading) -> (Status, ClockId?) {
+  (if reading.status == :locked { :settling } else { reading.status }, reading.lost_master)
+}
+
+test "and it reports the loss and the role that it would have" (seed: u32, lag: Lag) {
+  late = drawn_run(seed, lag)
+  for taken, prompt in drawn_run(seed).readings {
+    expect standing_of(late.reading(taken)) == standing_of(prompt)
   }
 }
 
