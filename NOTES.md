@@ -15,7 +15,7 @@
 2. Timestamps from different exchanges are never paired, whatever is lost, repeated or reordered.
 3. Once my clock has locked, a later sample never gets an earlier time, through any handover or
    change of filter delay.
-4. A recorder that loses its master says so, and doesn't go on calling itself locked.
+4. A recorder that loses its master says so, and a sample that it took in holdover is never `locked`.
 5. However late a sample is read, and whatever the delay, its uncertainty covers the time of the
    master that its recorder was going by when it was sensed.
 6. Recorders that can hear each other end up following the best clock among them, even beside a

@@ -235,3 +235,38 @@ test "a sample from before the recorder had a time goes by its present master" {
   expect lab.network.read_sample(3, second).term?.master == 1
   expect lab.network.read_sample(3, 3 * second).term?.master == 2
 }
+
+test "a sample that's older than it remembers has no term, and the greatest uncertainty" {
+  var lab = Lab([1], [])
+  lab.switch_on(2, may_lead: false)
+  outages = each(31, 32, 33, 100)
+  for outage in 0..outages {
+    lab.run_to((5 + 4 * outage) * second)
+    lab.network.set_plugged_in(2, false)
+    lab.run_to((7 + 4 * outage) * second)
+    lab.network.set_plugged_in(2, true)
+  }
+
+  lab.run_to(lab.network.now + second)
+  oldest = lab.network.read_sample(2, 4 * second)
+  expect oldest.time == 4 * second and oldest.lost_master is none
+  if outages <= 32 {
+    expect oldest.status == :locked
+  } else {
+    expect (oldest.status, oldest.term, oldest.uncertainty) == (:settling, none, (1 << 62) - 1)
+  }
+
+  expect lab.network.read_sample(2, lab.network.now - 1_500 * millisecond).status == :holdover
+}
+
+test "it remembers enough for a failover among many recorders" {
+  var lab =
+    Lab(List.filled_by(200, i => u64(i + 1)), [Host { id: 200, lag: 10 * second }], each(0..3))
+  lab.run_to(6 * second)
+  lab.network.set_plugged_in(1, false)
+  lab.run_to(16 * second)
+  expect lab.network.elected(200) == 2
+  expect lab.hosts[0].readings.all((_, reading) => {
+    reading.status == :locked and reading.term?.master == 1 and reading.lost_master is none
+  })
+}

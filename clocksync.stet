@@ -462,8 +462,9 @@ fn Recorder.spell(self) -> Spell {
 
 // This has to follow anything that may end a spell.
 fn Recorder.remember(edit self, before: Spell, now: Time) {
-  if before.term() != @spell().term() { @memory.add(before, now) }
-  if @has_time() { @memory.begin(now) }
+  @memory.advance(now)
+  if not before.goes_on_in(@spell(), @memory.now, @settings.timeout) { @memory.add(before) }
+  if @has_time() { @memory.begin() }
 }
 
 // One that's taking up a time waits until it has, or a bad exchange would leave it to catch up with

@@ -173,7 +173,8 @@ test "a lost master is reported even if the host has stopped polling, until it's
 
   pair.now += 900_000
   pair.exchange()
-  expect pair.follower.read(pair.now) is Reading { status: :settling, lost_master: none, .. }
+  expect pair.follower.read(pair.now) is Reading { status: :holdover, lost_master: some(1), .. }
+  expect pair.follower.read(pair.now + 200) is Reading { status: :settling, lost_master: none, .. }
   pair.exchange(3)
   expect pair.follower.read(pair.now) is Reading { status: :locked, lost_master: none, .. }
 }

@@ -1,5 +1,5 @@
 // Remembers which master a recorder was going by, so that a sample which waited in a buffer is read
-// by the one that it was taken under.
+// by the one that it was taken under, and reports a loss as it would have then.
 
 must not panic
 
@@ -17,7 +17,8 @@ pub type Source =
   | own(Term)  // It's the master.
   | master(latest: Measurement, is_settled: Bool)
 
-// What a recorder knew, by the end of a stretch in which it went by one master.
+// What a recorder knew, by the end of a stretch in which it went by one master, and had the same
+// news of lost ones.
 pub data Spell { source: Source = :unknown, line: Line = Line {}, lost: ClockId? = none }
 
 pub fn Spell.term(self) -> Term? {
@@ -35,6 +36,13 @@ pub fn Spell.is_overdue(self, now: Time, timeout: Span) -> Bool {
 
 pub fn Spell.lost_master(self, now: Time, timeout: Span) -> ClockId? {
   if @is_overdue(now, timeout) { @term()?.master } else { @lost }
+}
+
+// Whether `next` can stand for this spell too, for every sample that has been taken up to `now`.
+pub fn Spell.goes_on_in(self, next: Spell, now: Time, timeout: Span) -> Bool {
+  next.term() == @term()
+    and next.lost == @lost
+    and (not @is_overdue(now, timeout) or next.source == @source)
 }
 
 // How far from `time` the master's time can be at `counter`.
@@ -62,6 +70,9 @@ pub type Memory {
   // When the recorder first had a time to give. It remembers nothing from before that.
   pub readonly began: Time? = none,
 
+  // The latest counter that it has been told of. A host may report a packet after a later one.
+  pub readonly now: Time = 0,
+
   // The spells that are over, newest first, and the counter at which each ended.
   spells: [Spell; max_spells] = [Spell {}; max_spells],
   ends: [Time; max_spells] = [0; max_spells],
@@ -70,20 +81,23 @@ pub type Memory {
 
 pub fn Memory.new() -> Memory { Memory {} }
 
-pub fn Memory.begin(edit self, now: Time) { @began = @began else now }
+pub fn Memory.advance(edit self, now: Time) { @now = max(@now, now) }
+
+pub fn Memory.begin(edit self) { @began = @began else @now }
 
 // When the present spell began.
 pub fn Memory.last_change(self) -> Time {
   if @count == 0 { @began else 0 } else { @ends[0] }
 }
 
-pub fn Memory.add(edit self, spell: Spell, end: Time) {
-  if @began is none or end <= @last_change() { return }
+// Takes a spell that has just ended. One that lasted no time has no samples.
+pub fn Memory.add(edit self, spell: Spell) {
+  if @began is none or @now <= @last_change() { return }
   kept = min(@count, max_spells - 1)
   @spells.copy_items(0, 1, kept)
   @ends.copy_items(0, 1, kept)
   @spells[0] = spell
-  @ends[0] = end
+  @ends[0] = @now
 
   // Once one has been dropped, the oldest stands for all that's forgotten.
   if @count == max_spells { @spells[kept] = Spell { line: @spells[kept].line } }
@@ -92,7 +106,7 @@ pub fn Memory.add(edit self, spell: Spell, end: Time) {
 
 // Returns none for a counter that's in the present spell, or from before the first.
 pub fn Memory.recall(self, counter: Instant) -> read Spell? {
-  if counter < try @began { return none }
+  if counter >= @last_change() or counter < try @began { return none }
   later = @ends[..@count].find_where(end => end <= counter) else @count
   if later == 0 { none } else { @spells[later - 1] }
 }

@@ -5,8 +5,13 @@ fn spell_of(number: Int) -> Spell {
 // Spell n lasts from 10 × n until the next, and the first is 1.
 fn after_spells(count: Int) -> Memory {
   var memory = Memory()
-  memory.begin(10)
-  for number in 1..=count { memory.add(spell_of(number), 10 * (number + 1)) }
+  memory.advance(10)
+  memory.begin()
+  for number in 1..=count {
+    memory.advance(10 * (number + 1))
+    memory.add(spell_of(number))
+  }
+
   memory
 }
 
@@ -26,6 +31,6 @@ test "a counter is in the spell that had begun by then, unless that's been forgo
 
 test "a spell in which no sample can have been taken takes no room" {
   var memory = after_spells(1)
-  for _ in 0..max_spells { memory.add(spell_of(2), 20) }
+  for _ in 0..max_spells { memory.add(spell_of(2)) }
   expect memory == after_spells(1)
 }
