@@ -11,6 +11,7 @@ must not panic
 
 import ./core/clock { Clock, Line, MasterLine }
 import ./core/election { Bid, Election, Role }
+import ./core/losses { Losses }
 import ./core/memory { Memory, Source, Spell }
 import ./core/pairing { Pairing, Progress }
 import ./core/plan as plans
@@ -173,10 +174,7 @@ pub type Recorder {
   // As a follower.
   pairing: Pairing,
   servo: Servo,
-  lost: ClockId? = none,
-
-  // The last word on a master that it has left for a worse one, until that's back or overdue.
-  missing: Measurement? = none,
+  losses: Losses = Losses(),
 
   // This is set from when it follows a new term until the servo next settles. Neither a late copy
   // from the old term nor the new one's silence brings the old time back.
@@ -312,14 +310,12 @@ pub fn Recorder.read(edit self, counter: Time) -> Reading fails NoReading {
 
   // A clock starts on its own counter only as the master.
   claim if succeeds and (old self).last_time() is none and @servo.line is none {
-    result.status is :leading | :standing_in
+    @election.role is :leader
   }
 
-  // The uncertainty reaches both of the servo's bounds.
+  // The uncertainty reaches both bounds on the time of the master that the sample was taken under.
   claim if succeeds
-      and @servo.latest is some(latest)
-      and result.term == latest.term
-      and @election.role is not :leader
+      and @spell_at(counter).source is :master(latest, _)
       and result.uncertainty < max_time {
     (result.time - result.uncertainty) * one <= latest.bounds.earliest(counter - @delay)
       and latest.bounds.latest(counter - @delay) <= (result.time + result.uncertainty) * one
@@ -330,7 +326,7 @@ pub fn Recorder.read(edit self, counter: Time) -> Reading fails NoReading {
     if @was_told_to_jump { @jumped_to = @memory.last_change() }
   }
 
-  line = @memory.recall(max(counter, @jumped_to))?.line else @line()
+  line = @spell_at(max(counter, @jumped_to)).line
   time = @clock.read(line, counter, @delay) catch refusal {
     match refusal {
       :counter_went_back => fail :counter_went_back
@@ -338,7 +334,7 @@ pub fn Recorder.read(edit self, counter: Time) -> Reading fails NoReading {
     }
   }
 
-  @reading_of(@memory.recall(counter) else @spell(), time, counter - @delay, counter)
+  @reading_of(@spell_at(counter), time, counter - @delay, counter)
 }
 
 // Lets the next reading and the next trigger jump straight to the master's time, forward or
@@ -429,18 +425,10 @@ pub fn Recorder.estimate(self, counter: Time) -> Estimate? {
 
 fn Recorder.advance(edit self, now: Time) {
   before = @spell()
-  if @missing is some(last) and now - last.at > @settings.timeout {
-    @lost = last.term.master
-    @missing = none
-  }
-
-  // A master that was relieved is only named until the next is reached, so it displaces no other.
-  lost = @spell().lost_master(now, @settings.timeout)
-  if lost != @election.relieved { @lost = lost }
+  @losses.advance(@servo.latest, @election.relieved, now, @settings.timeout)
   @election.advance(now)
   if @election.role is :leader {
-    if @servo.latest is some(latest) { @lost = latest.term.master }
-    @missing = none
+    @losses.stand_in(@servo.latest)
     @servo.take_over()
   }
 
@@ -449,22 +437,25 @@ fn Recorder.advance(edit self, now: Time) {
 
 // What it's going by now.
 fn Recorder.spell(self) -> Spell {
-  source: Source = if @election.role is :leader {
-    :own(@own_term())
-  } else if @servo.latest is some(latest) {
+  source: Source = if @servo.latest is some(latest) {
     :master(latest, @servo.is_settled())
+  } else if @election.role is :leader {
+    :own(@own_term())
   } else {
     :unknown
   }
 
-  Spell { source, line: @line(), lost: @lost }
+  Spell { source, line: @line(), lost: @losses.last }
+}
+
+// A counter from before it first had a time goes by the present spell.
+internal fn Recorder.spell_at(self, counter: Instant) -> Spell {
+  @memory.recall(counter) else @spell()
 }
 
 // This has to follow anything that may end a spell.
 fn Recorder.remember(edit self, before: Spell, now: Time) {
-  @memory.advance(now)
-  if not before.goes_on_in(@spell(), @memory.now, @settings.timeout) { @memory.add(before) }
-  if @has_time() { @memory.begin() }
+  @memory.note(before, @spell(), now, @settings.timeout, @has_time())
 }
 
 // One that's taking up a time waits until it has, or a bad exchange would leave it to catch up with
@@ -525,15 +516,14 @@ fn Recorder.act_on(edit self, progress: Progress, term: Term, now: Time) -> Pack
     :waiting => none
     :send_request(request) => request
     :finished(exchange) => {
-      (before, last) = (@spell(), @servo.latest)
+      before = @spell()
+      left = if @election.has_fallen_back() { @servo.latest } else { none }
       if not @servo.add(term, exchange) { return none }
       if @servo.is_settled() { @awaits_new_time = false }
-      if @lost == term.master or @lost == @election.relieved { @lost = none }
-      if @election.has_fallen_back() { @missing = @missing else last }
-      if @missing?.term.master == term.master { @missing = none }
+      @losses.reach(term.master, @election.relieved, left)
       if @election.measure(@servo.is_settled(), @servo.can_take_up(@settings.tolerance)) {
         @servo.take_up(exchange.request_left)
-        (@lost, @missing) = (none, none)
+        @losses = Losses()
       }
 
       @remember(before, now)
@@ -578,10 +568,12 @@ internal spec fn Recorder.is_measuring(self, master: ClockId) -> Bool {
 }
 
 internal spec fn Recorder.has_given_up(self, master: ClockId) -> Bool {
-  @servo.latest is none and @lost == master
+  @servo.latest is none and @losses.missing is none and @losses.last == master
 }
 
-internal spec fn Recorder.has_lost_nobody(self) -> Bool { @servo.latest is none and @lost is none }
+internal spec fn Recorder.has_lost_nobody(self) -> Bool {
+  @servo.latest is none and @losses == Losses()
+}
 
 internal spec fn Recorder.keeps_the_time(self) -> Bool {
   @election.may_lead and @election.seniority is :established
@@ -592,6 +584,15 @@ internal spec fn Recorder.role(self) -> Role { @election.role }
 internal spec fn Recorder.open_round(self) -> Pairing { @pairing }
 
 internal spec fn Recorder.control_loop(self) -> Servo { @servo }
+
+internal spec fn Recorder.past(self) -> Memory { @memory }
+
+// Whether a sample's term or its time comes from a spell that's over.
+internal spec fn Recorder.is_late(self, counter: Time) -> Bool {
+  @memory.recall(counter) is not none or @memory.recall(max(counter, @jumped_to)) is not none
+}
+
+internal spec fn Recorder.has_jumped_past(self, counter: Time) -> Bool { counter < @jumped_to }
 
 internal spec fn Recorder.is_settled_on(self, term: Term) -> Bool {
   @servo.is_measuring(term) and @servo.is_settled()
@@ -621,8 +622,6 @@ internal spec fn Recorder.sensed(self, counter: Time) -> Instant { counter - @de
 internal spec fn Recorder.plan_in_hand(self) -> Schedule? { @schedule }
 
 internal spec fn Recorder.interval(self) -> Int { @settings.interval }
-
-internal spec fn Recorder.own_id(self) -> ClockId { @election.own.id }
 
 internal spec fn Recorder.timeout(self) -> Int { @settings.timeout }
 

@@ -1,11 +1,11 @@
 // Laws about any series of calls. This file is only here for its proofs, and can't be imported.
 
 part laws/delay, laws/exactness, laws/handover, laws/master, laws/pairing, laws/silence
-part laws/triggers, laws/uncertainty
+part laws/buffer, laws/triggers, laws/uncertainty
 
 import ./clocksync {
-  ClockId, FilterDelay, NextTrigger, Packet, Plan, Rank, Reading, Recorder, Settings, Term, Ticks,
-  Time, Trigger,
+  ClockId, FilterDelay, NextTrigger, Packet, Plan, Rank, Reading, Recorder, Settings, Span, Term,
+  Ticks, Time, Trigger,
 }
 
 // How a recorder was started.
@@ -94,21 +94,23 @@ pub fn read_twice(edit recorder: Recorder, first: Time, calls: [Call], second: T
 }
 
 // If no exchange has begun for a timeout, a reading names the lost master, and calls itself neither
-// locked nor leading. That's so however often or seldom the host has polled.
+// locked nor leading. That's so however often or seldom the host has polled until `now`.
+// `read_late` covers what comes after it.
 pub fn read_after_silence(
   edit recorder: Recorder,
   master: ClockId,
   polls: [Time],
   now: Time,
 ) -> Bool {
-  proved require recorder.is_overdue(master, now)
+  proved require recorder.is_overdue(master, now), recorder.past().now <= now
 
   claim if succeeds { result }
 
   for time in polls {
     invariant recorder.is_overdue(master, now) or recorder.has_given_up(master)
+    invariant recorder.past().now <= now
 
-    _ = recorder.poll(time)
+    if time <= now { _ = recorder.poll(time) }
   }
 
   reading = recorder.read(now)
@@ -122,12 +124,17 @@ pub fn read_among_others(
   calls: [Call],
   now: Time,
 ) -> Bool {
-  proved require recorder.is_overdue(master, now)
+  proved require recorder.is_overdue(master, now), recorder.past().now <= now
 
   claim if succeeds { result }
 
   for call in calls {
     invariant recorder.is_overdue(master, now) or not recorder.is_measuring(master)
+    invariant if recorder.past().recall(now) is some(spell)
+        and spell.source is :master(latest, _)
+        and latest.term.master == master {
+      spell.is_overdue(now, Span(recorder.timeout()))
+    }
 
     if call is :receive(packet, _) | :sent(packet, _) and packet.round.term.master == master {
       continue

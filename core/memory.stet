@@ -29,9 +29,8 @@ pub fn Spell.term(self) -> Term? {
   }
 }
 
-// This goes by exchanges and not by syncs, since a link can fail in just one direction.
 pub fn Spell.is_overdue(self, now: Time, timeout: Span) -> Bool {
-  @source is :master(latest, _) and now - latest.at > timeout
+  @source is :master(latest, _) and latest.is_overdue(now, timeout)
 }
 
 pub fn Spell.lost_master(self, now: Time, timeout: Span) -> ClockId? {
@@ -39,7 +38,7 @@ pub fn Spell.lost_master(self, now: Time, timeout: Span) -> ClockId? {
 }
 
 // Whether `next` can stand for this spell too, for every sample that has been taken up to `now`.
-pub fn Spell.goes_on_in(self, next: Spell, now: Time, timeout: Span) -> Bool {
+fn Spell.goes_on_in(self, next: Spell, now: Time, timeout: Span) -> Bool {
   next.term() == @term()
     and next.lost == @lost
     and (not @is_overdue(now, timeout) or next.source == @source)
@@ -78,12 +77,39 @@ pub type Memory {
   ends: [Time; max_spells] = [0; max_spells],
   count: Size = 0,
 } where count <= max_spells
+  claim if @began is some(began) { began <= @now } else { @count == 0 }
+  claim if @count > 0 { @ends[0] <= @now }
 
 pub fn Memory.new() -> Memory { Memory {} }
 
-pub fn Memory.advance(edit self, now: Time) { @now = max(@now, now) }
+// Takes note of a step that led from one spell to another, or to the same.
+pub fn Memory.note(
+  edit self,
+  before: Spell,
+  after: Spell,
+  now: Time,
+  timeout: Span,
+  has_time: Bool,
+) {
+  claim @now == max(old @now, now)
+  claim if old @began is not none { @began == old @began }
 
-pub fn Memory.begin(edit self) { @began = @began else @now }
+  // Each counter up to now keeps its spell, or one that says the same of it, or is forgotten.
+  claim every counter: Instant {
+    if @recall(counter) is some(kept) {
+      kept == ((old self).recall(counter) else before) or kept.source is :unknown
+    } else {
+      (old self).recall(counter) is none
+        and if old @began is some(began) and began <= counter < @now {
+          before.goes_on_in(after, @now, timeout)
+        }
+    }
+  }
+
+  @now = max(@now, now)
+  if not before.goes_on_in(after, @now, timeout) { @add(before) }
+  if has_time { @began = @began else @now }
+}
 
 // When the present spell began.
 pub fn Memory.last_change(self) -> Time {
@@ -91,7 +117,18 @@ pub fn Memory.last_change(self) -> Time {
 }
 
 // Takes a spell that has just ended. One that lasted no time has no samples.
-pub fn Memory.add(edit self, spell: Spell) {
+fn Memory.add(edit self, spell: Spell) {
+  claim @began == old @began and @now == old @now
+
+  // The spell takes the counters that had none, up to now. The rest keep theirs, or are forgotten.
+  claim every counter: Instant {
+    if @recall(counter) is some(kept) {
+      kept == ((old self).recall(counter) else spell) or kept.source is :unknown
+    } else {
+      (old self).recall(counter) is none and not @has_passed(counter)
+    }
+  }
+
   if @began is none or @now <= @last_change() { return }
   kept = min(@count, max_spells - 1)
   @spells.copy_items(0, 1, kept)
@@ -102,11 +139,33 @@ pub fn Memory.add(edit self, spell: Spell) {
   // Once one has been dropped, the oldest stands for all that's forgotten.
   if @count == max_spells { @spells[kept] = Spell { line: @spells[kept].line } }
   @count = kept + 1
+  prove every i in 0..kept { @ends[i + 1] == (old @ends)[i] }
+  prove every counter: Instant {
+    if counter < @now {
+      @ended_after(counter) == min((old self).ended_after(counter), kept) + 1
+    }
+  } by {
+    spec (later, earlier) = (@ended_after(counter), (old self).ended_after(counter))
+    prove if counter < @now and earlier < kept { @ends[earlier + 1] <= counter }
+    prove if counter < @now and later <= kept { (old @ends)[later - 1] <= counter }
+  }
 }
 
 // Returns none for a counter that's in the present spell, or from before the first.
 pub fn Memory.recall(self, counter: Instant) -> read Spell? {
   if counter >= @last_change() or counter < try @began { return none }
-  later = @ends[..@count].find_where(end => end <= counter) else @count
-  if later == 0 { none } else { @spells[later - 1] }
+  @spells[@ended_after(counter) - 1]
+}
+
+// How many spells have ended since `counter`.
+fn Memory.ended_after(self, counter: Instant) -> Size {
+  claim result <= @count and every i in 0..result { counter < @ends[i] }
+  claim if result < @count { @ends[result] <= counter }
+
+  @ends[..@count].find_where(end => end <= counter) else @count
+}
+
+// Whether the recorder had a time at `counter`, and has been told of a later one.
+pub spec fn Memory.has_passed(self, counter: Instant) -> Bool {
+  @began is some(began) and began <= counter < @now
 }

@@ -5,11 +5,8 @@ fn spell_of(number: Int) -> Spell {
 // Spell n lasts from 10 × n until the next, and the first is 1.
 fn after_spells(count: Int) -> Memory {
   var memory = Memory()
-  memory.advance(10)
-  memory.begin()
-  for number in 1..=count {
-    memory.advance(10 * (number + 1))
-    memory.add(spell_of(number))
+  for number in 0..=count {
+    memory.note(spell_of(number), spell_of(number + 1), 10 * (number + 1), 1, has_time: true)
   }
 
   memory

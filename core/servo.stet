@@ -27,6 +27,9 @@ pub type Span = Int where 1 <= it <= 1 << 40
 // The latest word on a master. `at` is when the newest exchange's sync arrived.
 pub data Measurement { term: Term, at: Time, bounds: Bounds }
 
+// This goes by exchanges and not by syncs, since a link can fail in just one direction.
+pub fn Measurement.is_overdue(self, now: Time, timeout: Span) -> Bool { now - @at > timeout }
+
 type Sample {
   midpoint: Time = 0,
   offset: Int = 0,
@@ -111,6 +114,8 @@ pub fn Servo.add(edit self, term: Term, exchange: Exchange) -> Bool {
   } else {
     self == old self
   }
+
+  claim if result and old @latest is some(before) { exchange.sync.at >= before.at }
 
   // What it knows of a term stays true, whatever another term's exchanges say.
   claim every known: Term, truth: Truth {

@@ -4,6 +4,7 @@
 part of proved
 
 import ../clocksync { Estimate }
+import ../core/memory { Spell }
 import ../core/plan { is_sound }
 import ../core/units { Rounding, max_time }
 
@@ -41,7 +42,8 @@ spec fn is_exact(estimate: Estimate, link: IdealLink) -> Bool {
 // A clock that was already running on another time can't jump, so it has to catch up first. But the
 // reading after `allow_jump` always names a term, and is that term's time. A sample that was
 // sensed before one that has been read, as it can be once the delay is raised, gets that one's
-// time.
+// time. One from a spell that's over is as exact if the recorder was settled on the term then,
+// unless a jump has passed over it, and it names the term that it had.
 pub fn read_exactly(start: Start, term: Term, link: IdealLink, calls: [Call]) {
   proved require are_ideal(calls, term, link)
 
@@ -51,7 +53,7 @@ pub fn read_exactly(start: Start, term: Term, link: IdealLink, calls: [Call]) {
   for call in calls {
     invariant is_gathered(recorder.open_round(), start, calls)
     invariant recorder.control_loop().is_exact(term, link.offset, link.rounding)
-    invariant recorder.own_id() == start.rank.id
+    invariant if recorder.role() is :leader { recorder.control_loop().latest is none }
     invariant if recorder.is_settled_on(term) { has_settled }
     invariant if has_settled {
       recorder.control_loop().runs_on(term, link.offset, link.rounding)
@@ -59,8 +61,14 @@ pub fn read_exactly(start: Start, term: Term, link: IdealLink, calls: [Call]) {
 
     invariant recorder.was_last_read(previous)
     invariant if may_jump { previous is none and recorder.has_been_told_to_jump() }
+    invariant every counter: Instant {
+      if recorder.past().recall(counter) is some(spell) and was_settled(spell, term) {
+        is_on(spell.line, link)
+      }
+    }
 
     outcome = make(edit recorder, call)
+    prove recorder.control_loop().is_exact(term, link.offset, link.rounding) by { cases call }
     spec has_settled =
       recorder.is_settled_on(term) or (has_settled and recorder.control_loop().is_measuring(term))
     spec may_jump = may_jump or call is :allow_jump
@@ -69,16 +77,30 @@ pub fn read_exactly(start: Start, term: Term, link: IdealLink, calls: [Call]) {
       spec sensed = recorder.sensed(counter)
       spec is_held = previous is some((latest, _)) and sensed < latest
       spec error = (reading.time - sensed - link.offset).abs()
-      holds(proof_only(if reading.status is :locked and reading.term == term { has_settled }))
+      spec is_late = recorder.is_late(counter)
+      spec is_settled = if is_late {
+        was_settled(recorder.spell_at(counter), term)
+      } else {
+        has_settled
+      }
+
+      spec is_passed_over = is_late and recorder.has_jumped_past(counter)
+      holds(proof_only(if reading.status is :locked and reading.term == term { is_settled }))
       holds(proof_only(if is_held { previous is some((_, time)) and reading.time == time }))
-      holds(proof_only(if has_settled { is_held or error <= error_left(previous, sensed, link) }))
-      spec is_following = reading.term == term and term.master != start.rank.id
-      holds(proof_only(if may_jump { reading.term is not none }))
+      spec is_close = error <= error_left(previous, sensed, link)
+      holds(proof_only(if is_settled { is_held or is_passed_over or is_close }))
+      spec is_recent = not is_late and recorder.past().recall(sensed) is none
+      spec is_following = recorder.control_loop().is_measuring(term)
+      holds(proof_only(if may_jump and is_recent { reading.term is not none }))
       holds(proof_only(if may_jump and is_following { error <= link.rounding }))
       spec may_jump = false
       spec previous = if is_held { previous } else { (sensed, reading.time) }
     }
   }
+}
+
+spec fn was_settled(spell: Spell, term: Term) -> Bool {
+  spell.source is :master(latest, true) and latest.term == term
 }
 
 // A locked trigger's sample is sensed within a tick of its due time, if there's no gap to close.

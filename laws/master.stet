@@ -16,6 +16,13 @@ pub fn keep_one_time(start: Start, term: Term, calls: [Call]) {
     invariant recorder.is_in_order(start.rank.id) and recorder.terms() <= 1 + 2 * i
     invariant if recorder.time_in(term) is some(line) { time == line }
     invariant if time is not none { term.number <= recorder.terms() }
+    invariant every counter: Instant {
+      if recorder.past().recall(counter) is some(spell)
+          and spell.term() == term
+          and term.master == start.rank.id {
+        spell.source is :own(_) and time is some(line) and line == spell.line
+      }
+    }
 
     outcome = make(edit recorder, call)
     spec time = time else recorder.time_in(term)

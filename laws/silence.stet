@@ -13,6 +13,12 @@ pub fn lock_only_while_answered(start: Start, calls: [Call]) {
       was_answered(start, calls, latest.term, latest.at)
     }
 
+    invariant every counter: Instant {
+      if recorder.past().recall(counter)?.source is some(:master(latest, _)) {
+        was_answered(start, calls, latest.term, latest.at)
+      }
+    }
+
     if make(edit recorder, call) is :reading(reading) and reading.status is :locked {
       holds(
         proof_only(

@@ -135,5 +135,6 @@ pub fn ignore_plans(edit with_plan: Recorder, edit without: Recorder, call: Call
   outcome = make(edit with_plan, call)
   if call is :set_plan(_) | :cancel_plan | :ask(_) { return }
   other = make(edit without, call)
+  prove with_plan.past() == without.past() by { cases call }
   holds(proof_only(outcome == other))
 }

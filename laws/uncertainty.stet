@@ -6,8 +6,9 @@ part of proved
 import ../core/bounds { Truth, could_travel }
 import ../core/units { Instant, max_time, one }
 
-// `truth` is the time of the master of `term`. Nothing is assumed of how long a packet takes, of
-// which are lost or repeated, or of any other term's packets.
+// `truth` is the time of the master of `term`. That's the one that the answer names, or the one
+// that the recorder was going by when the sample was sensed. Nothing is assumed of how long a
+// packet takes, of which are lost or repeated, or of any other term's packets.
 pub fn read_honestly(start: Start, term: Term, truth: ProofOnly<Truth>, calls: [Call]) {
   proved require term.master != start.rank.id
   proved require truth.is_possible()
@@ -20,21 +21,35 @@ pub fn read_honestly(start: Start, term: Term, truth: ProofOnly<Truth>, calls: [
     invariant is_gathered(recorder.open_round(), start, calls)
     invariant recorder.control_loop().is_true(term, truth)
     invariant recorder.control_loop().allows_for(truth, start.settings.stamp_error)
+    invariant every counter: Instant {
+      if recorder.past().recall(counter)?.source is some(:own(own)) { own.master == start.rank.id }
+    }
+
+    invariant every counter: Instant {
+      if recorder.past().recall(counter)?.source is some(:master(latest, _))
+          and latest.term == term {
+        latest.bounds.holds(truth)
+      }
+    }
 
     outcome = make(edit recorder, call)
-    if outcome is :reading(Reading { time, uncertainty, term: its_term, .. }) and its_term == term {
-      holds(
-        proof_only(
-          call is :read(counter) and is_honest(time, uncertainty, truth, recorder.sensed(counter))
-        )
-      )
+    if call is :read(counter) and outcome is :reading(reading) {
+      spec sensed = recorder.sensed(counter)
+      spec is_under = reading.term == term or was_under(recorder, term, sensed)
+      holds(proof_only(if is_under { is_honest(reading.time, reading.uncertainty, truth, sensed) }))
     }
 
-    if outcome is :answer(:trigger(trigger)) and trigger.term == term {
+    if outcome is :answer(:trigger(trigger)) {
       spec sensed = recorder.sensed(trigger.counter)
-      holds(proof_only(is_honest(trigger.due, trigger.uncertainty, truth, sensed)))
+      spec is_under = trigger.term == term or was_under(recorder, term, sensed)
+      holds(proof_only(if is_under { is_honest(trigger.due, trigger.uncertainty, truth, sensed) }))
     }
   }
+}
+
+// `read_late` shows that this is the term that a reading would have had then.
+spec fn was_under(recorder: Recorder, term: Term, moment: Instant) -> Bool {
+  recorder.past().has_passed(moment) and recorder.spell_at(moment).term() == term
 }
 
 spec fn is_honest(time: Time, uncertainty: Ticks, truth: Truth, counter: Instant) -> Bool {
