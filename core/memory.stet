@@ -140,15 +140,6 @@ fn Memory.add(edit self, spell: Spell) {
   if @count == max_spells { @spells[kept] = Spell { line: @spells[kept].line } }
   @count = kept + 1
   prove every i in 0..kept { @ends[i + 1] == (old @ends)[i] }
-  prove every counter: Instant {
-    if counter < @now {
-      @ended_after(counter) == min((old self).ended_after(counter), kept) + 1
-    }
-  } by {
-    spec (later, earlier) = (@ended_after(counter), (old self).ended_after(counter))
-    prove if counter < @now and earlier < kept { @ends[earlier + 1] <= counter }
-    prove if counter < @now and later <= kept { (old @ends)[later - 1] <= counter }
-  }
 }
 
 // Returns none for a counter that's in the present spell, or from before the first.

@@ -14,14 +14,12 @@ pub fn read_late(edit recorder: Recorder, taken: Time, calls: [Call]) {
   for call in calls {
     invariant recorder.past().began is some(began) and began <= taken
     invariant recorder.timeout() == timeout
+
+    // The sample's spell says what it did at first, unless it has been forgotten.
     invariant says_the_same(recorder.spell_at(taken), at_first, taken, timeout)
       or recorder.past().recall(taken)?.source is some(:unknown)
 
     _ = make(edit recorder, call)
-    prove says_the_same(recorder.spell_at(taken), at_first, taken, timeout)
-        or recorder.past().recall(taken)?.source is some(:unknown) by {
-      cases call
-    }
   }
 
   late = recorder.read(taken)

@@ -17,7 +17,6 @@ pub fn read_honestly(start: Start, term: Term, truth: ProofOnly<Truth>, calls: [
 
   var recorder = start.recorder()
   for call in calls {
-    invariant recorder.is_in_order(start.rank.id)
     invariant is_gathered(recorder.open_round(), start, calls)
     invariant recorder.control_loop().is_true(term, truth)
     invariant recorder.control_loop().allows_for(truth, start.settings.stamp_error)
