@@ -1,21 +1,20 @@
 # Notes
 
 ## Open questions
-- **What should a reading give just after the filter delay is raised?** Its sample may have been
-  sensed before the last one that was read, so the time of sensing would break rule 3. Rule 3 wins:
-  such a reading repeats the last time, and its uncertainty covers the difference. It could be
-  refused instead, or be let go back.
-- **Should lowering the delay in the middle of a plan cost samples?** It does, since triggers move
-  at once, and those that would come no later than the last one are missed. Easing the change in at
-  500 ppm would miss none, but 500 µs would put a second's samples off their due times.
+- **What should a jump do to samples that are still in the buffer?** They should keep their own
+  master's time, but rule 13 says that a jump isn't spent on a time that's being replaced. Rule 13
+  wins: they get the present master's time, with their own term and an uncertainty that covers their
+  own master's. They could be refused instead.
 
 ## Rules that must always hold
 1. With equal path delays, no drift and switches that report their holding times exactly, my
-   recorder's offset is right to one tick, however long the packets sat in queues.
+   recorder's offset is right to one tick, however long the packets sat in queues, as long as
+   exchanges still finish.
 2. Timestamps from different exchanges are never paired, whatever is lost, repeated or reordered.
 3. Once my clock has locked, a later sample never gets an earlier time, through any handover or
    change of filter delay.
-4. A recorder that loses its master says so, and a sample that it took in holdover is never `locked`.
+4. A recorder that loses its master says so, and a sample that it took in holdover is never
+   `locked`.
 5. However late a sample is read, and whatever the delay, its uncertainty covers the time of the
    master that its recorder was going by when it was sensed.
 6. Recorders that can hear each other end up following the best clock among them, even beside a
@@ -44,13 +43,22 @@
     rule 8 gives way to rule 6 if a one-way queue stands for that whole history.
   - A master that has just been relieved may give triggers with no term and the greatest
     uncertainty, and its tally then shows this.
+  - Just after the filter delay is raised, a reading repeats the last time, by rule 3. Lowering it
+    in the middle of a plan costs the samples whose triggers would be too late.
+  - A plan's start can be missed if the estimate moves during a wait, or in a handover.
+  - A best clock that keeps restarting isn't passed over, and the wait for a full history has no
+    limit.
+  - A recorder doesn't say why it has no time.
+  - A lone master may lose its time to a better recorder whose link is slow to come up.
+  - A lost master isn't back if it returns as a follower, and a follower's own outage wipes out the
+    news of an earlier loss.
 - A recorder locks after four exchanges, which is half a second by default. One that finds no master
   gives no time, to its host or to others, until it has gone unbeaten for two timeouts.
 - One that outranks the master that it finds takes up its time over six exchanges. If that time
   isn't yet known to within its tolerance, it waits until it is, or until the history is full.
   Unless it has been read already, it gives no reading until then. It then names no lost master.
 - If a follower finishes no exchange for a timeout during a handover, it names the old master as
-  lost, but only until it reaches the new one.
+  lost, but only until it reaches the new one. It then names whom it did before.
 - A recorder has had a master once it has had four exchanges with a better one, or has taken up a
   worse one's time. It has had a follower once it has answered four rounds of one term.
 - A stand-in carries on its lost master's time and pace, so a failover causes no jump. But queues
@@ -74,8 +82,10 @@
 - Whether a reading is in holdover, and names a lost master, goes by when its sample was taken, so a
   long delay doesn't put off the news. A counter that's both less than the delay and earlier than
   the last one is refused as out of range.
-- A trigger's status and lost master are as of the asking. Its uncertainty is for when its sample is
-  sensed, by the delay at the asking.
+- A sample that's taken at the very tick of a change of master goes by the new one. One that was
+  sensed while its recorder had no term has none, even if it had one by the taking.
+- A trigger's term, status and lost master are as of the asking. Its uncertainty is for when its
+  sample is sensed, by the delay at the asking.
 - A sample that would be sensed before the counter read 0 is still triggered, though it can't be
   read.
 - Once a plan's triggers have begun, `wait` is as final as a trigger: none will come within that

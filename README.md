@@ -46,7 +46,7 @@ packets that it returns. [demo/host.stet](demo/host.stet) is the whole loop, rea
 | `poll(now)` | Returns a sync to send, if one is due. Call it a few times in each interval. |
 | `receive(packet, at)` | Takes a packet that arrived, and returns any answer. |
 | `sent(packet, at)` | Takes the time that a packet left, and returns any packet that must follow it. |
-| `read(counter)` | Returns the `Reading` for a sample. It fails with `:not_set` until there's a time to give. |
+| `read(counter)` | Returns the `Reading` for a sample. It fails with `:not_set` until there's a time to give. See [Reading late](#reading-late). |
 | `set_delay(ticks)` | Says how long before a sample is taken it's sensed. See [Filter delay](#filter-delay). |
 | `estimate(counter)`, `elected()` | Report the offset, drift and round trip, and who won the election. |
 | `allow_jump()` | Lets the next reading and the next trigger jump to the master's time, even backward. Use it between recordings. Until that time has been measured, both are `:not_set`. So it waits for a new or restarted master that the recorder follows, but not for one that has only gone silent. |
@@ -56,7 +56,9 @@ packets that it returns. [demo/host.stet](demo/host.stet) is the whole loop, rea
 
 `clocksync/packet` has `encode` and `decode` for the 64-byte frames, and `add_holding_time` for a
 switch. They refuse frames of version 1, so update a whole network together. Times are in ticks of
-any length, and the default `Settings` suit nanoseconds.
+any length, and the default `Settings` suit nanoseconds. Give every recorder the same `interval` and
+`timeout`. One whose master's syncs are further apart than its timeout is `:not_set` for good, and
+doesn't say why. So is one whose round trip is longer than the interval, even if switches correct.
 
 | A reading's status | Means |
 |-|-|
@@ -67,7 +69,9 @@ any length, and the default `Settings` suit nanoseconds.
 | `standing_in` | It's the master because it lost its own. It may just have been cut off. |
 
 Two readings can be compared if they have the same `term`, which names one spell of one master.
-`lost_master` names a master that was lost, even after another has taken over.
+`lost_master` names the last master that was lost, even after another has taken over, until it's
+back as master. That includes one that restarted and didn't come back, but not one that was
+relieved.
 
 The uncertainty is a worst case, and is usually far more than the real error, since no exchange
 can tell how its round trip was split between the two directions. It assumes that all oscillators,
@@ -80,6 +84,20 @@ can move apart, and multiply by the longest holdover that you need plus the hist
 seconds by default. For 50 ppb a second and a minute's holdover, that's 3,200 ppb. With the default
 of 1,000, such an oscillator left its uncertainty after 45 seconds. Triggers look an interval ahead,
 so add that too if you use them.
+
+## Reading late
+Samples can wait in a buffer, as long as they're read in order. Each gets the time and term of the
+master that its recorder had when it was taken. Its `lost_master`, and whether it's in `holdover`,
+`leading` or `standing_in`, are as they were then too.
+
+- **A recorder remembers its last 63 changes** of term or of lost master, in about 13 KB. An outage,
+  a failover or a handover takes a few, so that's ample for a host that's ten seconds behind through
+  one of them. A failover takes one more for each stand-in that's tried.
+- **A sample that's older than it remembers** is `settling`, with no term and the greatest
+  uncertainty, and names nobody.
+- **One from before it first had a time** goes by the master that it has at the reading.
+- **A jump goes to the present master's time,** so empty the buffer before `allow_jump`. Older
+  samples get that time too, and their uncertainty covers their own master's.
 
 ## Sampling together
 Give each recorder the same `Plan`: a start in the shared time, a count, and a `Rate` of S samples
@@ -120,10 +138,15 @@ fired. Import `Plan` and `Rate` beside `Rank`, and the first program can go on l
 | `not_set` | It has no time to go by yet. |
 | `no_plan` | It has no plan. |
 
-**To miss none, ask until the answer isn't a trigger, and again within an interval.** If your queue
-fills first, ask again before its last trigger fires, as [demo/host.stet](demo/host.stet) does. A
-trigger's counter is later than both `now` and the plan's last trigger. Samples for which that's too
-late are missed, so a recorder that joins late uses the others' numbers.
+**Ask until the answer isn't a trigger, and again within an interval.** After its first trigger, a
+plan then misses none. If your queue fills first, ask again before its last trigger fires, as
+[demo/host.stet](demo/host.stet) does. A trigger's counter is later than both `now` and the plan's
+last trigger. Samples for which that's too late are missed, so a recorder that joins late uses the
+others' numbers.
+
+**Until the first trigger, ask twice an interval.** A plan's start can be missed if the estimate
+moves during a `wait`, and asking more often makes that unlikely. A handover can cost a plan its
+start too, if the new master's time is out by more than the tolerance. The tally shows either.
 
 - **A plan's first trigger** goes by the best estimate of the master's time, even if readings are
   still catching up. So start a plan once the recorders agree on a master.
@@ -148,6 +171,8 @@ its counter. It's 0 at every start, so set it again after a restart.
 
 - **A reading's time and uncertainty** are for when its sample was sensed. Once there's a time to
   give, a counter that's less than the delay is refused as `:out_of_range`.
+- **If the master changed in between,** the time and term are still those of when it was taken, and
+  the uncertainty also covers the earlier master's time. So does a trigger's.
 - **A plan's due times** are when its samples are sensed, so triggers come later by the delay.
   Whether a sample is missed or waited for goes by the counter to trigger at.
 - **Other recorders don't notice,** even if it's the master's. Nor do estimates or the election.
@@ -207,6 +232,16 @@ that are joined, a master whose cable is put back, and a master that restarts wh
 lead. Nothing jumps unless its host allows it. So a clock that has been read on the other time is
 `settling` until its host calls `allow_jump`, or it has closed the gap at 1.8 seconds an hour.
 
+There are some smaller limits:
+- **A lone master loses its time** to a better recorder whose link takes about two seconds to come
+  up, since both have then led alone.
+- **A best clock that keeps restarting** every two seconds or so isn't passed over. If they all
+  started together, the others get no time.
+- **A lost master that returns as a follower** is still named as lost, and its stand-in is still
+  `standing_in`.
+- **Only the last loss is kept.** So a follower's own short outage wipes out its news of an earlier
+  one.
+
 ## How well it does
 In test/long_run.stet, 64 recorders run for ten minutes on switches that are 50 to 70% busy. The
 worst error is about 20 ns through switches that correct, and 7 µs behind one that doesn't.
@@ -220,6 +255,7 @@ comes back at 500 ppm.
 A newcomer waits out such a queue for those same 3.5 seconds. If it lasts longer, the best clock
 takes over anyway, so its time is off by half of the wait, and everyone's with it. Lost packets only
 slow a handover. It takes about three seconds if a switch drops 20%, and often more than ten at 30%.
+That wait has no limit. If the network can't meet the tolerance either, it can take many minutes.
 
 On one x86-64 core, a reading takes about 30 ns, a trigger 100 ns however many were missed, a whole
 exchange 1.5 µs, and a switch's update 2 ns. To time them, run
@@ -237,25 +273,34 @@ their holding times exactly.
 **Readings**
 - **On an ideal link, the estimate's offset and the readings are exact,** from when the recorder
   locks until it leaves that term. If rounding makes some packets measure a tick longer than the
-  rest, they're within one tick. There are two exceptions, since readings don't jump:
+  rest, they're within one tick. So is a sample that's read after a change, if the recorder was
+  settled on that term and no jump has passed over it. There are two exceptions, since readings
+  don't jump:
   - A clock that was running on another time first loses its error, by a tick for each whole 2,001
     between readings. The reading after `allow_jump` has none.
   - After the delay is raised, a sample that was sensed before one already read gets that one's
     time.
 - **A reading is never earlier than the one before,** unless the host calls `allow_jump`. The clock
-  that gives them keeps within 0.1% of the counter's pace, give or take a tick.
+  that gives them keeps within 0.1% of the counter's pace, give or take a tick. That a jump waits
+  for a new or restarted master is only tested.
 - **The master's time is within the uncertainty of a follower's reading,** however long packets
-  wait, and whichever are lost, repeated or reordered. That the uncertainty is tight is only tested.
-  The proof assumes two things:
+  wait, and whichever are lost, repeated or reordered. That goes for the master that it names, and
+  for the one that the recorder was following when the sample was sensed. It's only tested that the
+  uncertainty is tight, and that it covers a recorder's own time if it stopped leading while the
+  sample was in the filter. The proof assumes two things:
   - No packet arrives before it could have, to within `stamp_error` and 0.1% of its correction.
   - The drift from the master is within 1,000 ppm, and changes by no more than `wander` in the whole
     term. Drift that slowly goes further, as when an oscillator warms, is only tested.
 - **A recorder that loses its master says so.** After a timeout of hearing nothing, a reading names
   the lost master, and is neither `locked` nor `leading`. That it still names it once it hears other
-  clocks is only tested.
+  clocks is only tested, and so is naming a master that restarted.
 - **A reading is only `locked` if the master has answered,** for a sync that arrived no more than a
-  timeout before the sample was taken. That sync may have come after the sample, so one that's taken
-  while the master is lost can be `locked` if it's read once the master is back.
+  timeout before the sample was taken, or later.
+- **A sample that's read late keeps the term, the lost master and the holdover** that a reading at
+  once would have given it, or else it's `settling` with no term and the greatest uncertainty.
+  That's for samples from when the recorder first had a time, and a reading that had no term only
+  keeps its lost master. How much a recorder remembers, and that `leading` and `standing_in` are
+  kept, are only tested.
 
 **Masters and the election**
 - **A master keeps one time through its term,** and its own readings are within their uncertainty
@@ -277,8 +322,8 @@ soon, and that its recorders' readings then agree, are only tested.
 
 **Plans**
 - **Each of a plan's samples is given once or counted as missed once,** in order, with the right due
-  time, and at counters that always rise. The tally agrees with the triggers, and has every sample
-  once the plan is finished.
+  time, and at counters that always rise. The tally agrees with the triggers, their term included,
+  and has every sample once the plan is finished.
 - **After its first trigger, a plan carries on and never jumps,** until `allow_jump`. From one
   sample's sensing to the next's, the due time advances within 0.1% of the counter's advance, give
   or take two ticks. That a gap closes at 500 ppm is only tested.
@@ -314,6 +359,6 @@ tested on simulated networks that lose, repeat and reorder packets, with pulled 
 changing drift and queues that stand in one direction. test/failover.stet unplugs a master 2,400
 times, just when its pace is worst known, and test/random_networks.stet draws 1,000 whole networks
 and their mishaps, with a plan running. test/handovers.stet draws 500 more, whose recorders start,
-restart and turn deaf in bursts, and holds every reading to the network's time. Triggers are also
-tested against a slow model. Nothing is proved of the simulator, and nothing has run on real
-hardware.
+restart and turn deaf in bursts, and holds every reading to the network's time. buffer.tests holds
+late and delayed readings to prompt ones, on drawn networks. Triggers are also tested against a slow
+model. Nothing is proved of the simulator, and nothing has run on real hardware.

@@ -75,11 +75,12 @@ pub data Reading {
   time: Time,
 
   // The time of `term`'s master was within this many ticks of `time`. So two readings of one moment
-  // and the same term differ by at most the sum of their uncertainties.
+  // and the same term differ by at most the sum of their uncertainties. If there was another master
+  // when the sample was sensed, that one's time was within it too.
   uncertainty: Ticks,
 
-  // Is none if a recorder has stopped leading, and has yet to measure the clock that beat it. The
-  // uncertainty is then the greatest that there is.
+  // Is none if a recorder had stopped leading, and had yet to measure the clock that beat it, or if
+  // the sample is older than it remembers. The uncertainty is then the greatest that there is.
   term: Term?,
   status: Status,
 
@@ -120,7 +121,7 @@ pub data Trigger {
 
 pub type NextTrigger =
   | trigger(Trigger)
-  | wait      // It's more than an interval ahead, so ask again within one.
+  | wait      // It's more than an interval ahead, so ask again within one, or half at the start.
   | finished  // No sample is left.
   | not_set   // There's no time to go by yet.
   | no_plan
@@ -293,8 +294,9 @@ pub fn Recorder.set_delay(edit self, delay: FilterDelay) {
 }
 
 // Takes the counter's reading as a sample was taken, and returns the master's time as it was
-// sensed. The readings have to be in order, but may lag behind those given to the other methods.
-// One that's less than the delay is `:out_of_range`.
+// sensed. The readings have to be in order, but may lag behind those given to the other methods,
+// and each goes by the master that the recorder had then. One that's less than the delay is
+// `:out_of_range`.
 pub fn Recorder.read(edit self, counter: Time) -> Reading fails NoReading {
   claim never allocates
   claim if succeeds {
@@ -367,8 +369,9 @@ pub fn Recorder.cancel_plan(edit self) {
   @schedule = none
 }
 
-// Takes the counter's present reading, and returns the plan's next trigger. To miss none, call it
-// until it returns something else, and again within an interval.
+// Takes the counter's present reading, and returns the plan's next trigger. Call it until it
+// returns something else, and again within an interval. Until the first trigger, ask twice an
+// interval, since a plan's start can be missed if the estimate moves during a wait.
 pub fn Recorder.next_trigger(edit self, now: Time) -> NextTrigger {
   claim never allocates
   claim @is_same_but_for_plan(old self)
