@@ -492,7 +492,13 @@ fn Recorder.line(self) -> Line { @servo.line else Line {} }
 
 // Says how good `time` is for a sample that's sensed at `sensed`. That may be ahead of `now` or
 // behind it, and it's `now` that decides whether the master of its spell is lost.
-fn Recorder.reading_of(self, spell: Spell, time: Time, sensed: Instant, now: Time) -> Reading {
+inline fn Recorder.reading_of(
+  self,
+  spell: Spell,
+  time: Time,
+  sensed: Instant,
+  now: Time,
+) -> Reading {
   lost_master = spell.lost_master(now, @settings.timeout)
   var term = spell.term(), uncertainty = spell.uncertainty(time, sensed)
 
