@@ -1,4 +1,4 @@
-// Rule 11: one recorder's filter delay changes nothing that another recorder gives.
+// Rule 10: one recorder's filter delay changes nothing that another recorder gives.
 
 part of proved
 

@@ -1,5 +1,5 @@
-// Rules 1 and 10: with equal path delays, no drift and correcting switches, the offset is exact,
-// and so are the triggers.
+// Rule 1: with equal path delays, no drift and correcting switches, the offset is exact, and so are
+// the readings and the triggers.
 
 part of proved
 

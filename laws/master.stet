@@ -1,4 +1,4 @@
-// What a master gives out. This is the other half of rules 2, 5 and 10.
+// What a master gives out. This is the other half of rules 1, 2 and 5.
 
 part of proved
 

@@ -1,5 +1,5 @@
-// Rules 5 and 10: when a sample is sensed, the master's time is never further from its reading, or
-// from its trigger's due time, than its uncertainty.
+// Rule 5: when a sample is sensed, the master's time is never further from its reading, or from its
+// trigger's due time, than its uncertainty.
 
 part of proved
 
