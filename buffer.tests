@@ -270,3 +270,27 @@ test "it remembers enough for a failover among many recorders" {
     reading.status == :locked and reading.term?.master == 1 and reading.lost_master is none
   })
 }
+
+test "a host's first readings can be very late, and the oldest are then less certain" {
+  var lab = Lab([1, 2], [])
+  lab.run_to(60 * second)
+  term = lab.network.read(1).term
+  oldest = lab.network.read_sample(2, 30 * second)
+  expect oldest is Reading { time: 30_000_000_000, status: :settling, lost_master: none, .. }
+  expect oldest.term == term and 100_000 <= oldest.uncertainty <= 1_000_000
+  newer = lab.network.read_sample(2, 50 * second)
+  expect newer is Reading { time: 50_000_000_000, status: :locked, lost_master: none, .. }
+  expect newer.term == term and term?.master == 1
+}
+
+test "a relieved master that was never read gives its own samples once it has measured the next" {
+  var lab = Lab([2], [])
+  lab.run_to(8 * second)
+  lab.switch_on(1)
+  lab.run_to(8_950 * millisecond)
+  expect lab.network.read_sample(2, 5 * second) fails NoReading.not_set
+  lab.run_to(10 * second)
+  reading = lab.network.read_sample(2, 5 * second)
+  expect reading is Reading { time: 5_000_000_000, uncertainty: 0, status: :leading, .. }
+  expect reading.term?.master == 2
+}

@@ -441,3 +441,49 @@ test "a jump goes on waiting if the restarted master goes silent too" {
   lab.network.allow_jump(2)
   expect lab.read(2) fails NoReading.not_set
 }
+
+test "a follower's own outage wipes out its news of an earlier loss, but not the stand-in's" {
+  var lab = Lab([1, 2], 0)
+  lab.switch_on(Instrument { ..instrument(3), settings: Settings { may_lead: false } })
+  lab.run_to(10 * second)
+  lab.network.set_plugged_in(1, false)
+  lab.run_to(20 * second)
+  expect lab.read(2).lost_master == 1 and lab.read(3).lost_master == 1
+
+  lab.network.set_plugged_in(3, false)
+  lab.run_to(22 * second)
+  expect lab.read(3) is Reading { status: :holdover, lost_master: some(2), .. }
+  lab.network.set_plugged_in(3, true)
+  lab.run_to(30 * second)
+  expect lab.is_locked_to(2, 3) and lab.read(3).lost_master is none
+  expect lab.read(2) is Reading { status: :standing_in, lost_master: some(1), .. }
+}
+
+// Recorder 2 has led alone for a minute when 1 is switched on. They meet once 1's link is up.
+fn with_slow_link(link_up: Int) -> Lab {
+  var lab = Lab([2], 0)
+  lab.run_to(60 * second)
+  lab.switch_on(instrument(1))
+  lab.network.set_plugged_in(1, false)
+  lab.run_to(60 * second + link_up)
+  lab.network.set_plugged_in(1, true)
+  lab.run_to(70 * second)
+  lab
+}
+
+test "a lone master keeps its time if a better recorder's link comes up soon" {
+  var lab = with_slow_link(500 * millisecond)
+  lab.expect_all_with_1()
+  expect lab.read(1).time == 70 * second and lab.read(2).time == 70 * second
+}
+
+test "a lone master loses its time to a better recorder whose link is slow to come up" {
+  var lab = with_slow_link(3 * second)
+  (best, beaten) = (lab.read(1), lab.read(2))
+  expect best.status == :leading and best.time == 10 * second
+  expect beaten.status == :settling and beaten.term == best.term
+  expect 69_990 * millisecond <= beaten.time <= 70 * second
+
+  lab.network.allow_jump(2)
+  expect lab.read(2) is Reading { time: 10_000_000_000, status: :locked, .. }
+}

@@ -1,7 +1,9 @@
 // Recorders that sample together. Recorder 1 has the best rank, then 2, then 3. Its counter starts
 // at 0 and has no drift, so the shared time is true time.
 
-import ./clocksync { ClockId, NextTrigger, NoReading, Plan, Rank, Rate, Reading, Tally, Trigger }
+import ./clocksync {
+  ClockId, NextTrigger, NoReading, Plan, Rank, Rate, Reading, Settings, Tally, Trigger,
+}
 import ./simulation { Firing, Instrument, Network, Switch }
 
 const second = 1_000_000_000
@@ -424,4 +426,20 @@ test "one recorder's delay changes nothing that the others give, through a failo
       if id != delayed { expect given == (plain.read(id), ask(edit plain, id)) }
     }
   }
+}
+
+test "a recorder never has a time if its master's syncs are further apart than its timeout" {
+  var network = Network(Switch { load: 60 })
+  slow = Settings { interval: 2 * second, timeout: 8 * second }
+  network.add_recorder(network.root(), Instrument { ..instrument(1), settings: slow })
+  follower = Instrument { ..instrument(2), settings: Settings { may_lead: false } }
+  network.add_recorder(network.root(), follower)
+  network.set_plan(2, Plan { start: 0, count: 1_000, rate: Rate { samples: 1, ticks: second } })
+  while network.now < 60 * second {
+    network.run(10 * millisecond)
+    expect network.read(2) fails NoReading.not_set
+    expect network.next_trigger(2) == :not_set
+  }
+
+  expect network.read(1).status == :leading
 }
