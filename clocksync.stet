@@ -11,6 +11,7 @@ must not panic
 
 import ./core/clock { Clock, Line, MasterLine }
 import ./core/election { Bid, Election, Role }
+import ./core/jump { Jump, Target, must_wait }
 import ./core/losses { Losses }
 import ./core/memory { Memory, Source, Spell }
 import ./core/pairing { Pairing, Progress }
@@ -149,37 +150,24 @@ pub data Estimate {
   round_trip: Int,  // The shortest recent one, without the holding times that switches reported.
 }
 
-// What has become of the last jump that was allowed for triggers.
-type Jump =
-  | unmeasured  // They have yet to have a measured time to jump to.
-  | ready       // They've had one, but no sample has come due.
-  | spent
-
 pub type Recorder {
   settings: Settings,
   boot: u32,
   election: Election,
   delay: FilterDelay = 0,
-  clock: Clock = Clock(),
-  was_told_to_jump: Bool = false,
+  jump: Jump = Jump(),
 
-  // For samples that are read late. The last jump was to the time of the spell that began at
-  // `jumped_to`, and the clock never goes back to an earlier one's.
+  // For readings, which may be made late.
+  clock: Clock = Clock(),
   memory: Memory = Memory(),
-  jumped_to: Time = 0,
 
   // For triggers.
   schedule: Schedule? = none,
-  trigger_jump: Jump = :spent,
 
   // As a follower.
   pairing: Pairing,
   servo: Servo,
   losses: Losses = Losses(),
-
-  // This is set from when it follows a new term until the servo next settles. Neither a late copy
-  // from the old term nor the new one's silence brings the old time back.
-  awaits_new_time: Bool = false,
 
   // As a master.
   sequence: u64 = 0,
@@ -257,7 +245,7 @@ pub fn Recorder.receive(edit self, incoming: Packet, at: Time) -> Packet? {
       }
 
       term = incoming.round.term
-      if @follows(term) and @servo.latest?.term != term { @awaits_new_time = true }
+      if @follows(term) and @servo.latest?.term != term { @jump.note_new_term() }
     }
     :reply(_, _, _) => {}
   }
@@ -324,11 +312,11 @@ pub fn Recorder.read(edit self, counter: Time) -> Reading fails NoReading {
   }
 
   if @clock.last is none {
-    if not @can_start_clock() { fail :not_set }
-    if @was_told_to_jump { @jumped_to = @memory.last_change() }
+    if not @can_start_readings() { fail :not_set }
+    @jump.aim_readings(@memory.last_change())
   }
 
-  line = @spell_at(max(counter, @jumped_to)).line
+  line = @spell_at(max(counter, @jump.landed_at)).line
   time = @clock.read(line, counter, @delay) catch refusal {
     match refusal {
       :counter_went_back => fail :counter_went_back
@@ -336,6 +324,7 @@ pub fn Recorder.read(edit self, counter: Time) -> Reading fails NoReading {
     }
   }
 
+  @jump.note_reading()
   @reading_of(@spell_at(counter), time, counter - @delay, counter)
 }
 
@@ -344,9 +333,10 @@ pub fn Recorder.read(edit self, counter: Time) -> Reading fails NoReading {
 // 500 ppm. As at the start, both are `:not_set` until that time has been measured. So they wait for
 // any new or restarted master that the recorder has begun to follow.
 pub fn Recorder.allow_jump(edit self) {
+  @jump.allow()
+
+  // The readings' clock and the triggers' both start afresh, as soon as the jump needn't wait.
   @clock = Clock()
-  @was_told_to_jump = true
-  @trigger_jump = :unmeasured
   if edit @schedule is some(schedule) { schedule.allow_jump() }
 }
 
@@ -358,9 +348,7 @@ pub fn Recorder.set_plan(edit self, plan: Plan) fails BadPlan {
   claim @is_same_but_for_plan(old self)
 
   @schedule = Schedule(plan)
-
-  // A reading since `allow_jump` shows that the time has been measured.
-  if @clock.last is not none { @trigger_jump = :spent }
+  @jump.note_new_plan()
 }
 
 pub fn Recorder.cancel_plan(edit self) {
@@ -387,7 +375,7 @@ pub fn Recorder.next_trigger(edit self, now: Time) -> NextTrigger {
   edit schedule = @schedule else never
   next = schedule.advance(line, now, @settings.interval, @delay)
   is_waiting = next is none and not schedule.is_finished()
-  @trigger_jump = if is_waiting and @trigger_jump is not :spent { :ready } else { :spent }
+  @jump.note_asking(is_waiting)
   slot = next else return if is_waiting { :wait } else { :finished }
   Slot { number, due, counter, missed, .. } = slot
   Reading { uncertainty, term, status, lost_master, .. } =
@@ -461,30 +449,37 @@ fn Recorder.remember(edit self, before: Spell, now: Time) {
   @memory.note(before, @spell(), now, @settings.timeout, @has_time())
 }
 
-// One that's taking up a time waits until it has, or a bad exchange would leave it to catch up with
-// itself.
+fn Recorder.can_start_readings(self) -> Bool {
+  @has_time() and not must_wait(@jump.readings, @jump_target())
+}
+
+fn Recorder.can_start_triggers(self, now: Time) -> Bool {
+  @has_time_for_plan(now) and not must_wait(@jump.triggers, @jump_target())
+}
+
+fn Recorder.jump_target(self) -> Target {
+  @jump.target(@election.role is :leader, @servo.is_settled())
+}
+
+// A recorder that's taking up a time has none until it has done so, or a bad exchange would leave
+// it to catch up with itself.
 fn Recorder.has_time(self) -> Bool {
   @election.role is :leader or (@election.seniority is :established and @servo.line is not none)
 }
 
-// Until the servo has settled, its line is left over from an earlier history. A recorder that has
-// never been read can run on that, but a jump mustn't be spent on it.
-fn Recorder.can_start_clock(self) -> Bool {
-  is_measured = @election.role is :leader or (@servo.is_settled() and not @awaits_new_time)
-  @has_time() and (is_measured or not @was_told_to_jump)
+// A plan keeps to the time that it starts on, so that mustn't be one which is about to be given up.
+// But a handover keeps the time and shouldn't cost a plan its first samples, so a time that has
+// been shared will do until an exchange shows it to be wrong.
+fn Recorder.has_time_for_plan(self, now: Time) -> Bool {
+  @election.role is :leader or (@election.seniority is :established and not @is_line_refuted(now))
 }
 
-// Triggers keep to the time that they start on, so that mustn't be one which is about to be given
-// up. But a handover keeps the time, and shouldn't cost a plan its first samples.
-fn Recorder.can_start_triggers(self, now: Time) -> Bool {
-  if @election.role is :leader { return true }
-  if @election.seniority is not :established { return false }
-  if @awaits_new_time and @trigger_jump is not :spent { return false }
-  if @servo.is_settled() { return true }
-  if @trigger_jump is :unmeasured { return false }
-  Measurement { bounds, .. } = @servo.latest else return true
-  margin = fine(@settings.tolerance)
-  bounds.earliest(now) - margin <= @line().time_at(now) <= bounds.latest(now) + margin
+// Whether exchanges that have yet to settle show the old line to be out by more than the tolerance.
+fn Recorder.is_line_refuted(self, now: Time) -> Bool {
+  if @servo.is_settled() { return false }
+  Measurement { bounds, .. } = @servo.latest else return false
+  (time, margin) = (@line().time_at(now), fine(@settings.tolerance))
+  time < bounds.earliest(now) - margin or time > bounds.latest(now) + margin
 }
 
 // The best estimate of the master's time. Until one has been measured, it's the counter.
@@ -528,7 +523,7 @@ fn Recorder.act_on(edit self, progress: Progress, term: Term, now: Time) -> Pack
       before = @spell()
       left = if @election.has_fallen_back() { @servo.latest } else { none }
       if not @servo.add(term, exchange) { return none }
-      if @servo.is_settled() { @awaits_new_time = false }
+      if @servo.is_settled() { @jump.note_settled() }
       @losses.reach(term.master, @election.relieved, left)
       if @election.measure(@servo.is_settled(), @servo.can_take_up(@settings.tolerance)) {
         @servo.take_up(exchange.request_left)
@@ -598,10 +593,10 @@ internal spec fn Recorder.past(self) -> Memory { @memory }
 
 // Whether a sample's term or its time comes from a spell that's over.
 internal spec fn Recorder.is_late(self, counter: Time) -> Bool {
-  @memory.recall(counter) is not none or @memory.recall(max(counter, @jumped_to)) is not none
+  @memory.recall(counter) is not none or @memory.recall(max(counter, @jump.landed_at)) is not none
 }
 
-internal spec fn Recorder.has_jumped_past(self, counter: Time) -> Bool { counter < @jumped_to }
+internal spec fn Recorder.has_jumped_past(self, counter: Time) -> Bool { counter < @jump.landed_at }
 
 internal spec fn Recorder.is_settled_on(self, term: Term) -> Bool {
   @servo.is_measuring(term) and @servo.is_settled()
@@ -613,14 +608,16 @@ internal spec fn Recorder.was_last_read(self, reading: (Int, Time)?) -> Bool {
   @clock.last is some(mark) and mark.counter == counter and mark.tick() == time
 }
 
-internal spec fn Recorder.has_been_told_to_jump(self) -> Bool { @was_told_to_jump }
+internal spec fn Recorder.may_next_reading_jump(self) -> Bool { @jump.readings is :pending }
 
 internal spec fn Recorder.is_same_but_for_plan(self, other: Recorder) -> Bool {
-  self == Recorder { ..other, schedule: @schedule, trigger_jump: @trigger_jump }
+  self == Recorder { ..other, schedule: @schedule, jump: @jump }
+    and @jump.is_same_but_for_triggers(other.jump)
 }
 
 internal spec fn Recorder.is_same_but_for_samples(self, other: Recorder) -> Bool {
-  @is_same_but_for_plan(Recorder { ..other, delay: @delay, clock: @clock, jumped_to: @jumped_to })
+  self == Recorder { ..other, delay: @delay, clock: @clock, schedule: @schedule, jump: @jump }
+    and @jump.has_same_news(other.jump)
 }
 
 internal spec fn Recorder.filter_delay(self) -> FilterDelay { @delay }

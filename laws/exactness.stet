@@ -60,7 +60,7 @@ pub fn read_exactly(start: Start, term: Term, link: IdealLink, calls: [Call]) {
     }
 
     invariant recorder.was_last_read(previous)
-    invariant if may_jump { previous is none and recorder.has_been_told_to_jump() }
+    invariant if may_jump { previous is none and recorder.may_next_reading_jump() }
     invariant every counter: Instant {
       if recorder.past().recall(counter) is some(spell) and was_settled(spell, term) {
         is_on(spell.line, link)
