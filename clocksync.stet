@@ -11,8 +11,9 @@ must not panic
 
 import ./core/clock { Clock, Line, MasterLine }
 import ./core/election { Bid, Election, Role }
+import ./core/exchange { Exchange }
 import ./core/jump { Jump, Target, must_wait }
-import ./core/losses { Losses }
+import ./core/losses { Losses, lost_master_in }
 import ./core/memory { Memory, Source, Spell }
 import ./core/pairing { Pairing, Progress }
 import ./core/plan as plans
@@ -199,7 +200,7 @@ pub fn Recorder.new(
 pub fn Recorder.poll(edit self, now: Time) -> Packet? {
   claim never allocates
 
-  @advance(now)
+  @apply(:time_passed, now)
   if not @election.is_sending() or now < @next_sync { return none }
 
   // A late poll doesn't slow the schedule, and a stalled host doesn't send a burst to catch up.
@@ -222,7 +223,7 @@ pub fn Recorder.poll(edit self, now: Time) -> Packet? {
 pub fn Recorder.receive(edit self, incoming: Packet, at: Time) -> Packet? {
   claim never allocates
 
-  @advance(at)
+  @apply(:time_passed, at)
   match incoming.message {
     :request(requester, correction) => {
       @election.notice()
@@ -239,9 +240,7 @@ pub fn Recorder.receive(edit self, incoming: Packet, at: Time) -> Packet? {
       // A late copy says nothing of its master now, which may have restarted since.
       if @pairing.is_new(incoming.round, at) {
         Packet { seniority, is_deaf, .. } = incoming
-        before = @spell()
-        @election.hear(Bid { rank: incoming.master_rank(), seniority, is_deaf }, at)
-        @remember(before, at)
+        @apply(:heard(Bid { rank: incoming.master_rank(), seniority, is_deaf }), at)
       }
 
       term = incoming.round.term
@@ -414,16 +413,58 @@ pub fn Recorder.estimate(self, counter: Time) -> Estimate? {
   }
 }
 
-fn Recorder.advance(edit self, now: Time) {
+// Everything that can change which master a recorder goes by, or whom it names as lost.
+type Event = time_passed | heard(Bid) | exchanged(Term, Exchange)
+
+// Any event may end a spell, so they all go through here to be remembered.
+fn Recorder.apply(edit self, event: Event, now: Time) {
+  proved require if event is :heard(bid) { bid.rank.id != @election.own.id }
+  proved require if event is :exchanged(term, _) { @follows(term) }
+
   before = @spell()
-  @losses.advance(@servo.latest, @election.relieved, now, @settings.timeout)
-  @election.advance(now)
-  if @election.role is :leader {
-    @losses.stand_in(@servo.latest)
-    @servo.take_over()
+  match event {
+    :time_passed => {
+      @losses.advance(@servo.latest, now, @settings.timeout)
+      @election.advance(now)
+      if @election.role is :leader {
+        // This has to come first, since the servo is about to forget the last exchange.
+        @losses.lead(@servo.latest)
+        @servo.take_over()
+      }
+    }
+    :heard(bid) => {
+      followed = @election.master()
+      @election.hear(bid, now)
+      @losses.follow(followed, @election.master())
+    }
+    :exchanged(term, exchange) => {
+      previous = @servo.latest  // The servo is about to replace it.
+      if not @servo.add(term, exchange) { return }
+      if @servo.is_settled() { @jump.note_settled() }
+
+      // This needs the master's bid as it was heard, which `measure` may change or drop.
+      @losses.reach(@election.master() else never, previous)
+      if @election.measure(@servo.is_settled(), @servo.can_take_up(@settings.tolerance)) {
+        @servo.take_up(exchange.request_left)
+        @losses.take_up()
+      }
+    }
   }
 
-  @remember(before, now)
+  @memory.note(before, @spell(), now, @settings.timeout, @has_time())
+}
+
+fn Recorder.act_on(edit self, progress: Progress, term: Term, now: Time) -> Packet? {
+  proved require @follows(term)
+
+  match progress {
+    :waiting => none
+    :send_request(request) => request
+    :finished(exchange) => {
+      @apply(:exchanged(term, exchange), now)
+      none
+    }
+  }
 }
 
 // What it's going by now.
@@ -442,11 +483,6 @@ fn Recorder.spell(self) -> Spell {
 // A counter from before it first had a time goes by the present spell.
 internal fn Recorder.spell_at(self, counter: Instant) -> Spell {
   @memory.recall(counter) else @spell()
-}
-
-// This has to follow anything that may end a spell.
-fn Recorder.remember(edit self, before: Spell, now: Time) {
-  @memory.note(before, @spell(), now, @settings.timeout, @has_time())
 }
 
 fn Recorder.can_start_readings(self) -> Bool {
@@ -494,7 +530,7 @@ inline fn Recorder.reading_of(
   sensed: Instant,
   now: Time,
 ) -> Reading {
-  lost_master = spell.lost_master(now, @settings.timeout)
+  lost_master = lost_master_in(spell, now, @settings.timeout)
   var term = spell.term(), uncertainty = spell.uncertainty(time, sensed)
 
   // The master may have changed while the sample was in the filter.
@@ -513,27 +549,6 @@ inline fn Recorder.reading_of(
   }
 
   Reading { time, uncertainty, term, status, lost_master }
-}
-
-fn Recorder.act_on(edit self, progress: Progress, term: Term, now: Time) -> Packet? {
-  match progress {
-    :waiting => none
-    :send_request(request) => request
-    :finished(exchange) => {
-      before = @spell()
-      left = if @election.has_fallen_back() { @servo.latest } else { none }
-      if not @servo.add(term, exchange) { return none }
-      if @servo.is_settled() { @jump.note_settled() }
-      @losses.reach(term.master, @election.relieved, left)
-      if @election.measure(@servo.is_settled(), @servo.can_take_up(@settings.tolerance)) {
-        @servo.take_up(exchange.request_left)
-        @losses = Losses()
-      }
-
-      @remember(before, now)
-      none
-    }
-  }
 }
 
 fn Recorder.follows(self, term: Term) -> Bool {

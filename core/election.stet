@@ -10,7 +10,7 @@
 
 must not panic
 
-import ../packet { ClockId, Rank, Seniority }
+import ../packet { Rank, Seniority }
 import ./servo { Span, exchanges_to_lock }
 import ./units { Time }
 
@@ -35,13 +35,6 @@ pub type Election {
 
   // How many times this clock has begun to send.
   pub readonly terms: u64 = 0,
-
-  // The master that this clock has left for a better one since its last exchange. It isn't lost,
-  // however long the next exchange takes.
-  pub readonly relieved: ClockId? = none,
-
-  // The master's bid, as of the last exchange.
-  measured: Bid? = none,
 
   // How many of this term's rounds it answered while it was alone, and the last one's sequence
   // number.
@@ -82,16 +75,12 @@ pub fn Election.favorite(self) -> Bid? {
   }
 }
 
-pub fn Election.is_sending(self) -> Bool { @role is :candidate(_) | :leader }
-
-// Whether it now follows a worse clock than the master of its last exchange, which nobody relieved.
-// That one may have restarted, so this can be well within a timeout of the exchange.
-pub fn Election.has_fallen_back(self) -> Bool {
-  @role is :follower(master, _)
-    and @measured is some(last)
-    and last.rank.id != @relieved
-    and beats(last, master)
+// The other clock that it follows, if any.
+pub fn Election.master(self) -> Bid? {
+  if @role is :follower(master, _) { master } else { none }
 }
+
+pub fn Election.is_sending(self) -> Bool { @role is :candidate(_) | :leader }
 
 // Takes note of a sync that's being sent, and returns whether it has to say that this clock is
 // deaf. That takes two timeouts, so that a spell of lost packets only costs a holdover.
@@ -159,12 +148,6 @@ pub fn Election.hear(edit self, bid: Bid, now: Time) {
   }
 
   if @favorite() is some(best) and not beats(bid, best) { return }
-
-  // A master that has turned deaf or restarted was lost before this one came.
-  if @role is :follower(master, _) and not master.is_deaf and master.seniority is not :starting {
-    @relieved = @relieved else master.rank.id
-  }
-
   @role = :follower(bid, now)
 }
 
@@ -172,8 +155,6 @@ pub fn Election.hear(edit self, bid: Bid, now: Time) {
 // this clock relieves that master.
 pub fn Election.measure(edit self, is_settled: Bool, can_take_up: Bool) -> Bool {
   :follower(master, last_heard) = @role else return false
-  @relieved = none
-  @measured = master
   is_relief = @may_lead and outranks(@own, master.rank)
   if not is_settled or (is_relief and not can_take_up) { return false }
 
@@ -209,7 +190,7 @@ fn Election.stand(edit self, now: Time) {
   }
 }
 
-fn beats(a: Bid, b: Bid) -> Bool {
+pub fn beats(a: Bid, b: Bid) -> Bool {
   if a.is_deaf != b.is_deaf { return b.is_deaf }
   if a.seniority != b.seniority { return Int(a.seniority) > Int(b.seniority) }
   outranks(a.rank, b.rank)

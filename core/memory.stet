@@ -33,10 +33,6 @@ pub fn Spell.is_overdue(self, now: Time, timeout: Span) -> Bool {
   @source is :master(latest, _) and latest.is_overdue(now, timeout)
 }
 
-pub fn Spell.lost_master(self, now: Time, timeout: Span) -> ClockId? {
-  if @is_overdue(now, timeout) { @term()?.master } else { @lost }
-}
-
 // Whether `next` can stand for this spell too, for every sample that has been taken up to `now`.
 fn Spell.goes_on_in(self, next: Spell, now: Time, timeout: Span) -> Bool {
   next.term() == @term()
@@ -82,8 +78,9 @@ pub type Memory {
 
 pub fn Memory.new() -> Memory { Memory {} }
 
-// Takes note of a step that led from one spell to another, or to the same.
-pub fn Memory.note(
+// Takes note of a step that led from one spell to another, or to the same. It's inline because
+// every packet comes through here, and passing the two spells would slow an exchange by 2%.
+pub inline fn Memory.note(
   edit self,
   before: Spell,
   after: Spell,
