@@ -3,10 +3,9 @@
 
 import random
 import ./clocksync { ClockId, NoReading, Plan, Rank, Rate, Reading, Settings, Status, Time }
+import ./core/units { millisecond, second }
 import ./simulation { Drift, Instrument, Network, Switch }
 
-const second = 1_000_000_000
-const millisecond = 1_000_000
 const step = 10 * millisecond
 
 // It takes a sample in each `period` from 5 s on, and reads it `lag` later. Its samples and its

@@ -3,10 +3,8 @@
 
 import random
 import ./clocksync { ClockId, NoReading, Plan, Rank, Rate, Reading, Settings, Status }
+import ./core/units { millisecond, second }
 import ./simulation { Instrument, Network, Switch }
-
-const second = 1_000_000_000
-const millisecond = 1_000_000
 
 // `worst` has the furthest that each recorder's readings have been from true time.
 type Lab { network: Network, ids: List<ClockId> = [], worst: [Int; 5] = [0; 5] }

@@ -4,10 +4,8 @@
 import ./clocksync {
   ClockId, NextTrigger, NoReading, Plan, Rank, Rate, Reading, Settings, Tally, Trigger,
 }
+import ./core/units { millisecond, second }
 import ./simulation { Firing, Instrument, Network, Switch }
-
-const second = 1_000_000_000
-const millisecond = 1_000_000
 
 const audio = Rate { samples: 51_200, ticks: second }
 const ten_seconds = Plan { start: 10 * second, count: 512_000, rate: audio }

@@ -1,5 +1,4 @@
-const second = 1_000_000_000
-const millisecond = 1_000_000
+import ./core/units { millisecond, second }
 
 // Recorder 1 is the best clock and is on the root. Recorder 2 is at the far end of the switches.
 fn chain(

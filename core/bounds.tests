@@ -1,8 +1,6 @@
 import random
 import ./exchange { Arrival, exchange_at }
-import ./units { round_to_tick }
-
-const second = 1_000_000_000
+import ./units { round_to_tick, second }
 
 fn around(counter: Time, offset: Int, margin: Int) -> Bracket {
   Bracket { low_at: counter, low: offset - margin, high_at: counter, high: offset + margin }

@@ -1,6 +1,5 @@
 import random
-
-const second = 1_000_000_000
+import ./units { second }
 
 // A point for each of the last `count` intervals, on a line that gains `gain` in each.
 fn on_a_line(count: Size, interval: Int, gain: Int) -> List<Point> {

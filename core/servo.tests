@@ -1,7 +1,6 @@
 import ./exchange { Arrival, exchange_at }
-import ./units { max_time }
+import ./units { max_time, second }
 
-const second = 1_000_000_000
 const term = Term { master: 1, boot: 0, number: 1 }
 
 // Has had an exchange in each of the first `count` seconds, with a master that's 7,000 ahead.

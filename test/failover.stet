@@ -3,17 +3,13 @@
 
 import clocksync { NoReading, Rank }
 import clocksync/simulation { Drift, Instrument, Network, Switch }
-
-const second = 1_000_000_000
-const millisecond = 1_000_000
+import ./trials { Broken, count_broken, millisecond, second }
 
 type Trouble =
   | stays_busy    // They have had only four or five exchanges, on a switch that's 98% busy.
   | was_busy      // The same, but that switch only lay between them and the master.
   | queue_grows   // A queue toward the master has been growing, which looks like a fast master.
   | queue_drains  // That queue has been draining, which looks like a slow one.
-
-type Broken { rule: Text, at: Int }
 
 // Recorder 1 is the master, and the root switch doesn't correct.
 fn in_trouble(trouble: Trouble, drift_ppb: Drift, seed: Int) -> Network {
@@ -63,12 +59,12 @@ fn fail_over(take network: Network, is_quiet: Bool) {
     (two, three) = (network.read(2), network.read(3))
     gap = (two.time - three.time).abs()
     if two.term == three.term and gap > two.uncertainty + three.uncertainty {
-      fail Broken { rule: "they're further apart than their uncertainties", at: network.now }
+      fail Broken { rule: "they're further apart than their uncertainties at {network.now}" }
     }
 
     is_locked = two.status == :standing_in and three.status == :locked and gap <= 3
     if is_quiet and network.now > start + 20 * second and not is_locked {
-      fail Broken { rule: "recorder 3 isn't locked to 2", at: network.now }
+      fail Broken { rule: "recorder 3 isn't locked to 2 at {network.now}" }
     }
   }
 }
@@ -77,12 +73,9 @@ fn main() -> u8 {
   var failures = 0
   for trouble in Trouble.all {
     for drift_ppb in [40_000, 249_000, -249_000] {
-      for seed in 0..200 {
-        fail_over(in_trouble(trouble, drift_ppb, seed), trouble != :stays_busy) catch Broken(e) {
-          Log.line("{trouble.name}, {drift_ppb} ppb, seed {seed}: {e.rule} at {e.at}")
-          failures += 1
-        }
-      }
+      failures += count_broken("{trouble.name}, {drift_ppb} ppb", 200, seed => {
+        fail_over(in_trouble(trouble, drift_ppb, seed), trouble != :stays_busy)
+      })
     }
   }
 

@@ -6,11 +6,7 @@
 import clocksync { ClockId, NoReading, Rank, Reading, Settings }
 import random { Rng }
 import clocksync/simulation { Instrument, Network, Switch, SwitchId }
-
-const second = 1_000_000_000
-const millisecond = 1_000_000
-
-type Broken { rule: Text }
+import ./trials { Broken, count_broken, millisecond, second }
 
 type State =
   | off
@@ -196,13 +192,5 @@ fn run(seed: Int) {
 }
 
 fn main() -> u8 {
-  var failures = 0
-  for seed in 0..500 {
-    run(seed) catch Broken(e) {
-      Log.line("seed {seed}: {e.rule}")
-      failures += 1
-    }
-  }
-
-  if failures == 0 { 0 } else { 1 }
+  if count_broken("handovers", 500, run) == 0 { 0 } else { 1 }
 }

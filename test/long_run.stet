@@ -4,9 +4,9 @@
 import clocksync { Rank }
 import random
 import clocksync/simulation { Instrument, Network, Switch }
+import ./trials { millisecond, second }
 
 const recorders = 64
-const second = 1_000_000_000
 
 fn is_corrected(id: Int) -> Bool { id % 8 < 6 }
 
@@ -26,7 +26,7 @@ fn main() -> u8 {
   network.run(7 * second)
   var worst_corrected = 0, worst_uncorrected = 0, warmth = [0; recorders]
   for _ in 0..600 {
-    network.run(second + 1_000_000)
+    network.run(second + millisecond)
     truth = network.read(0).time
     for id in 0..recorders {
       reading = network.read(u64(id))

@@ -6,8 +6,7 @@
 import clocksync { ClockId, NoReading, Plan, Rank, Rate, Reading, Settings, Term, Trigger }
 import random { Rng }
 import clocksync/simulation { Cable, Firing, Instrument, Network, Switch, SwitchId }
-
-type Broken { rule: Text }
+import ./trials { Broken, count_broken }
 
 // `times` has each recorder's last reading, until it restarts or may jump.
 type Trial {
@@ -207,13 +206,5 @@ fn run(seed: Int) {
 }
 
 fn main() -> u8 {
-  var failures = 0
-  for seed in 0..1_000 {
-    run(seed) catch Broken(e) {
-      Log.line("seed {seed}: {e.rule}")
-      failures += 1
-    }
-  }
-
-  if failures == 0 { 0 } else { 1 }
+  if count_broken("random networks", 1_000, run) == 0 { 0 } else { 1 }
 }
