@@ -1,4 +1,5 @@
 import ./core/units { millisecond, second }
+import ./tests/lab { instrument, three_recorders }
 
 // Recorder 1 is the best clock and is on the root. Recorder 2 is at the far end of the switches.
 fn chain(
@@ -10,7 +11,7 @@ fn chain(
 ) -> Network {
   var network = Network(switches[0], seed), last = network.root()
   for switch in switches[1..] { last = network.add_switch(last, switch) }
-  network.add_recorder(network.root(), Instrument { rank: Rank { id: 1 }, counter: 1 << 60 })
+  network.add_recorder(network.root(), instrument(1, counter: 1 << 60))
   follower = Instrument { rank: Rank { id: 2 }, settings, counter: 77, drift_ppb }
   network.add_recorder(last, follower, cable)
   network
@@ -96,9 +97,7 @@ test "every recorder on a tree elects the best clock" (grades: [(u8, u8); 6], se
 
 test "an id has to be unique, and known" {
   var network = chain([Switch {}], 0)
-  expect network.add_recorder(network.root(), Instrument {
-    rank: Rank { id: 2 },
-  }) fails Mistake.id_in_use(2)
+  expect network.add_recorder(network.root(), instrument(2)) fails Mistake.id_in_use(2)
 
   expect network.read(3) fails Mistake.no_such_recorder(3)
   expect network.set_delay(3, 0) fails Mistake.no_such_recorder(3)
@@ -113,12 +112,13 @@ test "lost, repeated and reordered packets never put an error into the offset" (
   expect errors_of(chain([switch, switch], seed, settings: settings)).worst == 0
 }
 
-// Three recorders whose counters are far apart, and whose oscillators differ.
-fn three_recorders(switch: Switch, seed: Int) -> Network {
+// Recorder 1 is on the root, and 2 and 3 are on a switch that corrects. Their counters are far
+// apart, and their oscillators differ.
+fn on_two_switches(switch: Switch, seed: Int) -> Network {
   var network = Network(switch, seed)
   far = network.add_switch(network.root(), Switch { ..switch, corrects: true })
   for id in 1..=3 {
-    setup = Instrument { rank: Rank { id: u64(id) }, counter: id << 40, drift_ppb: id * 30_000 }
+    setup = instrument(u64(id), drift_ppb: id * 30_000, counter: id << 40)
     network.add_recorder(if id == 1 { network.root() } else { far }, setup)
   }
 
@@ -126,7 +126,7 @@ fn three_recorders(switch: Switch, seed: Int) -> Network {
 }
 
 test "when the master is unplugged, all say so, the next best takes over, and they stay together" {
-  var network = three_recorders(Switch { load: 60 }, each(1..=5))
+  var network = on_two_switches(Switch { load: 60 }, each(1..=5))
   network.run(8 * second)
   network.set_plugged_in(1, false)
   network.run(second + 1)
@@ -174,7 +174,7 @@ test "whatever goes wrong, time runs forward and the uncertainty is honest" (
   corrects: Bool,
   seed: u8,
 ) {
-  var network = three_recorders(Switch { load: 50, corrects, loss: 2, repeats: 20 }, seed)
+  var network = on_two_switches(Switch { load: 50, corrects, loss: 2, repeats: 20 }, seed)
   var times = [0; 4]
   watch(edit network, edit times, 200)
   for mishap in mishaps {
@@ -255,19 +255,9 @@ test "it works at the longest settings, with counters that are as far apart as c
   expect (reading.time - network.read(1).time).abs() <= min(10, reading.uncertainty)
 }
 
-// Recorder 1 is the best clock, and the other two oscillators lie on either side of its own.
-fn three_on(switch: Switch, seed: Int, drift_ppb: Drift) -> Network {
-  var network = Network(switch, seed)
-  for i, drift in [0, drift_ppb, -drift_ppb] {
-    setup = Instrument { rank: Rank { id: u64(i + 1) }, drift_ppb: drift }
-    network.add_recorder(network.root(), setup)
-  }
-
-  network
-}
-
 test "the uncertainty is honest under a stand-in that had barely measured its master's pace" {
-  var network = three_on(Switch { load: 98, corrects: false }, 42, each(40_000, 249_000))
+  switch = Switch { load: 98, corrects: false }
+  var network = three_recorders(each(40_000, 249_000), ahead: 0, seed: 42, switch: switch).network
   network.run(2_620 * millisecond)
   network.set_plugged_in(1, false)
   network.run(60 * second)
@@ -378,7 +368,7 @@ test "a wander that's chosen as README.md says covers a minute's holdover" {
   sign = each(1, -1)
   var network = Network(Switch { load: 60 })
   settings = Settings { wander: 50 * (60 + 4), may_lead: false }
-  network.add_recorder(network.root(), Instrument { rank: Rank { id: 1 } })
+  network.add_recorder(network.root(), instrument(1))
   network.add_recorder(network.root(), Instrument { rank: Rank { id: 2 }, settings })
   network.run(7 * second)
 
@@ -395,7 +385,7 @@ test "a wander that's chosen as README.md says covers a minute's holdover" {
 // A lone master at 10 s, which has given a trigger for every 10 ms of its counter's next 100.
 fn armed_master() -> Network {
   var network = Network(Switch {})
-  network.add_recorder(network.root(), Instrument { rank: Rank { id: 1 }, counter: 7 * second })
+  network.add_recorder(network.root(), instrument(1, counter: 7 * second))
   network.run(10 * second)
   rate = clocksync.Rate { samples: 100, ticks: second }
   network.set_plan(1, Plan { start: 17 * second + 10 * millisecond, count: 10, rate })

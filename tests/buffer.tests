@@ -1,93 +1,40 @@
-// Samples that wait in a buffer, or in a filter, while the master changes. Recorder 1 has the best
-// rank, then 2, 3 and 4, and each counter starts at 0.
+// Samples that wait in a buffer, or in a filter, while the master changes.
 
 import random
-import ./clocksync { ClockId, NoReading, Plan, Rank, Rate, Reading, Settings, Status, Time }
-import ./core/units { millisecond, second }
-import ./simulation { Drift, Instrument, Network, Switch }
-
-const step = 10 * millisecond
-
-// It takes a sample in each `period` from 5 s on, and reads it `lag` later. Its samples and its
-// readings go by the true time at which they were taken.
-type Host {
-  id: ClockId,
-  lag: Int = 0,
-  period: Int = step,
-  buffer: Deque<(Int, Time)> = Deque(),
-  readings: Map<Int, Reading> = Map(),
-}
-
-fn Host.work(edit self, edit network: Network) {
-  if network.now >= 5 * second and network.now % @period == 0 {
-    @buffer.push_back((network.now, network.counter(@id)))
-  }
-
-  while @buffer.first() is some((taken, _)) and taken + @lag <= network.now {
-    (at, counter) = @buffer.pop_front() else never
-    @readings[at] = network.read_sample(@id, counter) catch NoReading.not_set { continue }
-  }
-}
-
-fn Host.reading(self, taken: Int) -> Reading { @readings.get(taken) else panic("no reading") }
-
-type Lab { network: Network, hosts: List<Host> }
-
-fn Lab.new(ids: [ClockId], take hosts: List<Host>, seed: Int = 0) -> Lab {
-  var lab = Lab { network: Network(Switch { load: 60 }, seed), hosts }
-  for id in ids { lab.switch_on(id) }
-  lab
-}
-
-fn Lab.switch_on(edit self, id: ClockId, drift_ppb: Drift = 0, may_lead: Bool = true) {
-  setup = Instrument { rank: Rank { id }, drift_ppb, settings: Settings { may_lead } }
-  @network.add_recorder(@network.root(), setup)
-}
-
-fn Lab.run_to(edit self, end: Int) {
-  while @network.now < end {
-    @network.run(step)
-    for edit host in @hosts { host.work(edit @network) }
-  }
-}
-
-// Recorder 1 is switched on at 20 s, and is 40 ppm fast.
-fn Lab.hand_over(edit self) {
-  @run_to(20 * second)
-  @switch_on(1, drift_ppb: 40_000)
-  @run_to(40 * second)
-}
+import ../clocksync { ClockId, NoReading, Plan, Rate, Reading, Status }
+import ../core/units { millisecond, second }
+import ./lab { Buffer, Lab, instrument, step }
 
 test "a sample that waits through a handover keeps the time and term of its own master" {
   lag = each(3, 10) * second
-  var lab = Lab([2, 3, 4], [Host { id: 2, lag }, Host { id: 4, lag }], each(0..3))
+  var lab = Lab.buffering([2, 3, 4], [Buffer { id: 2, lag }, Buffer { id: 4, lag }], each(0..3))
   lab.hand_over()
-  old_term = lab.hosts[0].reading(5 * second).term
-  new_term = lab.network.read(1).term
+  old_term = lab.buffers[0].reading(5 * second).term
+  new_term = lab.read(1).term
   expect old_term?.master == 2 and new_term?.master == 1
-  for host in lab.hosts {
+  for buffer in lab.buffers {
     for taken in 5 * second..=20 * second by step {
-      reading = host.reading(taken)
+      reading = buffer.reading(taken)
       expect (reading.time, reading.term) == (taken, old_term) and reading.lost_master is none
-      expect reading.status == if host.id == 2 { :leading } else { :locked }
+      expect reading.status == if buffer.id == 2 { :leading } else { :locked }
     }
 
     for taken in 25 * second..=30 * second by step {
-      expect host.reading(taken).status == :locked and host.reading(taken).term == new_term
+      expect buffer.reading(taken).status == :locked and buffer.reading(taken).term == new_term
     }
   }
 }
 
 // Recorder 2 is unplugged from 10 s to 13 s, and its host takes a sample every 500 ms.
-fn after_outage(may_lead: Bool, lag: Int, seed: Int) -> Host {
-  var lab = Lab([1], [Host { id: 2, lag, period: 500 * millisecond }], seed)
-  lab.switch_on(2, may_lead: may_lead)
+fn after_outage(may_lead: Bool, lag: Int, seed: Int) -> Buffer {
+  var lab = Lab.buffering([1], [Buffer { id: 2, lag, period: 500 * millisecond }], seed)
+  lab.switch_on(instrument(2, may_lead: may_lead))
   lab.run_to(10 * second)
   lab.network.set_plugged_in(2, false)
   lab.run_to(13 * second)
   lab.network.set_plugged_in(2, true)
   lab.run_to(30 * second)
-  lab.hosts[0]
+  lab.buffers[0]
 }
 
 test "an outage marks the samples that were taken in it, and no others" {
@@ -106,20 +53,20 @@ test "an outage marks the samples that were taken in it, and no others" {
 }
 
 test "after a long delay, the uncertainty covers the master that the sample was sensed under" {
-  var lab = Lab([2, 3], [Host { id: 3 }], each(0..3))
+  var lab = Lab.buffering([2, 3], [Buffer { id: 3 }], each(0..3))
   lab.network.set_delay(3, 3 * second)
   lab.hand_over()
   for taken in 5 * second..=23 * second by step {
-    reading = lab.hosts[0].reading(taken)
+    reading = lab.buffers[0].reading(taken)
     expect (reading.time - (taken - 3 * second)).abs() <= reading.uncertainty
   }
 }
 
 test "so does a trigger's" {
-  var lab = Lab([2, 3], [], each(0..3))
+  var lab = Lab.buffering([2, 3], [], each(0..3))
   lab.network.set_delay(3, 3 * second)
   lab.run_to(20 * second)
-  lab.switch_on(1, drift_ppb: 40_000)
+  lab.switch_on(instrument(1, drift_ppb: 40_000))
   rate = Rate { samples: 1, ticks: step }
   lab.network.set_plan(3, Plan { start: 17_500 * millisecond, count: 250, rate })
   while lab.network.now < 24 * second {
@@ -127,7 +74,7 @@ test "so does a trigger's" {
       expect (trigger.counter - 3 * second - trigger.due).abs() <= trigger.uncertainty
     }
 
-    lab.run_to(lab.network.now + step)
+    lab.run_step()
   }
 
   expect lab.network.tally(3)?.given == 250
@@ -136,11 +83,11 @@ test "so does a trigger's" {
 // Runs a drawn network through drawn mishaps, and returns what recorder 3's host read. Neither its
 // lag nor its delay changes a packet, so a seed always gives the same run. Recorder 3 doesn't
 // drift.
-fn drawn_run(seed: Int, lag: Int = 0, delay: Int = 0) -> Host {
-  var rng = random.new(seed), lab = Lab([], [Host { id: 3, lag }], seed)
+fn drawn_run(seed: Int, lag: Int = 0, delay: Int = 0) -> Buffer {
+  var rng = random.new(seed), lab = Lab.buffering([], [Buffer { id: 3, lag }], seed)
   for id in [u64(2), 3, 4] {
     drift_ppb = if id == 3 { 0 } else { rng.between(-100_000, 100_000) }
-    lab.switch_on(id, drift_ppb, may_lead: id == 2 or rng.below(3) > 0)
+    lab.switch_on(instrument(id, drift_ppb, may_lead: id == 2 or rng.below(3) > 0))
   }
 
   lab.network.set_delay(3, delay)
@@ -151,7 +98,7 @@ fn drawn_run(seed: Int, lag: Int = 0, delay: Int = 0) -> Host {
     match rng.below(6) {
       0 if best > 0 => {
         best -= 1
-        lab.switch_on(best, rng.between(-100_000, 100_000))
+        lab.switch_on(instrument(best, rng.between(-100_000, 100_000)))
       }
       1 if id != 3 => lab.network.restart(id)
       2 => lab.network.set_deaf(id, rng.below(3) > 0)
@@ -164,7 +111,7 @@ fn drawn_run(seed: Int, lag: Int = 0, delay: Int = 0) -> Host {
   }
 
   lab.run_to(lab.network.now + 3 * second + lag)
-  lab.hosts[0]
+  lab.buffers[0]
 }
 
 type Lag = Int where 0 <= it <= 10 * second
@@ -209,16 +156,16 @@ test "whatever the delay, the uncertainty covers the master at the moment of sen
 }
 
 test "a jump goes to the present master's time, even for samples that were taken under the last" {
-  var lab = Lab([1], [Host { id: 2, lag: 10 * second }])
-  lab.switch_on(2, may_lead: false)
+  var lab = Lab.buffering([1], [Buffer { id: 2, lag: 10 * second }])
+  lab.switch_on(instrument(2, may_lead: false))
   lab.run_to(20 * second)
-  old_term = lab.network.read(1).term
+  old_term = lab.read(1).term
   lab.network.restart(1)
   lab.run_to(31 * second)
   lab.network.allow_jump(2)
   lab.run_to(40 * second)
   for taken in 21_010 * millisecond..=30 * second by step {
-    reading = lab.hosts[0].reading(taken)
+    reading = lab.buffers[0].reading(taken)
     expect reading.time == taken - 20 * second
     if taken <= 22 * second {
       expect reading.term == old_term and reading.uncertainty >= 20 * second
@@ -229,15 +176,15 @@ test "a jump goes to the present master's time, even for samples that were taken
 }
 
 test "a sample from before the recorder had a time goes by its present master" {
-  var lab = Lab([2, 3], [])
+  var lab = Lab.buffering([2, 3], [])
   lab.hand_over()
   expect lab.network.read_sample(3, second).term?.master == 1
   expect lab.network.read_sample(3, 3 * second).term?.master == 2
 }
 
 test "a sample that's older than it remembers has no term, and the greatest uncertainty" {
-  var lab = Lab([1], [])
-  lab.switch_on(2, may_lead: false)
+  var lab = Lab.buffering([1], [])
+  lab.switch_on(instrument(2, may_lead: false))
   outages = each(31, 32, 33, 100)
   for outage in 0..outages {
     lab.run_to((5 + 4 * outage) * second)
@@ -259,21 +206,24 @@ test "a sample that's older than it remembers has no term, and the greatest unce
 }
 
 test "it remembers enough for a failover among many recorders" {
-  var lab =
-    Lab(List.filled_by(200, i => u64(i + 1)), [Host { id: 200, lag: 10 * second }], each(0..3))
+  var lab = Lab.buffering(
+    List.filled_by(200, i => u64(i + 1)),
+    [Buffer { id: 200, lag: 10 * second }],
+    each(0..3),
+  )
   lab.run_to(6 * second)
   lab.network.set_plugged_in(1, false)
   lab.run_to(16 * second)
   expect lab.network.elected(200) == 2
-  expect lab.hosts[0].readings.all((_, reading) => {
+  expect lab.buffers[0].readings.all((_, reading) => {
     reading.status == :locked and reading.term?.master == 1 and reading.lost_master is none
   })
 }
 
 test "a host's first readings can be very late, and the oldest are then less certain" {
-  var lab = Lab([1, 2], [])
+  var lab = Lab.buffering([1, 2], [])
   lab.run_to(60 * second)
-  term = lab.network.read(1).term
+  term = lab.read(1).term
   oldest = lab.network.read_sample(2, 30 * second)
   expect oldest is Reading { time: 30_000_000_000, status: :settling, lost_master: none, .. }
   expect oldest.term == term and 100_000 <= oldest.uncertainty <= 1_000_000
@@ -283,9 +233,9 @@ test "a host's first readings can be very late, and the oldest are then less cer
 }
 
 test "a relieved master that was never read gives its own samples once it has measured the next" {
-  var lab = Lab([2], [])
+  var lab = Lab.buffering([2], [])
   lab.run_to(8 * second)
-  lab.switch_on(1)
+  lab.switch_on(instrument(1))
   lab.run_to(8_950 * millisecond)
   expect lab.network.read_sample(2, 5 * second) fails NoReading.not_set
   lab.run_to(10 * second)

@@ -1,69 +1,10 @@
-// What happens when the master changes. Recorder 1 has the best rank, then 2, then 3, and each
-// counter starts at 0 unless a test says otherwise.
+// What happens when the master changes.
 
 import random
-import ./clocksync { ClockId, NoReading, Plan, Rank, Rate, Reading, Settings, Status }
-import ./core/units { millisecond, second }
-import ./simulation { Instrument, Network, Switch }
-
-// `worst` has the furthest that each recorder's readings have been from true time.
-type Lab { network: Network, ids: List<ClockId> = [], worst: [Int; 5] = [0; 5] }
-
-fn Lab.new(ids: [ClockId], seed: Int, switch: Switch = Switch { load: 60 }) -> Lab {
-  var lab = Lab { network: Network(switch, seed) }
-  for id in ids { lab.switch_on(instrument(id)) }
-  lab
-}
-
-fn instrument(id: ClockId) -> Instrument { Instrument { rank: Rank { id } } }
-
-fn Lab.switch_on(edit self, setup: Instrument) {
-  @network.add_recorder(@network.root(), setup)
-  @ids.push(setup.rank.id)
-}
-
-// Reads every recorder every 10 ms, until this true time.
-fn Lab.run_to(edit self, end: Int) {
-  while @network.now < end {
-    @network.run(10 * millisecond)
-    for id in copy @ids {
-      error = @ahead(id) catch NoReading.not_set { continue }
-      @worst[Int(id)] = max(@worst[Int(id)], error.abs())
-    }
-  }
-}
-
-fn Lab.read(edit self, id: ClockId) -> Reading { @network.read(id) }
-
-// How far a recorder is ahead of true time.
-fn Lab.ahead(edit self, id: ClockId) -> Int { @read(id).time - @network.now }
-
-fn Lab.is_locked_to(edit self, master: ClockId, id: ClockId) -> Bool {
-  reading = @read(id)
-  reading.status == :locked
-    and reading.term?.master == master
-    and reading.term == @read(master).term
-}
-
-fn Lab.expect_all_with_1(edit self) {
-  expect @read(1).status == :leading
-  for id in copy @ids {
-    expect id == 1 or @is_locked_to(1, id)
-    expect @read(id).lost_master is none
-  }
-}
-
-// Recorder 1 is switched on five seconds after the others.
-fn late_start(
-  seed: Int,
-  best: Instrument = instrument(1),
-  switch: Switch = Switch { load: 60 },
-) -> Lab {
-  var lab = Lab([2, 3], seed, switch)
-  lab.run_to(5 * second)
-  lab.switch_on(best)
-  lab
-}
+import ../clocksync { ClockId, NoReading, Plan, Rate, Reading, Settings }
+import ../core/units { millisecond, second }
+import ../simulation { Instrument, Network, Switch }
+import ./lab { Lab, instrument, late_start }
 
 test "the best clock, switched on late, takes up the others' time and then leads" {
   var lab = late_start(each(0..10))
@@ -86,7 +27,7 @@ test "so does a master that restarts, whether or not it has been away" {
 }
 
 test "the time that it takes up goes on at its own oscillator's pace" {
-  var lab = late_start(each(0..10), Instrument { ..instrument(1), drift_ppb: 40_000 })
+  var lab = late_start(each(0..10), instrument(1, drift_ppb: 40_000))
   lab.run_to(15 * second)
   for id in [u64(2), 3] {
     expect lab.is_locked_to(1, id) and lab.ahead(id).abs() <= 400_000
@@ -152,7 +93,7 @@ test "the best clock takes over even on a network that's too poor to lock" {
 
 test "recorders that are switched on together take the best one's counter, within four timeouts" {
   var lab = Lab([2, 3], each(0..10))
-  lab.switch_on(Instrument { ..instrument(1), counter: 7 * second })
+  lab.switch_on(instrument(1, counter: 7 * second))
   lab.run_to(4 * second)
   lab.expect_all_with_1()
   for id in 1..=3 { expect lab.read(u64(id)).time == 11 * second }
@@ -182,19 +123,9 @@ test "a master that's relieved isn't named as lost, even by one that's slow to r
   lab.expect_all_with_1()
 }
 
-// The others have to stay locked to recorder 2 until `end`, in the term that it has now.
-fn Lab.expect_all_with_2(edit self, end: Int, status: Status, lost_master: ClockId?) {
-  term = @read(2).term
-  while @network.now < end {
-    expect @read(2).status == status and @read(2).term == term and @is_locked_to(2, 3)
-    expect @read(2).lost_master == lost_master and @read(3).lost_master == lost_master
-    @run_to(@network.now + 10 * millisecond)
-  }
-}
-
 test "a master that has never heard anyone is passed over, and takes up their time once it hears" {
   var lab = Lab([2, 3], each(0..5))
-  lab.switch_on(Instrument { ..instrument(1), counter: 7 * second })
+  lab.switch_on(instrument(1, counter: 7 * second))
   lab.network.set_deaf(1, true)
   lab.run_to(10 * second)
   lab.expect_all_with_2(60 * second, :leading, none)
@@ -226,13 +157,13 @@ test "a master that still hears anyone stays, and one that it can't hear stays i
   while lab.network.now < 60 * second {
     expect lab.read(1).status == :leading and lab.read(1).term == first_term
     expect lab.is_locked_to(1, 2) and lab.read(3).status == :holdover
-    lab.run_to(lab.network.now + 10 * millisecond)
+    lab.run_step()
   }
 }
 
 test "one that may not lead leaves a deaf master too, and names it" {
   var lab = Lab([1, 2], each(0..5))
-  lab.switch_on(Instrument { ..instrument(3), settings: Settings { may_lead: false } })
+  lab.switch_on(instrument(3, may_lead: false))
   lab.run_to(10 * second)
   lab.network.set_deaf(1, true)
   lab.run_to(20 * second)
@@ -242,7 +173,7 @@ test "one that may not lead leaves a deaf master too, and names it" {
 test "a master that's only been on its own isn't passed over by one that joins it" {
   var lab = Lab([1], each(0..5))
   lab.run_to(10 * second)
-  lab.switch_on(Instrument { ..instrument(2), settings: Settings { may_lead: each(true, false) } })
+  lab.switch_on(instrument(2, may_lead: each(true, false)))
   lab.run_to(11 * second)
   lab.expect_all_with_1()
   expect lab.worst.all(error => error <= 1)
@@ -251,7 +182,7 @@ test "a master that's only been on its own isn't passed over by one that joins i
 test "everyone names a master that restarts and doesn't come back" {
   (may_lead, is_deaf) = (each(true, false), each(true, false))
   var lab = Lab([1, 2], each(0..3))
-  lab.switch_on(Instrument { ..instrument(3), settings: Settings { may_lead } })
+  lab.switch_on(instrument(3, may_lead: may_lead))
   lab.run_to(10 * second)
   lab.network.restart(1)
   lab.network.set_deaf(1, is_deaf)
@@ -264,7 +195,7 @@ test "everyone names a master that restarts and doesn't come back" {
 test "nobody names one that was only relieved, or that's back as master" {
   var lab = late_start(each(0..10))
   while lab.network.now < 15 * second {
-    lab.run_to(lab.network.now + 10 * millisecond)
+    lab.run_step()
     for id in [u64(1), 2, 3] {
       reading = lab.read(id) catch NoReading.not_set { continue }
       expect reading.lost_master is none
@@ -278,24 +209,19 @@ test "nobody names one that was only relieved, or that's back as master" {
 
 type Upset = restart | unplug | deafen | mute | plug_in_a_lone_one
 
-fn Lab.upset(edit self, upset: Upset) {
+fn cause(upset: Upset, edit network: Network) {
   match upset {
-    :restart => @network.restart(1)
-    :unplug => @network.set_plugged_in(1, false)
-    :deafen => @network.set_deaf(1, true)
-    :mute => @network.set_mute(1, true)
-    :plug_in_a_lone_one => for id in [u64(8), 9] { @network.set_plugged_in(id, true) }
+    :restart => network.restart(1)
+    :unplug => network.set_plugged_in(1, false)
+    :deafen => network.set_deaf(1, true)
+    :mute => network.set_mute(1, true)
+    :plug_in_a_lone_one => for id in [u64(8), 9] { network.set_plugged_in(id, true) }
   }
 }
 
 test "however a master goes for good, all who followed it name it" (seed: u32) {
   var rng = random.new(seed), lab = Lab([1, 2], seed)
-  for id in [u64(3), 4] {
-    lab.switch_on(Instrument {
-      ..instrument(id),
-      settings: Settings { may_lead: rng.below(3) > 0 },
-    })
-  }
+  for id in [u64(3), 4] { lab.switch_on(instrument(id, may_lead: rng.below(3) > 0)) }
 
   // Recorder 8 has led alone. Once it's plugged in, it hears 9 starting, so it isn't deaf.
   for id in [u64(8), 9] {
@@ -309,7 +235,7 @@ test "however a master goes for good, all who followed it name it" (seed: u32) {
   for _ in 0..3 { upsets.push(Upset.all[rng.below(Upset.all.size)]) }
   rng.shuffle(edit upsets)
   for upset in upsets {
-    lab.upset(upset)
+    cause(upset, edit lab.network)
     lab.network.run(rng.below(600 * millisecond))
   }
 
@@ -319,7 +245,7 @@ test "however a master goes for good, all who followed it name it" (seed: u32) {
 
 test "one that may not lead names a restarted master, even if a better one comes next" {
   var lab = Lab([2], each(0..3))
-  lab.switch_on(Instrument { ..instrument(3), settings: Settings { may_lead: false } })
+  lab.switch_on(instrument(3, may_lead: false))
   lab.run_to(10 * second)
   lab.network.restart(2)
   lab.network.set_deaf(2, true)
@@ -357,7 +283,7 @@ test "a stand-in that restarts and comes straight back doesn't wipe out the news
 // Recorder 2 may not lead, so nobody can keep the time for recorder 1.
 fn with_no_stand_in(seed: Int, switch: Switch = Switch { load: 60 }) -> Lab {
   var lab = Lab([1], seed, switch)
-  lab.switch_on(Instrument { ..instrument(2), settings: Settings { may_lead: false } })
+  lab.switch_on(instrument(2, may_lead: false))
   lab
 }
 
@@ -373,7 +299,7 @@ test "a jump that's allowed just after the master restarts waits for the new tim
   expect lab.network.next_trigger(2) == :not_set
 
   while lab.network.now < 71 * second {
-    lab.run_to(lab.network.now + 10 * millisecond)
+    lab.run_step()
     for id in [u64(1), 2] {
       while lab.network.next_trigger(id) is :trigger(_) {}
     }
@@ -441,8 +367,8 @@ test "a jump goes on waiting if the restarted master goes silent too" {
 }
 
 test "a follower's own outage wipes out its news of an earlier loss, but not the stand-in's" {
-  var lab = Lab([1, 2], 0)
-  lab.switch_on(Instrument { ..instrument(3), settings: Settings { may_lead: false } })
+  var lab = Lab([1, 2])
+  lab.switch_on(instrument(3, may_lead: false))
   lab.run_to(10 * second)
   lab.network.set_plugged_in(1, false)
   lab.run_to(20 * second)
@@ -459,7 +385,7 @@ test "a follower's own outage wipes out its news of an earlier loss, but not the
 
 // Recorder 2 has led alone for a minute when 1 is switched on. They meet once 1's link is up.
 fn with_slow_link(link_up: Int) -> Lab {
-  var lab = Lab([2], 0)
+  var lab = Lab([2])
   lab.run_to(60 * second)
   lab.switch_on(instrument(1))
   lab.network.set_plugged_in(1, false)

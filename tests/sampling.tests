@@ -1,0 +1,417 @@
+// Recorders that sample together.
+
+import ../clocksync { ClockId, NoReading, Plan, Rate, Reading, Settings, Tally, Trigger }
+import ../core/units { millisecond, second }
+import ../simulation { Firing, Instrument }
+import ./lab { Lab, instrument, three_recorders }
+
+const audio = Rate { samples: 51_200, ticks: second }
+const ten_seconds = Plan { start: 10 * second, count: 512_000, rate: audio }
+
+fn all_given_a_plan(drift_ppb: Int = 0) -> Lab {
+  var lab = three_recorders(drift_ppb)
+  lab.network.run(5 * second)
+  for id in [u64(1), 2, 3] { lab.network.set_plan(id, ten_seconds) }
+  lab
+}
+
+fn lateness(firing: Firing) -> Int { firing.at - firing.trigger.due }
+
+fn is_on_time(firing: Firing) -> Bool { lateness(firing).abs() <= 1 }
+
+// Whether these are all of the samples from `first` to the end of the ten seconds.
+fn are_the_rest(firings: [Firing], first: Int) -> Bool {
+  for i, firing in firings {
+    Trigger { number, due, missed, .. } = firing.trigger
+    if number != first + i or due != 10 * second + number * second / 51_200 { return false }
+    if missed != if i == 0 { first } else { 0 } { return false }
+  }
+
+  first + firings.size == 512_000
+}
+
+test "three recorders take every sample together" {
+  var lab = all_given_a_plan()
+  lab.run_to(20 * second)
+  term = lab.read(1).term
+  for id in [u64(1), 2, 3] {
+    firings = lab.network.take_firings(id)
+    expect are_the_rest(firings, 0) and firings.all(is_on_time)
+    expect firings[..5].map(firing => firing.trigger.due)
+      == [10_000_000_000, 10_000_019_531, 10_000_039_062, 10_000_058_593, 10_000_078_125]
+    expect firings[511_999].trigger.due == 19_999_980_468
+
+    ahead = if id == 2 { 7 * second } else { 0 }
+    expect firings.all(firing => (firing.trigger.counter - firing.trigger.due - ahead).abs() <= 1)
+    expect firings.all(firing => firing.trigger.status == if id == 1 { :leading } else { :locked })
+    expect firings.all(firing => firing.trigger.term == term)
+
+    worst_uncertainty = firings.map(firing => firing.trigger.uncertainty).max() else never
+    expect lab.network.next_trigger(id) == :finished
+    expect lab.network.tally(id)
+      == Tally { given: 512_000, missed: 0, worst_uncertainty, has_one_term: true, term }
+  }
+}
+
+test "they do when their oscillators drift too, and no reading is changed by it" {
+  var lab = all_given_a_plan(40_000), planless = three_recorders(40_000)
+  planless.network.run(5 * second)
+  while lab.network.now < 20 * second {
+    lab.run_step()
+    planless.network.run(10 * millisecond)
+    for id in [u64(1), 2, 3] { expect lab.read(id) == planless.read(id) }
+  }
+
+  for id in [u64(1), 2, 3] {
+    firings = lab.network.take_firings(id)
+    expect are_the_rest(firings, 0)
+    expect firings.all(firing => lateness(firing).abs() <= min(100, firing.trigger.uncertainty))
+    span = firings[511_999].trigger.counter - firings[0].trigger.counter
+    if id == 2 { expect (span - 10_000_380_467).abs() <= 200 }
+  }
+}
+
+fn first_asking_at(time: Int, delay: Int? = none) -> Lab {
+  var lab = three_recorders()
+  if delay is some(ticks) { lab.network.set_delay(2, ticks) }
+  lab.network.set_plan(2, ten_seconds)
+  lab.network.run(time)
+  lab
+}
+
+test "a host that asks early is not set, and is then told to wait" {
+  var lab = first_asking_at(0)
+  expect lab.network.next_trigger(2) == :not_set
+  lab.network.run(9 * second)
+  expect lab.network.next_trigger(2) == :wait
+}
+
+test "a host gets an interval's triggers at a time" {
+  var lab = first_asking_at(9_900_010_000)
+  expect lab.ask(2).map(trigger => trigger.number) == List.filled_by(1_281, n => n)
+  expect lab.network.next_trigger(2) == :wait
+}
+
+test "a host that asks late uses the others' numbers" {
+  var lab = first_asking_at(12_000_010_000)
+  expect lab.network.next_trigger(2) is :trigger(Trigger { number: 102_401, missed: 102_401, .. })
+}
+
+test "a host that asks after the end has missed them all" {
+  var lab = first_asking_at(25 * second)
+  expect lab.network.next_trigger(2) == :finished
+  expect lab.network.tally(2) is some(Tally { given: 0, missed: 512_000, worst_uncertainty: 0, .. })
+}
+
+test "triggers carry on through a failover and a handover, and a restarted recorder joins in" {
+  var lab = all_given_a_plan()
+  lab.run_to(13 * second)
+  lab.network.set_plugged_in(1, false)
+  lab.run_to(14_090 * millisecond)
+  while lab.network.now < 15 * second {
+    lab.network.run(10 * millisecond)
+    _ = lab.ask(1)
+    for id in [u64(2), 3] {
+      triggers = lab.ask(id)
+      expect triggers.size == 512 and triggers.all(trigger => trigger.lost_master == 1)
+    }
+  }
+
+  lab.network.set_plugged_in(1, true)
+  lab.network.restart(1)
+  lab.network.set_plan(1, ten_seconds)
+  _ = lab.network.take_firings(1)
+  expect lab.network.next_trigger(1) == :not_set
+  lab.run_to(20 * second)
+  for id in [u64(1), 2, 3] {
+    firings = lab.network.take_firings(id)
+    missed = if id == 1 { firings[0].trigger.number } else { 0 }
+    expect are_the_rest(firings, missed) and firings.all(is_on_time)
+    tally = lab.network.tally(id) else panic("no tally")
+    expect (tally.given, tally.missed, tally.has_one_term) == (512_000 - missed, missed, id == 1)
+    if id == 1 { expect 5 * 51_200 < missed < 8 * 51_200 }
+  }
+}
+
+test "the tallies show that a recorder was cut off" {
+  is_plugged_in = each(true, false)
+  var lab = Lab([], routine: :ask_for_triggers)
+  lab.switch_on(instrument(1, counter: 7 * second))
+  for id in [u64(2), 3] { lab.switch_on(instrument(id)) }
+  lab.network.set_plugged_in(1, is_plugged_in)
+  lab.network.run(60 * second)
+  for id in [u64(1), 2, 3] {
+    lab.network.set_plan(id, Plan { start: 70 * second, count: 1_000, rate: audio })
+    expect lab.network.tally(id) is some(Tally { term: none, .. })
+  }
+
+  lab.run_to(72 * second)
+  for id in [u64(1), 2, 3] {
+    master: ClockId = if id == 1 or is_plugged_in { 1 } else { 2 }
+    tally = lab.network.tally(id) else panic("no tally")
+    expect tally is Tally { given: 1_000, missed: 0, has_one_term: true, .. }
+    expect tally.term?.master == master and tally.term == lab.read(master).term
+  }
+}
+
+test "a plan of years is joined at once, and bad ones are refused" {
+  var lab = Lab([], routine: :ask_for_triggers)
+  now = 1_000_000_000_000_010_000
+  lab.switch_on(instrument(1, counter: now - 5 * second))
+  lab.network.run(5 * second)
+  years = Plan { start: 0, count: 100_000_000_000_000, rate: audio }
+  lab.network.set_plan(1, years)
+  expect lab.network.set_plan(1, Plan { ..years, count: 0 }) fails :no_samples
+  expect lab.network.set_plan(1, Plan {
+    ..years,
+    rate: Rate { samples: 2, ticks: 3 },
+  }) fails :too_fast
+
+  expect lab.network.set_plan(1, Plan {
+    ..years,
+    start: (1 << 62) - 1,
+    count: 2,
+  }) fails :out_of_range
+
+  :trigger(trigger) = lab.network.next_trigger(1) else panic("no trigger")
+  expect trigger.number == 51_200_000_000_001 and trigger.missed == trigger.number
+  expect trigger.due == 1_000_000_000_000_019_531 and trigger.counter == trigger.due
+  expect trigger.status == :leading
+  lab.network.cancel_plan(1)
+  expect lab.network.next_trigger(1) == :no_plan
+}
+
+const kilohertz = Rate { samples: 1, ticks: millisecond }
+
+// Recorder 1 is switched on at 5 s, with a plan, and leads alone until it's plugged in at 35 s.
+fn plugged_in_late(counter: Int, until: Int = 45 * second) -> Lab {
+  var lab = Lab([2, 3], routine: :ask_for_triggers)
+  lab.network.run(5 * second)
+  lab.switch_on(instrument(1, counter: counter))
+  lab.network.set_plan(1, Plan { start: 20 * second, count: 100_000, rate: kilohertz })
+  while lab.network.now < until {
+    lab.network.set_plugged_in(1, lab.network.now >= 35 * second)
+    lab.run_step()
+    _ = lab.read(1) catch NoReading.not_set { continue }
+  }
+
+  lab
+}
+
+// Checks recorder 1's triggers so far, and returns the last one that has fired.
+fn expect_no_jump(edit lab: Lab) -> Firing {
+  firings = lab.network.take_firings(1)
+  for i, firing in firings {
+    expect firing.trigger.number == i and firing.trigger.missed == 0
+    if i == 0 { continue }
+    expect (firing.trigger.counter - firings[i - 1].trigger.counter - millisecond).abs() <= 1_003
+  }
+
+  last = firings.last() else panic("no triggers")
+  expect last.trigger.status == :settling and lateness(last).abs() <= last.trigger.uncertainty
+  last
+}
+
+// Returns the last of recorder 1's triggers that have been given, and the next one.
+fn last_and_next(edit lab: Lab) -> (Firing, Firing) {
+  given = (lab.network.tally(1) else panic("no tally")).given
+  lab.run_to(51 * second)
+  firings = lab.network.take_firings(1)
+  at = firings.find_where(firing => firing.trigger.number >= given) else panic("no trigger")
+  (firings[at - 1], firings[at])
+}
+
+test "triggers that are behind close the gap slowly, and a jump misses what it passes over" {
+  var lab = plugged_in_late(0)
+  expect 4_990 * millisecond <= lateness(expect_no_jump(edit lab)) <= 5 * second
+  lab.network.allow_jump(1)
+  (before, after) = last_and_next(edit lab)
+  expect is_on_time(after) and 4_990 <= after.trigger.missed <= 5_000
+  expect after.trigger.number == before.trigger.number + 1 + after.trigger.missed
+}
+
+test "triggers that are ahead do too, and after a jump they wait for the next number" {
+  var lab = plugged_in_late(10 * second)
+  expect 4_990 * millisecond <= -lateness(expect_no_jump(edit lab)) <= 5 * second
+  lab.network.allow_jump(1)
+  expect lab.network.next_trigger(1) == :wait
+  (before, after) = last_and_next(edit lab)
+  expect is_on_time(after) and after.trigger.missed == 0
+  expect after.trigger.number == before.trigger.number + 1
+}
+
+// Gives recorder 1 ten samples from `start`, which it has to take on time.
+fn expect_fresh_start(edit lab: Lab, start: Int) {
+  lab.network.set_plan(1, Plan { start, count: 10, rate: kilohertz })
+  lab.run_to(start + second)
+  firings = lab.network.take_firings(1)
+  for number, firing in firings.last_items(10) {
+    expect firing.trigger.number == number and is_on_time(firing)
+    expect firing.trigger.status == :leading
+  }
+
+  expect lab.network.tally(1)?.given == 10
+  reading = lab.read(1)
+  expect reading.status == :settling
+    and (lab.network.now - reading.time).abs() > 4_900 * millisecond
+}
+
+test "a new plan goes by the master's time, though readings are still catching up" {
+  var lab = plugged_in_late(0)
+  expect_fresh_start(edit lab, 50 * second)
+}
+
+test "nor does it start on a lone master's own time, while that one takes up the others'" {
+  var lab = plugged_in_late(10 * second, until: 35_200 * millisecond)
+  expect lab.network.elected(1) == 2
+  expect_fresh_start(edit lab, 40_400 * millisecond)
+}
+
+// From here on, recorders have filters that delay their signals.
+
+fn with_delays(first: Int, next: Int, drift_ppb: Int = 0) -> Lab {
+  var lab = three_recorders(drift_ppb)
+  lab.network.set_delay(1, first)
+  lab.network.set_delay(2, next)
+  lab
+}
+
+fn are_late_by(firings: [Firing], delay: Int) -> Bool {
+  firings.all(firing => (lateness(firing) - delay).abs() <= 1)
+}
+
+// Recorder 1 leads, and the others are locked to it.
+fn expect_times(edit lab: Lab, times: [Int; 3]) {
+  leader = lab.read(1)
+  expect (leader.time, leader.status, leader.uncertainty) == (times[0], :leading, 0)
+  for id in [u64(2), 3] {
+    reading = lab.read(id)
+    expect (reading.time, reading.status) == (times[Int(id) - 1], :locked)
+    expect reading.term == leader.term
+  }
+}
+
+test "each recorder reads the time at which its sample was sensed" {
+  var lab = with_delays(250_000, 762_000)
+  lab.network.run(5 * second)
+  expect_times(edit lab, [4_999_750_000, 4_999_238_000, 5_000_000_000])
+  expect lab.network.estimate(2)?.offset == -7_000_000_000
+}
+
+test "recorders with different delays sense every sample together" {
+  var lab = with_delays(250_000, 762_000)
+  lab.network.run(5 * second)
+  for id in [u64(1), 2, 3] { lab.network.set_plan(id, ten_seconds) }
+  lab.run_to(21 * second)
+  for (id, delay) in [(u64(1), 250_000), (2, 762_000), (3, 0)] {
+    firings = lab.network.take_firings(id)
+    expect are_the_rest(firings, 0) and are_late_by(firings, delay)
+    if id == 2 { expect firings[0].trigger.counter == 17_000_762_000 }
+    expect lab.network.tally(id)
+      is some(Tally { given: 512_000, missed: 0, has_one_term: true, .. })
+  }
+}
+
+test "a host gets the triggers that fire within an interval, whatever is sensed by then" {
+  var lab = first_asking_at(9_900_010_000, delay: 762_000)
+  expect lab.ask(2).map(trigger => trigger.number) == List.filled_by(1_242, n => n)
+  expect lab.network.next_trigger(2) == :wait
+}
+
+test "a late host gets a sample that has been sensed, but has yet to be taken" {
+  var lab = first_asking_at(12_000_010_000, delay: 762_000)
+  :trigger(trigger) = lab.network.next_trigger(2) else panic("no trigger")
+  expect (trigger.number, trigger.missed) == (102_362, 102_362)
+  expect (trigger.due, trigger.counter) == (11_999_257_812, 19_000_019_812)
+}
+
+test "a delay is by the recorder's own oscillator" {
+  var lab = with_delays(0, 100_000_000, drift_ppb: 40_000)
+  lab.network.run(10 * second)
+  reading = lab.read(2)
+  expect (reading.time - 9_900_004_000).abs() <= 100 and reading.status == :locked
+}
+
+test "a delay can be changed, and a restart forgets it" {
+  var lab = with_delays(0, 762_000)
+  lab.network.run(4 * second)
+  lab.network.set_delay(2, 381_000)
+  lab.network.run(second)
+  expect lab.read(2).time == 4_999_619_000
+  lab.network.set_plan(2, ten_seconds)
+  lab.run_to(25 * second)
+  firings = lab.network.take_firings(2)
+  expect are_the_rest(firings, 0) and are_late_by(firings, 381_000)
+
+  lab.network.restart(2)
+  lab.network.run(5 * second)
+  expect lab.read(2).time == 30 * second
+}
+
+test "a handover passes on the time, and neither master's delay" {
+  var lab = Lab([2, 3], routine: :ask_for_triggers)
+  lab.network.set_delay(2, 762_000)
+  lab.network.run(5 * second)
+  lab.switch_on(instrument(1))
+  lab.network.set_delay(1, 250_000)
+  lab.network.run(10 * second)
+  expect_times(edit lab, [14_999_750_000, 14_999_238_000, 15_000_000_000])
+}
+
+test "a counter that's less than the delay is out of range, once there's a time to give" {
+  var lab = Lab([1])
+  lab.network.set_delay(1, 1 << 32)
+  lab.network.run(second)
+  expect lab.read(1) fails NoReading.not_set
+  lab.network.run(2 * second)
+  expect lab.read(1) fails NoReading.out_of_range
+  lab.network.run(2 * second)
+  expect lab.read(1) is Reading { time: 705_032_704, status: :leading, .. }
+}
+
+test "a change in the middle of a plan applies from the next trigger that's given" {
+  (id, (delay, missed)) = (each(u64(1), 2), each((762_000, 0), (0, 12)))
+  var lab = with_delays(250_000, 250_000)
+  lab.network.set_plan(id, ten_seconds)
+  lab.run_to(11 * second)
+  given = (lab.network.tally(id) else panic("no tally")).given
+  lab.network.set_delay(id, delay)
+  lab.run_to(12 * second)
+
+  firings = lab.network.take_firings(id)
+  expect are_late_by(firings[..given], 250_000) and are_late_by(firings[given..], delay)
+  expect firings[given].trigger.number == given + missed and lab.network.tally(id)?.missed == missed
+}
+
+test "one recorder's delay changes nothing that the others give, through a failover and back" {
+  delayed = each(u64(1), 2, 3)
+  var lab = all_given_a_plan(40_000), plain = all_given_a_plan(40_000)
+  for step in 0..100 {
+    lab.network.set_delay(delayed, [762_000, 1 << 32, 0][step % 3])
+    lab.network.set_plugged_in(1, step is not 55..=75)
+    plain.network.set_plugged_in(1, step is not 55..=75)
+    lab.network.run(100 * millisecond)
+    plain.network.run(100 * millisecond)
+    for id in [u64(1), 2, 3] {
+      expect lab.network.estimate(id) == plain.network.estimate(id)
+        and lab.network.elected(id) == plain.network.elected(id)
+      given = (lab.read(id), lab.ask(id))
+      if id != delayed { expect given == (plain.read(id), plain.ask(id)) }
+    }
+  }
+}
+
+test "a recorder never has a time if its master's syncs are further apart than its timeout" {
+  var lab = Lab([], routine: :ask_for_triggers)
+  slow = Settings { interval: 2 * second, timeout: 8 * second }
+  lab.switch_on(Instrument { ..instrument(1), settings: slow })
+  lab.switch_on(instrument(2, may_lead: false))
+  lab.network.set_plan(2, Plan { start: 0, count: 1_000, rate: Rate { samples: 1, ticks: second } })
+  while lab.network.now < 60 * second {
+    lab.network.run(10 * millisecond)
+    expect lab.read(2) fails NoReading.not_set
+    expect lab.network.next_trigger(2) == :not_set
+  }
+
+  expect lab.read(1).status == :leading
+}
