@@ -1,48 +1,6 @@
 import random
 import ./packet { Message, Requester }
-
-const quick = Settings { interval: 10_000, timeout: 80_000, stamp_error: 1 }
-
-// A master that has been leading for a while, and has had a follower of its own.
-fn master_at(now: Time, id: ClockId = 1, boot: u32 = 0, settings: Settings = quick) -> Recorder {
-  var master = Recorder(Rank { id }, boot, now - 4 * settings.timeout, settings)
-  for i in reverse 1..=4 {
-    at = now - i * settings.interval
-    sync = master.poll(at) else panic("no sync")
-    request = Packet { ..sync, message: :request(Requester { id: 9, boot: 0, attempt: 0 }, 0) }
-    expect master.receive(request, at) is not none
-  }
-
-  master
-}
-
-// A master and a follower on one cable. The follower's counter is the time, and the master's is
-// `ahead` of it.
-type Pair { master: Recorder, follower: Recorder, ahead: Int, now: Time }
-
-fn Pair.new(ahead: Int, settings: Settings = quick) -> Pair {
-  now = 2_000_000
-  master = master_at(now + ahead, settings: settings)
-  Pair { master, follower: Recorder(Rank { id: 2 }, 0, now, settings), ahead, now }
-}
-
-// Runs an exchange in each interval. A switch holds the sync for `held`, and says so. The sync
-// takes `skew` longer than the request.
-fn Pair.exchange(edit self, times: Size = 1, cable: Ticks = 50, held: Ticks = 0, skew: Int = 0) {
-  for _ in 0..times {
-    @now += 10_000
-    sync = @master.poll(@now + @ahead) else panic("no sync")
-    follow_up = @master.sent(sync, @now + @ahead) else panic("no follow-up")
-    arrival = @now + cable + held + skew
-    corrected = Packet { ..sync, message: :sync(held) }
-    request = @follower.receive(corrected, arrival) else panic("no request")
-    expect @follower.receive(follow_up, arrival + 1) is none
-    expect @follower.sent(request, arrival + 9) is none
-    reply = @master.receive(request, arrival + 9 + cable + @ahead) else panic("no reply")
-    expect @master.sent(reply, arrival + 10 + cable + @ahead) is none
-    expect @follower.receive(reply, arrival + 10 + 2 * cable) is none
-  }
-}
+import ./tests/pair { Pair, first_term, master_at, plan_from, quick, run_exchange }
 
 test "with equal paths and no drift, the offset is exact" (ahead: u32, cable: u8, holds: [u8; 6]) {
   var pair = Pair(Int(ahead) - 1_000_000)
@@ -116,8 +74,6 @@ test "a follower that takes over carries on its master's time" {
   sync = pair.follower.poll(now) else panic("no sync")
   expect pair.follower.sent(sync, now)?.message == Message.follow_up(now + 5_000_000)
 }
-
-const first_term = Term { master: 1, boot: 0, number: 1 }
 
 test "a follower locks on the fourth exchange, and reads its master's time" {
   var pair = Pair(5_000_000)
@@ -210,9 +166,9 @@ test "a follower that takes over says that it's standing in" {
   var pair = Pair(5_000_000)
   pair.follower = Recorder(Rank { id: 2 }, 0, pair.now, Settings { ..quick, may_lead })
   pair.exchange(4)
-  for waited in 0..=200_000 by 10_000 { _ = pair.follower.poll(pair.now + waited) }
-  reading = pair.follower.read(pair.now + 200_000)
-  expect reading.time == pair.now + 5_200_000 and reading.lost_master == 1
+  pair.lose_master()
+  reading = pair.follower.read(pair.now)
+  expect reading.time == pair.now + 5_000_000 and reading.lost_master == 1
   expect reading.status == if may_lead { :standing_in } else { :holdover }
 }
 
@@ -235,8 +191,7 @@ test "when the master comes back with another time, the clock jumps only if it's
   var pair = Pair(5_000_000)
   pair.exchange(4)
   before = pair.follower.read(pair.now)
-  pair.ahead = each(0, 10_000_000)
-  pair.master = master_at(pair.now + pair.ahead, boot: 1)
+  pair.change_master(each(0, 10_000_000))
   pair.exchange(4)
 
   after = pair.follower.read(pair.now)
@@ -252,8 +207,7 @@ test "a jump that's allowed before the new master has been measured isn't spent 
   var pair = Pair(5_000_000)
   pair.exchange(4)
   _ = pair.follower.read(pair.now)
-  pair.ahead = 0
-  pair.master = master_at(pair.now, boot: 1)
+  pair.change_master(0)
   early = each(1..=3)
   pair.exchange(early)
   expect pair.follower.read(pair.now + 200).term?.boot == 1
@@ -281,8 +235,7 @@ test "a leader that was beaten before it was ever read starts on its master's ti
 test "there's no estimate of a new term until it has settled" {
   var pair = Pair(5_000_000)
   pair.exchange(4)
-  pair.ahead = 0
-  pair.master = master_at(pair.now, boot: 1)
+  pair.change_master(0)
   pair.exchange(3)
   expect pair.follower.estimate(pair.now) is none
   pair.exchange()
@@ -337,16 +290,10 @@ test "a recorder that's never polled still leaves a lost master for the next, an
 test "a lost master isn't back until one of its exchanges can be used" {
   var pair = Pair(0)
   pair.exchange(4)
-  for waited in 0..=200_000 by 10_000 { _ = pair.follower.poll(pair.now + waited) }
-  pair.now += 200_000
+  pair.lose_master()
 
   // A switch says that it held this sync for longer than the whole exchange takes.
-  sync = pair.master.poll(pair.now) else panic("no sync")
-  request = pair.follower.receive(Packet { ..sync, message: :sync(5_000) }, pair.now)
-    else panic("no request")
-  _ = pair.follower.receive(pair.master.sent(sync, pair.now) else panic("no follow-up"), pair.now)
-  _ = pair.follower.sent(request, pair.now)
-  _ = pair.follower.receive(pair.master.receive(request, pair.now) else panic("no reply"), pair.now)
+  run_exchange(edit pair.master, edit pair.follower, [pair.now; 3], [pair.now; 4], held: 5_000)
   expect pair.follower.read(pair.now).lost_master == 1
   pair.exchange()
   expect pair.follower.read(pair.now + 200).lost_master is none
@@ -356,13 +303,12 @@ test "a stand-in whose clock is still catching up with the time that it gives ou
   var pair = Pair(0)
   pair.exchange(4)
   _ = pair.follower.read(pair.now)
-  pair.ahead = 5_000_000
-  pair.master = master_at(pair.now + pair.ahead, boot: 1)
+  pair.change_master(5_000_000)
   pair.exchange(4)
-  for waited in 0..=200_000 by 10_000 { _ = pair.follower.poll(pair.now + waited) }
+  pair.lose_master()
 
   // It has had 240,000 ticks to gain at 500 ppm.
-  reading = pair.follower.read(pair.now + 200_000)
+  reading = pair.follower.read(pair.now)
   expect reading.term?.master == 2 and reading.status == :settling
   expect reading.uncertainty == 5_000_000 - 120
 }
@@ -375,12 +321,7 @@ fn follower_after(counters: [Int], settings: Settings = Settings {}) -> Recorder
   var master = master_at(epoch, settings: settings)
   var follower = Recorder(Rank { id: 2 }, 0, 0, settings)
   for i, counter in counters {
-    now = epoch + i * settings.interval
-    sync = master.poll(now) else panic("no sync")
-    request = follower.receive(sync, counter) else panic("no request")
-    _ = follower.receive(master.sent(sync, now) else panic("no follow-up"), counter)
-    _ = follower.sent(request, counter)
-    _ = follower.receive(master.receive(request, now) else panic("no reply"), counter)
+    run_exchange(edit master, edit follower, [epoch + i * settings.interval; 3], [counter; 4])
   }
 
   follower
@@ -422,25 +363,6 @@ test "every sample is honest, however late it's read and however the drift wande
     reading = follower.read(counter)
     expect (reading.time - epoch - (i + 1) * settings.interval).abs() <= reading.uncertainty
   }
-}
-
-// A sample in every 1,000 ticks.
-fn plan_from(start: Time, count: Int = 1_000_000) -> Plan {
-  Plan { start, count, rate: Rate { samples: 1, ticks: 1_000 } }
-}
-
-// Asks a little after the last exchange.
-fn Pair.ask(edit self) -> NextTrigger { @follower.next_trigger(@now + 500) }
-
-fn Pair.trigger(edit self) -> Trigger {
-  :trigger(trigger) = @ask() else panic("no trigger")
-  trigger
-}
-
-// The master restarts, with its time this far ahead of the follower's counter.
-fn Pair.change_master(edit self, ahead: Int) {
-  @ahead = ahead
-  @master = master_at(@now + ahead, boot: 1)
 }
 
 test "a plan is not set, waits, gives its triggers and is finished" {
