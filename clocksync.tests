@@ -187,38 +187,6 @@ test "a leader that's beaten stops vouching for its time at once" {
   }
 }
 
-test "when the master comes back with another time, the clock jumps only if it's allowed to" {
-  var pair = Pair(5_000_000)
-  pair.exchange(4)
-  before = pair.follower.read(pair.now)
-  pair.change_master(each(0, 10_000_000))
-  pair.exchange(4)
-
-  after = pair.follower.read(pair.now)
-  expect after.time - before.time == if pair.ahead == 0 { 39_980 } else { 40_020 }
-  expect after.status == :settling and after.uncertainty >= 4_999_980
-
-  pair.follower.allow_jump()
-  jumped = pair.follower.read(pair.now)
-  expect jumped.time == pair.now + pair.ahead and jumped.status == :locked
-}
-
-test "a jump that's allowed before the new master has been measured isn't spent on the old time" {
-  var pair = Pair(5_000_000)
-  pair.exchange(4)
-  _ = pair.follower.read(pair.now)
-  pair.change_master(0)
-  early = each(1..=3)
-  pair.exchange(early)
-  expect pair.follower.read(pair.now + 200).term?.boot == 1
-
-  pair.follower.allow_jump()
-  expect pair.follower.read(pair.now) fails :not_set
-  pair.exchange(4 - early)
-  reading = pair.follower.read(pair.now)
-  expect reading.time == pair.now and reading.status == :locked
-}
-
 test "a leader that was beaten before it was ever read starts on its master's time" {
   var pair = Pair(5_000_000)
   pair.follower = Recorder(Rank { id: 2 }, 0, pair.now - 170_000, quick)
@@ -413,43 +381,6 @@ test "a master isn't lost for not having answered by the time of a trigger" {
   pair.now += 6_000
   late = pair.trigger()
   expect late.status == :holdover and late.lost_master == 1
-}
-
-test "a jump waits until the time is measured, and readings and triggers each have their own" {
-  var pair = Pair(0)
-  pair.exchange(4)
-  pair.follower.set_plan(plan_from(pair.now))
-  _ = pair.trigger()
-  _ = pair.follower.read(pair.now)
-  pair.change_master(3_000)
-  pair.exchange(3)
-  pair.follower.allow_jump()
-  if each(true, false) { pair.follower.set_plan(plan_from(pair.now)) }
-  expect pair.ask() == :not_set
-
-  pair.exchange()
-  if each(true, false) { _ = pair.follower.read(pair.now) }
-  trigger = pair.trigger()
-  expect trigger.due - trigger.counter == 3_000
-  expect pair.follower.read(pair.now).time == pair.now + 3_000
-}
-
-test "a plan can start as the master changes, even after a jump that's long over" {
-  var pair = Pair(0)
-  pair.follower.allow_jump()
-  pair.exchange(4)
-  if each(true, false) {
-    _ = pair.follower.read(pair.now)
-  } else {
-    pair.follower.set_plan(plan_from(pair.now))
-    _ = pair.trigger()
-  }
-
-  pair.change_master(0)
-  pair.exchange()
-  pair.follower.set_plan(plan_from(pair.now + 1_000))
-  trigger = pair.trigger()
-  expect trigger.number == 0 and trigger.due == trigger.counter and trigger.status == :settling
 }
 
 test "but not on a time that the new master has shown to be wrong" {

@@ -155,26 +155,6 @@ test "whatever the delay, the uncertainty covers the master at the moment of sen
   }
 }
 
-test "a jump goes to the present master's time, even for samples that were taken under the last" {
-  var lab = Lab.buffering([1], [Buffer { id: 2, lag: 10 * second }])
-  lab.switch_on(instrument(2, may_lead: false))
-  lab.run_to(20 * second)
-  old_term = lab.read(1).term
-  lab.network.restart(1)
-  lab.run_to(31 * second)
-  lab.network.allow_jump(2)
-  lab.run_to(40 * second)
-  for taken in 21_010 * millisecond..=30 * second by step {
-    reading = lab.buffers[0].reading(taken)
-    expect reading.time == taken - 20 * second
-    if taken <= 22 * second {
-      expect reading.term == old_term and reading.uncertainty >= 20 * second
-    }
-
-    if taken >= 23 * second { expect reading.status == :locked }
-  }
-}
-
 test "a sample from before the recorder had a time goes by its present master" {
   var lab = Lab.buffering([2, 3], [])
   lab.hand_over()

@@ -1,7 +1,7 @@
 // What happens when the master changes.
 
 import random
-import ../clocksync { ClockId, NoReading, Plan, Rate, Reading, Settings }
+import ../clocksync { ClockId, NoReading, Reading, Settings }
 import ../core/units { millisecond, second }
 import ../simulation { Instrument, Network, Switch }
 import ./lab { Lab, instrument, late_start }
@@ -278,92 +278,6 @@ test "a stand-in that restarts and comes straight back doesn't wipe out the news
   for id in [u64(3), 4] {
     expect lab.is_locked_to(2, id) and lab.read(id).lost_master == 1
   }
-}
-
-// Recorder 2 may not lead, so nobody can keep the time for recorder 1.
-fn with_no_stand_in(seed: Int, switch: Switch = Switch { load: 60 }) -> Lab {
-  var lab = Lab([1], seed, switch)
-  lab.switch_on(instrument(2, may_lead: false))
-  lab
-}
-
-test "a jump that's allowed just after the master restarts waits for the new time" {
-  var lab = with_no_stand_in(each(0..3))
-  lab.run_to(60 * second)
-  lab.network.restart(1)
-  lab.run_to(each(60_500, 61_500, 62_000) * millisecond)
-  lab.network.allow_jump(2)
-  plan = Plan { start: 10 * second, count: 1_000, rate: Rate { samples: 51_200, ticks: second } }
-  for id in [u64(1), 2] { lab.network.set_plan(id, plan) }
-  expect lab.read(2) fails NoReading.not_set
-  expect lab.network.next_trigger(2) == :not_set
-
-  while lab.network.now < 71 * second {
-    lab.run_step()
-    for id in [u64(1), 2] {
-      while lab.network.next_trigger(id) is :trigger(_) {}
-    }
-
-    if lab.network.now == 65 * second {
-      expect lab.read(2).time == 5 * second and lab.is_locked_to(1, 2)
-    }
-  }
-
-  for id in [u64(1), 2] { expect lab.network.tally(id)?.given == 1_000 }
-}
-
-test "a jump doesn't wait for a master that has only gone silent" {
-  var lab = with_no_stand_in(each(0..3))
-  lab.run_to(60 * second)
-  lab.network.set_plugged_in(1, false)
-  lab.run_to(61_500 * millisecond)
-  lab.network.allow_jump(2)
-  expect lab.read(2)
-    is Reading { time: 61_500_000_000, status: :holdover, lost_master: some(1), .. }
-}
-
-// The switch sends late copies, so syncs from before the restart still arrive after it.
-test "no jump is spent on a time that has been heard to be over, whenever it was allowed" (
-  seed: u32,
-) {
-  var rng = random.new(seed), lab = with_no_stand_in(seed, Switch { load: 60, repeats: 60 })
-  (restart, heard) = (5 * second, 5_050 * millisecond)
-  lab.run_to(4 * second)
-  rate = Rate { samples: 1, ticks: rng.between(millisecond, second) }
-  lab.network.set_plan(2, Plan { start: rng.below(7 * second), count: 100_000, rate })
-
-  // The host's next reading, and its next asking, may each come well after it allows the jump.
-  allowed_at = 4 * second + rng.below(300) * 10 * millisecond
-  (read_from, ask_from) = (allowed_at + rng.below(second), allowed_at + rng.below(second))
-  var has_read = false, has_triggered = false
-  while lab.network.now < 15 * second {
-    now = lab.network.now
-    if now == restart { lab.network.restart(1) }
-    if now == allowed_at { lab.network.allow_jump(2) }
-    if now >= ask_from and not has_triggered and lab.network.next_trigger(2) is :trigger(trigger) {
-      expect now < heard or trigger.due == trigger.counter - restart
-      has_triggered = true
-    }
-
-    lab.network.run(10 * millisecond)
-    if now < read_from or has_read { continue }
-    time = lab.read(2).time catch NoReading.not_set { continue }
-    expect lab.network.now < heard or time == lab.network.now - restart
-    has_read = true
-  }
-
-  expect has_read and has_triggered
-}
-
-test "a jump goes on waiting if the restarted master goes silent too" {
-  var lab = with_no_stand_in(0)
-  lab.run_to(10 * second)
-  lab.network.restart(1)
-  lab.run_to(10_500 * millisecond)
-  lab.network.set_plugged_in(1, false)
-  lab.run_to(20 * second)
-  lab.network.allow_jump(2)
-  expect lab.read(2) fails NoReading.not_set
 }
 
 test "a follower's own outage wipes out its news of an earlier loss, but not the stand-in's" {

@@ -4,30 +4,9 @@ import ../clocksync { ClockId, NoReading, Plan, Rate, Reading, Settings, Tally, 
 import ../core/units { millisecond, second }
 import ../simulation { Firing, Instrument }
 import ./lab { Lab, instrument, three_recorders }
-
-const audio = Rate { samples: 51_200, ticks: second }
-const ten_seconds = Plan { start: 10 * second, count: 512_000, rate: audio }
-
-fn all_given_a_plan(drift_ppb: Int = 0) -> Lab {
-  var lab = three_recorders(drift_ppb)
-  lab.network.run(5 * second)
-  for id in [u64(1), 2, 3] { lab.network.set_plan(id, ten_seconds) }
-  lab
-}
-
-fn lateness(firing: Firing) -> Int { firing.at - firing.trigger.due }
-
-fn is_on_time(firing: Firing) -> Bool { lateness(firing).abs() <= 1 }
-
-// Whether these are all of the samples from `first` to the end of the ten seconds.
-fn are_the_rest(firings: [Firing], first: Int) -> Bool {
-  for i, firing in firings {
-    Trigger { number, due, missed, .. } = firing.trigger
-    if number != first + i or due != 10 * second + number * second / 51_200 { return false }
-    if missed != if i == 0 { first } else { 0 } { return false }
-  }
-
-  first + firings.size == 512_000
+import ./recording {
+  all_given_a_plan, are_the_rest, audio, first_asking_at, is_on_time, kilohertz, lateness,
+  plugged_in_late, ten_seconds,
 }
 
 test "three recorders take every sample together" {
@@ -69,14 +48,6 @@ test "they do when their oscillators drift too, and no reading is changed by it"
     span = firings[511_999].trigger.counter - firings[0].trigger.counter
     if id == 2 { expect (span - 10_000_380_467).abs() <= 200 }
   }
-}
-
-fn first_asking_at(time: Int, delay: Int? = none) -> Lab {
-  var lab = three_recorders()
-  if delay is some(ticks) { lab.network.set_delay(2, ticks) }
-  lab.network.set_plan(2, ten_seconds)
-  lab.network.run(time)
-  lab
 }
 
 test "a host that asks early is not set, and is then told to wait" {
@@ -179,65 +150,6 @@ test "a plan of years is joined at once, and bad ones are refused" {
   expect trigger.status == :leading
   lab.network.cancel_plan(1)
   expect lab.network.next_trigger(1) == :no_plan
-}
-
-const kilohertz = Rate { samples: 1, ticks: millisecond }
-
-// Recorder 1 is switched on at 5 s, with a plan, and leads alone until it's plugged in at 35 s.
-fn plugged_in_late(counter: Int, until: Int = 45 * second) -> Lab {
-  var lab = Lab([2, 3], routine: :ask_for_triggers)
-  lab.network.run(5 * second)
-  lab.switch_on(instrument(1, counter: counter))
-  lab.network.set_plan(1, Plan { start: 20 * second, count: 100_000, rate: kilohertz })
-  while lab.network.now < until {
-    lab.network.set_plugged_in(1, lab.network.now >= 35 * second)
-    lab.run_step()
-    _ = lab.read(1) catch NoReading.not_set { continue }
-  }
-
-  lab
-}
-
-// Checks recorder 1's triggers so far, and returns the last one that has fired.
-fn expect_no_jump(edit lab: Lab) -> Firing {
-  firings = lab.network.take_firings(1)
-  for i, firing in firings {
-    expect firing.trigger.number == i and firing.trigger.missed == 0
-    if i == 0 { continue }
-    expect (firing.trigger.counter - firings[i - 1].trigger.counter - millisecond).abs() <= 1_003
-  }
-
-  last = firings.last() else panic("no triggers")
-  expect last.trigger.status == :settling and lateness(last).abs() <= last.trigger.uncertainty
-  last
-}
-
-// Returns the last of recorder 1's triggers that have been given, and the next one.
-fn last_and_next(edit lab: Lab) -> (Firing, Firing) {
-  given = (lab.network.tally(1) else panic("no tally")).given
-  lab.run_to(51 * second)
-  firings = lab.network.take_firings(1)
-  at = firings.find_where(firing => firing.trigger.number >= given) else panic("no trigger")
-  (firings[at - 1], firings[at])
-}
-
-test "triggers that are behind close the gap slowly, and a jump misses what it passes over" {
-  var lab = plugged_in_late(0)
-  expect 4_990 * millisecond <= lateness(expect_no_jump(edit lab)) <= 5 * second
-  lab.network.allow_jump(1)
-  (before, after) = last_and_next(edit lab)
-  expect is_on_time(after) and 4_990 <= after.trigger.missed <= 5_000
-  expect after.trigger.number == before.trigger.number + 1 + after.trigger.missed
-}
-
-test "triggers that are ahead do too, and after a jump they wait for the next number" {
-  var lab = plugged_in_late(10 * second)
-  expect 4_990 * millisecond <= -lateness(expect_no_jump(edit lab)) <= 5 * second
-  lab.network.allow_jump(1)
-  expect lab.network.next_trigger(1) == :wait
-  (before, after) = last_and_next(edit lab)
-  expect is_on_time(after) and after.trigger.missed == 0
-  expect after.trigger.number == before.trigger.number + 1
 }
 
 // Gives recorder 1 ten samples from `start`, which it has to take on time.
