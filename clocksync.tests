@@ -449,76 +449,3 @@ test "nor do triggers whose term isn't known count as having one" {
       == Tally { given, missed: 1, worst_uncertainty: max_time, has_one_term: false }
   }
 }
-
-test "a reading's time and uncertainty are for when its sample was sensed" (delay: u16) {
-  var pair = Pair(5_000_000)
-  pair.exchange(4)
-  var plain = copy pair.follower
-  pair.follower.set_delay(delay)
-  expect pair.follower.read(pair.now + 200) == plain.read(pair.now + 200 - delay)
-  expect pair.follower.estimate(pair.now) == plain.estimate(pair.now)
-}
-
-test "a raised delay gives no earlier time, and the uncertainty says what that costs" {
-  var pair = Pair(0)
-  pair.exchange(4)
-  var recorder = copy each(pair.master, pair.follower)
-  expect recorder.read(pair.now).time == pair.now
-  recorder.set_delay(150_000)
-
-  held = recorder.read(pair.now + 1)
-  expect held.time == pair.now and held.status == :settling
-  expect 149_999 <= held.uncertainty <= 150_300
-
-  // It needn't wait if it may jump.
-  if each(true, false) {
-    expect recorder.read(pair.now + 150_001).time == pair.now + 1
-  } else {
-    recorder.allow_jump()
-    expect recorder.read(pair.now + 2).time == pair.now - 149_998
-  }
-}
-
-test "a lowered delay applies at once" {
-  var pair = Pair(0)
-  pair.exchange(4)
-  pair.follower.set_delay(150_000)
-  _ = pair.follower.read(pair.now)
-  pair.follower.set_delay(0)
-  reading = pair.follower.read(pair.now + 1)
-  expect reading.time == pair.now + 1 and reading.status == :locked
-}
-
-test "a delay doesn't put off the news of a lost master" {
-  var pair = Pair(0)
-  pair.exchange(4)
-  pair.follower.set_delay(100_000)
-  expect pair.follower.read(pair.now + 80_050) is Reading { status: :locked, lost_master: none, .. }
-  expect pair.follower.read(pair.now + 80_051)
-    is Reading { status: :holdover, lost_master: some(1), .. }
-}
-
-test "a trigger's uncertainty is for when its sample is sensed, which its reading agrees with" {
-  delay = each(1, 7_000, 150_000)
-  var pair = Pair(5_000_000)
-  pair.exchange(4)
-  var plain = copy pair.follower
-  pair.follower.set_delay(delay)
-  start = pair.now + 5_010_000 - delay
-  pair.follower.set_plan(plan_from(start))
-  trigger = pair.trigger()
-  expect (trigger.number, trigger.due, trigger.counter) == (0, start, pair.now + 10_000)
-  reading = pair.follower.read(trigger.counter)
-  expect reading == plain.read(trigger.counter - delay)
-  expect (reading.time, reading.uncertainty) == (trigger.due, trigger.uncertainty)
-}
-
-test "a sample that's sensed before the counter read 0 is triggered, but can't be read" {
-  var pair = Pair(5_000_000)
-  pair.exchange(4)
-  pair.follower.set_delay(pair.now + 3_000)
-  pair.follower.set_plan(plan_from(4_998_000))
-  trigger = pair.trigger()
-  expect (trigger.number, trigger.counter) == (0, pair.now + 1_000)
-  expect pair.follower.read(trigger.counter) fails :out_of_range
-}

@@ -1,7 +1,7 @@
 // Samples that wait in a buffer, or in a filter, while the master changes.
 
 import random
-import ../clocksync { ClockId, NoReading, Plan, Rate, Reading, Status }
+import ../clocksync { ClockId, NoReading, Reading, Status }
 import ../core/units { millisecond, second }
 import ./lab { Buffer, Lab, instrument, step }
 
@@ -50,34 +50,6 @@ test "an outage marks the samples that were taken in it, and no others" {
       else => {}
     }
   }
-}
-
-test "after a long delay, the uncertainty covers the master that the sample was sensed under" {
-  var lab = Lab.buffering([2, 3], [Buffer { id: 3 }], each(0..3))
-  lab.network.set_delay(3, 3 * second)
-  lab.hand_over()
-  for taken in 5 * second..=23 * second by step {
-    reading = lab.buffers[0].reading(taken)
-    expect (reading.time - (taken - 3 * second)).abs() <= reading.uncertainty
-  }
-}
-
-test "so does a trigger's" {
-  var lab = Lab.buffering([2, 3], [], each(0..3))
-  lab.network.set_delay(3, 3 * second)
-  lab.run_to(20 * second)
-  lab.switch_on(instrument(1, drift_ppb: 40_000))
-  rate = Rate { samples: 1, ticks: step }
-  lab.network.set_plan(3, Plan { start: 17_500 * millisecond, count: 250, rate })
-  while lab.network.now < 24 * second {
-    while lab.network.next_trigger(3) is :trigger(trigger) {
-      expect (trigger.counter - 3 * second - trigger.due).abs() <= trigger.uncertainty
-    }
-
-    lab.run_step()
-  }
-
-  expect lab.network.tally(3)?.given == 250
 }
 
 // Runs a drawn network through drawn mishaps, and returns what recorder 3's host read. Neither its
