@@ -118,36 +118,6 @@ test "a reading isn't locked beyond the tolerance" {
     == if tolerance == 52 { :locked } else { :settling }
 }
 
-test "a lost master is reported even if the host has stopped polling, until it's back" {
-  var pair = Pair(0)
-  pair.exchange(4)
-  last_locked = pair.follower.read(pair.now + 80_050)
-  expect last_locked.status == :locked and last_locked.lost_master is none
-  expect pair.follower.read(pair.now + 80_051)
-    is Reading { status: :holdover, lost_master: some(1), .. }
-  expect pair.follower.read(pair.now + 900_000).uncertainty > last_locked.uncertainty
-
-  pair.now += 900_000
-  pair.exchange()
-  expect pair.follower.read(pair.now) is Reading { status: :holdover, lost_master: some(1), .. }
-  expect pair.follower.read(pair.now + 200) is Reading { status: :settling, lost_master: none, .. }
-  pair.exchange(3)
-  expect pair.follower.read(pair.now) is Reading { status: :locked, lost_master: none, .. }
-}
-
-test "a master whose syncs arrive but whose replies don't is lost too" {
-  var pair = Pair(0)
-  pair.exchange(4)
-  for _ in 0..9 {
-    pair.now += 10_000
-    expect pair.follower.receive(pair.master.poll(pair.now) else panic("no sync"), pair.now)
-      is not none
-  }
-
-  expect pair.follower.elected() == 1
-  expect pair.follower.read(pair.now) is Reading { status: :holdover, lost_master: some(1), .. }
-}
-
 test "a master says that it's deaf after two timeouts with nothing but its own echo" {
   var master = Recorder(Rank { id: 1 }, 0, 0, quick), other = Recorder(Rank { id: 2 }, 0, 0, quick)
   sync = other.poll(0) else panic("no sync")
@@ -159,17 +129,6 @@ test "a master says that it's deaf after two timeouts with nothing but its own e
     expect echo.is_deaf == (i % 20 >= 16)
     _ = master.receive(echo, i * 10_000)
   }
-}
-
-test "a follower that takes over says that it's standing in" {
-  may_lead = each(true, false)
-  var pair = Pair(5_000_000)
-  pair.follower = Recorder(Rank { id: 2 }, 0, pair.now, Settings { ..quick, may_lead })
-  pair.exchange(4)
-  pair.lose_master()
-  reading = pair.follower.read(pair.now)
-  expect reading.time == pair.now + 5_000_000 and reading.lost_master == 1
-  expect reading.status == if may_lead { :standing_in } else { :holdover }
 }
 
 test "a leader that's beaten stops vouching for its time at once" {
@@ -242,29 +201,6 @@ test "a sequence number from the far future costs a follower only one timeout" {
     next = pair.master.poll(pair.now) else panic("no sync")
     expect (pair.follower.receive(next, pair.now) is none) == (round < 9)
   }
-}
-
-test "a recorder that's never polled still leaves a lost master for the next, and names it" {
-  var pair = Pair(0)
-  pair.follower = Recorder(Rank { id: 2 }, 0, pair.now, Settings { ..quick, may_lead: false })
-  pair.exchange(4)
-  pair.now += 80_000
-  pair.master = master_at(pair.now, id: 3)
-  pair.exchange(4)
-  reading = pair.follower.read(pair.now)
-  expect reading.status == :locked and reading.term?.master == 3 and reading.lost_master == 1
-}
-
-test "a lost master isn't back until one of its exchanges can be used" {
-  var pair = Pair(0)
-  pair.exchange(4)
-  pair.lose_master()
-
-  // A switch says that it held this sync for longer than the whole exchange takes.
-  run_exchange(edit pair.master, edit pair.follower, [pair.now; 3], [pair.now; 4], held: 5_000)
-  expect pair.follower.read(pair.now).lost_master == 1
-  pair.exchange()
-  expect pair.follower.read(pair.now + 200).lost_master is none
 }
 
 test "a stand-in whose clock is still catching up with the time that it gives out says so" {

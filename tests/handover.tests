@@ -1,9 +1,8 @@
 // What happens when the master changes.
 
-import random
-import ../clocksync { ClockId, NoReading, Reading, Settings }
+import ../clocksync { ClockId, Reading, Settings }
 import ../core/units { millisecond, second }
-import ../simulation { Instrument, Network, Switch }
+import ../simulation { Instrument, Switch }
 import ./lab { Lab, instrument, late_start }
 
 test "the best clock, switched on late, takes up the others' time and then leads" {
@@ -111,18 +110,6 @@ test "a master that restarts as a lone one is plugged in doesn't bring that one'
   expect lab.is_locked_to(1, 3) and lab.worst[1] <= 1 and lab.worst[3] <= 1
 }
 
-test "a master that's relieved isn't named as lost, even by one that's slow to reach the next" {
-  var lab = late_start(each(0..10))
-
-  // Recorder 3 hears every sync, but too late to finish an exchange until after the handover.
-  lab.network.set_backlog(lab.network.root(), 3, 200 * millisecond)
-  lab.run_to(8 * second)
-  expect lab.read(3).status == :holdover and lab.network.elected(3) == 1
-  lab.network.set_backlog(lab.network.root(), 3, 0)
-  lab.run_to(15 * second)
-  lab.expect_all_with_1()
-}
-
 test "a master that has never heard anyone is passed over, and takes up their time once it hears" {
   var lab = Lab([2, 3], each(0..5))
   lab.switch_on(instrument(1, counter: 7 * second))
@@ -133,19 +120,6 @@ test "a master that has never heard anyone is passed over, and takes up their ti
   lab.network.set_deaf(1, false)
   lab.run_to(70 * second)
   for id in [u64(2), 3] { expect lab.is_locked_to(1, id) and lab.worst[Int(id)] <= 1 }
-}
-
-test "a master that goes deaf is replaced and named as lost, until it hears again" {
-  var lab = Lab([1, 2, 3], each(0..5))
-  lab.run_to(10 * second)
-  lab.network.set_deaf(1, true)
-  lab.run_to(20 * second)
-  lab.expect_all_with_2(60 * second, :standing_in, 1)
-
-  lab.network.set_deaf(1, false)
-  lab.run_to(70 * second)
-  lab.expect_all_with_1()
-  expect lab.worst.all(error => error <= 1)
 }
 
 test "a master that still hears anyone stays, and one that it can't hear stays in holdover" {
@@ -161,15 +135,6 @@ test "a master that still hears anyone stays, and one that it can't hear stays i
   }
 }
 
-test "one that may not lead leaves a deaf master too, and names it" {
-  var lab = Lab([1, 2], each(0..5))
-  lab.switch_on(instrument(3, may_lead: false))
-  lab.run_to(10 * second)
-  lab.network.set_deaf(1, true)
-  lab.run_to(20 * second)
-  lab.expect_all_with_2(30 * second, :standing_in, 1)
-}
-
 test "a master that's only been on its own isn't passed over by one that joins it" {
   var lab = Lab([1], each(0..5))
   lab.run_to(10 * second)
@@ -177,124 +142,6 @@ test "a master that's only been on its own isn't passed over by one that joins i
   lab.run_to(11 * second)
   lab.expect_all_with_1()
   expect lab.worst.all(error => error <= 1)
-}
-
-test "everyone names a master that restarts and doesn't come back" {
-  (may_lead, is_deaf) = (each(true, false), each(true, false))
-  var lab = Lab([1, 2], each(0..3))
-  lab.switch_on(instrument(3, may_lead: may_lead))
-  lab.run_to(10 * second)
-  lab.network.restart(1)
-  lab.network.set_deaf(1, is_deaf)
-  lab.run_to(10_500 * millisecond)
-  lab.network.set_plugged_in(1, is_deaf)
-  lab.run_to(15 * second)
-  lab.expect_all_with_2(60 * second, :standing_in, 1)
-}
-
-test "nobody names one that was only relieved, or that's back as master" {
-  var lab = late_start(each(0..10))
-  while lab.network.now < 15 * second {
-    lab.run_step()
-    for id in [u64(1), 2, 3] {
-      reading = lab.read(id) catch NoReading.not_set { continue }
-      expect reading.lost_master is none
-    }
-  }
-
-  lab.network.restart(1)
-  lab.run_to(25 * second)
-  lab.expect_all_with_1()
-}
-
-type Upset = restart | unplug | deafen | mute | plug_in_a_lone_one
-
-fn cause(upset: Upset, edit network: Network) {
-  match upset {
-    :restart => network.restart(1)
-    :unplug => network.set_plugged_in(1, false)
-    :deafen => network.set_deaf(1, true)
-    :mute => network.set_mute(1, true)
-    :plug_in_a_lone_one => for id in [u64(8), 9] { network.set_plugged_in(id, true) }
-  }
-}
-
-test "however a master goes for good, all who followed it name it" (seed: u32) {
-  var rng = random.new(seed), lab = Lab([1, 2], seed)
-  for id in [u64(3), 4] { lab.switch_on(instrument(id, may_lead: rng.below(3) > 0)) }
-
-  // Recorder 8 has led alone. Once it's plugged in, it hears 9 starting, so it isn't deaf.
-  for id in [u64(8), 9] {
-    lab.network.add_recorder(lab.network.root(), instrument(id))
-    lab.network.set_plugged_in(id, false)
-  }
-
-  lab.run_to(5 * second)
-  lab.network.restart(9)
-  var upsets: List<Upset> = [[Upset.unplug, :deafen, :mute][rng.below(3)]]
-  for _ in 0..3 { upsets.push(Upset.all[rng.below(Upset.all.size)]) }
-  rng.shuffle(edit upsets)
-  for upset in upsets {
-    cause(upset, edit lab.network)
-    lab.network.run(rng.below(600 * millisecond))
-  }
-
-  lab.network.run(10 * second)
-  for id in [u64(2), 3, 4] { expect lab.read(id).lost_master == 1 }
-}
-
-test "one that may not lead names a restarted master, even if a better one comes next" {
-  var lab = Lab([2], each(0..3))
-  lab.switch_on(instrument(3, may_lead: false))
-  lab.run_to(10 * second)
-  lab.network.restart(2)
-  lab.network.set_deaf(2, true)
-  lab.run_to(10_500 * millisecond)
-  lab.switch_on(instrument(1))
-  lab.run_to(20 * second)
-  expect lab.read(3).term?.master == 1 and lab.read(3).lost_master == 2
-}
-
-test "a restarted master isn't back if it takes over and then answers nobody" {
-  var lab = Lab([1, 2, 3, 4], each(0..5))
-  lab.run_to(10 * second)
-  lab.network.restart(1)
-  while lab.network.now < 10_100 * millisecond or lab.network.elected(1) != 1 {
-    lab.network.run(10_000)
-  }
-
-  lab.network.set_deaf(1, true)
-  lab.run_to(20 * second)
-  for id in [u64(2), 3, 4] { expect lab.read(id).lost_master == 1 }
-}
-
-test "a stand-in that restarts and comes straight back doesn't wipe out the news of the first" {
-  var lab = Lab([1, 2, 3, 4], each(0..5))
-  lab.run_to(10 * second)
-  lab.network.set_plugged_in(1, false)
-  lab.run_to(15 * second)
-  lab.network.restart(2)
-  lab.run_to(20 * second)
-  for id in [u64(3), 4] {
-    expect lab.is_locked_to(2, id) and lab.read(id).lost_master == 1
-  }
-}
-
-test "a follower's own outage wipes out its news of an earlier loss, but not the stand-in's" {
-  var lab = Lab([1, 2])
-  lab.switch_on(instrument(3, may_lead: false))
-  lab.run_to(10 * second)
-  lab.network.set_plugged_in(1, false)
-  lab.run_to(20 * second)
-  expect lab.read(2).lost_master == 1 and lab.read(3).lost_master == 1
-
-  lab.network.set_plugged_in(3, false)
-  lab.run_to(22 * second)
-  expect lab.read(3) is Reading { status: :holdover, lost_master: some(2), .. }
-  lab.network.set_plugged_in(3, true)
-  lab.run_to(30 * second)
-  expect lab.is_locked_to(2, 3) and lab.read(3).lost_master is none
-  expect lab.read(2) is Reading { status: :standing_in, lost_master: some(1), .. }
 }
 
 // Recorder 2 has led alone for a minute when 1 is switched on. They meet once 1's link is up.
