@@ -1,6 +1,7 @@
-import random
+// Exchanges, elections and readings, packet by packet. The tests of other subjects are in tests/.
+
 import ./packet { Message, Requester }
-import ./tests/pair { Pair, first_term, master_at, plan_from, quick, run_exchange }
+import ./tests/pair { Pair, first_term, quick }
 
 test "with equal paths and no drift, the offset is exact" (ahead: u32, cable: u8, holds: [u8; 6]) {
   var pair = Pair(Int(ahead) - 1_000_000)
@@ -215,173 +216,4 @@ test "a stand-in whose clock is still catching up with the time that it gives ou
   reading = pair.follower.read(pair.now)
   expect reading.term?.master == 2 and reading.status == :settling
   expect reading.uncertainty == 5_000_000 - 120
-}
-
-const epoch = 10_000_000_000
-
-// Gives a follower an exchange in each default interval. Its counter reads `counters[i]` when the
-// master's reads `i` intervals past `epoch`, and the packets take no time.
-fn follower_after(counters: [Int], settings: Settings = Settings {}) -> Recorder {
-  var master = master_at(epoch, settings: settings)
-  var follower = Recorder(Rank { id: 2 }, 0, 0, settings)
-  for i, counter in counters {
-    run_exchange(edit master, edit follower, [epoch + i * settings.interval; 3], [counter; 4])
-  }
-
-  follower
-}
-
-test "a sample that waited in a buffer while the oscillator warmed has an honest uncertainty" {
-  // The pace rises by 32 ppb in each interval, so by 992 over a history.
-  interval = Settings {}.interval
-  var follower = follower_after(List.filled_by(801, i => i * interval + 2 * i * i))
-  seconds_late = each(0, 5, 10, 15, 30, 60)
-  taken = 800 - 8 * seconds_late
-  reading = follower.read(taken * interval + 2 * taken * taken)
-  expect (reading.time - epoch - taken * interval).abs() <= reading.uncertainty
-  if seconds_late <= 10 { expect reading.status == :locked }
-}
-
-// A counter whose gain in an interval changes by at most `wander` ticks over any 32 of them. It
-// heads one way, by jumps or by degrees, and now and then turns around.
-fn wandering_counters(edit rng: random.Rng, count: Size, wander: Int) -> List<Int> {
-  var gains: List<Int> = [rng.between(-30_000, 30_000)], counters: List<Int> = [0]
-  var step = rng.between(-wander, wander)
-  for i in 1..count {
-    if rng.below(100) == 0 { step = -step }
-    recent = gains.last_items(31)
-    (least, most) = (recent.min() else never, recent.max() else never)
-    gains.push((gains[i - 1] + step).clamp(most - wander, least + wander))
-    counters.push(counters[i - 1] + Settings {}.interval + gains[i])
-  }
-
-  counters
-}
-
-test "every sample is honest, however late it's read and however the drift wanders" (seed: u32) {
-  var rng = random.new(seed)
-  settings = Settings { wander: rng.below(10_000) }
-  counters = wandering_counters(edit rng, rng.between(4, 400), settings.wander / 8)
-  var follower = follower_after(counters, settings)
-  for i, counter in counters[1..] {
-    reading = follower.read(counter)
-    expect (reading.time - epoch - (i + 1) * settings.interval).abs() <= reading.uncertainty
-  }
-}
-
-test "a plan is not set, waits, gives its triggers and is finished" {
-  var pair = Pair(5_000_000)
-  expect pair.ask() == :no_plan
-  pair.follower.set_plan(plan_from(7_060_000, 2))
-  pair.exchange(3)
-  expect pair.ask() == :not_set
-  pair.exchange()
-  expect pair.ask() == :wait
-
-  pair.exchange(2)
-  trigger = pair.trigger()
-  expect (trigger.number, trigger.missed) == (1, 1)
-  expect (trigger.due, trigger.counter) == (7_061_000, 2_061_000)
-  Reading { uncertainty, term, .. } = pair.follower.read(trigger.counter)
-  expect (trigger.uncertainty, trigger.term, trigger.status) == (uncertainty, term, :locked)
-
-  pair.follower.allow_jump()
-  pair.change_master(0)
-  for _ in 0..5 {
-    pair.exchange()
-    expect pair.ask() == :finished
-  }
-}
-
-test "a plan that's refused leaves the old one where it was, and a new one starts afresh" {
-  var pair = Pair(0)
-  pair.exchange(4)
-  pair.follower.set_plan(plan_from(pair.now + 1_000))
-  expect pair.trigger().number == 0
-  expect pair.follower.set_plan(plan_from(0, 0)) fails :no_samples
-  expect pair.trigger().number == 1
-  pair.follower.set_plan(plan_from(pair.now + 600))
-  expect pair.trigger().counter == pair.now + 600
-  pair.follower.cancel_plan()
-  expect pair.ask() == :no_plan
-}
-
-test "a master isn't lost for not having answered by the time of a trigger" {
-  var pair = Pair(0)
-  pair.follower = Recorder(Rank { id: 2 }, 0, pair.now, Settings { ..quick, timeout: 15_000 })
-  pair.exchange(4)
-  pair.follower.set_plan(plan_from(pair.now + 18_000))
-  pair.now += 9_000
-  early = pair.trigger()
-  expect early.status == :locked and early.lost_master is none
-  pair.now += 6_000
-  late = pair.trigger()
-  expect late.status == :holdover and late.lost_master == 1
-}
-
-test "but not on a time that the new master has shown to be wrong" {
-  var pair = Pair(0)
-  pair.exchange(4)
-  _ = pair.follower.read(pair.now)
-  pair.change_master(each(-101_000, 101_000))
-  pair.follower.set_plan(plan_from(0))
-  for _ in 0..3 {
-    pair.exchange()
-    expect pair.ask() == :not_set
-  }
-
-  pair.exchange()
-  trigger = pair.trigger()
-  expect trigger.due - trigger.counter == pair.ahead and trigger.status == :locked
-}
-
-test "the tally counts a plan's triggers, until it's replaced or canceled" {
-  nothing = Tally { given: 0, missed: 0, worst_uncertainty: 0, has_one_term: true }
-  var pair = Pair(0)
-  expect pair.follower.tally() is none
-  pair.exchange(4)
-  pair.follower.set_plan(plan_from(pair.now - 2_000, 40))
-  expect pair.follower.tally() == nothing
-
-  // The uncertainty grows with the time since an exchange.
-  triggers = List.filled_by(10, _ => pair.trigger())
-  pair.exchange(2)
-  expect pair.trigger().uncertainty < triggers[9].uncertainty
-  worst_uncertainty = triggers[9].uncertainty
-  tally = Tally { ..nothing, given: 11, missed: 13, worst_uncertainty, term: first_term }
-  expect pair.follower.tally() == tally
-
-  pair.exchange(2)
-  expect pair.ask() == :finished
-  expect pair.follower.set_plan(plan_from(0, 0)) fails :no_samples
-  expect pair.follower.tally() == Tally { ..tally, missed: 29 }
-  pair.follower.set_plan(plan_from(0))
-  expect pair.follower.tally() == nothing
-  pair.follower.cancel_plan()
-  expect pair.follower.tally() is none
-}
-
-test "a tally doesn't have one term again once a second has gone on for a while" {
-  var pair = Pair(0)
-  pair.exchange(4)
-  pair.follower.set_plan(plan_from(0))
-  _ = pair.trigger()
-  pair.change_master(0)
-  for _ in 0..5 {
-    pair.exchange()
-    _ = pair.trigger()
-    expect pair.follower.tally() is some(Tally { has_one_term: false, term: none, .. })
-  }
-}
-
-test "nor do triggers whose term isn't known count as having one" {
-  now = 2_000_000
-  var beaten = master_at(now, id: 2), better = master_at(now)
-  _ = beaten.receive(better.poll(now) else panic("no sync"), now)
-  beaten.set_plan(plan_from(now))
-  for given in 1..=2 {
-    expect beaten.next_trigger(now) is :trigger(trigger) and trigger.term is none
-    expect beaten.tally()
-      == Tally { given, missed: 1, worst_uncertainty: max_time, has_one_term: false }
-  }
 }

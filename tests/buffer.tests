@@ -1,9 +1,10 @@
-// Samples that wait in a buffer, or in a filter, while the master changes.
+// Samples that wait in a buffer, and are read late.
 
 import random
-import ../clocksync { ClockId, NoReading, Reading, Status }
+import ../clocksync { ClockId, NoReading, Rank, Reading, Recorder, Settings, Status }
 import ../core/units { millisecond, second }
 import ./lab { Buffer, Lab, instrument, step }
+import ./pair { master_at, run_exchange }
 
 test "a sample that waits through a handover keeps the time and term of its own master" {
   lag = each(3, 10) * second
@@ -194,4 +195,56 @@ test "a relieved master that was never read gives its own samples once it has me
   reading = lab.network.read_sample(2, 5 * second)
   expect reading is Reading { time: 5_000_000_000, uncertainty: 0, status: :leading, .. }
   expect reading.term?.master == 2
+}
+
+const epoch = 10_000_000_000
+
+// Gives a follower an exchange in each default interval. Its counter reads `counters[i]` when the
+// master's reads `i` intervals past `epoch`, and the packets take no time.
+fn follower_after(counters: [Int], settings: Settings = Settings {}) -> Recorder {
+  var master = master_at(epoch, settings: settings)
+  var follower = Recorder(Rank { id: 2 }, 0, 0, settings)
+  for i, counter in counters {
+    run_exchange(edit master, edit follower, [epoch + i * settings.interval; 3], [counter; 4])
+  }
+
+  follower
+}
+
+test "a sample that waited in a buffer while the oscillator warmed has an honest uncertainty" {
+  // The pace rises by 32 ppb in each interval, so by 992 over a history.
+  interval = Settings {}.interval
+  var follower = follower_after(List.filled_by(801, i => i * interval + 2 * i * i))
+  seconds_late = each(0, 5, 10, 15, 30, 60)
+  taken = 800 - 8 * seconds_late
+  reading = follower.read(taken * interval + 2 * taken * taken)
+  expect (reading.time - epoch - taken * interval).abs() <= reading.uncertainty
+  if seconds_late <= 10 { expect reading.status == :locked }
+}
+
+// A counter whose gain in an interval changes by at most `wander` ticks over any 32 of them. It
+// heads one way, by jumps or by degrees, and now and then turns around.
+fn wandering_counters(edit rng: random.Rng, count: Size, wander: Int) -> List<Int> {
+  var gains: List<Int> = [rng.between(-30_000, 30_000)], counters: List<Int> = [0]
+  var change = rng.between(-wander, wander)
+  for i in 1..count {
+    if rng.below(100) == 0 { change = -change }
+    recent = gains.last_items(31)
+    (least, most) = (recent.min() else never, recent.max() else never)
+    gains.push((gains[i - 1] + change).clamp(most - wander, least + wander))
+    counters.push(counters[i - 1] + Settings {}.interval + gains[i])
+  }
+
+  counters
+}
+
+test "every sample is honest, however late it's read and however the drift wanders" (seed: u32) {
+  var rng = random.new(seed)
+  settings = Settings { wander: rng.below(10_000) }
+  counters = wandering_counters(edit rng, rng.between(4, 400), settings.wander / 8)
+  var follower = follower_after(counters, settings)
+  for i, counter in counters[1..] {
+    reading = follower.read(counter)
+    expect (reading.time - epoch - (i + 1) * settings.interval).abs() <= reading.uncertainty
+  }
 }

@@ -1,9 +1,12 @@
-// Recorders that sample together.
+// Recorders that follow a plan, and sample together.
 
-import ../clocksync { ClockId, NoReading, Plan, Rate, Settings, Tally, Trigger }
-import ../core/units { millisecond, second }
+import ../clocksync {
+  ClockId, NoReading, Plan, Rank, Rate, Reading, Recorder, Settings, Tally, Trigger,
+}
+import ../core/units { max_time, millisecond, second }
 import ../simulation { Instrument }
 import ./lab { Lab, instrument, three_recorders }
+import ./pair { Pair, first_term, master_at, plan_from, quick }
 import ./recording {
   all_given_a_plan, are_the_rest, audio, first_asking_at, is_on_time, kilohertz, lateness,
   plugged_in_late, ten_seconds,
@@ -104,27 +107,6 @@ test "triggers carry on through a failover and a handover, and a restarted recor
   }
 }
 
-test "the tallies show that a recorder was cut off" {
-  is_plugged_in = each(true, false)
-  var lab = Lab([], routine: :ask_for_triggers)
-  lab.switch_on(instrument(1, counter: 7 * second))
-  for id in [u64(2), 3] { lab.switch_on(instrument(id)) }
-  lab.network.set_plugged_in(1, is_plugged_in)
-  lab.network.run(60 * second)
-  for id in [u64(1), 2, 3] {
-    lab.network.set_plan(id, Plan { start: 70 * second, count: 1_000, rate: audio })
-    expect lab.network.tally(id) is some(Tally { term: none, .. })
-  }
-
-  lab.run_to(72 * second)
-  for id in [u64(1), 2, 3] {
-    master: ClockId = if id == 1 or is_plugged_in { 1 } else { 2 }
-    tally = lab.network.tally(id) else panic("no tally")
-    expect tally is Tally { given: 1_000, missed: 0, has_one_term: true, .. }
-    expect tally.term?.master == master and tally.term == lab.read(master).term
-  }
-}
-
 test "a plan of years is joined at once, and bad ones are refused" {
   var lab = Lab([], routine: :ask_for_triggers)
   now = 1_000_000_000_000_010_000
@@ -192,4 +174,142 @@ test "a recorder never has a time if its master's syncs are further apart than i
   }
 
   expect lab.read(1).status == :leading
+}
+
+test "a plan is not set, waits, gives its triggers and is finished" {
+  var pair = Pair(5_000_000)
+  expect pair.ask() == :no_plan
+  pair.follower.set_plan(plan_from(7_060_000, 2))
+  pair.exchange(3)
+  expect pair.ask() == :not_set
+  pair.exchange()
+  expect pair.ask() == :wait
+
+  pair.exchange(2)
+  trigger = pair.trigger()
+  expect (trigger.number, trigger.missed) == (1, 1)
+  expect (trigger.due, trigger.counter) == (7_061_000, 2_061_000)
+  Reading { uncertainty, term, .. } = pair.follower.read(trigger.counter)
+  expect (trigger.uncertainty, trigger.term, trigger.status) == (uncertainty, term, :locked)
+
+  pair.follower.allow_jump()
+  pair.change_master(0)
+  for _ in 0..5 {
+    pair.exchange()
+    expect pair.ask() == :finished
+  }
+}
+
+test "a plan that's refused leaves the old one where it was, and a new one starts afresh" {
+  var pair = Pair(0)
+  pair.exchange(4)
+  pair.follower.set_plan(plan_from(pair.now + 1_000))
+  expect pair.trigger().number == 0
+  expect pair.follower.set_plan(plan_from(0, 0)) fails :no_samples
+  expect pair.trigger().number == 1
+  pair.follower.set_plan(plan_from(pair.now + 600))
+  expect pair.trigger().counter == pair.now + 600
+  pair.follower.cancel_plan()
+  expect pair.ask() == :no_plan
+}
+
+test "a master isn't lost for not having answered by the time of a trigger" {
+  var pair = Pair(0)
+  pair.follower = Recorder(Rank { id: 2 }, 0, pair.now, Settings { ..quick, timeout: 15_000 })
+  pair.exchange(4)
+  pair.follower.set_plan(plan_from(pair.now + 18_000))
+  pair.now += 9_000
+  early = pair.trigger()
+  expect early.status == :locked and early.lost_master is none
+  pair.now += 6_000
+  late = pair.trigger()
+  expect late.status == :holdover and late.lost_master == 1
+}
+
+test "but not on a time that the new master has shown to be wrong" {
+  var pair = Pair(0)
+  pair.exchange(4)
+  _ = pair.follower.read(pair.now)
+  pair.change_master(each(-101_000, 101_000))
+  pair.follower.set_plan(plan_from(0))
+  for _ in 0..3 {
+    pair.exchange()
+    expect pair.ask() == :not_set
+  }
+
+  pair.exchange()
+  trigger = pair.trigger()
+  expect trigger.due - trigger.counter == pair.ahead and trigger.status == :locked
+}
+
+test "the tally counts a plan's triggers, until it's replaced or canceled" {
+  nothing = Tally { given: 0, missed: 0, worst_uncertainty: 0, has_one_term: true }
+  var pair = Pair(0)
+  expect pair.follower.tally() is none
+  pair.exchange(4)
+  pair.follower.set_plan(plan_from(pair.now - 2_000, 40))
+  expect pair.follower.tally() == nothing
+
+  // The uncertainty grows with the time since an exchange.
+  triggers = List.filled_by(10, _ => pair.trigger())
+  pair.exchange(2)
+  expect pair.trigger().uncertainty < triggers[9].uncertainty
+  worst_uncertainty = triggers[9].uncertainty
+  tally = Tally { ..nothing, given: 11, missed: 13, worst_uncertainty, term: first_term }
+  expect pair.follower.tally() == tally
+
+  pair.exchange(2)
+  expect pair.ask() == :finished
+  expect pair.follower.set_plan(plan_from(0, 0)) fails :no_samples
+  expect pair.follower.tally() == Tally { ..tally, missed: 29 }
+  pair.follower.set_plan(plan_from(0))
+  expect pair.follower.tally() == nothing
+  pair.follower.cancel_plan()
+  expect pair.follower.tally() is none
+}
+
+test "a tally doesn't have one term again once a second has gone on for a while" {
+  var pair = Pair(0)
+  pair.exchange(4)
+  pair.follower.set_plan(plan_from(0))
+  _ = pair.trigger()
+  pair.change_master(0)
+  for _ in 0..5 {
+    pair.exchange()
+    _ = pair.trigger()
+    expect pair.follower.tally() is some(Tally { has_one_term: false, term: none, .. })
+  }
+}
+
+test "nor do triggers whose term isn't known count as having one" {
+  now = 2_000_000
+  var beaten = master_at(now, id: 2), better = master_at(now)
+  _ = beaten.receive(better.poll(now) else panic("no sync"), now)
+  beaten.set_plan(plan_from(now))
+  for given in 1..=2 {
+    expect beaten.next_trigger(now) is :trigger(trigger) and trigger.term is none
+    expect beaten.tally()
+      == Tally { given, missed: 1, worst_uncertainty: max_time, has_one_term: false }
+  }
+}
+
+test "the tallies show that a recorder was cut off" {
+  is_plugged_in = each(true, false)
+  var lab = Lab([], routine: :ask_for_triggers)
+  lab.switch_on(instrument(1, counter: 7 * second))
+  for id in [u64(2), 3] { lab.switch_on(instrument(id)) }
+  lab.network.set_plugged_in(1, is_plugged_in)
+  lab.network.run(60 * second)
+  for id in [u64(1), 2, 3] {
+    lab.network.set_plan(id, Plan { start: 70 * second, count: 1_000, rate: audio })
+    expect lab.network.tally(id) is some(Tally { term: none, .. })
+  }
+
+  lab.run_to(72 * second)
+  for id in [u64(1), 2, 3] {
+    master: ClockId = if id == 1 or is_plugged_in { 1 } else { 2 }
+    tally = lab.network.tally(id) else panic("no tally")
+    expect tally is Tally { given: 1_000, missed: 0, has_one_term: true, .. }
+    expect tally.term?.master == master and tally.term == lab.read(master).term
+  }
 }
