@@ -239,7 +239,7 @@ fn watch(edit network: Network, edit times: [Int; 4], steps: Size) {
   }
 }
 
-test "it works at the longest settings, with counters that are as far apart as can be" {
+test "a recorder locks at the longest settings, with counters that are as far apart as can be" {
   settings = Settings { interval: 1 << 39, timeout: 1 << 40, wander: 0 }
   (master_counter, counter) = each((0, (1 << 61) - (1 << 51)), ((1 << 61) - (1 << 51), 0))
   var network = Network(Switch { load: 99 })
@@ -292,11 +292,13 @@ fn uploading(switch: Switch, toward: ClockId, backlog: Delay) -> Network {
   network
 }
 
+// The 3 ticks hold only for the seed that `uploading` uses. Over 200 seeds, the worst is 11.
 test "a standing queue costs nothing at a switch that corrects" {
   var network = uploading(Switch { load: 40 }, each(1, 2), 5 * millisecond)
   expect network.worst_error(10 * second) <= 3
 }
 
+// The 4 ticks hold only for the seed that `uploading` uses. Over 200 seeds, the worst is 11.
 test "a queue that leaves four good exchanges in the history doesn't move the clock" {
   toward = each(u64(1), 2)
   var network = uploading(Switch { corrects: false }, toward, each(100_000, 100 * millisecond))

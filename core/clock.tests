@@ -23,7 +23,7 @@ test "a change in the estimate is made up at 500 ppm, however often the clock is
   expect clock.read(ahead_by(50 + change), 30_000) == 30_050 + change
 }
 
-test "it runs forward under an estimate that's far behind, and as slow as can be" {
+test "a clock runs forward under an estimate that's far behind, and as slow as can be" {
   var clock = Clock()
   expect clock.read(ahead_by(1 << 60), 0) == 1 << 60
   expect clock.read(Line { drift: -max_drift }, 1_000_000) == (1 << 60) + 999_000
@@ -69,7 +69,7 @@ test "a delay is in the counter's ticks, and a counter that's less than it is re
   expect clock.read(line, 999_999, 1_000_000) fails :out_of_range
 }
 
-test "when the delay is raised, it stands still until a sample is sensed later than the last" {
+test "when the delay is raised, a clock stands still until a sample is sensed after the last" {
   var clock = Clock()
   expect clock.read(ahead_by(50), 1_000, 100) == 950
   expect [1_000, 1_199, 1_200, 1_201].map(counter => clock.read(ahead_by(50), counter, 300))

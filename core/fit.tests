@@ -44,7 +44,7 @@ test "a slope that no oscillator has is held to the limit" {
   expect fit(on_a_line(4, 1_000, -1_000_000), 0).drift == -max_drift
 }
 
-test "it agrees with weighted least squares in floating point" (seed: u32) {
+test "the fit agrees with weighted least squares in floating point" (seed: u32) {
   var rng = random.new(seed), points = on_a_line(rng.between(4, max_points), second, 20_000)
   for edit point in points {
     (out, back) = (rng.below(30_000), rng.below(30_000))

@@ -20,7 +20,7 @@ test "it takes four exchanges to set the line" {
   expect servo.line == Line { offset: fine(7_000), drift: 0 } and servo.round_trip == 1_000
 }
 
-test "it finds the drift, however long each turnaround took, and at any time" {
+test "the servo finds the drift, however long each turnaround took, and at any time" {
   start = each(second, max_time - 100 * second)
   var servo = Servo(10 * second, 2, 0)
   for i in 0..40 {

@@ -110,7 +110,7 @@ fn standing_of(reading: Reading) -> (Status, ClockId?) {
   (if reading.status == :locked { :settling } else { reading.status }, reading.lost_master)
 }
 
-test "and it reports the loss and the role that it would have" (seed: u32, lag: Lag) {
+test "a late reading reports the loss and the role that a prompt one would" (seed: u32, lag: Lag) {
   late = drawn_run(seed, lag)
   for taken, prompt in drawn_run(seed).readings {
     expect standing_of(late.reading(taken)) == standing_of(prompt)
@@ -135,7 +135,7 @@ test "a sample from before the recorder had a time goes by its present master" {
   expect lab.network.read_sample(3, 3 * second).term?.master == 2
 }
 
-test "a sample that's older than it remembers has no term, and the greatest uncertainty" {
+test "a sample that's older than its recorder remembers has no term, and no certainty" {
   var lab = Lab.buffering([1], [])
   lab.switch_on(instrument(2, may_lead: false))
   outages = each(31, 32, 33, 100)
@@ -158,7 +158,7 @@ test "a sample that's older than it remembers has no term, and the greatest unce
   expect lab.network.read_sample(2, lab.network.now - 1_500 * millisecond).status == :holdover
 }
 
-test "it remembers enough for a failover among many recorders" {
+test "a recorder remembers enough for a failover among many others" {
   var lab = Lab.buffering(
     List.filled_by(200, i => u64(i + 1)),
     [Buffer { id: 200, lag: 10 * second }],

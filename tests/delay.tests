@@ -170,7 +170,7 @@ test "a lowered delay applies at once" {
   expect reading.time == pair.now + 1 and reading.status == :locked
 }
 
-test "a change in the middle of a plan applies from the next trigger that's given" {
+test "a delay that's changed in the middle of a plan applies from the next trigger that's given" {
   (id, (delay, missed)) = (each(u64(1), 2), each((762_000, 0), (0, 12)))
   var lab = with_delays(250_000, 250_000)
   lab.network.set_plan(id, ten_seconds)
@@ -204,7 +204,7 @@ test "after a long delay, the uncertainty covers the master that the sample was 
   }
 }
 
-test "so does a trigger's" {
+test "after a long delay, a trigger's uncertainty covers the master at its sample's sensing" {
   var lab = Lab.buffering([2, 3], [], each(0..3))
   lab.network.set_delay(3, 3 * second)
   lab.run_to(20 * second)

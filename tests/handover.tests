@@ -12,7 +12,7 @@ test "the best clock, switched on late, takes up the others' time and then leads
   expect lab.worst.all(error => error <= 1)
 }
 
-test "so does a master that restarts, whether or not it has been away" {
+test "a master that restarts takes up the others' time, whether or not it has been away" {
   others: List<ClockId> = each([2, 3], [2])
   var lab = Lab(others + [1], 1)
   lab.run_to(595 * second)
@@ -25,7 +25,7 @@ test "so does a master that restarts, whether or not it has been away" {
   expect lab.worst.all(error => error <= 1)
 }
 
-test "the time that it takes up goes on at its own oscillator's pace" {
+test "the time that a newcomer takes up goes on at its own oscillator's pace" {
   var lab = late_start(each(0..10), instrument(1, drift_ppb: 40_000))
   lab.run_to(15 * second)
   for id in [u64(2), 3] {
@@ -40,7 +40,7 @@ test "the time that it takes up goes on at its own oscillator's pace" {
   }
 }
 
-test "one that has led alone takes up the others' time too, and it alone has to catch up" {
+test "a recorder that has led alone takes up the others' time, and only it has to catch up" {
   var lab = late_start(each(0..10))
   lab.network.set_plugged_in(1, false)
   lab.run_to(35 * second)
@@ -53,7 +53,7 @@ test "one that has led alone takes up the others' time too, and it alone has to 
   expect lab.read(1).status == :leading and lab.ahead(1).abs() <= 1
 }
 
-test "one badly delayed exchange doesn't spoil the time that it takes up" {
+test "one badly delayed exchange doesn't spoil the time that a newcomer takes up" {
   var lab = late_start(1, switch: Switch { corrects: false })
 
   // One of these spells catches each sync, or each request, of its first second and a half.
@@ -73,7 +73,7 @@ test "one badly delayed exchange doesn't spoil the time that it takes up" {
   if delayed_at < 600 * millisecond { expect lab.worst.all(error => error <= 1_000) }
 }
 
-test "nor does a queue that's over before the history is full" {
+test "a queue that's over before the history is full doesn't spoil the time that's taken up" {
   var lab = late_start(each(0..5), switch: Switch { corrects: false })
   lab.network.set_backlog(lab.network.root(), 1, 50 * millisecond)
   lab.run_to(5 * second + each(500, 1_000, 3_400) * millisecond)

@@ -215,7 +215,7 @@ test "triggers that are behind close the gap slowly, and a jump misses what it p
   expect after.trigger.number == before.trigger.number + 1 + after.trigger.missed
 }
 
-test "triggers that are ahead do too, and after a jump they wait for the next number" {
+test "triggers that are ahead close the gap slowly, and after a jump wait for the next number" {
   var lab = plugged_in_late(10 * second)
   expect 4_990 * millisecond <= -lateness(expect_no_jump(edit lab)) <= 5 * second
   lab.network.allow_jump(1)

@@ -24,7 +24,7 @@ test "a lost master is reported even if the host has stopped polling, until it's
   expect pair.follower.read(pair.now) is Reading { status: :locked, lost_master: none, .. }
 }
 
-test "a master whose syncs arrive but whose replies don't is lost too" {
+test "a master is lost if its syncs arrive but its replies don't" {
   var pair = Pair(0)
   pair.exchange(4)
   for _ in 0..9 {
@@ -84,7 +84,7 @@ test "a master that goes deaf is replaced and named as lost, until it hears agai
   expect lab.worst.all(error => error <= 1)
 }
 
-test "one that may not lead leaves a deaf master too, and names it" {
+test "a recorder that may not lead leaves a deaf master, and names it" {
   var lab = Lab([1, 2], each(0..5))
   lab.switch_on(instrument(3, may_lead: false))
   lab.run_to(10 * second)
@@ -105,7 +105,7 @@ test "a master that's relieved isn't named as lost, even by one that's slow to r
   lab.expect_all_with_1()
 }
 
-test "nobody names one that was only relieved, or that's back as master" {
+test "nobody names a master that was only relieved, or that's back in the lead" {
   var lab = late_start(each(0..10))
   while lab.network.now < 15 * second {
     lab.run_step()
@@ -133,7 +133,7 @@ test "everyone names a master that restarts and doesn't come back" {
   lab.expect_all_with_2(60 * second, :standing_in, 1)
 }
 
-test "one that may not lead names a restarted master, even if a better one comes next" {
+test "a recorder that may not lead names a restarted master, even if a better one comes next" {
   var lab = Lab([2], each(0..3))
   lab.switch_on(instrument(3, may_lead: false))
   lab.run_to(10 * second)

@@ -35,7 +35,7 @@ test "three recorders take every sample together" {
   }
 }
 
-test "they do when their oscillators drift too, and no reading is changed by it" {
+test "recorders whose oscillators drift take every sample together, and no reading changes" {
   var lab = all_given_a_plan(40_000), planless = three_recorders(40_000)
   planless.network.run(5 * second)
   while lab.network.now < 20 * second {
@@ -155,7 +155,7 @@ test "a new plan goes by the master's time, though readings are still catching u
   expect_fresh_start(edit lab, 50 * second)
 }
 
-test "nor does it start on a lone master's own time, while that one takes up the others'" {
+test "a plan doesn't start on a lone master's own time, while that one takes up the others'" {
   var lab = plugged_in_late(10 * second, until: 35_200 * millisecond)
   expect lab.network.elected(1) == 2
   expect_fresh_start(edit lab, 40_400 * millisecond)
@@ -226,7 +226,7 @@ test "a master isn't lost for not having answered by the time of a trigger" {
   expect late.status == :holdover and late.lost_master == 1
 }
 
-test "but not on a time that the new master has shown to be wrong" {
+test "a plan doesn't start on a time that a new master has shown to be wrong" {
   var pair = Pair(0)
   pair.exchange(4)
   _ = pair.follower.read(pair.now)
@@ -281,7 +281,7 @@ test "a tally doesn't have one term again once a second has gone on for a while"
   }
 }
 
-test "nor do triggers whose term isn't known count as having one" {
+test "triggers whose term isn't known don't count in a tally as having one" {
   now = 2_000_000
   var beaten = master_at(now, id: 2), better = master_at(now)
   _ = beaten.receive(better.poll(now) else panic("no sync"), now)
