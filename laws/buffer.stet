@@ -1,6 +1,9 @@
 // Rules 4 and 5: a sample that waits in a buffer is read by what held when it was taken.
 
-part of proved
+import ../clocksync { Reading, Recorder, Span, Time }
+import ../core/memory { Spell }
+import ../core/units
+import ./calls { Call, holds, make }
 
 // Whatever happens after a sample is taken, its reading has the term, lost master and holdover that
 // it would have had at once, unless it says that it has no term and no certainty at all.

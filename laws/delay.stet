@@ -1,6 +1,7 @@
 // Rule 10: one recorder's filter delay changes nothing that another recorder gives.
 
-part of proved
+import ../clocksync { FilterDelay, Recorder, Time }
+import ./calls { Call, Outcome, Start, holds, make }
 
 // The delay that the other laws go by is 0 at the start, and then the last that the host set.
 pub fn keep_delay(start: Start, calls: [Call]) {

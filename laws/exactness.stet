@@ -1,18 +1,13 @@
 // Rule 1: with equal path delays, no drift and correcting switches, the offset is exact, and so are
 // the readings and the triggers.
 
-part of proved
-
-import ../clocksync { Estimate }
+import ../clocksync { Estimate, Term, Time }
 import ../core/memory { Spell }
 import ../core/plan { is_sound }
-import ../core/units { Rounding, max_time }
-
-// The master's time is always `offset` ahead of the counter, and each path takes `delay`, on top of
-// the holding times that the switches report. Timestamps are whole ticks, so any packet may measure
-// `rounding` more.
-pub data IdealLink { offset: Int, delay: Int, rounding: Rounding }
-  where -max_time <= offset <= max_time
+import ../core/units { Instant }
+import ./calls { Call, Start, holds, make }
+import ./link { IdealLink, are_ideal, is_on }
+import ./pairing { is_gathered }
 
 // Every estimate of such a master is exact, but for that rounding, and shows no drift. Nothing is
 // assumed of any other term's packets.
@@ -148,15 +143,3 @@ spec fn error_left(previous: (Int, Time)?, counter: Int, link: IdealLink) -> Int
   last_error = (last_time - last_counter - link.offset).abs()
   max(last_error - (counter - last_counter) / 2001, link.rounding)
 }
-
-spec fn are_ideal(calls: [Call], term: Term, link: IdealLink) -> Bool {
-  every call in calls, report in calls {
-    match trip_of(call, report, term) {
-      :out(left, at, correction) => link.can_measure(at + link.offset - left - correction)
-      :back(at, arrived, correction) => link.can_measure(arrived - at - link.offset - correction)
-      :unrelated => true
-    }
-  }
-}
-
-spec fn IdealLink.can_measure(self, ticks: Int) -> Bool { @delay <= ticks <= @delay + @rounding }

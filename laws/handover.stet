@@ -1,9 +1,9 @@
 // Rule 8: a recorder that's switched on or restarts doesn't throw the others off their time.
 
-part of proved
-
-import ../core/clock { Line }
-import ../core/units { one }
+import ../clocksync { Recorder, Term }
+import ./calls { Call, Start, holds, make }
+import ./link { IdealLink, are_ideal, is_on }
+import ./pairing { is_gathered }
 
 // Once a recorder that may lead has had a master or a follower, no packet from a clock that's
 // starting, alone or deaf can begin an exchange with it. So it never measures such a clock's time.
@@ -41,8 +41,4 @@ pub fn take_up_exactly(start: Start, term: Term, link: IdealLink, calls: [Call])
       holds(proof_only(if has_relieved { recorder.has_lost_nobody() }))
     }
   }
-}
-
-spec fn is_on(line: Line, link: IdealLink) -> Bool {
-  line.drift == 0 and (line.offset - link.offset * one).abs() <= link.rounding * one
 }

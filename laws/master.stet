@@ -1,9 +1,10 @@
 // What a master gives out. This is the other half of rules 1, 2 and 5.
 
-part of proved
-
+import ../clocksync { Packet, Reading, Recorder, Term, Trigger }
 import ../core/clock { MasterLine }
-import ../core/units { max_time, one }
+import ../core/units { Instant, max_time, one }
+import ../packet { Round }
+import ./calls { Call, Start, holds, make }
 
 // All through a term, its master's time is one straight line against its counter, at a pace that a
 // follower allows for. Its packets, and its own readings and triggers, all give that time.

@@ -1,11 +1,11 @@
 // Rule 2: timestamps from different exchanges are never paired.
 
-part of proved
-
+import ../clocksync { Term, Time }
 import ../core/exchange { Arrival, Exchange }
 import ../core/pairing { Pairing }
 import ../core/servo { Servo }
 import ../packet { Requester, Round }
+import ./calls { Call, Start, make }
 
 // Whatever packets a recorder is given, each exchange that reaches its control loop has the four
 // timestamps of one round, of the term that it's filed under. Its reply answers that very request,
@@ -36,7 +36,7 @@ spec fn is_one_exchange(start: Start, calls: [Call], term: Term, exchange: Excha
 }
 
 // Each timestamp that's held so far came from a packet of the open round.
-spec fn is_gathered(open: Pairing, start: Start, calls: [Call]) -> Bool {
+internal spec fn is_gathered(open: Pairing, start: Start, calls: [Call]) -> Bool {
   open.requester.id == start.rank.id
     and open.requester.boot == start.boot
     and if open.round is some(round) {

@@ -1,10 +1,9 @@
 // Rule 9: each of a plan's samples is given once or counted as missed once, in order, at counters
 // that always rise.
 
-part of proved
-
-import ../clocksync { Tally }
+import ../clocksync { Plan, Recorder, Tally, Term, Time, Trigger }
 import ../core/units { max_time }
+import ./calls { Call, holds, make }
 
 // This holds for as long as a plan is kept, whatever else happens. The tally says what the triggers
 // did, and once the plan is finished, it has every sample.

@@ -1,10 +1,11 @@
 // Rule 5: when a sample is sensed, the master's time is never further from its reading, or from its
 // trigger's due time, than its uncertainty.
 
-part of proved
-
+import ../clocksync { Recorder, Term, Ticks, Time }
 import ../core/bounds { Truth, could_travel }
 import ../core/units { Instant, max_time, one }
+import ./calls { Call, Start, holds, make, trip_of }
+import ./pairing { is_gathered }
 
 // `truth` is the time of the master of `term`. That's the one that the answer names, or the one
 // that the recorder was going by when the sample was sensed. Nothing is assumed of how long a
