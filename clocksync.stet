@@ -9,8 +9,10 @@ pub module
 // This covers every module that the recorder uses, so no packet can crash it.
 must not panic
 
-import ./core/clock { Clock, Line, MasterLine }
-import ./core/election { Bid, Election, Role }
+part laws/views
+
+import ./core/clock { Clock, Line }
+import ./core/election { Bid, Election }
 import ./core/exchange { Exchange }
 import ./core/jump { Jump, Target, must_wait }
 import ./core/losses { Losses, lost_master_in }
@@ -569,101 +571,14 @@ fn Recorder.master_time(self, counter: Time) -> Time? {
   Time.of(round_to_tick(@servo.own_line.time_at(counter)))
 }
 
-// These are for the laws in proved.stet.
+// The claims in this file use these two. Those that only the laws use are in laws/views.stet.
 
+// The time of the last reading, unless a jump has been allowed since.
 internal spec fn Recorder.last_time(self) -> i128? {
   if @clock.last is some(mark) { mark.tick() } else { none }
 }
 
-// Whether the recorder's last exchange was with this master, and began over a timeout before `now`.
-internal spec fn Recorder.is_overdue(self, master: ClockId, now: Time) -> Bool {
-  @servo.latest is some(latest)
-    and latest.term.master == master
-    and now - latest.at > @settings.timeout
-}
-
-internal spec fn Recorder.is_measuring(self, master: ClockId) -> Bool {
-  @servo.latest is some(latest) and latest.term.master == master
-}
-
-internal spec fn Recorder.has_given_up(self, master: ClockId) -> Bool {
-  @servo.latest is none and @losses.missing is none and @losses.last == master
-}
-
-internal spec fn Recorder.has_lost_nobody(self) -> Bool {
-  @servo.latest is none and @losses == Losses()
-}
-
-internal spec fn Recorder.keeps_the_time(self) -> Bool {
-  @election.may_lead and @election.seniority is :established
-}
-
-internal spec fn Recorder.role(self) -> Role { @election.role }
-
-internal spec fn Recorder.open_round(self) -> Pairing { @pairing }
-
-internal spec fn Recorder.control_loop(self) -> Servo { @servo }
-
-internal spec fn Recorder.past(self) -> Memory { @memory }
-
-// Whether a sample's term or its time comes from a spell that's over.
-internal spec fn Recorder.is_late(self, counter: Time) -> Bool {
-  @memory.recall(counter) is not none or @memory.recall(max(counter, @jump.landed_at)) is not none
-}
-
-internal spec fn Recorder.has_jumped_past(self, counter: Time) -> Bool { counter < @jump.landed_at }
-
-internal spec fn Recorder.is_settled_on(self, term: Term) -> Bool {
-  @servo.is_measuring(term) and @servo.is_settled()
-}
-
-// `reading` is the latest moment of sensing that has been read, and the time that it was given.
-internal spec fn Recorder.was_last_read(self, reading: (Int, Time)?) -> Bool {
-  (counter, time) = reading else return @clock.last is none
-  @clock.last is some(mark) and mark.counter == counter and mark.tick() == time
-}
-
-internal spec fn Recorder.may_next_reading_jump(self) -> Bool { @jump.readings is :pending }
-
 internal spec fn Recorder.is_same_but_for_plan(self, other: Recorder) -> Bool {
   self == Recorder { ..other, schedule: @schedule, jump: @jump }
     and @jump.is_same_but_for_triggers(other.jump)
-}
-
-internal spec fn Recorder.is_same_but_for_samples(self, other: Recorder) -> Bool {
-  self == Recorder { ..other, delay: @delay, clock: @clock, schedule: @schedule, jump: @jump }
-    and @jump.has_same_news(other.jump)
-}
-
-internal spec fn Recorder.filter_delay(self) -> FilterDelay { @delay }
-
-// When a sample that's taken at `counter` is sensed.
-internal spec fn Recorder.sensed(self, counter: Time) -> Instant { counter - @delay }
-
-internal spec fn Recorder.plan_in_hand(self) -> Schedule? { @schedule }
-
-internal spec fn Recorder.interval(self) -> Int { @settings.interval }
-
-internal spec fn Recorder.timeout(self) -> Int { @settings.timeout }
-
-internal spec fn Recorder.terms(self) -> Int { @election.terms }
-
-internal spec fn Recorder.syncs(self) -> Int { @sequence }
-
-// The time that it gives out, if it's now the master of this term.
-internal spec fn Recorder.time_in(self, term: Term) -> MasterLine? {
-  if @election.is_sending() and term == @own_term() { @servo.own_line } else { none }
-}
-
-internal spec fn Recorder.owes(self, round: Round) -> Bool {
-  @owes_follow_up and round == @own_round()
-}
-
-// It never follows itself, and while it leads, its clock runs on the time that it gives out.
-internal spec fn Recorder.is_in_order(self, id: ClockId) -> Bool {
-  @election.own.id == id
-    and not @is_measuring(id)
-    and (if @election.role is :follower(master, _) { master.rank.id != id })
-    and (if @servo.line is none { @servo.own_line == Line {} })
-    and (if @election.role is :leader { (@servo.line else Line {}) == @servo.own_line })
 }

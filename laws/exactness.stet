@@ -43,7 +43,7 @@ pub fn read_exactly(start: Start, term: Term, link: IdealLink, calls: [Call]) {
   proved require are_ideal(calls, term, link)
 
   var recorder = start.recorder()
-  spec var previous: (Int, Time)? = none
+  spec var previous: (Int, Int)? = none
   spec var has_settled = false, may_jump = false
   for call in calls {
     invariant is_gathered(recorder.open_round(), start, calls)
@@ -54,7 +54,7 @@ pub fn read_exactly(start: Start, term: Term, link: IdealLink, calls: [Call]) {
       recorder.control_loop().runs_on(term, link.offset, link.rounding)
     }
 
-    invariant recorder.was_last_read(previous)
+    invariant recorder.last_reading() == previous
     invariant if may_jump { previous is none and recorder.may_next_reading_jump() }
     invariant every counter: Instant {
       if recorder.past().recall(counter) is some(spell) and was_settled(spell, term) {
@@ -138,7 +138,7 @@ pub fn trigger_exactly(start: Start, term: Term, link: IdealLink, calls: [Call])
 }
 
 // A first reading has no error but the rounding. Any more than that falls by a tick in every 2,001.
-spec fn error_left(previous: (Int, Time)?, counter: Int, link: IdealLink) -> Int {
+spec fn error_left(previous: (Int, Int)?, counter: Int, link: IdealLink) -> Int {
   (last_counter, last_time) = previous else return link.rounding
   last_error = (last_time - last_counter - link.offset).abs()
   max(last_error - (counter - last_counter) / 2001, link.rounding)

@@ -41,7 +41,7 @@ pub fn read_among_others(
   claim if succeeds { result }
 
   for call in calls {
-    invariant recorder.is_overdue(master, now) or not recorder.is_measuring(master)
+    invariant recorder.is_overdue(master, now) or recorder.last_master() != master
     invariant if recorder.past().recall(now) is some(spell)
         and spell.source is :master(latest, _)
         and latest.term.master == master {
