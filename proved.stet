@@ -6,6 +6,7 @@ import ./laws/buffer
 import ./laws/delay
 import ./laws/exactness
 import ./laws/handover
+import ./laws/jump
 import ./laws/master
 import ./laws/order
 import ./laws/pairing

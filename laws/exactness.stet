@@ -1,7 +1,7 @@
 // Rule 1: with equal path delays, no drift and correcting switches, the offset is exact, and so are
 // the readings and the triggers.
 
-import ../clocksync { Estimate, Term, Time }
+import ../clocksync { Estimate, Recorder, Term, Time }
 import ../core/memory { Spell }
 import ../core/plan { is_sound }
 import ../core/units { Instant }
@@ -33,18 +33,14 @@ spec fn is_exact(estimate: Estimate, link: IdealLink) -> Bool {
   (estimate.offset - link.offset).abs() <= link.rounding and estimate.drift_ppb == 0
 }
 
-// So are the readings, from when the recorder locks until it leaves that term, holdover included.
-// A clock that was already running on another time can't jump, so it has to catch up first. But the
-// reading after `allow_jump` always names a term, and is that term's time. A sample that was
-// sensed before one that has been read, as it can be once the delay is raised, gets that one's
-// time. One from a spell that's over is as exact if the recorder was settled on the term then,
-// unless a jump has passed over it, and it names the term that it had.
+// So are the readings, from when the recorder settles until it leaves that term, holdover included.
+// Every locked reading is among them. A clock that was running on another time can't jump, so it
+// has to catch up first.
 pub fn read_exactly(start: Start, term: Term, link: IdealLink, calls: [Call]) {
   proved require are_ideal(calls, term, link)
 
   var recorder = start.recorder()
-  spec var previous: (Int, Int)? = none
-  spec var has_settled = false, may_jump = false
+  spec var has_settled = false
   for call in calls {
     invariant is_gathered(recorder.open_round(), start, calls)
     invariant recorder.control_loop().is_exact(term, link.offset, link.rounding)
@@ -54,48 +50,60 @@ pub fn read_exactly(start: Start, term: Term, link: IdealLink, calls: [Call]) {
       recorder.control_loop().runs_on(term, link.offset, link.rounding)
     }
 
-    invariant recorder.last_reading() == previous
-    invariant if may_jump { previous is none and recorder.may_next_reading_jump() }
     invariant every counter: Instant {
       if recorder.past().recall(counter) is some(spell) and was_settled(spell, term) {
         is_on(spell.line, link)
       }
     }
 
+    spec previous = recorder.last_reading()
     outcome = make(edit recorder, call)
     prove recorder.control_loop().is_exact(term, link.offset, link.rounding) by { cases call }
     spec has_settled =
       recorder.is_settled_on(term) or (has_settled and recorder.control_loop().is_measuring(term))
-    spec may_jump = may_jump or call is :allow_jump
-    spec previous = if call is :allow_jump { none } else { previous }
     if call is :read(counter) and outcome is :reading(reading) {
-      spec sensed = recorder.sensed(counter)
-      spec is_held = previous is some((latest, _)) and sensed < latest
-      spec error = (reading.time - sensed - link.offset).abs()
-      spec is_late = recorder.is_late(counter)
-      spec is_settled = if is_late {
-        was_settled(recorder.spell_at(counter), term)
-      } else {
-        has_settled
-      }
+      spec is_covered = was_taken_settled(recorder, counter, term, has_settled)
+      holds(proof_only(if reading.status is :locked and reading.term == term { is_covered }))
 
-      spec is_passed_over = is_late and recorder.has_jumped_past(counter)
-      holds(proof_only(if reading.status is :locked and reading.term == term { is_settled }))
-      holds(proof_only(if is_held { previous is some((_, time)) and reading.time == time }))
-      spec is_close = error <= error_left(previous, sensed, link)
-      holds(proof_only(if is_settled { is_held or is_passed_over or is_close }))
-      spec is_recent = not is_late and recorder.past().recall(sensed) is none
-      spec is_following = recorder.control_loop().is_measuring(term)
-      holds(proof_only(if may_jump and is_recent { reading.term is not none }))
-      holds(proof_only(if may_jump and is_following { error <= link.rounding }))
-      spec may_jump = false
-      spec previous = if is_held { previous } else { (sensed, reading.time) }
+      spec sensed = recorder.sensed(counter)
+      spec is_close = link.error(reading.time, sensed) <= error_left(previous, sensed, link)
+      holds(
+        proof_only(if is_covered { is_close or gets_another_time(recorder, counter, previous) })
+      )
     }
+  }
+}
+
+// A sample from a spell that's over goes by whether the recorder was settled on the term then.
+spec fn was_taken_settled(
+  recorder: Recorder,
+  counter: Time,
+  term: Term,
+  has_settled: Bool,
+) -> Bool {
+  if recorder.is_late(counter) {
+    was_settled(recorder.spell_at(counter), term)
+  } else {
+    has_settled
   }
 }
 
 spec fn was_settled(spell: Spell, term: Term) -> Bool {
   spell.source is :master(latest, true) and latest.term == term
+}
+
+// There are two kinds of sample that get another time than their own, each by a law of its own. One
+// that was sensed before the last reading's repeats that time, by `repeat_last_time`. One from a
+// spell that a jump has passed over gets a later master's time, as in `jump_exactly`.
+spec fn gets_another_time(recorder: Recorder, counter: Time, previous: (Int, Int)?) -> Bool {
+  (previous is some((last_sensed, _)) and recorder.sensed(counter) < last_sensed)
+    or (recorder.is_late(counter) and recorder.has_jumped_past(counter))
+}
+
+// A first reading has no error but the rounding. Any more than that falls by a tick in every 2,001.
+spec fn error_left(previous: (Int, Int)?, sensed: Int, link: IdealLink) -> Int {
+  (last_sensed, last_time) = previous else return link.rounding
+  max(link.error(last_time, last_sensed) - (sensed - last_sensed) / 2001, link.rounding)
 }
 
 // A locked trigger's sample is sensed within a tick of its due time, if there's no gap to close.
@@ -131,15 +139,8 @@ pub fn trigger_exactly(start: Start, term: Term, link: IdealLink, calls: [Call])
         and trigger.status is :locked
         and trigger.term == term {
       holds(proof_only(recorder.is_settled_on(term)))
-      spec error = (recorder.sensed(trigger.counter) + link.offset - trigger.due).abs()
+      spec error = link.error(trigger.due, recorder.sensed(trigger.counter))
       holds(proof_only(may_have_gap or error <= 1))
     }
   }
-}
-
-// A first reading has no error but the rounding. Any more than that falls by a tick in every 2,001.
-spec fn error_left(previous: (Int, Int)?, counter: Int, link: IdealLink) -> Int {
-  (last_counter, last_time) = previous else return link.rounding
-  last_error = (last_time - last_counter - link.offset).abs()
-  max(last_error - (counter - last_counter) / 2001, link.rounding)
 }

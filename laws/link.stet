@@ -28,3 +28,8 @@ spec fn IdealLink.can_measure(self, ticks: Int) -> Bool { @delay <= ticks <= @de
 internal spec fn is_on(line: Line, link: IdealLink) -> Bool {
   line.drift == 0 and (line.offset - link.offset * one).abs() <= link.rounding * one
 }
+
+// How far `time` is from the master's time at `counter`.
+internal spec fn IdealLink.error(self, time: Int, counter: Int) -> Int {
+  (time - counter - @offset).abs()
+}
