@@ -68,7 +68,7 @@ doesn't say why. So is one whose round trip is longer than the interval, even if
 | `leading` | It's the master. |
 | `standing_in` | It's the master because it lost its own. It may just have been cut off. |
 
-Two readings can be compared if they have the same `term`, which names one spell of one master.
+Two readings can be compared if they have the same `term`, which names one master's time in office.
 `lost_master` names the last master that was lost, even after another has taken over, until it's
 back as master. That includes one that restarted and didn't come back, but not one that was
 relieved.

@@ -26,6 +26,7 @@ import ./packet { Round }
 
 pub type Time = packet.Time
 pub type Ticks = packet.Ticks
+pub type Span = units.Span
 pub type ClockId = packet.ClockId
 pub type Rank = packet.Rank
 pub type Term = packet.Term
@@ -35,9 +36,6 @@ pub type Rate = plans.Rate
 pub type RatePart = plans.RatePart
 pub type BadPlan = plans.BadPlan
 pub type FilterDelay = units.FilterDelay
-
-// Up to 18 minutes, in nanoseconds. The control loop's sums have no room for more.
-pub type Span = Int where 1 <= it <= 1 << 40
 
 // Parts per billion, up to the 500 ppm by which any two oscillators are taken to differ.
 pub type Ppb = Int where 0 <= it <= 500_000
@@ -524,7 +522,8 @@ fn Recorder.is_line_refuted(self, now: Time) -> Bool {
 fn Recorder.line(self) -> Line { @servo.line else Line {} }
 
 // Says how good `time` is for a sample that's sensed at `sensed`. That may be ahead of `now` or
-// behind it, and it's `now` that decides whether the master of its spell is lost.
+// behind it, and it's `now` that decides whether the master of its spell is lost. It's inline
+// because a call would make each reading about a fifth slower.
 inline fn Recorder.reading_of(
   self,
   spell: Spell,

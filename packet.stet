@@ -51,7 +51,7 @@ pub type Seniority =
   | alone        // It has led, but nobody has locked to it.
   | established  // It has had a master or a follower.
 
-// One unbroken spell of one clock as master. Times can only be compared within a term, since a
+// One clock's unbroken time in office as master. Times can only be compared within a term, since a
 // master that has restarted, or has followed another, may come back with a different time.
 pub data Term { master: ClockId, boot: u32, number: u64 }
 

@@ -55,7 +55,7 @@ pub fn Clock.new() -> Clock { Clock {} }
 
 // Returns the time at which a sample that was taken at `counter` was sensed. If the delay has been
 // raised, that may be before the last one was, and the clock then stands still.
-pub fn Clock.read(edit self, target: Line, counter: Time, delay: FilterDelay = 0) -> Time
+pub fn Clock.read(edit self, target: Line, counter: Time, delay: FilterDelay) -> Time
     fails Refusal {
   // The moment that it's run to, and how far that is from the last.
   spec moment = max(counter - delay, old @last?.counter else 0)

@@ -11,8 +11,8 @@
 must not panic
 
 import ../packet { Rank, Seniority }
-import ./servo { Span, exchanges_to_lock }
-import ./units { Time }
+import ./servo { exchanges_to_lock }
+import ./units { Span, Time }
 
 pub data Bid { rank: Rank, seniority: Seniority = :established, is_deaf: Bool = false }
 

@@ -14,8 +14,8 @@ must not panic
 import ../packet { ClockId }
 import ./election { Bid, beats }
 import ./memory { Spell }
-import ./servo { Measurement, Span }
-import ./units { Time }
+import ./servo { Measurement }
+import ./units { Span, Time }
 
 // Whom a sample that was taken at `now` names. The host may not have polled since its master became
 // overdue, so the spell's news may not have that yet.

@@ -5,8 +5,10 @@ must not panic
 
 import ../packet { ClockId, Term }
 import ./clock { Line }
-import ./servo { Measurement, Span }
-import ./units { FineTime, Instant, Ticks, Time, fine, fraction_bits, max_time, one, round_to_tick }
+import ./servo { Measurement }
+import ./units {
+  FineTime, Instant, Span, Ticks, Time, fine, fraction_bits, max_time, one, round_to_tick,
+}
 
 // A failover takes only a few, but one more for each stand-in that's tried on the way to the best.
 pub const max_spells = 64

@@ -12,7 +12,7 @@ import ./plan { BadPlan, Plan, count_due_by, due, due_time, dues_rise, fault_in,
 import ./units { FilterDelay, FineTime, Instant, Ticks, Time, max_time, one, round_to_tick }
 
 // A sample, and the counter to trigger it at. `missed` is how many were since the last trigger.
-pub data Slot { number: Int, due: Time, counter: Time, missed: Int, delay: FilterDelay = 0 }
+pub data Slot { number: Int, due: Time, counter: Time, missed: Int, delay: FilterDelay }
 
 pub fn Slot.sensed(self) -> Instant { @counter - @delay }
 
@@ -55,7 +55,7 @@ pub fn Schedule.advance(
   target: Line,
   now: Time,
   notice: Time,
-  delay: FilterDelay = 0,
+  delay: FilterDelay,
 ) -> Slot? {
   claim @plan == old @plan and @next >= old @next
   claim if result is some(slot) {

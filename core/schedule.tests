@@ -11,23 +11,23 @@ fn every_period(period: Int, count: Int = 1_000_000) -> Schedule {
 
 test "a sample is given from a notice ahead, until the tick before its counter" {
   var schedule = every_period(100)
-  expect schedule.advance(ahead_by(300), 649, 50) is none
-  expect schedule.advance(ahead_by(300), each(650, 699), 50)
-    == Slot { number: 0, due: 1_000, counter: 700, missed: 0 }
+  expect schedule.advance(ahead_by(300), 649, 50, 0) is none
+  expect schedule.advance(ahead_by(300), each(650, 699), 50, 0)
+    == Slot { number: 0, due: 1_000, counter: 700, missed: 0, delay: 0 }
 }
 
 test "samples that were missed before a wait are reported with the next trigger" {
   var schedule = every_period(100)
-  expect schedule.advance(Line {}, 1_200, 50) is none and schedule.next == 3
-  expect schedule.advance(Line {}, 1_460, 50)
-    == Slot { number: 5, due: 1_500, counter: 1_500, missed: 5 }
+  expect schedule.advance(Line {}, 1_200, 50, 0) is none and schedule.next == 3
+  expect schedule.advance(Line {}, 1_460, 50, 0)
+    == Slot { number: 5, due: 1_500, counter: 1_500, missed: 5, delay: 0 }
 }
 
 test "a gap is closed at 500 ppm, however short the period" {
   (gap, period) = (each(-10, 10), each(2, 100, 10_000))
   var schedule = every_period(period)
-  _ = schedule.advance(Line {}, 999, 1)
-  while schedule.advance(ahead_by(gap), 999, 40_000) is some(slot) {
+  _ = schedule.advance(Line {}, 999, 1, 0)
+  while schedule.advance(ahead_by(gap), 999, 40_000, 0) is some(slot) {
     closed = min((slot.counter - 1_000) / 2_000, 10)
     expect slot.missed == 0 and (slot.due - slot.counter - gap.sign() * closed).abs() <= 1
     if slot.counter > 22_000 { expect slot.due - slot.counter == gap }
@@ -36,29 +36,29 @@ test "a gap is closed at 500 ppm, however short the period" {
 
 test "a new estimate doesn't cost a slow plan the sample that it was told to wait for" {
   var schedule = every_period(10_000_000)
-  _ = schedule.advance(Line {}, 999, 100)
-  expect schedule.advance(Line {}, 10_000_899, 100) is none
-  expect schedule.advance(ahead_by(1_000_000), 10_000_999, 100)
-    == Slot { number: 1, due: 10_001_000, counter: 10_001_000, missed: 0 }
+  _ = schedule.advance(Line {}, 999, 100, 0)
+  expect schedule.advance(Line {}, 10_000_899, 100, 0) is none
+  expect schedule.advance(ahead_by(1_000_000), 10_000_999, 100, 0)
+    == Slot { number: 1, due: 10_001_000, counter: 10_001_000, missed: 0, delay: 0 }
 }
 
 test "a jump goes on from the last trigger, even if that has yet to fire" {
   var schedule = every_period(100)
-  while schedule.advance(Line {}, 999, 501) is not none {}
+  while schedule.advance(Line {}, 999, 501, 0) is not none {}
   schedule.allow_jump()
   if each(true, false) {
-    expect schedule.advance(ahead_by(1_000), 999, 10_000)
-      == Slot { number: 16, due: 2_600, counter: 1_600, missed: 10 }
+    expect schedule.advance(ahead_by(1_000), 999, 10_000, 0)
+      == Slot { number: 16, due: 2_600, counter: 1_600, missed: 10, delay: 0 }
   } else {
-    expect schedule.advance(ahead_by(-1_000), 999, 10_000)
-      == Slot { number: 6, due: 1_600, counter: 2_600, missed: 0 }
+    expect schedule.advance(ahead_by(-1_000), 999, 10_000, 0)
+      == Slot { number: 6, due: 1_600, counter: 2_600, missed: 0, delay: 0 }
   }
 }
 
 test "the last time and the last counter can both be used" {
   var schedule = Schedule(Plan { start: max_time, count: 1, rate: Rate { samples: 1, ticks: 2 } })
-  expect schedule.advance(ahead_by(-1), max_time - 5, 100) is none and not schedule.is_finished()
-  expect schedule.advance(Line {}, max_time - 5, 100)?.counter == max_time
+  expect schedule.advance(ahead_by(-1), max_time - 5, 100, 0) is none and not schedule.is_finished()
+  expect schedule.advance(Line {}, max_time - 5, 100, 0)?.counter == max_time
 }
 
 test "a delay puts a trigger later, and it's the trigger that's waited for or missed" {
@@ -106,7 +106,7 @@ fn Model.due(self) -> Int { @plan.start + @next * @plan.rate.ticks / @plan.rate.
 // When a sample that's taken at `counter` is sensed.
 fn Model.peek(self, target: Line, counter: Time) -> Time {
   var clock = copy @clock
-  clock.read(target, counter - @delay)
+  clock.read(target, counter - @delay, 0)
 }
 
 fn Model.ask(edit self, target: Line, now: Time, notice: Time) -> Slot? {
@@ -121,14 +121,14 @@ fn Model.ask(edit self, target: Line, now: Time, notice: Time) -> Slot? {
     if @peek(target, counter) < @due() { continue }
     missed = replace(edit @missed, 0)
     slot = Slot { number: @next, due: @due(), counter, missed, delay: @delay }
-    _ = @clock.read(target, counter - @delay)
+    _ = @clock.read(target, counter - @delay, 0)
     @spent = counter
     @next += 1
     return slot
   }
 
   if @clock.last is some(mark) {
-    _ = @clock.read(target, max(now + notice - @delay, mark.counter))
+    _ = @clock.read(target, max(now + notice - @delay, mark.counter), 0)
   }
 
   none

@@ -8,7 +8,9 @@ import ./bounds { Bounds, Bracket, StampError, Truth, Wander, is_causal }
 import ./clock { Line, MasterLine }
 import ./exchange { Exchange }
 import ./fit { Near, Point, fit, max_points }
-import ./units { Drift, Rounding, Ticks, Time, fine, fraction_bits, max_pace, one, round_to_tick }
+import ./units {
+  Drift, Rounding, Span, Ticks, Time, fine, fraction_bits, max_pace, one, round_to_tick,
+}
 
 // Fewer exchanges than this don't move the line. That gives the ones after a stray timestamp the
 // chance to contradict it.
@@ -20,9 +22,6 @@ const exchanges_to_take_up = exchanges_to_lock + 2
 
 // 200 ppm, which is as far apart as a pair of ordinary crystals can be.
 const likely_drift = one / 5000
-
-// A whole history of gaps this long still fits in a Near.
-pub type Span = Int where 1 <= it <= 1 << 40
 
 // The latest word on a master. `at` is when the newest exchange's sync arrived.
 pub data Measurement { term: Term, at: Time, bounds: Bounds }

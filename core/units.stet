@@ -12,6 +12,10 @@ pub type Time = Int where 0 <= it <= max_time
 // A length of time.
 pub type Ticks = Int where 0 <= it <= max_time
 
+// An interval or a timeout, which can be up to 18 minutes in nanoseconds. The control loop's sums
+// have no room for a whole history of longer gaps.
+pub type Span = Int where 1 <= it <= 1 << 40
+
 // How long a converter's filter holds up its signal, in ticks of the recorder's own counter.
 pub type FilterDelay = Int where 0 <= it <= max_filter_delay
 
