@@ -27,10 +27,13 @@ pub fn ignore_delays(edit delayed: Recorder, edit plain: Recorder, call: Call, c
 
   outcome = make(edit delayed, call)
   other = if call is :set_delay(_) { Outcome.nothing } else { make(edit plain, call) }
-  prove delayed.open_round() == plain.open_round() by { cases call }
-  prove delayed.role() == plain.role() by { cases call }
-  prove delayed.control_loop().latest == plain.control_loop().latest by { cases call }
-  prove delayed.control_loop() == plain.control_loop() by { cases call }
-  prove delayed.past() == plain.past() by { cases call }
+
+  // Comparing the two runs whole is too long a search. So compare a part at a time, in the order
+  // that an exchange passes through them.
+  prove delayed.open_round() == plain.open_round()
+  prove delayed.role() == plain.role()
+  prove delayed.control_loop().latest == plain.control_loop().latest
+  prove delayed.control_loop() == plain.control_loop()
+  prove delayed.past() == plain.past()
   holds(proof_only(if outcome is :packet(_) or other is :packet(_) { outcome == other }))
 }

@@ -9,8 +9,8 @@ import ./calls { Call, Start, holds, make }
 import ./link { IdealLink, are_ideal, is_on }
 import ./pairing { is_gathered }
 
-// Every estimate of such a master is exact, but for that rounding, and shows no drift. Nothing is
-// assumed of any other term's packets.
+// Every estimate of a master over an ideal link is exact, but for the link's rounding, and shows no
+// drift. Nothing is assumed of any other term's packets.
 pub fn estimate_exactly(start: Start, term: Term, link: IdealLink, calls: [Call], counter: Time) {
   proved require are_ideal(calls, term, link)
 
@@ -33,9 +33,9 @@ spec fn is_exact(estimate: Estimate, link: IdealLink) -> Bool {
   (estimate.offset - link.offset).abs() <= link.rounding and estimate.drift_ppb == 0
 }
 
-// So are the readings, from when the recorder settles until it leaves that term, holdover included.
-// Every locked reading is among them. A clock that was running on another time can't jump, so it
-// has to catch up first.
+// Readings over an ideal link are exact from when the recorder settles until it leaves that term,
+// holdover included, and every locked reading is among them. A clock that was running on another
+// time can't jump, so it has to catch up first.
 pub fn read_exactly(start: Start, term: Term, link: IdealLink, calls: [Call]) {
   proved require are_ideal(calls, term, link)
 
@@ -58,6 +58,8 @@ pub fn read_exactly(start: Start, term: Term, link: IdealLink, calls: [Call]) {
 
     spec previous = recorder.last_reading()
     outcome = make(edit recorder, call)
+
+    // Only `receive` and `sent` can finish an exchange, so the search is far shorter call by call.
     prove recorder.control_loop().is_exact(term, link.offset, link.rounding) by { cases call }
     spec has_settled =
       recorder.is_settled_on(term) or (has_settled and recorder.control_loop().is_measuring(term))

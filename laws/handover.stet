@@ -31,11 +31,18 @@ pub fn take_up_exactly(start: Start, term: Term, link: IdealLink, calls: [Call])
     invariant is_gathered(recorder.open_round(), start, calls)
     invariant recorder.control_loop().is_exact(term, link.offset, link.rounding)
 
+    // The proof can do without this, but only by a much longer search.
+    invariant if recorder.role() is :leader { recorder.control_loop().latest is none }
+
     spec was_follower = recorder.role() is :follower(_, _)
     _ = make(edit recorder, call)
+
+    // Only `receive` and `sent` can finish an exchange, so the search is far shorter call by call.
     prove recorder.control_loop().is_exact(term, link.offset, link.rounding) by { cases call }
     if call is :receive(packet, _) | :sent(packet, _) and packet.round.term == term {
       spec has_relieved = was_follower and recorder.role() is :leader
+
+      // `receive` and `sent` reach the finished exchange by different paths, so take each in turn.
       prove if has_relieved { is_on(recorder.control_loop().own_line, link) } by { cases call }
       holds(proof_only(if has_relieved { is_on(recorder.control_loop().own_line, link) }))
       holds(proof_only(if has_relieved { recorder.has_lost_nobody() }))

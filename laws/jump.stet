@@ -6,8 +6,8 @@ import ./link { IdealLink, are_ideal }
 import ./pairing { is_gathered }
 
 // If the recorder's last exchange was over an ideal link, the first reading after `allow_jump` is
-// that master's time, however long its sample has waited. That reading also names a
-// term, unless its sample was taken or sensed in a spell that's over.
+// that master's time, however long its sample has waited. That reading also names a term, unless
+// its sample was taken or sensed in a spell that's over.
 pub fn jump_exactly(start: Start, term: Term, link: IdealLink, calls: [Call]) {
   proved require are_ideal(calls, term, link)
 

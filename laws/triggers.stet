@@ -134,6 +134,8 @@ pub fn ignore_plans(edit with_plan: Recorder, edit without: Recorder, call: Call
   outcome = make(edit with_plan, call)
   if call is :set_plan(_) | :cancel_plan | :ask(_) { return }
   other = make(edit without, call)
+
+  // The memories are the largest part of the two runs, and are only quick to compare call by call.
   prove with_plan.past() == without.past() by { cases call }
   holds(proof_only(outcome == other))
 }
