@@ -2,7 +2,7 @@
 //
 // A Recorder does no input or output, and never allocates. Its host gives it packets, along with
 // readings of a free-running counter, and sends the packets that it returns. The counter itself is
-// never adjusted. README.md has a host's loop to start from.
+// never adjusted. demo/host.stet has a host's loop to start from.
 
 pub module
 

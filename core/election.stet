@@ -83,7 +83,7 @@ pub fn Election.master(self) -> Bid? {
 pub fn Election.is_sending(self) -> Bool { @role is :candidate(_) | :leader }
 
 // Takes note of a sync that's being sent, and returns whether it has to say that this clock is
-// deaf. That takes two timeouts, so that a spell of lost packets only costs a holdover.
+// deaf. That takes two timeouts, so that a run of lost packets only costs a holdover.
 pub fn Election.send(edit self) -> Bool {
   if @unanswered >= 2 * @timeout { return true }
   @unanswered += @interval

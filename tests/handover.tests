@@ -56,7 +56,7 @@ test "a recorder that has led alone takes up the others' time, and only it has t
 test "one badly delayed exchange doesn't spoil the time that a newcomer takes up" {
   var lab = late_start(1, switch: Switch { corrects: false })
 
-  // One of these spells catches each sync, or each request, of its first second and a half.
+  // One of these backlogs catches each sync, or each request, of its first second and a half.
   toward = each(u64(1), 2)
   delayed_at = each(0..75) * 20 * millisecond
   lab.run_to(5 * second + delayed_at)
